@@ -1,0 +1,69 @@
+// Resolves a row whose cells mix fixed sums, percentages, head counts and exemptions.
+import ./money { Cents, Percent, Price, hundred_percent }
+import ./rounding { Exact }
+
+pub const max_heads = 99
+
+pub type Heads = Int where 0 <= it <= max_heads
+pub type Cell = fixed(Cents) | percent(Percent) | heads(Heads) | exempt
+
+// The cells promise more than the receipt, or less with nobody to take the rest. The gap is rounded
+// down, so it's 0 if it's under a cent.
+pub type Mismatch = over(cents: Int) | short(cents: Int)
+
+// What a cell promises before any heads are counted, in ten-thousandths of a cent.
+fn Cell.pledge(self, amount: Price) -> Int {
+  match self {
+    :fixed(cents) => cents * hundred_percent
+    :percent(percent) => amount * percent
+    :heads(_) | :exempt => 0
+  }
+}
+
+pub fn Cell.head_count(self) -> Int {
+  if self is :heads(count) { count } else { 0 }
+}
+
+// What the fixed sums and percentages leave for the head counts, in ten-thousandths of a cent.
+pub fn rest(amount: Price, cells: [Cell]) -> Int {
+  amount * hundred_percent - cells.sum(cell => cell.pledge(amount))
+}
+
+// What a cell means, if its family's exact share is `part / unit` cents.
+pub spec fn Cell.allows(self, amount: Int, part: Int, unit: Int) -> Bool {
+  match self {
+    :fixed(cents) => part == cents * unit
+    :percent(percent) => part * 10_000 == amount * percent * unit
+    :heads(count) => count > 0 or part == 0
+    :exempt => part == 0
+  }
+}
+
+// Fixed sums and percentages of the whole receipt come first, and the rest is divided by heads.
+pub fn resolve(amount: Price, cells: [Cell]) -> Exact fails Mismatch {
+  spec left = rest(amount, cells)
+  claim succeeds == (left == 0 or (left > 0 and any cell in cells { cell.head_count() > 0 }))
+  claim if succeeds { result.amount == amount and result.parts.size == cells.size }
+  claim if succeeds {
+    every i, cell in cells { cell.allows(amount, result.parts[i], result.unit) }
+  }
+
+  // Every head takes an equal part of what's left.
+  spec all_heads = cells.sum(cell => cell.head_count())
+  claim if succeeds {
+    every i, cell in cells {
+      if cell is :heads(count) {
+        result.parts[i] * all_heads * 10_000 == count * left * result.unit
+      }
+    }
+  }
+
+  for_heads = rest(amount, cells)
+  heads = cells.sum(cell => cell.head_count())
+  if for_heads < 0 { fail Mismatch.over(-for_heads / hundred_percent) }
+  if for_heads > 0 and heads == 0 { fail Mismatch.short(for_heads / hundred_percent) }
+
+  scale = max(heads, 1)
+  parts = cells.map(cell => cell.pledge(amount) * scale + cell.head_count() * for_heads)
+  Exact(amount, parts, hundred_percent * scale)
+}
