@@ -1,0 +1,159 @@
+// Works down the sheet's receipts, and divides each one and its refunds among the families.
+import ./cells
+import ./lines { Line, Outcome, Problem, is_payment }
+import ./refunds { are_refunds_for, are_within_shares, enter_refunds }
+import ./rounding { Division, Exact, Rota }
+import ./sheet { Family, Id, Receipt, Sheet, Split, column_of }
+import ./spreading
+
+// A receipt's own line, and those of its refunds.
+pub data Entry { charge: Line, refunds: List<Line> }
+
+pub spec fn Entry.adds_up(self, family_count: Int) -> Bool {
+  @charge.adds_up(family_count) and every refund in @refunds { refund.adds_up(family_count) }
+}
+
+spec fn is_charge_for(line: Line, receipt: Receipt, families: [Family]) -> Bool {
+  line.id == receipt.id
+    and line.source == :receipt(receipt.kind)
+    and is_payment(line, receipt.amount, receipt.paid_by, families)
+    and if receipt.kind is :purchase(split) and line.outcome is :counted(_, division) {
+      follows_cells(division.exact, split, families)
+    }
+}
+
+spec fn follows_cells(exact: Exact, split: Split, families: [Family]) -> Bool {
+  exact.parts.size == families.size and every column, family in families {
+    split.cell_for(family).allows(exact.amount, exact.parts[column], exact.unit)
+  }
+}
+
+spec fn is_exempt(receipt: Receipt, family: Family) -> Bool {
+  receipt.kind is :purchase(split) and split.cells.get(family.id) == some(:exempt)
+}
+
+// Whether this is a delivery that brought only things that the family is exempt from.
+spec fn brought_nothing_for(receipt: Receipt, family: Family, receipts: [Receipt]) -> Bool {
+  receipt.kind is :delivery(brought) and every other in receipts {
+    if brought.has(other.id) { is_exempt(other, family) }
+  }
+}
+
+pub fn enter_all(sheet: Sheet) -> List<Entry> {
+  claim result.size == sheet.receipts.size
+  claim every row, entry in result {
+    is_charge_for(entry.charge, sheet.receipts[row], sheet.families)
+      and are_refunds_for(entry.refunds, sheet.receipts[row], sheet.families)
+  }
+
+  claim every entry in result { entry.adds_up(sheet.families.size) }
+  claim every entry in result {
+    are_within_shares(entry.refunds, entry.charge, sheet.families.size)
+  }
+
+  // An exempt family pays nothing toward the item, or toward its delivery.
+  claim every row, entry in result {
+    every column, family in sheet.families {
+      if is_exempt(sheet.receipts[row], family)
+          or brought_nothing_for(sheet.receipts[row], family, sheet.receipts) {
+        entry.charge.share(column) == 0
+      }
+    }
+  }
+
+  // A spare cent of a refund is a gain, so it mustn't use up a family's turn to pay one.
+  var paying = Rota(sheet.families.size), refunding = Rota(sheet.families.size)
+  var entries = List<Entry>()
+  for at, receipt in sheet.receipts {
+    invariant entries.size == at
+    invariant paying.last_turns.size == sheet.families.size
+      and refunding.last_turns.size == sheet.families.size
+
+    charge = enter_charge(receipt, sheet.families, entries, edit paying)
+    returned = enter_refunds(receipt, charge, sheet.families, edit refunding)
+    entries.push(Entry { charge, refunds: returned })
+  }
+
+  entries
+}
+
+fn enter_charge(receipt: Receipt, families: [Family], earlier: [Entry], edit rota: Rota) -> Line {
+  proved require rota.last_turns.size == families.size
+  proved require every entry in earlier { entry.charge.adds_up(families.size) }
+  claim rota.last_turns.size == families.size
+  claim is_charge_for(result, receipt, families) and result.adds_up(families.size)
+  claim every column, family in families {
+    if is_exempt(receipt, family) { result.share(column) == 0 }
+  }
+
+  claim if receipt.kind is :delivery(brought) {
+    every column in 0..families.size {
+      if has_no_share(column, brought, earlier) { result.share(column) == 0 }
+    }
+  }
+
+  outcome = divide_charge(receipt, families, earlier, edit rota) catch problem {
+    Outcome.left_out(problem)
+  }
+
+  Line {
+    id: receipt.id,
+    name: receipt.name,
+    amount: receipt.amount,
+    payer_id: receipt.paid_by,
+    source: :receipt(receipt.kind),
+    outcome,
+  }
+}
+
+spec fn has_no_share(column: Int, brought: [Id], earlier: [Entry]) -> Bool {
+  every entry in earlier {
+    if brought.has(entry.charge.id) { entry.charge.share(column) == 0 }
+  }
+}
+
+fn divide_charge(receipt: Receipt, families: [Family], earlier: [Entry], edit rota: Rota) -> Outcome
+    fails Problem {
+  proved require rota.last_turns.size == families.size
+  proved require every entry in earlier { entry.charge.adds_up(families.size) }
+
+  payer = column_of(families, receipt.paid_by) else fail Problem.no_payer
+  exact = match receipt.kind {
+    :purchase(split) => {
+      row = families.map(family => split.cell_for(family))
+      cells.resolve(receipt.amount, row) catch mismatch { fail Problem.mismatch(mismatch) }
+    }
+    :delivery(brought) => {
+      items = goods(brought, earlier, families.size)
+      spreading.spread_delivery(receipt.amount, items, families.size)
+        else fail Problem.nothing_delivered
+    }
+  }
+
+  :counted(payer, rota.round(exact))
+}
+
+// How each of the purchases in a delivery was divided.
+fn goods(brought: [Id], earlier: [Entry], family_count: Size) -> List<Division> fails Problem {
+  proved require every entry in earlier { entry.charge.adds_up(family_count) }
+  claim if succeeds {
+    every item in result { item.shares.size == family_count }
+  }
+
+  claim if succeeds {
+    every column in 0..family_count {
+      if has_no_share(column, brought, earlier) {
+        every item in result { item.shares[column] == 0 }
+      }
+    }
+  }
+
+  var found = List<Division>()
+  for entry in earlier {
+    if not brought.has(entry.charge.id) { continue }
+    :counted(_, division) = entry.charge.outcome else fail Problem.waiting
+    found.push(division)
+  }
+
+  found
+}

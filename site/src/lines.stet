@@ -1,0 +1,58 @@
+// A line is one row of the grid, once its shares have been worked out.
+import ./cells { Mismatch }
+import ./money { Price }
+import ./rounding { Division }
+import ./sheet { Family, Id, Kind }
+
+// Why a line can't be counted yet.
+pub type Problem =
+  | mismatch(Mismatch)
+  | no_payer
+  | nothing_delivered
+  // It follows another line's shares, and that one has a problem.
+  | waiting
+  | refund_too_large(left: Int)
+
+// `payer` is the column of the family that paid the shop, or that the shop paid back.
+pub type Outcome = counted(payer: Size, division: Division) | left_out(Problem)
+
+pub type Source = receipt(Kind) | refund(of: Id)
+
+pub data Line {
+  key id: Id,
+  name: Text,
+  amount: Price,
+  payer_id: Id,
+  source: Source,
+  outcome: Outcome,
+}
+
+// Whether the line is left out, or else has a share for each family, and those add up to the cent.
+pub spec fn Line.adds_up(self, family_count: Int) -> Bool {
+  if @outcome is :counted(payer, division) {
+    payer < family_count
+      and division.shares.size == family_count
+      and division.shares.sum() == @amount
+  }
+}
+
+// Whether the line has this amount and, if it's counted, credits this family with it.
+pub spec fn is_payment(line: Line, amount: Int, payer_id: Id, families: [Family]) -> Bool {
+  line.amount == amount
+    and if line.outcome is :counted(payer, _) {
+      payer < families.size and families[payer].id == payer_id
+    }
+}
+
+// A family's share of the charge or the refund. Nobody has a share of a line that's left out.
+pub fn Line.share(self, column: Int) -> Int {
+  if @outcome is :counted(_, division) and 0 <= column < division.shares.size {
+    division.shares[column]
+  } else {
+    0
+  }
+}
+
+pub fn Line.problem(self) -> Problem? {
+  if @outcome is :left_out(problem) { problem } else { none }
+}

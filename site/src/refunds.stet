@@ -1,0 +1,74 @@
+// Turns a receipt's refunds into lines, each of which goes back along the receipt's own split.
+import ./lines { Line, Outcome, is_payment }
+import ./rounding { Rota }
+import ./sheet { Family, Id, Receipt, Refund, column_of }
+import ./spreading
+
+pub spec fn are_refunds_for(refunds: [Line], receipt: Receipt, families: [Family]) -> Bool {
+  refunds.size == receipt.refunds.size and every i, refund in receipt.refunds {
+    refunds[i].source == :refund(receipt.id)
+      and is_payment(refunds[i], refund.amount, refund.received_by, families)
+  }
+}
+
+// Whether no family's refunds come to more than its share of the receipt.
+pub spec fn are_within_shares(refunds: [Line], charge: Line, family_count: Int) -> Bool {
+  every column in 0..family_count {
+    refunds.sum(refund => refund.share(column)) <= charge.share(column)
+  }
+}
+
+pub fn enter_refunds(
+  receipt: Receipt,
+  charge: Line,
+  families: [Family],
+  edit rota: Rota,
+) -> List<Line> {
+  proved require rota.last_turns.size == families.size and charge.adds_up(families.size)
+  claim rota.last_turns.size == families.size and are_refunds_for(result, receipt, families)
+  claim every refund in result { refund.adds_up(families.size) }
+  claim are_within_shares(result, charge, families.size)
+
+  :counted(_, division) = charge.outcome
+    else return receipt.refunds.map(refund => refund_line(refund, receipt.id, :left_out(:waiting)))
+
+  var stakes = copy division.shares, refunds = List<Line>()
+  for at, refund in receipt.refunds {
+    invariant refunds.size == at
+      and stakes.size == families.size
+      and rota.last_turns.size == families.size
+    invariant every column, stake in stakes {
+      stake >= 0 and stake + refunds.sum(line => line.share(column)) == charge.share(column)
+    }
+
+    outcome = divide_refund(refund, families, edit stakes, edit rota)
+    refunds.push(refund_line(refund, receipt.id, outcome))
+  }
+
+  refunds
+}
+
+fn divide_refund(
+  refund: Refund,
+  families: [Family],
+  edit stakes: List<Int>,
+  edit rota: Rota,
+) -> Outcome {
+  proved require stakes.size == rota.last_turns.size and every stake in stakes { stake >= 0 }
+
+  receiver = column_of(families, refund.received_by) else return :left_out(:no_payer)
+  division = spreading.send_back(refund.amount, edit stakes, edit rota)
+    else return :left_out(:refund_too_large(stakes.sum()))
+  :counted(receiver, division)
+}
+
+fn refund_line(refund: Refund, of: Id, take outcome: Outcome) -> Line {
+  Line {
+    id: refund.id,
+    name: refund.name,
+    amount: refund.amount,
+    payer_id: refund.received_by,
+    source: :refund(of),
+    outcome,
+  }
+}

@@ -1,0 +1,41 @@
+// What people type in. Everything else on the page is worked out from this.
+import ./cells { Cell, Heads }
+import ./money { Price }
+
+// Families, receipts and refunds all draw their ids from the sheet's one counter.
+pub type Id = Int
+
+pub data Family { key id: Id, name: Text, children: Heads = 1 }
+
+// What an empty cell counts as.
+pub type Basis = equal | children
+
+// A purchase's cells, by family. A family with no entry has an empty cell.
+pub data Split { basis: Basis = :equal, cells: Map<Id, Cell> = Map() }
+
+pub fn Split.cell_for(self, family: Family) -> Cell {
+  @cells.get(family.id) else :heads(if @basis is :children { family.children } else { 1 })
+}
+
+// A delivery lists the purchases that it brought, which come before it on the sheet.
+pub type Kind = purchase(Split) | delivery(List<Id>)
+
+pub data Refund { key id: Id, name: Text, amount: Price, received_by: Id }
+
+pub data Receipt {
+  key id: Id,
+  name: Text,
+  amount: Price,
+  paid_by: Id,
+  kind: Kind,
+  refunds: List<Refund> = [],
+}
+
+pub data Sheet { families: List<Family> = [], receipts: List<Receipt> = [] }
+
+// The column that a family has, counting from 0.
+pub fn column_of(families: [Family], id: Id) -> Size? {
+  claim if result is some(column) { column < families.size and families[column].id == id }
+
+  families.find_where(family => family.id == id)
+}
