@@ -53,6 +53,23 @@ pub fn Line.share(self, column: Int) -> Int {
   }
 }
 
+pub fn Line.is_refund(self) -> Bool { @source is :refund(_) }
+
+// What the line adds to the party's cost, which is negative for a refund.
+pub fn Line.cost(self) -> Int {
+  if @outcome is :left_out(_) { 0 } else if @is_refund() { -@amount } else { @amount }
+}
+
+// A family's part of that cost.
+pub fn Line.cost_to(self, column: Int) -> Int {
+  if @is_refund() { -@share(column) } else { @share(column) }
+}
+
+// How much of that cost came out of a family's own pocket.
+pub fn Line.paid_by(self, column: Int) -> Int {
+  if @outcome is :counted(payer, _) and payer == column { @cost() } else { 0 }
+}
+
 pub fn Line.problem(self) -> Problem? {
   if @outcome is :left_out(problem) { problem } else { none }
 }

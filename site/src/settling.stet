@@ -1,9 +1,10 @@
 // Finds a short list of transfers that brings every balance to zero. A positive balance is owed to
 // its family, and a negative one is owed by it.
 import ./circles
+import ./money { Owed }
 
 // `from` and `to` are families' columns.
-pub data Transfer { from: Size, to: Size, amount: Int }
+pub data Transfer { from: Size, to: Size, amount: Owed }
 
 // What making the transfer does to a family's balance.
 pub fn Transfer.effect(self, column: Int) -> Int {
@@ -13,11 +14,7 @@ pub fn Transfer.effect(self, column: Int) -> Int {
 
 // Money only goes from a family that owes to one that's owed, so nobody is a go-between.
 fn Transfer.is_direct(self, balances: [Int]) -> Bool {
-  @amount > 0
-    and @from < balances.size
-    and @to < balances.size
-    and balances[@from] < 0
-    and balances[@to] > 0
+  @from < balances.size and @to < balances.size and balances[@from] < 0 and balances[@to] > 0
 }
 
 fn unsettled_count(balances: [Int]) -> Int { balances.count(balance => balance != 0) }

@@ -1,6 +1,6 @@
 // What people type in. Everything else on the page is worked out from this.
 import ./cells { Cell, Heads }
-import ./money { Price }
+import ./money { Owed, Price }
 
 // Families, receipts and refunds all draw their ids from the sheet's one counter.
 pub type Id = Int
@@ -31,11 +31,21 @@ pub data Receipt {
   refunds: List<Refund> = [],
 }
 
-pub data Sheet { families: List<Family> = [], receipts: List<Receipt> = [] }
+// Money that one family hands to another, to settle up.
+pub data Repayment { from: Id, to: Id, amount: Owed }
+
+pub data Sheet {
+  families: List<Family> = [],
+  receipts: List<Receipt> = [],
+  repaid: List<Repayment> = [],
+  // The repayments that were still to make when the last one was marked as paid.
+  agreed: List<Repayment> = [],
+}
 
 // The column that a family has, counting from 0.
 pub fn column_of(families: [Family], id: Id) -> Size? {
   claim if result is some(column) { column < families.size and families[column].id == id }
+  claim (result is none) == every family in families { family.id != id }
 
   families.find_where(family => family.id == id)
 }

@@ -1,0 +1,119 @@
+// All that follows from a sheet: its lines, each family's balance, and the repayments to make.
+import ./entries
+import ./lines { Line }
+import ./settling { Transfer, settles }
+import ./sheet { Family, Repayment, Sheet, column_of }
+import ./spreading
+
+pub type Ledger {
+  pub readonly families: List<Family>,
+  pub readonly lines: List<Line>,
+  pub readonly repaid: List<Transfer>,
+  // A family whose balance is positive is owed money.
+  pub readonly balances: List<Int>,
+  pub readonly plan: List<Transfer>,
+}
+  claim every line in @lines { line.adds_up(@families.size) }
+  claim @balances.size == @families.size and are_explained(@balances, @lines, @repaid)
+  // No cent is made or lost, and making the planned repayments leaves every balance at zero.
+  claim @balances.sum() == 0 and settles(@plan, @balances)
+
+// Whether each balance is what the family paid, less its shares, plus what it has repaid.
+spec fn are_explained(balances: [Int], rows: [Line], repaid: [Transfer]) -> Bool {
+  every column, balance in balances {
+    balance
+      == rows.sum(line => line.paid_by(column))
+        - rows.sum(line => line.cost_to(column))
+        + repaid.sum(transfer => transfer.effect(column))
+  }
+}
+
+pub fn Ledger.new(sheet: Sheet) -> Ledger {
+  claim result.families == sheet.families
+  claim if entries.enter_all(sheet) returns entered {
+    result.lines == entered.flat_map(entry => [entry.charge] + entry.refunds)
+  }
+
+  var rows = List<Line>()
+  for entry in entries.enter_all(sheet) {
+    rows.push(entry.charge)
+    rows.extend(entry.refunds)
+  }
+
+  repaid = as_transfers(sheet.repaid, sheet.families)
+  balances = add_up(rows, repaid, sheet.families.size)
+  plan = settling.plan_for(balances, as_transfers(sheet.agreed, sheet.families))
+  Ledger { families: sheet.families, lines: rows, repaid, balances, plan }
+}
+
+// What the party cost after refunds, without the lines that are left out.
+pub fn Ledger.total(self) -> Int { @lines.sum(line => line.cost()) }
+
+pub fn Ledger.paid_by(self, column: Int) -> Int { @lines.sum(line => line.paid_by(column)) }
+
+pub fn Ledger.cost_to(self, column: Int) -> Int { @lines.sum(line => line.cost_to(column)) }
+
+pub fn Ledger.left_out_count(self) -> Int { @lines.count(line => line.problem() is not none) }
+
+fn as_transfers(repayments: [Repayment], families: [Family]) -> List<Transfer> {
+  claim every transfer in result {
+    transfer.from < families.size and transfer.to < families.size
+  }
+
+  var transfers = List<Transfer>()
+  for repayment in repayments {
+    from = column_of(families, repayment.from) else continue
+    to = column_of(families, repayment.to) else continue
+    transfers.push(Transfer { from, to, amount: repayment.amount })
+  }
+
+  transfers
+}
+
+fn add_up(rows: [Line], repaid: [Transfer], family_count: Size) -> List<Int> {
+  proved require every line in rows { line.adds_up(family_count) }
+  proved require every transfer in repaid {
+    transfer.from < family_count and transfer.to < family_count
+  }
+
+  claim result.size == family_count and result.sum() == 0 and are_explained(result, rows, repaid)
+
+  var balances = List.filled(family_count, 0)
+  for at, line in rows {
+    invariant balances.size == family_count and balances.sum() == 0
+    invariant are_explained(balances, rows[..at], [])
+
+    post_line(edit balances, line)
+  }
+
+  for at, transfer in repaid {
+    invariant balances.size == family_count and balances.sum() == 0
+    invariant are_explained(balances, rows, repaid[..at])
+
+    post_transfer(edit balances, transfer)
+  }
+
+  balances
+}
+
+fn post_line(edit balances: List<Int>, line: Line) {
+  proved require line.adds_up(balances.size)
+  claim balances.size == (old balances).size and balances.sum() == (old balances).sum()
+  claim every column, was in old balances {
+    balances[column] == was + line.paid_by(column) - line.cost_to(column)
+  }
+
+  :counted(payer, division) = line.outcome else return
+  changes = if line.is_refund() { division.shares } else { division.shares.map(cents => -cents) }
+  balances = spreading.added(balances, changes)
+  balances[payer] += line.cost()
+}
+
+fn post_transfer(edit balances: List<Int>, transfer: Transfer) {
+  proved require transfer.from < balances.size and transfer.to < balances.size
+  claim balances.size == (old balances).size and balances.sum() == (old balances).sum()
+  claim every column, was in old balances { balances[column] == was + transfer.effect(column) }
+
+  balances[transfer.from] += transfer.amount
+  balances[transfer.to] -= transfer.amount
+}
