@@ -53,6 +53,12 @@ pub fn Line.share(self, column: Int) -> Int {
   }
 }
 
+pub fn Line.has_spare_cent(self, column: Int) -> Bool {
+  @outcome is :counted(_, division)
+    and 0 <= column < division.shares.size
+    and division.has_spare_cent(column)
+}
+
 pub fn Line.is_refund(self) -> Bool { @source is :refund(_) }
 
 // What the line adds to the party's cost, which is negative for a refund.

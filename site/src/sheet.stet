@@ -1,6 +1,6 @@
 // What people type in. Everything else on the page is worked out from this.
 import ./cells { Cell, Heads }
-import ./money { Owed, Price }
+import ./money { Currency, Owed, Price }
 
 // Families, receipts and refunds all draw their ids from the sheet's one counter.
 pub type Id = Int
@@ -35,6 +35,8 @@ pub data Receipt {
 pub data Repayment { from: Id, to: Id, amount: Owed }
 
 pub data Sheet {
+  title: Text = "",
+  currency: Currency = :dollar,
   families: List<Family> = [],
   receipts: List<Receipt> = [],
   repaid: List<Repayment> = [],

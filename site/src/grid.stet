@@ -1,0 +1,84 @@
+// The grid: receipts down the side, families across the top, and totals at the foot.
+import fields
+import extra/data_table { Column }
+import ./badge { Badge }
+import ./line_row { LineRow }
+import ./party
+import ./sheet { Family }
+
+// The table only needs to know which rows there are, since `LineRow` draws them.
+data RowKey { id: Int, name: Text }
+pub RowKey is fields.Fields
+
+// The name, the amount and the payer come before the families.
+const leading_columns = 3
+
+fn columns_for(families: [Family]) -> List<Column> {
+  var columns: List<Column> = [
+    data_table.column("name", "Receipt", sortable: false, width: 256),
+    data_table.column("amount", "Amount", width: 116, numeric: true, has_data: false),
+    data_table.column("payer", "Paid by", width: 128, has_data: false),
+  ]
+  for family in families {
+    columns.push(
+      data_table.column(
+        "family{family.id}",
+        family.name,
+        width: 124,
+        numeric: true,
+        has_data: false,
+      )
+    )
+  }
+
+  columns.push(data_table.actions_column("Actions", width: 48))
+  columns
+}
+
+pub view Grid() {
+  live keys = party.books.lines.map(line => RowKey { id: line.id, name: line.name })
+  live columns = columns_for(party.families)
+  live table = data_table.table(@keys, row => "{row.id}", @columns, is_paged: false)
+
+  <data_table.Table
+    table={@table}
+    label="Receipts and shares"
+    empty="No receipts yet. Add the first one below."
+    class="pin-first sheet-grid"
+  >
+    view header(index, column) {
+      if party.families.get(index - leading_columns) is some(family) {
+        <FamilyHeading family={family} column={index - leading_columns}/>
+      } else {
+        <data_table.Header table={@table} index={index} column={column}/>
+      }
+    }
+    view body() {
+      for line in party.books.lines { <LineRow line={line}/> }
+      <Totals/>
+    }
+  </data_table.Table>
+}
+
+view FamilyHeading(family: Family, column: Int) {
+  <th scope="col" class="family-heading" data-color={badge.color_of(column)}>
+    <div>
+      <Badge name={family.name} column={column}/>
+      <span><b>{family.name}</b> <small>{family.children.with_noun("kid", "kids")}</small></span>
+    </div>
+  </th>
+}
+
+view Totals() {
+  <tr class="totals">
+    <td>"Share of the party"</td>
+    <td class="numeric" data-label="In all">{party.currency.format(party.books.total())}</td>
+    <td class="filler"></td>
+    for column, family in party.families {
+      <td class="numeric" data-label={family.name}>
+        {party.currency.format(party.books.cost_to(column))}
+      </td>
+    }
+    <td class="filler"></td>
+  </tr>
+}

@@ -1,0 +1,33 @@
+import test_tabs { css, open_tab }
+import ./helpers { shares, totals }
+
+with test_tabs
+
+// These figures were worked out by hand.
+test "the example shows every family's share of every line" {
+  tab = open_tab("/")
+  expect tab.texts(css(".family-heading b")) == ["Okafor", "Lindqvist", "Park", "Rivera"]
+  expect shares(tab) == [
+    "$60.00 $30.00 $90.00 $60.00",
+    "$35.00 $60.00 $35.00 $20.00",
+    "$21.34 $0.00 $21.33 $21.33",
+    "$15.86 $5.29 $15.87 $10.58",
+    "$8.00 $8.00 $8.00 $7.99",
+    "−$1.51 −$1.50 −$1.50 −$1.49",
+    "$2.39 $1.32 $2.38 $1.86",
+  ]
+  expect totals(tab) == ["$535.54", "$141.08", "$103.11", "$171.08", "$120.27"]
+}
+
+test "each line says how it's split" {
+  tab = open_tab("/")
+  expect tab.texts(css(".line-name small")) == [
+    "Split by children",
+    "As typed, and the rest equally",
+    "As typed, and the rest equally",
+    "As typed, and the rest by children",
+    "Split equally",
+    "Refund on Balloons",
+    "Delivery of Party bags and Balloons",
+  ]
+}

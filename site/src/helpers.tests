@@ -1,0 +1,14 @@
+// Steps and questions that several page tests share.
+import test_tabs { BrowserTab, css }
+
+// Every share in the grid, a row at a time.
+pub fn shares(tab: BrowserTab) -> List<Text> {
+  var rows = List<Text>()
+  for row in tab.texts(css(".resolved")).chunks(tab.count(css(".family-heading"))) {
+    rows.push(row.join(" "))
+  }
+
+  rows
+}
+
+pub fn totals(tab: BrowserTab) -> List<Text> { tab.texts(css(".totals .numeric")) }

@@ -1,0 +1,45 @@
+// Says in words what each line is, and what's wrong with one that can't be counted.
+import ./lines { Line, Problem }
+import ./money { Currency }
+import ./sheet { Id, Sheet }
+
+// The small print under a line's name.
+pub fn caption(line: Line, sheet: Sheet) -> Text {
+  match line.source {
+    :receipt(:purchase(split)) => {
+      usual = if split.basis is :equal { "equally" } else { "by children" }
+      if split.cells.is_empty() { return "Split {usual}" }
+      if sheet.families.all(family => split.cells.has(family.id)) { return "Split as typed" }
+      "As typed, and the rest {usual}"
+    }
+    :receipt(:delivery(brought)) => "Delivery of {receipt_names(brought, sheet)}"
+    :refund(of) => "Refund on {receipt_names([of], sheet)}"
+  }
+}
+
+fn receipt_names(ids: [Id], sheet: Sheet) -> Text {
+  join_names(sheet.receipts.filter(receipt => ids.has(receipt.id)).map(receipt => receipt.name))
+}
+
+pub fn join_names(names: [Text]) -> Text {
+  match names {
+    [] => "nothing"
+    [only] => only
+    else => "{names[..names.size - 1].join(", ")} and {names[names.size - 1]}"
+  }
+}
+
+pub fn advice(problem: Problem, currency: Currency) -> Text {
+  match problem {
+    :mismatch(:over(cents)) => "The sums and percentages come to {gap(cents, currency)} more than the receipt. Lower one of them."
+    :mismatch(:short(cents)) => "Nobody is paying for {gap(cents, currency)} of this. Raise a cell, or give a family a head count so that it takes the rest."
+    :no_payer => "Choose a family for “Paid by”."
+    :nothing_delivered => "Choose what this delivery brought, from the row's menu."
+    :waiting => "It follows a receipt that isn't counted yet. Mend that one first."
+    :refund_too_large(left) => "Only {currency.format(left)} of the receipt is left to refund."
+  }
+}
+
+fn gap(cents: Int, currency: Currency) -> Text {
+  if cents == 0 { "a fraction of a cent" } else { currency.format(cents) }
+}
