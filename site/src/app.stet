@@ -1,4 +1,5 @@
 // A cost sheet for a party that several families pay for.
+import ./balances_panel { BalancesPanel }
 import ./grid { Grid }
 import ./masthead { Bunting, Masthead }
 
@@ -8,6 +9,7 @@ view Page() {
     <main>
       <Masthead/>
       <section class="panel" aria-label="Receipts"><Grid/></section>
+      <BalancesPanel/>
     </main>
   </div>
 }

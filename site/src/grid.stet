@@ -70,15 +70,32 @@ view FamilyHeading(family: Family, column: Int) {
 }
 
 view Totals() {
-  <tr class="totals">
-    <td>"Share of the party"</td>
-    <td class="numeric" data-label="In all">{party.currency.format(party.books.total())}</td>
-    <td class="filler"></td>
-    for column, family in party.families {
-      <td class="numeric" data-label={family.name}>
-        {party.currency.format(party.books.cost_to(column))}
-      </td>
+  books = party.books
+
+  <TotalRow label="Share of the party" in_all={books.total()}>
+    view cell(column) { {party.currency.format(books.cost_to(column))} }
+  </TotalRow>
+  <TotalRow label="Paid to shops, less refunds" in_all={books.total()}>
+    view cell(column) { {party.currency.format(books.paid_by(column))} }
+  </TotalRow>
+  <TotalRow label="Balance" in_all={none}>
+    view cell(column) {
+      balance = books.balances.get(column) else return
+      <span class.success={balance > 0} class.danger={balance < 0}>
+        {party.currency.format_signed(balance)}
+      </span>
     }
-    <td class="filler"></td>
+  </TotalRow>
+}
+
+view TotalRow(label: Str, in_all: Int?, cell: view(Int)) {
+  <tr class="totals">
+    <td>{label}</td>
+    <td class="numeric">
+      if in_all is some(cents) { {party.currency.format(cents)} }
+    </td>
+    <td></td>
+    for column in 0..party.families.size { <td class="numeric">cell(column)</td> }
+    <td></td>
   </tr>
 }

@@ -16,7 +16,11 @@ test "the example shows every family's share of every line" {
     "−$1.51 −$1.50 −$1.50 −$1.49",
     "$2.39 $1.32 $2.38 $1.86",
   ]
-  expect totals(tab) == ["$535.54", "$141.08", "$103.11", "$171.08", "$120.27"]
+  expect totals(tab) == [
+    "Share of the party $535.54 $141.08 $103.11 $171.08 $120.27",
+    "Paid to shops, less refunds $535.54 $240.00 $150.00 $81.54 $64.00",
+    "Balance +$98.92 +$46.89 −$89.54 −$56.27",
+  ]
 }
 
 test "each line says how it's split" {

@@ -11,4 +11,6 @@ pub fn shares(tab: BrowserTab) -> List<Text> {
   rows
 }
 
-pub fn totals(tab: BrowserTab) -> List<Text> { tab.texts(css(".totals .numeric")) }
+pub fn totals(tab: BrowserTab) -> List<Text> { tab.texts(css(".totals")) }
+
+pub fn standings(tab: BrowserTab) -> List<Text> { tab.texts(css(".standing .words")) }

@@ -24,4 +24,5 @@
 .refund .resolved { color: var(--success) }
 .sheet-grid .resolved.nothing { color: var(--muted-foreground); font-weight: 400 }
 
-.sheet-grid .totals td { background: var(--muted); padding-block: 0.7rem; font-weight: 700 }
+.sheet-grid .totals td { background: var(--muted); padding-block: 0.45rem; height: auto }
+.sheet-grid .totals:last-child td { font-weight: 700 }

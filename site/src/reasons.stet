@@ -1,0 +1,54 @@
+// Explains how one family's share of one line came about.
+import ./cells { Cell }
+import ./lines { Line }
+import ./money { Currency }
+import ./rounding { Exact }
+import ./sheet { Sheet, Split }
+
+pub fn reason(line: Line, column: Size, sheet: Sheet) -> Text {
+  :counted(_, division) = line.outcome else return "Not counted yet"
+  why = match line.source {
+    :receipt(:purchase(split)) => purchase_reason(line, split, column, sheet)
+    :receipt(:delivery(_)) =>
+      "Has {stake(division.exact, column, sheet.currency)} of goods delivered"
+    :refund(_) => "Had {stake(division.exact, column, sheet.currency)} left in the receipt"
+  }
+
+  if division.has_spare_cent(column) { "{why}, plus a spare cent" } else { why }
+}
+
+// A delivery or a refund is divided in proportion, so each part is its amount times a family's
+// stake.
+fn stake(exact: Exact, column: Size, currency: Currency) -> Text {
+  own = exact.parts[column] / exact.amount
+  "{if own == 0 { "none" } else { currency.format(own) }} of the {currency.format(exact.unit)}"
+}
+
+fn purchase_reason(line: Line, split: Split, column: Size, sheet: Sheet) -> Text {
+  row = sheet.families.map(family => split.cell_for(family))
+  match row[column] {
+    :exempt => "Exempt"
+    :fixed(_) => "A fixed sum"
+    :percent(percent) => "{money.format_percent(percent)} of {sheet.currency.format(line.amount)}"
+    :heads(0) => "No children to count"
+    :heads(count) => {
+      all_heads = row.sum(cell => cell.head_count())
+      heads = if split.basis is :children {
+        all_heads.with_noun("kid", "kids")
+      } else {
+        all_heads.with_noun("share", "shares")
+      }
+
+      "{count} of {heads} {if split.basis is :children { "sharing" } else { "in" }} {pot(line, row, sheet.currency)}"
+    }
+  }
+}
+
+// What the head counts have to divide.
+fn pot(line: Line, row: [Cell], currency: Currency) -> Text {
+  rest = cells.rest(line.amount, row)
+  cents = rest / money.hundred_percent
+  if cents == line.amount { return currency.format(cents) }
+  if rest % money.hundred_percent == 0 { return "the {currency.format(cents)} left" }
+  "just over {currency.format(cents)} left"
+}

@@ -1,0 +1,56 @@
+// A family's statement lists everything that makes up its balance.
+import ./ledger { Ledger }
+import ./money { Currency }
+import ./reasons
+import ./sheet { Sheet }
+
+// `cents` is what the item does to the family's balance.
+pub data Item { name: Text, note: Text, cents: Int }
+
+pub data Section { title: Text, items: List<Item> }
+
+pub fn Section.total(self) -> Int { @items.sum(item => item.cents) }
+
+// The sections that have anything in them.
+pub fn statement(column: Size, books: Ledger, sheet: Sheet) -> List<Section> {
+  sections = [
+    Section { title: "Paid to shops", items: payments(column, books) },
+    Section { title: "Share of the party", items: shares(column, books, sheet) },
+    Section { title: "Repayments", items: repayments(column, books) },
+  ]
+  sections.filter(section => not section.items.is_empty())
+}
+
+fn payments(column: Size, books: Ledger) -> List<Item> {
+  books.lines.filter(line => line.paid_by(column) != 0).map(line => Item {
+    name: line.name,
+    note: if line.is_refund() { "Was handed this refund" } else { "" },
+    cents: line.paid_by(column),
+  })
+}
+
+fn shares(column: Size, books: Ledger, sheet: Sheet) -> List<Item> {
+  books.lines.map(line => Item {
+    name: if line.is_refund() { "{line.name} (refund)" } else { line.name },
+    note: reasons.reason(line, column, sheet),
+    cents: -line.cost_to(column),
+  })
+}
+
+fn repayments(column: Size, books: Ledger) -> List<Item> {
+  books.repaid.filter(transfer => transfer.effect(column) != 0).map(transfer => Item {
+    name: if transfer.from == column {
+      "Paid {books.families[transfer.to].name}"
+    } else {
+      "Received from {books.families[transfer.from].name}"
+    },
+    note: "",
+    cents: transfer.effect(column),
+  })
+}
+
+// Says where a family stands, as in "owes $12.00".
+pub fn standing(balance: Int, currency: Currency) -> Text {
+  if balance == 0 { return "is all square" }
+  "{if balance > 0 { "gets back" } else { "owes" }} {currency.format(balance.abs())}"
+}
