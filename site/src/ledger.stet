@@ -55,6 +55,15 @@ pub fn Ledger.cost_to(self, column: Int) -> Int { @lines.sum(line => line.cost_t
 
 pub fn Ledger.left_out_count(self) -> Int { @lines.count(line => line.problem() is not none) }
 
+// The plan, in the form that a sheet records.
+pub fn Ledger.repayments_due(self) -> List<Repayment> {
+  @plan.map(transfer => Repayment {
+    from: @families[transfer.from].id,
+    to: @families[transfer.to].id,
+    amount: transfer.amount,
+  })
+}
+
 fn as_transfers(repayments: [Repayment], families: [Family]) -> List<Transfer> {
   claim every transfer in result {
     transfer.from < families.size and transfer.to < families.size

@@ -60,6 +60,7 @@ pub const party = Sheet {
       kind: :delivery([8, 9]),
     },
   ],
+  next_id: 12,
 }
 
 fn purchase(basis: Basis, typed: [(Id, Cell)] = []) -> Kind {

@@ -2,6 +2,10 @@
 import ./cells { Cell, Heads }
 import ./money { Currency, Owed, Price }
 
+// These keep the page quick, and a delivery's exact fractions within an Int.
+pub const max_families = 40
+pub const max_lines = 500
+
 // Families, receipts and refunds all draw their ids from the sheet's one counter.
 pub type Id = Int
 
@@ -42,7 +46,22 @@ pub data Sheet {
   repaid: List<Repayment> = [],
   // The repayments that were still to make when the last one was marked as paid.
   agreed: List<Repayment> = [],
+  next_id: Id = 1,
 }
+
+pub fn Sheet.family(self, id: Id) -> read Family? {
+  @families.first_where(family => family.id == id)
+}
+
+pub fn Sheet.receipt(self, id: Id) -> read Receipt? {
+  @receipts.first_where(receipt => receipt.id == id)
+}
+
+pub fn Sheet.purchases(self) -> List<Receipt> {
+  @receipts.filter(receipt => receipt.kind is :purchase(_))
+}
+
+pub fn Sheet.line_count(self) -> Int { @receipts.sum(receipt => 1 + receipt.refunds.size) }
 
 // The column that a family has, counting from 0.
 pub fn column_of(families: [Family], id: Id) -> Size? {

@@ -1,0 +1,136 @@
+import ./ledger { Ledger }
+import ./sample
+import ./statements
+
+// The example's ids: its families are 1 to 4, the bags 8, the balloons 9 and their delivery 11.
+fn after(changes: [Change]) -> Sheet {
+  var sheet = sample.party
+  for change in changes { sheet = apply(sheet, change) }
+  sheet
+}
+
+expect after([:add_family(" park ", 1)]) fails Refusal.name_taken
+expect after([:rename_family(3, "PARK")]).families[2].name == "PARK"
+expect after([:edit_line(10, :name("  "))]) fails Refusal.no_name
+expect after([:remove_line(8), :set_cell(8, 1, none)]) fails Refusal.gone
+
+test "a family can't be removed while it has paid, been refunded or repaid" {
+  expect after([:remove_family(4)]) fails Refusal.family_has_paid
+  expect after([
+    :remove_line(7), :edit_line(10, :payer(4)), :remove_family(4),
+  ]) fails Refusal.family_has_paid
+  debt = Repayment { from: 4, to: 1, amount: 100 }
+  expect after([
+    :remove_line(7),
+    :mark_paid(debt, [debt]),
+    :remove_family(4),
+  ]) fails Refusal.family_has_paid
+  expect after([:remove_line(7), :remove_family(4)]).families.size == 3
+}
+
+test "a removed receipt takes its refunds, and leaves its delivery" {
+  sheet = after([:remove_line(9)])
+  expect sheet.line_count() == 5 and sheet.receipt(11)?.kind == some(:delivery([8]))
+}
+
+test "a delivery moves below a later purchase that it brought" {
+  hats = Change.add_purchase("Hats", 500, 1, :equal)
+  expect after([hats, hats, :set_brought(11, [12, 5])]).receipts.map(receipt => receipt.id)
+    == [5, 6, 7, 8, 9, 12, 11, 13]
+  expect after([hats, :set_brought(11, [5])]).receipts.map(receipt => receipt.id)
+    == [5, 6, 7, 8, 9, 11, 12]
+}
+
+test "a full sheet of the largest receipts can be delivered and settled, and takes no more" {
+  var sheet = Sheet {}
+  for number in 0..max_families { sheet = apply(sheet, :add_family("Family {number}", 99)) }
+  for _ in 1..max_lines {
+    sheet = apply(sheet, :add_purchase("Pony", money.max_cents, 1, :children))
+  }
+
+  sheet = apply(
+    sheet,
+    :add_delivery("Ship", money.max_cents, 2, sheet.receipts.map(receipt => receipt.id)),
+  )
+  expect Ledger(sheet).total() == max_lines * money.max_cents
+    and Ledger(sheet).plan.size == max_families - 1
+  expect apply(sheet, :add_family("One more", 1)) fails Refusal.too_many_families
+  expect apply(sheet, :add_refund("One more", 1, 1, 41)) fails Refusal.too_many_lines
+}
+
+// Few ids and modest prices make the steps meet, and make most rows add up.
+type Pick = Int where 0 <= it <= 7
+type SmallPrice = Int where 1 <= it <= 20_000
+
+type Step =
+  | family(Heads)
+  | purchase(SmallPrice, Pick, Basis)
+  | delivery(SmallPrice, Pick, List<Pick>)
+  | refund(SmallPrice, Pick, Pick)
+  | cell(Pick, Pick, Cell?)
+  | bring(Pick, List<Pick>)
+  | drop_line(Pick)
+  | drop_family(Pick)
+  | pay(Pick)
+
+fn change_for(step: Step, sheet: Sheet) -> Change? {
+  if sheet.families.is_empty() or sheet.receipts.is_empty() { return none }
+  family = List.filled_by(8, pick => sheet.families[pick % sheet.families.size].id)
+  receipt = List.filled_by(8, pick => sheet.receipts[pick % sheet.receipts.size].id)
+  plan = Ledger(sheet).repayments_due()
+  match step {
+    :family(children) => :add_family("Family {sheet.next_id}", children)
+    :purchase(amount, payer, basis) => :add_purchase("Hats", amount, family[payer], basis)
+    :delivery(amount, payer, picks) =>
+      :add_delivery("Van", amount, family[payer], picks.map(pick => receipt[pick]))
+    :refund(amount, payer, of) => :add_refund("Return", amount, family[payer], receipt[of])
+    :cell(row, column, cell) => :set_cell(receipt[row], family[column], cell)
+    :bring(row, picks) => :set_brought(receipt[row], picks.map(pick => receipt[pick]))
+    :drop_line(row) => :remove_line(receipt[row])
+    :drop_family(column) => :remove_family(family[column])
+    :pay(pick) => :mark_paid(try plan.get(pick), plan)
+  }
+}
+
+fn edited(steps: [Step]) -> Sheet {
+  var sheet = sample.party
+  for step in steps {
+    change = change_for(step, sheet) else continue
+    sheet = apply(sheet, change) catch _ { continue }
+  }
+
+  sheet
+}
+
+test "marking the repayments in any order never alters the rest, and ends at zero" (
+  steps: List<Step>,
+  pick: Pick,
+) {
+  var sheet = edited(steps), plan = Ledger(sheet).repayments_due()
+  while not plan.is_empty() {
+    at = pick % plan.size
+    sheet = apply(sheet, :mark_paid(plan[at], plan))
+    plan.remove(at)
+    expect Ledger(sheet).repayments_due() == plan
+  }
+
+  expect Ledger(sheet).balances.all(balance => balance == 0)
+}
+
+test "every statement adds up to its family's balance" (steps: List<Step>) {
+  sheet = edited(steps)
+  books = Ledger(sheet)
+  for column, balance in books.balances {
+    expect statements.statement(column, books, sheet).sum(section => section.total()) == balance
+  }
+}
+
+test "a delivery only lists purchases that are above it" (steps: List<Step>) {
+  var above = List<Id>()
+  for receipt in edited(steps).receipts {
+    match receipt.kind {
+      :purchase(_) => above.push(receipt.id)
+      :delivery(brought) => expect brought.all(id => above.has(id))
+    }
+  }
+}
