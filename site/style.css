@@ -63,3 +63,21 @@ h2 { font: 700 1.35rem var(--font-heading) }
   box-shadow: 0 0 0 2px #c8793a40;
   vertical-align: 0.1em;
 }
+
+/* A field that reads as plain text until it's pointed at. */
+.inline-field {
+  width: 100%;
+  min-width: 0;
+  height: auto;
+  min-height: 0;
+  padding: 0.1rem 0.35rem;
+  border: 1px solid transparent;
+  border-radius: 6px;
+  background-color: transparent;
+  box-shadow: none;
+  font: inherit;
+  text-align: inherit;
+  text-overflow: ellipsis;
+}
+.inline-field:hover { border-color: var(--input) }
+.inline-field:focus { background-color: var(--card) }

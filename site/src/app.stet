@@ -1,15 +1,20 @@
 // A cost sheet for a party that several families pay for.
+import widgets/toasts
+import widgets/tooltips
+import ./party
 import ./balances_panel { BalancesPanel }
 import ./grid { Grid }
 import ./masthead { Bunting, Masthead }
 
 view Page() {
-  <div>
+  <div on.keydown={if not event.in_text_field { party.hear_undo_keys(event) }}>
     <Bunting/>
     <main>
       <Masthead/>
       <section class="panel" aria-label="Receipts"><Grid/></section>
       <BalancesPanel/>
     </main>
+    <toasts.ToastList/>
+    <tooltips.Tooltips/>
   </div>
 }

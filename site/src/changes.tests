@@ -1,3 +1,4 @@
+import json
 import ./ledger { Ledger }
 import ./sample
 import ./statements
@@ -133,4 +134,9 @@ test "a delivery only lists purchases that are above it" (steps: List<Step>) {
       :delivery(brought) => expect brought.all(id => above.has(id))
     }
   }
+}
+
+test "an edited sheet reads back as it was saved" (steps: List<Step>) {
+  saved = edited(steps)
+  expect sheet.read(json.encode(saved)) == saved
 }

@@ -14,3 +14,13 @@ pub fn shares(tab: BrowserTab) -> List<Text> {
 pub fn totals(tab: BrowserTab) -> List<Text> { tab.texts(css(".totals")) }
 
 pub fn standings(tab: BrowserTab) -> List<Text> { tab.texts(css(".standing .words")) }
+
+// Types in one of the grid's fields, and presses Enter.
+pub fn enter(tab: BrowserTab, field: Str, text: Str) {
+  tab.type(field, text)
+  tab.press("enter")
+}
+
+pub fn problems(tab: BrowserTab) -> List<Text> { tab.texts(css(".problem")) }
+
+pub fn notices(tab: BrowserTab) -> Text { tab.texts(css(".toast")).join(" ") }

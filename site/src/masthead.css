@@ -39,4 +39,9 @@ h1 {
   text-transform: uppercase;
 }
 
-.title { font: 700 clamp(1.6rem, 4vw, 2.3rem) / 1.2 var(--font-heading) }
+.heading .party-title {
+  margin-inline-start: -0.35rem;
+  font: 700 clamp(1.6rem, 4vw, 2.3rem) / 1.2 var(--font-heading);
+}
+
+.tools { --gap: 0.25rem }

@@ -1,5 +1,7 @@
-// The top of the page: bunting, the party's name and what it cost.
+// The top of the page: bunting, the party's name and the tools for the whole sheet.
+import icons { Icon }
 import ./badge
+import ./inline_field { InlineField }
 import ./party
 
 const flag_count = 48
@@ -14,7 +16,35 @@ pub view Masthead() {
   <header>
     <div class="heading">
       <h1>"Shared party cost sheet"</h1>
-      <p class="title">{party.current.title}</p>
+      <InlineField
+        id="title"
+        class="party-title"
+        aria-label="Party name"
+        placeholder="Name your party"
+        text={party.current.title}
+        objection={inline_field.accept_anything}
+        on.commit={party.apply(:set_title(value))}
+      />
+    </div>
+    <div class="row tools">
+      <button
+        class="ghost icon"
+        aria-label="Undo"
+        data-tip="Undo"
+        disabled={not party.can_undo}
+        on.click={party.undo()}
+      >
+        <Icon name={icons.undo_2}/>
+      </button>
+      <button
+        class="ghost icon"
+        aria-label="Redo"
+        data-tip="Redo"
+        disabled={not party.can_redo}
+        on.click={party.redo()}
+      >
+        <Icon name={icons.redo_2}/>
+      </button>
     </div>
   </header>
 }

@@ -9,7 +9,9 @@ pub type Price = Int where 1 <= it <= max_cents
 pub type Percent = Int where 0 <= it <= hundred_percent
 
 // A family can owe for many receipts at once, so this goes far beyond the largest price.
-pub type Owed = Int where 1 <= it <= max_cents * 1_000_000
+pub const max_owed = max_cents * 1_000_000
+
+pub type Owed = Int where 1 <= it <= max_owed
 
 // Each of these has a hundred cents, or the like, to the unit.
 pub table Currency | symbol: Str | label: Str {

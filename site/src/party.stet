@@ -1,8 +1,57 @@
-// The sheet that's open, and what follows from it.
+// The sheet that's open, and what follows from it. It's saved in the browser at each change.
+import storage
+import extra/undo { History }
+import widgets/shortcuts
+import widgets/toasts
+import ./changes { Change }
 import ./ledger { Ledger }
 import ./sample
+import ./sheet { Sheet }
 
-pub live current = sample.party
+var history = History<Sheet>.new(max_steps: 200)
+
+// Undo would erase another tab's work, so a change there forgets this tab's steps.
+live saved = storage.slot(
+  "party-sheet",
+  sample.party,
+  from_text: sheet.read,
+  on.outside_change: @history.clear(),
+)
+
+pub live current = @saved.value
 pub live books = Ledger(@current)
 pub live families = @current.families
 pub live currency = @current.currency
+pub live can_undo = @history.can_undo()
+pub live can_redo = @history.can_redo()
+
+// Makes a change as one step for Undo. If it's refused, this says why and returns false.
+pub fn apply(change: Change) -> ignorable Bool {
+  before = @saved.change(it => replace(edit it, changes.apply(it, change))) catch refusal {
+    toasts.show(refusal.advice(), duration: 8s)
+    return false
+  }
+
+  if before != @current { @history.record(before) }
+  true
+}
+
+pub fn undo() {
+  var restored = copy @current
+  if @history.undo(edit restored) { @saved.set(restored) }
+}
+
+pub fn redo() {
+  var restored = copy @current
+  if @history.redo(edit restored) { @saved.set(restored) }
+}
+
+pub fn hear_undo_keys(key: KeyEvent) {
+  match shortcuts.keys_of(key) else return {
+    "mod+z" => undo()
+    "mod+shift+z" | "mod+y" => redo()
+    else => return
+  }
+
+  key.prevent_default()
+}

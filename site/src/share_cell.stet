@@ -1,17 +1,61 @@
 // Where a line meets a family: what was typed there, and the share that it comes to.
 import ./badge
 import ./cell_text
+import ./cursor { Spot }
+import ./inline_field { InlineField }
 import ./lines { Line }
+import ./money { Currency }
 import ./party
-import ./sheet { Family }
+import ./sheet { Family, Split }
+import ./wording
 
 pub view ShareCell(line: Line, family: Family, column: Int) {
   <td class="numeric share" data-label={family.name} data-color={badge.color_of(column)}>
     if line.source is :receipt(:purchase(split)) {
-      <small>{cell_text.write(split.cell_for(family), party.currency)}</small>
+      <label class="cell" data-kind={kind_of(split, family)}>
+        <CellField line={line} split={split} family={family}/>
+        <Share line={line} column={column}/>
+      </label>
+    } else {
+      <Share line={line} column={column}/>
     }
-    <Share line={line} column={column}/>
   </td>
+}
+
+fn kind_of(split: Split, family: Family) -> Literal {
+  match split.cells.get(family.id) {
+    none => "empty"
+    some(:exempt) => "exempt"
+    some(_) => "typed"
+  }
+}
+
+view CellField(line: Line, split: Split, family: Family) {
+  live spot = Spot { purchase: line.id, family: family.id }
+  live text = split.cells.get(family.id).map(cell => cell_text.write(cell, party.currency)) else ""
+  live currency = party.currency
+
+  fn enter(typed: Str) {
+    cell = cell_text.read(typed) catch _ { panic("the field has checked its text") }
+    party.apply(:set_cell(line.id, family.id, cell))
+  }
+
+  <InlineField
+    id={@spot.field_id()}
+    aria-label="{family.name}'s part of {line.name}"
+    placeholder={wording.empty_cell(split.basis, family)}
+    spellcheck="false"
+    autocapitalize="none"
+    text={@text}
+    objection={objection_to(_, @currency)}
+    on.commit={enter(value)}
+    on.move={cursor.move_from(@spot, value)}
+  />
+}
+
+fn objection_to(typed: Str, currency: Currency) -> Text? {
+  _ = cell_text.read(typed) catch mistake { return mistake.advice(currency) }
+  none
 }
 
 view Share(line: Line, column: Int) {

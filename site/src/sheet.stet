@@ -1,4 +1,5 @@
 // What people type in. Everything else on the page is worked out from this.
+import json { Json }
 import ./cells { Cell, Heads }
 import ./money { Currency, Owed, Price }
 
@@ -49,6 +50,8 @@ pub data Sheet {
   next_id: Id = 1,
 }
 
+pub Sheet is Json
+
 pub fn Sheet.family(self, id: Id) -> read Family? {
   @families.first_where(family => family.id == id)
 }
@@ -69,4 +72,26 @@ pub fn column_of(families: [Family], id: Id) -> Size? {
   claim (result is none) == every family in families { family.id != id }
 
   families.find_where(family => family.id == id)
+}
+
+// Reads a sheet that was saved or shared. That may have been written by hand, so this returns none
+// unless it keeps to what the page's own edits do.
+pub fn read(text: Str) -> Sheet? {
+  sheet = try json.try_decode<Sheet>(text)
+  if sheet.is_sound() { sheet } else { none }
+}
+
+pub fn Sheet.is_sound(self) -> Bool {
+  ids = @families.map(family => family.id)
+    + @receipts.flat_map(receipt => receipt.refunds.map(refund => refund.id) + [receipt.id])
+
+  @families.size <= max_families
+    and @line_count() <= max_lines
+    and Set.of(ids).size == ids.size
+    and ids.all(id => 0 < id < @next_id)
+    and 0 < @next_id < Int.max_value() / 2
+    and @repaid.all(
+      repayment => @family(repayment.from) is not none and @family(repayment.to) is not none
+    )
+    and @repaid.sum(repayment => i128(repayment.amount)) <= money.max_owed / 2
 }

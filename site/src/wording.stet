@@ -1,7 +1,7 @@
 // Says in words what each line is, and what's wrong with one that can't be counted.
 import ./lines { Line, Problem }
 import ./money { Currency }
-import ./sheet { Id, Sheet }
+import ./sheet { Basis, Family, Id, Sheet }
 
 // The small print under a line's name.
 pub fn caption(line: Line, sheet: Sheet) -> Text {
@@ -42,4 +42,9 @@ pub fn advice(problem: Problem, currency: Currency) -> Text {
 
 fn gap(cents: Int, currency: Currency) -> Text {
   if cents == 0 { "a fraction of a cent" } else { currency.format(cents) }
+}
+
+// What an empty cell counts as.
+pub fn empty_cell(basis: Basis, family: Family) -> Text {
+  if basis is :equal { "1 share" } else { family.children.with_noun("kid", "kids") }
 }

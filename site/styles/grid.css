@@ -26,3 +26,39 @@
 
 .sheet-grid .totals td { background: var(--muted); padding-block: 0.45rem; height: auto }
 .sheet-grid .totals:last-child td { font-weight: 700 }
+
+.sheet-grid td.share { padding: 3px }
+.share > .resolved { padding-inline: 0.5rem }
+
+.cell {
+  display: grid;
+  gap: 0;
+  padding: 0.2rem 0.5rem;
+  border-radius: 8px;
+  cursor: cell;
+  transition: background-color 0.15s;
+}
+.cell:hover { box-shadow: inset 0 0 0 1px var(--family) }
+.cell:focus-within { box-shadow: inset 0 0 0 2px var(--family-ink) }
+.cell:has([aria-invalid="true"]) { box-shadow: inset 0 0 0 2px var(--destructive) }
+.cell[data-kind="typed"] { background: var(--family-wash) }
+.cell[data-kind="exempt"] {
+  background: repeating-linear-gradient(-45deg, var(--family-wash) 0 5px, transparent 5px 10px);
+}
+
+.cell .inline-field {
+  padding: 0;
+  border: 0;
+  outline: 0;
+  background: none;
+  box-shadow: none;
+  color: var(--family-ink);
+  font-size: 0.85rem;
+  font-weight: 700;
+  cursor: inherit;
+}
+.cell .inline-field::placeholder { font-weight: 400 }
+
+.sheet-grid .problem td { padding-block: 0.4rem; background: var(--destructive-soft); white-space: normal }
+.problem p { position: sticky; left: 1.1rem; max-width: min(60rem, 85vw); color: var(--destructive); font-size: 0.88rem }
+.left-out .line-name > svg { color: var(--destructive) }

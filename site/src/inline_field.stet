@@ -1,0 +1,80 @@
+// A field that reads as plain text, and edits the sheet in place as a spreadsheet's cell does.
+// Enter or leaving it keeps what was typed, and Escape drops it.
+import browser
+import widgets/toasts
+import ./party
+
+// What has been typed and not yet kept. Only one field can be in that state.
+pub data Draft { field_id: Text, text: Text }
+
+pub var draft: Draft? = none
+
+pub fn typed_in(field_id: Str) -> Text? {
+  if @draft is some(draft) and draft.field_id == field_id { draft.text } else { none }
+}
+
+pub fn drop_draft() { @draft = none }
+
+pub fn accept_anything(_text: Str) -> Text? { none }
+
+// `objection` says what's wrong with a text, if anything. `on.move` asks for the row above or
+// below.
+pub view InlineField(
+  id: HtmlName,
+  text: Str,
+  objection: fn(Str) -> Text?,
+  on.commit: Text,
+  on.move: Int,
+  ...input,
+) {
+  live typed = typed_in(id)
+
+  // Returns false if the draft can't be kept.
+  fn commit() -> Bool {
+    entered = copy @typed else return true
+    if objection(entered) is some(advice) {
+      toasts.show("“{entered}” wasn't entered. {advice}", duration: 8s)
+      return false
+    }
+
+    drop_draft()
+    on.commit(entered)
+    true
+  }
+
+  fn hear(key: KeyEvent) {
+    match key.key {
+      "Enter" => if commit() {
+        on.move(if key.shift { -1 } else { 1 })
+      }
+      "ArrowDown" => if commit() { on.move(1) }
+      "ArrowUp" => if commit() { on.move(-1) }
+      "Escape" if @typed is not none => drop_draft()
+      else => {
+        // The browser's own Undo is for a draft, and the sheet's is for what has been kept.
+        if @typed is none { party.hear_undo_keys(key) }
+        return
+      }
+    }
+
+    key.prevent_default()
+  }
+
+  <input
+    id={id}
+    class="inline-field"
+    autocomplete="off"
+    value={@typed else text}
+    aria-invalid={@typed is some(entered) and objection(entered) is not none}
+    on.focus={select_all(id)}
+    on.input={@draft = Draft { field_id: "{id}", text: value }}
+    on.keydown={hear(event)}
+    on.blur={if not commit() { drop_draft() }}
+    ...
+  />
+}
+
+// Typing then replaces the old value.
+fn select_all(id: Str) {
+  if document.get_element_by_id(id)?.as<HTMLInputElement>() is some(field) { field.select() }
+}

@@ -1,0 +1,103 @@
+import test_tabs { css, open_tab }
+import ./helpers { enter, notices, problems, shares, standings, totals }
+
+with test_tabs
+
+const untouched_hall = "$60.00 $30.00 $90.00 $60.00"
+
+test "one row can mix a sum, a percentage, a head count and an exemption" {
+  tab = open_tab("/")
+  enter(tab, "Okafor's part of Trampoline hall", "$25")
+  enter(tab, "Lindqvist's part of Trampoline hall", "12.5%")
+  enter(tab, "Park's part of Trampoline hall", "5")
+  enter(tab, "Rivera's part of Trampoline hall", "x")
+  expect shares(tab)[0] == "$25.00 $30.00 $185.00 $0.00"
+  expect ["Okafor", "Lindqvist", "Park", "Rivera"].map(
+    name => tab.value("{name}'s part of Trampoline hall")
+  ) == ["$25.00", "12.5%", "5 kids", "exempt"]
+  expect standings(tab) == [
+    "Okafor gets back $133.92",
+    "Lindqvist gets back $46.89",
+    "Park owes $184.54",
+    "Rivera gets back $3.73",
+  ]
+}
+
+test "emptying a cell goes back to the row's usual split" {
+  tab = open_tab("/")
+  enter(tab, "Lindqvist's part of Dinosaur cake", "")
+  expect shares(tab)[2] == "$16.00 $16.00 $16.00 $16.00"
+  expect tab.attribute("Lindqvist's part of Dinosaur cake", "placeholder") == "1 share"
+}
+
+test "a row that promises too much is left out of the totals until it's mended" {
+  tab = open_tab("/")
+  enter(tab, "Park's part of Magician", "$75")
+  expect problems(tab) == [
+    "Not counted. The sums and percentages come to $5.00 more than the receipt. Lower one of them.",
+  ]
+  expect shares(tab)[1] == "? ? ? ?"
+  expect totals(tab)[0] == "Share of the party $385.54 $106.08 $43.11 $136.08 $100.27"
+  enter(tab, "Park's part of Magician", "$70")
+  expect problems(tab) == [] and shares(tab)[1] == "$0.00 $60.00 $70.00 $20.00"
+}
+
+test "text that makes no sense stays to be mended after Enter, and goes when the cell is left" {
+  tab = open_tab("/")
+  field = "Park's part of Trampoline hall"
+  enter(tab, field, "lots")
+  expect tab.is_focused(field) and tab.attribute(field, "aria-invalid") == "true"
+  expect notices(tab).contains("“lots” wasn't entered.")
+  tab.press("tab")
+  expect tab.value(field) == "" and shares(tab)[0] == untouched_hall and tab.is_disabled("Undo")
+}
+
+test "leaving a cell keeps what was typed, and Escape drops it" {
+  tab = open_tab("/")
+  tab.type("Park's part of Trampoline hall", "x")
+  tab.press("escape")
+  tab.press("tab")
+  expect shares(tab)[0] == untouched_hall
+  tab.type("Park's part of Trampoline hall", "x")
+  tab.press("tab")
+  expect shares(tab)[0] == "$96.00 $48.00 $0.00 $96.00"
+}
+
+test "Enter and the arrows move within a family's column" {
+  tab = open_tab("/")
+  tab.press_in("Park's part of Magician", "enter")
+  expect tab.is_focused("Park's part of Dinosaur cake")
+  tab.press("up")
+  tab.press("up")
+  tab.press("up")
+  expect tab.is_focused("Park's part of Trampoline hall")
+}
+
+test "an edit can be undone and redone, by the buttons or from inside a cell" {
+  tab = open_tab("/")
+  enter(tab, "Park's part of Trampoline hall", "x")
+  tab.press("ctrl+z")
+  expect shares(tab)[0] == untouched_hall and tab.is_disabled("Undo")
+  tab.click("Redo")
+  expect tab.value("Park's part of Trampoline hall") == "exempt"
+}
+
+test "edits outlast a reload" {
+  tab = open_tab("/")
+  enter(tab, "Party name", " Pirates ")
+  enter(tab, "Park's part of Trampoline hall", "x")
+  tab.reload()
+  expect tab.value("Party name") == "Pirates" and shares(tab)[0] == "$96.00 $48.00 $0.00 $96.00"
+}
+
+test "two tabs that edit at once keep both edits, and neither can undo the other's" {
+  (first, second) = (open_tab("/"), open_tab("/"))
+  first.type("Park's part of Trampoline hall", "x")
+  second.type("Rivera's part of Trampoline hall", "x")
+  first.press("enter")
+  second.press("enter")
+  expect [first, second].all(tab => shares(tab)[0] == "$160.00 $80.00 $0.00 $0.00")
+  expect first.is_disabled("Undo")
+  second.click("Undo")
+  expect shares(first)[0] == "$96.00 $48.00 $0.00 $96.00"
+}
