@@ -9,6 +9,8 @@
   --font-heading: "Iowan Old Style", "Palatino Linotype", Palatino, Georgia, serif;
   --paper: light-dark(#fdf7ee, #171412);
   background: var(--paper);
+  /* This keeps a cell that gets the focus from hiding behind the bar under the grid. */
+  scroll-padding-bottom: 8rem;
 }
 
 body { background: var(--paper) }

@@ -3,6 +3,7 @@ import widgets/toasts
 import widgets/tooltips
 import ./party
 import ./balances_panel { BalancesPanel }
+import ./cell_bar { CellBar }
 import ./grid { Grid }
 import ./masthead { Bunting, Masthead }
 
@@ -11,7 +12,10 @@ view Page() {
     <Bunting/>
     <main>
       <Masthead/>
-      <section class="panel" aria-label="Receipts"><Grid/></section>
+      <section class="panel" aria-label="Receipts">
+        <Grid/>
+        <CellBar/>
+      </section>
       <BalancesPanel/>
     </main>
     <toasts.ToastList/>

@@ -49,6 +49,19 @@ pub fn write(cell: Cell, currency: Currency) -> Text {
   }
 }
 
+// Says how a text will be read, while it's still being typed.
+pub fn preview(typed: Str, currency: Currency) -> Text {
+  cell = read(typed) catch mistake { return mistake.advice(currency) }
+  match cell {
+    none => "Empty, so it takes the row's usual share"
+    some(:fixed(cents)) => "A fixed {currency.format(cents)}"
+    some(:percent(percent)) => "{money.format_percent(percent)} of the whole receipt"
+    some(:heads(count)) =>
+      "{count.with_noun("child", "children")}. For money, type {currency.symbol}{count}"
+    some(:exempt) => "Exempt, so it pays nothing toward this"
+  }
+}
+
 pub fn Mistake.advice(self, currency: Currency) -> Text {
   symbol = currency.symbol
   match self {

@@ -1,10 +1,17 @@
-// Moves among the cells that can be typed in.
+// Which of the cells that can be typed in is the current one.
 import ./party
 import ./sheet { Id }
 
 pub data Spot { purchase: Id, family: Id }
 
 pub fn Spot.field_id(self) -> HtmlName { "cell-{@purchase}-{@family}" }
+
+// It stays when the focus leaves, so that the bar's buttons can be reached by the keyboard.
+pub var current: Spot? = none
+
+pub fn select(spot: Spot) { @current = spot }
+
+pub fn deselect() { @current = none }
 
 // Goes up or down by this many purchases, past any deliveries and refunds.
 pub fn move_from(spot: Spot, rows: Int) {

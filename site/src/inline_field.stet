@@ -74,7 +74,27 @@ pub view InlineField(
   />
 }
 
+fn find_field(id: Str) -> HTMLInputElement? {
+  document.get_element_by_id(id)?.as<HTMLInputElement>()
+}
+
 // Typing then replaces the old value.
 fn select_all(id: Str) {
-  if document.get_element_by_id(id)?.as<HTMLInputElement>() is some(field) { field.select() }
+  if find_field(id) is some(field) { field.select() }
+}
+
+// Focuses a field so that typing replaces its number, and keeps the symbol or the word beside that.
+pub action select_number(id: Text) {
+  restart if running
+
+  await next_draw()
+  field = find_field(id) else return
+  field.focus()
+  text = field.value
+  first = text.bytes.find_where(byte => byte.is_digit()) else return
+  last = text.bytes.find_last_where(byte => byte.is_digit()) else return
+  field.set_selection_range(
+    text.first_bytes(first).utf16_size(),
+    text.first_bytes(last + 1).utf16_size(),
+  )
 }

@@ -1,5 +1,6 @@
 // Where a line meets a family: what was typed there, and the share that it comes to.
 import ./badge
+import ./cell_kinds { kind_of }
 import ./cell_text
 import ./cursor { Spot }
 import ./inline_field { InlineField }
@@ -12,7 +13,13 @@ import ./wording
 pub view ShareCell(line: Line, family: Family, column: Int) {
   <td class="numeric share" data-label={family.name} data-color={badge.color_of(column)}>
     if line.source is :receipt(:purchase(split)) {
-      <label class="cell" data-kind={kind_of(split, family)}>
+      spot = Spot { purchase: line.id, family: family.id }
+      <label
+        class="cell"
+        class.current={cursor.current == spot}
+        data-kind={kind_of(split.cells.get(family.id))}
+        on.focusin={cursor.select(spot)}
+      >
         <CellField line={line} split={split} family={family}/>
         <Share line={line} column={column}/>
       </label>
@@ -20,14 +27,6 @@ pub view ShareCell(line: Line, family: Family, column: Int) {
       <Share line={line} column={column}/>
     }
   </td>
-}
-
-fn kind_of(split: Split, family: Family) -> Literal {
-  match split.cells.get(family.id) {
-    none => "empty"
-    some(:exempt) => "exempt"
-    some(_) => "typed"
-  }
 }
 
 view CellField(line: Line, split: Split, family: Family) {

@@ -3,6 +3,7 @@
   --row-background: var(--card);
   margin: 0;
   padding: 0;
+  border-radius: 16px 16px 0 0;
   font-variant-numeric: tabular-nums;
 }
 
@@ -38,15 +39,15 @@
   cursor: cell;
   transition: background-color 0.15s;
 }
-.cell:hover { box-shadow: inset 0 0 0 1px var(--family) }
+.cell:is(:hover, .current) { box-shadow: inset 0 0 0 1px var(--family) }
 .cell:focus-within { box-shadow: inset 0 0 0 2px var(--family-ink) }
 .cell:has([aria-invalid="true"]) { box-shadow: inset 0 0 0 2px var(--destructive) }
-.cell[data-kind="typed"] { background: var(--family-wash) }
+.cell:not([data-kind="usual"], [data-kind="exempt"]) { background: var(--family-wash) }
 .cell[data-kind="exempt"] {
   background: repeating-linear-gradient(-45deg, var(--family-wash) 0 5px, transparent 5px 10px);
 }
 
-.cell .inline-field {
+.sheet-grid .cell .inline-field {
   padding: 0;
   border: 0;
   outline: 0;

@@ -1,0 +1,45 @@
+import test_tabs { css, open_tab }
+import ./helpers { shares }
+
+with test_tabs
+
+const cell = "Park's part of Magician"
+
+test "the bar explains the current cell, and says how typing will be read" {
+  tab = open_tab("/")
+  tab.click(cell)
+  expect tab.texts(css(".reading")) == ["1 of 2 shares in the $70.00 left"]
+  tab.type(cell, "20")
+  expect tab.texts(css(".reading")) == ["20 children. For money, type $20"]
+  tab.type(cell, "120%")
+  expect tab.texts(css(".reading"))
+    == ["A percentage goes from 0% to 100%, with up to two decimals."]
+}
+
+test "each button gives the cell its kind, starting from the present share" {
+  tab = open_tab("/")
+  tab.click(cell)
+  for (button, text) in [
+    ("Fixed", "$35.00"), ("Percent", "23.33%"), ("Kids", "3 kids"), ("Exempt", "exempt"),
+    ("Usual", ""),
+  ] {
+    tab.click(button)
+    expect tab.value(cell) == text and tab.texts(css("[aria-pressed=true]")) == [button]
+  }
+}
+
+test "after a button, typing replaces just the number" {
+  tab = open_tab("/")
+  tab.type(cell, "half typ")
+  tab.click("Percent")
+  for key in ["1", "0", "enter"] { tab.press(key) }
+  expect tab.value(cell) == "10%" and shares(tab)[1] == "$55.00 $60.00 $15.00 $20.00"
+}
+
+test "closing the bar brings back the legend" {
+  tab = open_tab("/")
+  tab.click(cell)
+  expect not tab.is_visible("In any cell, type")
+  tab.click("Close the cell's bar")
+  expect tab.is_visible("In any cell, type")
+}
