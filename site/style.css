@@ -33,6 +33,17 @@ h2 { font: 700 1.35rem var(--font-heading) }
   box-shadow: 0 1px 2px #5a3a1a0d, 0 8px 24px -12px #5a3a1a26;
 }
 
+.results {
+  display: grid;
+  grid-template-columns: minmax(0, 3fr) minmax(0, 5fr);
+  align-items: start;
+  gap: 1.25rem;
+}
+
+@media (width < 56rem) {
+  .results { grid-template-columns: minmax(0, 1fr) }
+}
+
 /* Each family's color, a wash of it to go behind text, and an ink that can be read on that. */
 [data-color] {
   --family-wash: color-mix(in oklab, var(--family) 17%, var(--card));

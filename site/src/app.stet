@@ -2,6 +2,7 @@
 import widgets/toasts
 import widgets/tooltips
 import ./party
+import ./settle_panel { SettlePanel }
 import ./balances_panel { BalancesPanel }
 import ./cell_bar { CellBar }
 import ./grid { Grid }
@@ -16,7 +17,10 @@ view Page() {
         <Grid/>
         <CellBar/>
       </section>
-      <BalancesPanel/>
+      <div class="results">
+        <SettlePanel/>
+        <BalancesPanel/>
+      </div>
     </main>
     <toasts.ToastList/>
     <tooltips.Tooltips/>

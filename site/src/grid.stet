@@ -78,6 +78,11 @@ view Totals() {
   <TotalRow label="Paid to shops, less refunds" in_all={books.total()}>
     view cell(column) { {party.currency.format(books.paid_by(column))} }
   </TotalRow>
+  if not books.repaid.is_empty() {
+    <TotalRow label="Repaid to other families" in_all={none}>
+      view cell(column) { {party.currency.format(books.repaid_by(column))} }
+    </TotalRow>
+  }
   <TotalRow label="Balance" in_all={none}>
     view cell(column) {
       balance = books.balances.get(column) else return

@@ -24,3 +24,10 @@ pub fn enter(tab: BrowserTab, field: Str, text: Str) {
 pub fn problems(tab: BrowserTab) -> List<Text> { tab.texts(css(".problem")) }
 
 pub fn notices(tab: BrowserTab) -> Text { tab.texts(css(".toast")).join(" ") }
+
+pub fn repayments(tab: BrowserTab) -> List<Text> {
+  List.filled_by(
+    tab.count(css(".settle li")),
+    i => tab.name_of(css(".settle li:nth-child({i + 1}) input")),
+  )
+}

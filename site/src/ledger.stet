@@ -53,6 +53,11 @@ pub fn Ledger.paid_by(self, column: Int) -> Int { @lines.sum(line => line.paid_b
 
 pub fn Ledger.cost_to(self, column: Int) -> Int { @lines.sum(line => line.cost_to(column)) }
 
+// What a family has handed to other families, less what it has had from them.
+pub fn Ledger.repaid_by(self, column: Int) -> Int {
+  @repaid.sum(transfer => transfer.effect(column))
+}
+
 pub fn Ledger.left_out_count(self) -> Int { @lines.count(line => line.problem() is not none) }
 
 // The plan, in the form that a sheet records.

@@ -1,0 +1,90 @@
+// The repayments that settle everything, to tick off as they're made.
+import icons { Icon }
+import ./badge { Badge }
+import ./copying
+import ./party
+import ./sheet { Id, column_of }
+import ./summary { Step }
+
+const confetti_count = 24
+
+pub view SettlePanel() {
+  live steps = summary.checklist(party.books, party.current)
+  live caveat = summary.caveat(party.books)
+
+  <section class="panel settle" aria-labelledby="settle-title">
+    <h2 id="settle-title">"Settle up"</h2>
+    if @caveat is some(warning) { <p class="alert warning">{warning}</p> }
+    <p class="lead" role="status">{lead(party.books.plan.size)}</p>
+    <ul>
+      for i, step in @steps key i { <StepRow step={step}/> }
+    </ul>
+    if party.books.plan.is_empty() and not @steps.is_empty() and @caveat is none { <Confetti/> }
+    if not party.books.lines.is_empty() {
+      <button
+        class="copy"
+        on.click={copying.copy_text(
+          summary.message(party.books, party.current),
+          "Copied. Paste it in the group chat.",
+        )}
+      >
+        <Icon name={icons.message_circle}/>"Copy for the group chat"
+      </button>
+    }
+  </section>
+}
+
+fn lead(due_count: Int) -> Text {
+  if party.books.lines.is_empty() { return "The repayments appear here once there's a receipt." }
+  match due_count {
+    0 => "All square. Every balance is exactly zero."
+    1 => "One repayment brings every balance to zero."
+    else => "{due_count} repayments bring every balance to zero. Tick each one as it's made."
+  }
+}
+
+view StepRow(step: Step) {
+  fn set_paid(is_paid: Bool) {
+    plan = party.books.repayments_due()
+    party.apply(
+      if is_paid { :mark_paid(step.repayment, plan) } else { :unmark_paid(step.repayment) }
+    )
+  }
+
+  <li>
+    <label class.paid={step.is_paid}>
+      <input
+        type="checkbox"
+        aria-label={summary.describe(step.repayment, party.current)}
+        checked={step.is_paid}
+        on.change={set_paid(checked)}
+      />
+      <span class="who">
+        <Named id={step.repayment.from}/>
+        <small>" pays "</small>
+        <Named id={step.repayment.to}/>
+      </span>
+      " "
+      <b class="sum">{party.currency.format(step.repayment.amount)}</b>
+    </label>
+  </li>
+}
+
+view Named(id: Id) {
+  column = column_of(party.families, id) else return
+  name = party.families[column].name
+
+  <span class="named"><Badge name={name} column={column}/><span>{name}</span></span>
+}
+
+view Confetti() {
+  <div class="confetti" aria-hidden="true">
+    for piece in 0..confetti_count {
+      <i
+        data-color={badge.color_of(piece)}
+        style.left="{piece * 100 / confetti_count + 2}%"
+        style.animation-delay="{piece * 7 % 11 * 70}ms"
+      ></i>
+    }
+  </div>
+}

@@ -1,0 +1,70 @@
+import test_tabs { css, open_tab }
+import ./helpers { enter, repayments, standings, totals }
+
+with test_tabs
+
+const plan: List<Text> = [
+  "Park pays Okafor $89.54",
+  "Rivera pays Okafor $9.38",
+  "Rivera pays Lindqvist $46.89",
+]
+
+test "ticking every repayment, in any order, leaves every balance at zero" {
+  tab = open_tab("/")
+  expect tab.texts(css(".settle .named > :last-child, .settle .sum")).join(" ")
+    == "Park Okafor $89.54 Rivera Okafor $9.38 Rivera Lindqvist $46.89"
+  for step in [1, 2, 0] {
+    expect tab.count(css(".confetti")) == 0
+    tab.click(plan[step])
+    expect repayments(tab) == plan and tab.is_checked(plan[step])
+  }
+
+  expect totals(tab)[2..]
+    == ["Repaid to other families −$98.92 −$46.89 $89.54 $56.27", "Balance $0.00 $0.00 $0.00 $0.00"]
+  expect standings(tab).all(words => words.ends_with("is all square"))
+  expect tab.is_visible("All square. Every balance is exactly zero.")
+    and tab.count(css(".confetti")) == 1
+}
+
+test "a repayment is on the statement, and a second click takes it back" {
+  tab = open_tab("/")
+  tab.click(plan[0])
+  expect tab.texts(css(".statement li")).last() == "Received from Park −$89.54"
+  expect tab.texts(css(".verdict")) == ["Okafor gets back $9.38"]
+  tab.click(plan[0])
+  expect repayments(tab) == plan and tab.count(css(".settle .paid")) == 0
+}
+
+test "a family that has already paid is paid back if its share then falls" {
+  tab = open_tab("/")
+  for step in plan { tab.click(step) }
+  enter(tab, "Park's part of Magician", "x")
+  expect repayments(tab) == ["Okafor pays Park $35.00"] + plan
+  expect not tab.is_checked("Okafor pays Park $35.00")
+}
+
+test "the list warns while a row isn't counted, and so does its copy" {
+  tab = open_tab("/")
+  enter(tab, "Park's part of Magician", "90%")
+  warning = "1 row isn't counted yet, so these figures may change."
+  tab.click("Copy for the group chat")
+  expect tab.is_visible(warning) and (tab.copied() else "").ends_with(warning)
+}
+
+test "the message for the group chat has the balances and the repayments" {
+  tab = open_tab("/")
+  tab.click(plan[1])
+  tab.click("Copy for the group chat")
+  expect tab.copied() == """
+    Four friends turn seven: $535.54 in all
+
+    Okafor gets back $89.54 (share $141.08, spent $240.00)
+    Lindqvist gets back $46.89 (share $103.11, spent $150.00)
+    Park owes $89.54 (share $171.08, spent $81.54)
+    Rivera owes $46.89 (share $120.27, spent $64.00)
+
+    • Park pays Okafor $89.54
+    • Rivera pays Okafor $9.38 (done)
+    • Rivera pays Lindqvist $46.89
+    """
+}
