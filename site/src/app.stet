@@ -2,6 +2,7 @@
 import widgets/toasts
 import widgets/tooltips
 import ./party
+import ./receipt_form { ReceiptForm }
 import ./settle_panel { SettlePanel }
 import ./balances_panel { BalancesPanel }
 import ./cell_bar { CellBar }
@@ -16,6 +17,7 @@ view Page() {
       <section class="panel" aria-label="Receipts">
         <Grid/>
         <CellBar/>
+        <ReceiptForm/>
       </section>
       <div class="results">
         <SettlePanel/>

@@ -5,7 +5,6 @@
   gap: 0.4rem 1rem;
   min-height: 3.75rem;
   padding: 0.5rem 1.1rem;
-  border-radius: 0 0 16px 16px;
   background: var(--card);
   font-size: 0.9rem;
 }

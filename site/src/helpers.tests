@@ -1,5 +1,5 @@
 // Steps and questions that several page tests share.
-import test_tabs { BrowserTab, css }
+import test_tabs { BrowserTab, css, role }
 
 // Every share in the grid, a row at a time.
 pub fn shares(tab: BrowserTab) -> List<Text> {
@@ -30,4 +30,16 @@ pub fn repayments(tab: BrowserTab) -> List<Text> {
     tab.count(css(".settle li")),
     i => tab.name_of(css(".settle li:nth-child({i + 1}) input")),
   )
+}
+
+pub fn add_receipt(tab: BrowserTab, name: Str, amount: Str, payer: Str) {
+  tab.type(role(:field, "New receipt"), name)
+  tab.type("Amount", amount)
+  tab.type("Paid by", payer)
+  tab.click("Add receipt")
+}
+
+pub fn pick(tab: BrowserTab, line: Str, item: Str) {
+  tab.click("{line}: More")
+  tab.click(css("[role^=menuitem]", text: item))
 }

@@ -1,6 +1,10 @@
 // One row of the grid, for a purchase, a delivery charge or a refund.
 import icons { Icon }
+import ./family_options { FamilyOptions }
+import ./inline_field { InlineField }
+import ./line_menu { LineMenu }
 import ./lines { Line }
+import ./money
 import ./party
 import ./share_cell { ShareCell }
 import ./wording
@@ -11,19 +15,27 @@ pub view LineRow(line: Line) {
       <div class="line-name">
         <LineIcon line={line}/>
         <div>
-          <b>{line.name}</b>
-          <small>{wording.caption(line, party.current)}</small>
+          <NameField line={line}/>
+          caption = wording.caption(line, party.current)
+          <small title={caption}>{caption}</small>
         </div>
       </div>
     </td>
-    <td class="numeric" data-label="Amount">{party.currency.format(line.amount)}</td>
-    <td data-label="Paid by">
-      {party.families.first_where(family => family.id == line.payer_id)?.name else ""}
+    <td class="numeric line-amount" data-label="Amount"><AmountField line={line}/></td>
+    <td class="line-payer" data-label={payer_label(line)}>
+      <select
+        class="inline-field"
+        aria-label="{line.name}: {payer_label(line)}"
+        value={line.payer_id}
+        on.change={party.apply(:edit_line(line.id, :payer(value)))}
+      >
+        <FamilyOptions/>
+      </select>
     </td>
     for column, family in party.families {
       <ShareCell line={line} family={family} column={column}/>
     }
-    <td class="line-menu"></td>
+    <td class="line-menu"><LineMenu line={line}/></td>
   </tr>
   if line.problem() is some(problem) {
     <tr class="problem">
@@ -32,6 +44,47 @@ pub view LineRow(line: Line) {
       </td>
     </tr>
   }
+}
+
+fn payer_label(line: Line) -> Str {
+  if line.is_refund() { "Refunded to" } else { "Paid by" }
+}
+
+view NameField(line: Line) {
+  <InlineField
+    id="name-{line.id}"
+    aria-label="{line.name}: Name"
+    text={line.name}
+    objection={inline_field.accept_anything}
+    on.commit={party.apply(:edit_line(line.id, :name(value)))}
+    on.move={move_from(line, value, "name")}
+  />
+}
+
+view AmountField(line: Line) {
+  fn enter(typed: Str) {
+    price = money.read_price(typed) else panic("the field has checked its text")
+    party.apply(:edit_line(line.id, :amount(price)))
+  }
+
+  <InlineField
+    id="amount-{line.id}"
+    aria-label="{line.name}: Amount"
+    inputmode="decimal"
+    text={party.currency.format(line.amount)}
+    objection={objection_to_price}
+    on.commit={enter(value)}
+    on.move={move_from(line, value, "amount")}
+  />
+}
+
+fn objection_to_price(typed: Str) -> Text? {
+  if money.read_price(typed) is none { wording.price_advice } else { none }
+}
+
+fn move_from(line: Line, rows: Int, field: Str) {
+  row = party.books.lines.find_where(other => other.id == line.id) else return
+  if party.books.lines.get(row + rows) is some(next) { Window.focus("{field}-{next.id}") }
 }
 
 view LineIcon(line: Line) {

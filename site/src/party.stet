@@ -15,7 +15,7 @@ live saved = storage.slot(
   "party-sheet",
   sample.party,
   from_text: sheet.read,
-  on.outside_change: @history.clear(),
+  on.outside_change: forget_history(),
 )
 
 pub live current = @saved.value
@@ -32,11 +32,35 @@ pub fn apply(change: Change) -> ignorable Bool {
     return false
   }
 
-  if before != @current { @history.record(before) }
+  if before == @current { return true }
+  offer_undo.stop()
+  @history.record(before)
   true
 }
 
+// Makes a change that takes something away, and offers to bring it back.
+pub fn apply_with_notice(change: Change, notice: Str) {
+  if apply(change) { offer_undo(notice) }
+}
+
+// Any later change stops this, since its button would then undo the wrong one.
+action offer_undo(notice: Text) {
+  restart if running
+
+  if await toasts.show_with_button(notice, "Bring it back") { step_back() }
+}
+
+fn forget_history() {
+  offer_undo.stop()
+  @history.clear()
+}
+
 pub fn undo() {
+  offer_undo.stop()
+  step_back()
+}
+
+fn step_back() {
   var restored = copy @current
   if @history.undo(edit restored) { @saved.set(restored) }
 }

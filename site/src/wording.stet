@@ -3,6 +3,8 @@ import ./lines { Line, Problem }
 import ./money { Currency }
 import ./sheet { Basis, Family, Id, Sheet }
 
+pub const price_advice = "An amount looks like 12.50, and is above zero and under a million."
+
 // The small print under a line's name.
 pub fn caption(line: Line, sheet: Sheet) -> Text {
   match line.source {

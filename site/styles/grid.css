@@ -63,3 +63,10 @@
 .sheet-grid .problem td { padding-block: 0.4rem; background: var(--destructive-soft); white-space: normal }
 .problem p { position: sticky; left: 1.1rem; max-width: min(60rem, 85vw); color: var(--destructive); font-size: 0.88rem }
 .left-out .line-name > svg { color: var(--destructive) }
+
+.line-name .inline-field { margin-inline-start: -0.35rem; padding-block: 0; font-weight: 700 }
+.line-name small { overflow: hidden; text-overflow: ellipsis; white-space: nowrap }
+.sheet-grid td.line-amount { padding-inline-end: calc(0.25rem - 1px) }
+.sheet-grid td.line-payer { padding-inline-start: calc(0.25rem - 1px) }
+.line-payer select { padding-inline-end: 1.6rem; background-position: right 0.3rem center }
+.sheet-grid td.line-menu { padding-inline: 0.25rem; text-align: center }

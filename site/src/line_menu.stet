@@ -1,0 +1,33 @@
+// The menu at the end of each row.
+import icons { Icon }
+import widgets/menus { Menu, MenuItem, RadioItem }
+import ./lines { Line }
+import ./party
+import ./sheet { Id, Split }
+
+pub view LineMenu(line: Line) {
+  <Menu class="ghost icon small" aria-label="{line.name}: More">
+    view label() { <Icon name={icons.ellipsis}/> }
+    if line.source is :receipt(:purchase(split)) { <SplitItems id={line.id} split={split}/> }
+    <MenuItem class="danger" on.click={remove(line)}>"Remove"</MenuItem>
+  </Menu>
+}
+
+view SplitItems(id: Id, split: Split) {
+  <RadioItem checked={split.basis == :equal} on.click={party.apply(:set_basis(id, :equal))}>
+    "Split equally"
+  </RadioItem>
+  <RadioItem checked={split.basis == :children} on.click={party.apply(:set_basis(id, :children))}>
+    "Split by children"
+  </RadioItem>
+  <MenuItem disabled={split.cells.is_empty()} on.click={party.apply(:clear_cells(id))}>
+    "Empty the cells"
+  </MenuItem>
+  <hr/>
+}
+
+fn remove(line: Line) {
+  refunds = party.current.receipt(line.id)?.refunds.size else 0
+  along = if refunds == 0 { "" } else { " and {refunds.with_noun("refund", "refunds")}" }
+  party.apply_with_notice(:remove_line(line.id), "Removed “{line.name}”{along}.")
+}

@@ -1,0 +1,56 @@
+import test_tabs { css, open_tab }
+import ./helpers { enter, notices, pick, problems, shares, standings }
+
+with test_tabs
+
+test "a receipt's name, amount and payer are edited in place" {
+  tab = open_tab("/")
+  enter(tab, "Trampoline hall: Name", "Ice rink")
+  expect tab.is_focused("Magician: Name")
+  enter(tab, "Ice rink: Amount", "1,000")
+  tab.type("Ice rink: Paid by", "Park")
+  expect tab.value("Ice rink: Amount") == "$1,000.00"
+    and shares(tab)[0] == "$250.00 $125.00 $375.00 $250.00"
+  expect standings(tab)[0..3]
+    == ["Okafor owes $331.08", "Lindqvist owes $48.11", "Park gets back $625.46"]
+}
+
+test "an empty name or a bad amount is turned down" {
+  tab = open_tab("/")
+  enter(tab, "Magician: Name", " ")
+  enter(tab, "Magician: Amount", "-5")
+  tab.press("escape")
+  expect tab.value("Magician: Name") == "Magician" and tab.value("Magician: Amount") == "$150.00"
+  expect notices(tab).contains("That needs a name.") and tab.is_disabled("Undo")
+}
+
+test "a receipt that's lowered below its refund leaves the refund out" {
+  tab = open_tab("/")
+  enter(tab, "Balloons: Amount", "5")
+  expect problems(tab) == ["Not counted. Only $5.00 of the receipt is left to refund."]
+}
+
+test "the menu changes the usual split, and empties the cells" {
+  tab = open_tab("/")
+  pick(tab, "Magician", "Split by children")
+  expect shares(tab)[1] == "$28.00 $60.00 $42.00 $20.00"
+  pick(tab, "Magician", "Empty the cells")
+  expect shares(tab)[1] == "$37.50 $18.75 $56.25 $37.50"
+}
+
+test "a removed receipt can be brought back with its refund and its place in the delivery" {
+  tab = open_tab("/")
+  before = shares(tab)
+  pick(tab, "Balloons", "Remove")
+  expect notices(tab).contains("Removed “Balloons” and 1 refund.")
+  expect tab.texts(css(".line-name small"))[4..] == ["Delivery of Party bags"]
+  tab.click("Bring it back")
+  expect shares(tab) == before
+}
+
+test "the offer to bring a receipt back goes at the next change" {
+  tab = open_tab("/")
+  pick(tab, "Balloons", "Remove")
+  enter(tab, "Magician: Amount", "100")
+  expect not tab.is_visible("Bring it back")
+}

@@ -1,0 +1,43 @@
+// The form under the grid. It's ready for the next receipt as soon as one is added.
+import icons { Icon }
+import ./draft_fields { DraftFields }
+import ./line_draft { LineDraft }
+import ./party
+import ./sheet { Basis }
+
+pub view ReceiptForm() {
+  var draft = LineDraft {}
+  var basis = Basis.equal
+  var advice: Text? = none
+
+  fn add() {
+    (amount, payer) = @draft.finish(party.current) catch unfinished {
+      @advice = unfinished.advice
+      Window.focus("new-receipt-{unfinished.field}")
+      return
+    }
+
+    if not party.apply(:add_purchase(@draft.name, amount, payer, @basis)) { return }
+    @draft = LineDraft { payer }
+    Window.focus("new-receipt-name")
+  }
+
+  <form class="receipt-form" aria-label="New receipt" on.input={@advice = none} on.submit={add()}>
+    <DraftFields
+      form="receipt"
+      draft={edit @draft}
+      name_label="New receipt"
+      example="Pizza, piñata, paper plates…"
+      payer_label="Paid by"
+    />
+    <label>
+      "Split"
+      <select value={edit @basis}>
+        <option value="equal">"Equally"</option>
+        <option value="children">"By children"</option>
+      </select>
+    </label>
+    <button class="primary"><Icon name={icons.plus}/>"Add receipt"</button>
+    if @advice is some(text) { <p class="danger" role="alert">{text}</p> }
+  </form>
+}
