@@ -1,6 +1,7 @@
 // The menu at the end of each row.
 import icons { Icon }
 import widgets/menus { Menu, MenuItem, RadioItem }
+import ./dialogs
 import ./lines { Line }
 import ./party
 import ./sheet { Id, Split }
@@ -8,12 +9,20 @@ import ./sheet { Id, Split }
 pub view LineMenu(line: Line) {
   <Menu class="ghost icon small" aria-label="{line.name}: More">
     view label() { <Icon name={icons.ellipsis}/> }
-    if line.source is :receipt(:purchase(split)) { <SplitItems id={line.id} split={split}/> }
+    if line.source is :receipt(kind) {
+      match kind {
+        :purchase(split) => <PurchaseItems id={line.id} split={split}/>
+        :delivery(_) => <MenuItem on.click={dialogs.open(:brought(line.id))}>
+          "Choose what it brought…"
+        </MenuItem>
+      }
+      <MenuItem on.click={dialogs.open(:refund(line.id))}>"Add a refund…"</MenuItem>
+    }
     <MenuItem class="danger" on.click={remove(line)}>"Remove"</MenuItem>
   </Menu>
 }
 
-view SplitItems(id: Id, split: Split) {
+view PurchaseItems(id: Id, split: Split) {
   <RadioItem checked={split.basis == :equal} on.click={party.apply(:set_basis(id, :equal))}>
     "Split equally"
   </RadioItem>
@@ -24,6 +33,7 @@ view SplitItems(id: Id, split: Split) {
     "Empty the cells"
   </MenuItem>
   <hr/>
+  <MenuItem on.click={dialogs.open(:delivery(id))}>"Add a delivery charge…"</MenuItem>
 }
 
 fn remove(line: Line) {

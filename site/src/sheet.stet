@@ -36,6 +36,16 @@ pub data Receipt {
   refunds: List<Refund> = [],
 }
 
+// A refund that's more than is left isn't counted, so it doesn't use any up.
+pub fn Receipt.left_to_refund(self) -> Int {
+  var left: Int = @amount
+  for refund in @refunds {
+    if refund.amount <= left { left -= refund.amount }
+  }
+
+  left
+}
+
 // Money that one family hands to another, to settle up.
 pub data Repayment { from: Id, to: Id, amount: Owed }
 

@@ -3,7 +3,6 @@
   --row-background: var(--card);
   margin: 0;
   padding: 0;
-  border-radius: 16px 16px 0 0;
   font-variant-numeric: tabular-nums;
 }
 

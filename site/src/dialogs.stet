@@ -1,0 +1,11 @@
+// Which dialog is open.
+import ./sheet { Id }
+
+// A dialog that's opened from a row's menu starts with that row chosen.
+pub type Dialog = refund(of: Id?) | delivery(of: Id?) | brought(by: Id)
+
+pub var shown: Dialog? = none
+
+pub fn open(dialog: Dialog) { @shown = dialog }
+
+pub fn close() { @shown = none }

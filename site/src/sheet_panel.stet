@@ -1,0 +1,32 @@
+// The grid, with the buttons above it and the form below it that add to it.
+import icons { Icon }
+import ./cell_bar { CellBar }
+import ./dialogs
+import ./grid { Grid }
+import ./party
+import ./receipt_form { ReceiptForm }
+
+pub view SheetPanel() {
+  <section class="panel" aria-labelledby="sheet-title">
+    <header>
+      <h2 id="sheet-title">"Who shares what"</h2>
+      <button
+        class="small"
+        disabled={party.current.purchases().is_empty()}
+        on.click={dialogs.open(:delivery(none))}
+      >
+        <Icon name={icons.truck}/>"Add delivery"
+      </button>
+      <button
+        class="small"
+        disabled={party.current.receipts.is_empty()}
+        on.click={dialogs.open(:refund(none))}
+      >
+        <Icon name={icons.rotate_ccw}/>"Add refund"
+      </button>
+    </header>
+    <Grid/>
+    <CellBar/>
+    <ReceiptForm/>
+  </section>
+}
