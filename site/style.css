@@ -77,6 +77,9 @@ h2 { font: 700 1.35rem var(--font-heading) }
   vertical-align: 0.1em;
 }
 
+.form-dialog { width: 30rem }
+.form-dialog .goods { max-height: 14rem; overflow-y: auto }
+
 /* A field that reads as plain text until it's pointed at. */
 .inline-field {
   width: 100%;

@@ -1,9 +1,11 @@
 // A cost sheet for a party that several families pay for.
+import widgets/dialog
 import widgets/toasts
 import widgets/tooltips
 import ./balances_panel { BalancesPanel }
 import ./delivery_dialog { BroughtDialog, DeliveryDialog }
 import ./dialogs
+import ./families_dialog { FamiliesDialog }
 import ./masthead { Bunting, Masthead }
 import ./party
 import ./refund_dialog { RefundDialog }
@@ -16,12 +18,15 @@ view Page() {
     <main>
       <Masthead/>
       <SheetPanel/>
-      <div class="results">
-        <SettlePanel/>
-        <BalancesPanel/>
-      </div>
+      if not party.current.receipts.is_empty() or not party.current.repaid.is_empty() {
+        <div class="results">
+          <SettlePanel/>
+          <BalancesPanel/>
+        </div>
+      }
     </main>
     <OpenDialog/>
+    <dialog.ConfirmDialog/>
     <toasts.ToastList/>
     <tooltips.Tooltips/>
   </div>
@@ -31,6 +36,7 @@ view OpenDialog() {
   shown = dialogs.shown else return
 
   match shown {
+    :families => <FamiliesDialog/>
     :refund(of) => <RefundDialog first={of}/>
     :delivery(of) => <DeliveryDialog first={of}/>
     :brought(by) => <BroughtDialog delivery={by}/>

@@ -7,6 +7,7 @@ import ./sheet {
 }
 
 pub type Change =
+  | replace(Sheet)
   | set_title(Text)
   | set_currency(Currency)
   | add_family(name: Text, children: Heads)
@@ -52,6 +53,7 @@ pub fn Refusal.advice(self) -> Text {
 // Returns the sheet with the change made.
 pub fn apply(take sheet: Sheet, change: Change) -> Sheet fails Refusal {
   match change {
+    :replace(replacement) => sheet = replacement
     :set_title(title) => sheet.title = unicode.trim(title)
     :set_currency(currency) => sheet.currency = currency
     :add_family(name, children) => add_family(edit sheet, name, children)

@@ -2,7 +2,7 @@
 import ./sheet { Id }
 
 // A dialog that's opened from a row's menu starts with that row chosen.
-pub type Dialog = refund(of: Id?) | delivery(of: Id?) | brought(by: Id)
+pub type Dialog = families | refund(of: Id?) | delivery(of: Id?) | brought(by: Id)
 
 pub var shown: Dialog? = none
 

@@ -40,12 +40,7 @@ pub view Grid() {
   live columns = columns_for(party.families)
   live table = data_table.table(@keys, row => "{row.id}", @columns, is_paged: false)
 
-  <data_table.Table
-    table={@table}
-    label="Receipts and shares"
-    empty="No receipts yet. Add the first one below."
-    class="pin-first sheet-grid"
-  >
+  <data_table.Table table={@table} label="Receipts and shares" class="pin-first sheet-grid">
     view header(index, column) {
       if party.families.get(index - leading_columns) is some(family) {
         <FamilyHeading family={family} column={index - leading_columns}/>
@@ -55,7 +50,7 @@ pub view Grid() {
     }
     view body() {
       for line in party.books.lines { <LineRow line={line}/> }
-      <Totals/>
+      if not party.books.lines.is_empty() { <Totals/> }
     }
   </data_table.Table>
 }

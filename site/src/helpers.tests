@@ -43,3 +43,14 @@ pub fn pick(tab: BrowserTab, line: Str, item: Str) {
   tab.click("{line}: More")
   tab.click(css("[role^=menuitem]", text: item))
 }
+
+pub fn add_family(tab: BrowserTab, name: Str, children: Str) {
+  tab.type("New family", name)
+  tab.type("Children", children)
+  tab.press("enter")
+}
+
+pub fn pick_for_sheet(tab: BrowserTab, item: Str) {
+  tab.click("Sheet menu")
+  tab.click(role(:menuitem, item))
+}

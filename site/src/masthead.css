@@ -45,3 +45,8 @@ h1 {
 }
 
 .tools { --gap: 0.25rem }
+.example { display: flex; align-items: center; gap: 0.6rem; margin: 0 0.35rem 0 0; color: var(--muted-foreground) }
+
+@media print {
+  .tools { display: none }
+}

@@ -3,6 +3,9 @@ import icons { Icon }
 import ./badge
 import ./inline_field { InlineField }
 import ./party
+import ./sample
+import ./sheet_menu { SheetMenu }
+import ./starting_over
 
 const flag_count = 48
 
@@ -27,6 +30,12 @@ pub view Masthead() {
       />
     </div>
     <div class="row tools">
+      if party.current.title == sample.party.title {
+        <p class="example">
+          "This is an example."
+          <button class="primary" on.click={starting_over.start_blank()}>"Start your own"</button>
+        </p>
+      }
       <button
         class="ghost icon"
         aria-label="Undo"
@@ -45,6 +54,7 @@ pub view Masthead() {
       >
         <Icon name={icons.redo_2}/>
       </button>
+      <SheetMenu/>
     </div>
   </header>
 }

@@ -20,22 +20,19 @@ pub view SettlePanel() {
       for i, step in @steps key i { <StepRow step={step}/> }
     </ul>
     if party.books.plan.is_empty() and not @steps.is_empty() and @caveat is none { <Confetti/> }
-    if not party.books.lines.is_empty() {
-      <button
-        class="copy"
-        on.click={copying.copy_text(
-          summary.message(party.books, party.current),
-          "Copied. Paste it in the group chat.",
-        )}
-      >
-        <Icon name={icons.message_circle}/>"Copy for the group chat"
-      </button>
-    }
+    <button
+      class="copy"
+      on.click={copying.copy_text(
+        summary.message(party.books, party.current),
+        "Copied. Paste it in the group chat.",
+      )}
+    >
+      <Icon name={icons.message_circle}/>"Copy for the group chat"
+    </button>
   </section>
 }
 
 fn lead(due_count: Int) -> Text {
-  if party.books.lines.is_empty() { return "The repayments appear here once there's a receipt." }
   match due_count {
     0 => "All square. Every balance is exactly zero."
     1 => "One repayment brings every balance to zero."

@@ -10,6 +10,9 @@ pub view SheetPanel() {
   <section class="panel" aria-labelledby="sheet-title">
     <header>
       <h2 id="sheet-title">"Who shares what"</h2>
+      <button class="small" on.click={dialogs.open(:families)}>
+        <Icon name={icons.users}/>"Families"
+      </button>
       <button
         class="small"
         disabled={party.current.purchases().is_empty()}
@@ -25,8 +28,20 @@ pub view SheetPanel() {
         <Icon name={icons.rotate_ccw}/>"Add refund"
       </button>
     </header>
-    <Grid/>
-    <CellBar/>
-    <ReceiptForm/>
+    if party.families.is_empty() {
+      <div class="empty">
+        <Icon name={icons.party_popper}/>
+        <p>"Begin with the families who are throwing the party."</p>
+        <button class="primary" on.click={dialogs.open(:families)}>"Add the families"</button>
+      </div>
+    } else {
+      <Grid/>
+      if party.current.receipts.is_empty() {
+        <p class="no-receipts">"No receipts yet. Add the first one below."</p>
+      } else {
+        <CellBar/>
+      }
+      <ReceiptForm/>
+    }
   </section>
 }

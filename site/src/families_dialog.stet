@@ -1,0 +1,109 @@
+// Adds, renames and removes families, and says how many children each brings.
+import icons { Icon }
+import widgets/dialog
+import ./badge { Badge }
+import ./cells { Heads, max_heads }
+import ./dialogs
+import ./inline_field { InlineField }
+import ./party
+import ./sheet { Family }
+
+const children_advice = "The number of children goes from 0 to {max_heads}."
+
+fn read_children(typed: Str) -> Heads? { Heads.of(try typed.trim().parse_digits(10)) }
+
+fn objection_to_children(typed: Str) -> Text? {
+  if read_children(typed) is none { children_advice } else { none }
+}
+
+pub view FamiliesDialog() {
+  var name = ""
+  var children = "1"
+  var advice: Text? = none
+
+  fn add() -> Bool {
+    count = read_children(@children) else {
+      @advice = children_advice
+      return false
+    }
+
+    if not party.apply(:add_family(@name, count)) { return false }
+    (@name, @children) = ("", "1")
+    true
+  }
+
+  // Someone who types the last name and presses Done means to add that family too.
+  fn finish() {
+    if @name.is_blank() or add() { dialogs.close() }
+  }
+
+  <dialog.AlertDialog class="form-dialog" aria-label="Families" on.close={dialogs.close()}>
+    <hgroup>
+      <h2>"Families"</h2>
+      <p>"Each gets a column. Its children count in receipts that are split by children."</p>
+    </hgroup>
+    <ul tabindex="-1">
+      for column, family in party.families { <FamilyRow family={family} column={column}/> }
+    </ul>
+    <form
+      aria-label="Add a family"
+      on.input={@advice = none}
+      on.submit={if add() { Window.focus("new-family-name") }}
+    >
+      <label>
+        "New family"
+        <input
+          id="new-family-name"
+          autofocus
+          autocomplete="off"
+          placeholder="Name"
+          value={edit @name}
+        />
+      </label>
+      <label>
+        "Children" <input inputmode="numeric" autocomplete="off" value={edit @children}/>
+      </label>
+      <button><Icon name={icons.plus}/>"Add family"</button>
+    </form>
+    if @advice is some(text) { <p class="danger" role="alert">{text}</p> }
+    <footer><button class="primary" on.click={finish()}>"Done"</button></footer>
+  </dialog.AlertDialog>
+}
+
+view FamilyRow(family: Family, column: Int) {
+  fn set_children(typed: Str) {
+    count = read_children(typed) else panic("the field has checked its text")
+    party.apply(:set_children(family.id, count))
+  }
+
+  <li>
+    <Badge name={family.name} column={column}/>
+    <InlineField
+      id="family-name-{family.id}"
+      class="family-name"
+      aria-label="{family.name}: Name"
+      text={family.name}
+      objection={inline_field.accept_anything}
+      on.commit={party.apply(:rename_family(family.id, value))}
+    />
+    <InlineField
+      id="family-children-{family.id}"
+      class="family-children"
+      aria-label="{family.name}: Children"
+      inputmode="numeric"
+      text="{family.children}"
+      objection={objection_to_children}
+      on.commit={set_children(value)}
+    />
+    <span class="muted">
+      if family.children == 1 { "kid" } else { "kids" }
+    </span>
+    <button
+      class="ghost icon"
+      aria-label="Remove {family.name}"
+      on.click={party.apply_with_notice(:remove_family(family.id), "Removed {family.name}.")}
+    >
+      <Icon name={icons.x}/>
+    </button>
+  </li>
+}

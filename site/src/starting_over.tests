@@ -1,0 +1,50 @@
+import test_tabs { css, open_tab }
+import ./helpers { add_family, add_receipt, enter, pick_for_sheet, repayments, shares }
+
+with test_tabs
+
+test "a party goes from a blank sheet to its repayments" {
+  tab = open_tab("/")
+  tab.click("Start your own")
+  add_family(tab, "Ames", "2")
+  add_family(tab, "Bell", "1")
+  add_family(tab, "Cruz", "1")
+  tab.click("Done")
+  expect tab.is_visible("No receipts yet. Add the first one below.")
+  add_receipt(tab, "Hall", "100", "Ames")
+  add_receipt(tab, "Cake", "20", "Bell")
+  enter(tab, "Cruz's part of Cake", "x")
+  expect shares(tab) == ["$33.34 $33.33 $33.33", "$10.00 $10.00 $0.00"]
+  expect repayments(tab) == ["Bell pays Ames $23.33", "Cruz pays Ames $33.33"]
+  expect not tab.is_visible("Start your own")
+}
+
+test "a sheet with no families says how to begin" {
+  tab = open_tab("/")
+  tab.click("Start your own")
+  tab.press("escape")
+  expect tab.is_disabled("Add refund") and tab.is_disabled("Add delivery")
+  tab.click("Add the families")
+  expect tab.is_focused("New family")
+}
+
+test "work isn't replaced without asking, and even then Undo brings it back" {
+  tab = open_tab("/")
+  enter(tab, "Party name", "Pirates")
+  pick_for_sheet(tab, "New sheet")
+  tab.click("Cancel")
+  expect tab.value("Party name") == "Pirates"
+  pick_for_sheet(tab, "Example party")
+  tab.click("Show the example")
+  expect tab.value("Party name") == "Four friends turn seven"
+  tab.click("Undo")
+  expect tab.value("Party name") == "Pirates"
+}
+
+test "another currency changes the symbol and no figure" {
+  tab = open_tab("/")
+  pick_for_sheet(tab, "Currency")
+  tab.click(css("[role=menuitemradio]", text: "Euros (€)"))
+  expect shares(tab)[0] == "€60.00 €30.00 €90.00 €60.00"
+  expect tab.value("Rivera's part of Magician") == "€20.00"
+}
