@@ -1,5 +1,6 @@
 @import "stet/look";
 @import "./styles/grid.css";
+@import "./styles/cards.css";
 
 @palette { color: #c2366b; gray: warm }
 
@@ -19,7 +20,7 @@ main {
   display: grid;
   grid-template-columns: minmax(0, 1fr);
   gap: 1.25rem;
-  max-width: 78rem;
+  max-width: 84rem;
   margin-inline: auto;
   padding: 0.5rem clamp(0.75rem, 3vw, 2rem) 4rem;
 }

@@ -16,15 +16,15 @@ const leading_columns = 3
 fn columns_for(families: [Family]) -> List<Column> {
   var columns: List<Column> = [
     data_table.column("name", "Receipt", sortable: false, width: 256),
-    data_table.column("amount", "Amount", width: 116, numeric: true, has_data: false),
-    data_table.column("payer", "Paid by", width: 128, has_data: false),
+    data_table.column("amount", "Amount", width: 112, numeric: true, has_data: false),
+    data_table.column("payer", "Paid by", width: 120, has_data: false),
   ]
   for family in families {
     columns.push(
       data_table.column(
         "family{family.id}",
         family.name,
-        width: 124,
+        width: 120,
         numeric: true,
         has_data: false,
       )
@@ -40,7 +40,13 @@ pub view Grid() {
   live columns = columns_for(party.families)
   live table = data_table.table(@keys, row => "{row.id}", @columns, is_paged: false)
 
-  <data_table.Table table={@table} label="Receipts and shares" class="pin-first sheet-grid">
+  <data_table.Table
+    table={@table}
+    label="Receipts and shares"
+    empty="No receipts yet. Add the first one below."
+    cards={false}
+    class="pin-first sheet-grid"
+  >
     view header(index, column) {
       if party.families.get(index - leading_columns) is some(family) {
         <FamilyHeading family={family} column={index - leading_columns}/>
@@ -50,7 +56,7 @@ pub view Grid() {
     }
     view body() {
       for line in party.books.lines { <LineRow line={line}/> }
-      if not party.books.lines.is_empty() { <Totals/> }
+      <Totals/>
     }
   </data_table.Table>
 }
@@ -59,7 +65,11 @@ view FamilyHeading(family: Family, column: Int) {
   <th scope="col" class="family-heading" data-color={badge.color_of(column)}>
     <div>
       <Badge name={family.name} column={column}/>
-      <span><b>{family.name}</b> <small>{family.children.with_noun("kid", "kids")}</small></span>
+      <span>
+        <b title={family.name}>{family.name}</b> <small>
+          {family.children.with_noun("kid", "kids")}
+        </small>
+      </span>
     </div>
   </th>
 }

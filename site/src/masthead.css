@@ -47,6 +47,11 @@ h1 {
 .tools { --gap: 0.25rem }
 .example { display: flex; align-items: center; gap: 0.6rem; margin: 0 0.35rem 0 0; color: var(--muted-foreground) }
 
+@media (width < 30rem) {
+  .tools { flex: 1 }
+  .example { flex-basis: 100%; justify-content: space-between; order: 1; margin: 0.25rem 0 0 }
+}
+
 @media print {
   .tools { display: none }
 }

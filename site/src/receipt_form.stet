@@ -19,6 +19,7 @@ pub view ReceiptForm() {
 
     if not party.apply(:add_purchase(@draft.name, amount, payer, @basis)) { return }
     @draft = LineDraft { payer }
+    Window.scroll_into_view("name-{party.current.next_id - 1}")
     Window.focus("new-receipt-name")
   }
 

@@ -1,6 +1,8 @@
 .settle { position: relative; display: grid; gap: 0.75rem; padding: 1.25rem }
 .settle > * { margin: 0 }
-.lead { color: var(--muted-foreground) }
+header { display: flex; flex-wrap: wrap; align-items: baseline; justify-content: space-between }
+h2 { margin: 0 }
+.lead, .total { color: var(--muted-foreground) }
 
 ul { display: grid; gap: 0.5rem; padding: 0; list-style: none }
 ul:empty { display: none }

@@ -13,7 +13,10 @@ pub view SettlePanel() {
   live caveat = summary.caveat(party.books)
 
   <section class="panel settle" aria-labelledby="settle-title">
-    <h2 id="settle-title">"Settle up"</h2>
+    <header>
+      <h2 id="settle-title">"Settle up"</h2>
+      <span class="total">"{party.currency.format(party.books.total())} in all"</span>
+    </header>
     if @caveat is some(warning) { <p class="alert warning">{warning}</p> }
     <p class="lead" role="status">{lead(party.books.plan.size)}</p>
     <ul>
@@ -58,7 +61,7 @@ view StepRow(step: Step) {
       />
       <span class="who">
         <Named id={step.repayment.from}/>
-        <small>" pays "</small>
+        <span class="muted">" pays "</span>
         <Named id={step.repayment.to}/>
       </span>
       " "

@@ -13,6 +13,7 @@ test "ticking every repayment, in any order, leaves every balance at zero" {
   tab = open_tab("/")
   expect tab.texts(css(".settle .named > :last-child, .settle .sum")).join(" ")
     == "Park Okafor $89.54 Rivera Okafor $9.38 Rivera Lindqvist $46.89"
+  expect tab.is_visible("$535.54 in all")
   for step in [1, 2, 0] {
     expect tab.count(css(".confetti")) == 0
     tab.click(plan[step])

@@ -2,10 +2,12 @@ header { display: flex; flex-wrap: wrap; align-items: center; gap: 0.4rem; paddi
 header h2 { margin: 0; margin-inline-end: auto }
 
 .empty { margin: 0.7rem 1.1rem 1.1rem }
-.no-receipts { margin: 0; padding: 1.75rem 1.1rem; color: var(--muted-foreground); text-align: center }
 
 @media (width < 40rem) {
+  header { padding: 0.75rem }
   header h2 { flex-basis: 100% }
+  header button { flex: 1 0 auto }
+  header button :global(svg) { display: none }
 }
 
 @media print {

@@ -36,11 +36,7 @@ pub view SheetPanel() {
       </div>
     } else {
       <Grid/>
-      if party.current.receipts.is_empty() {
-        <p class="no-receipts">"No receipts yet. Add the first one below."</p>
-      } else {
-        <CellBar/>
-      }
+      if not party.current.receipts.is_empty() { <CellBar/> }
       <ReceiptForm/>
     }
   </section>

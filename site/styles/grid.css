@@ -6,6 +6,11 @@
   font-variant-numeric: tabular-nums;
 }
 
+/* A long sheet scrolls under its header. */
+@media screen and (width > 44rem) {
+  .sheet-grid { max-height: max(38rem, 100dvh - 10rem); scroll-padding: 4rem 0 0 16rem }
+}
+
 .sheet-grid :is(th, td) { padding: 0.35rem 0.6rem; vertical-align: middle }
 .sheet-grid th { background: var(--card) }
 .sheet-grid :is(th, td):first-child { padding-inline-start: 1.1rem }
@@ -13,7 +18,8 @@
 
 .sheet-grid .family-heading { box-shadow: inset 0 -3px var(--family) }
 .family-heading > * { display: flex; align-items: center; justify-content: end; gap: 0.5rem; padding-block: 0.3rem }
-.family-heading b { color: var(--foreground) }
+.family-heading > * > :last-child { min-width: 0; text-align: start }
+.family-heading b { display: block; overflow: hidden; color: var(--foreground); text-overflow: ellipsis }
 
 .line-name { display: flex; align-items: center; gap: 0.5rem }
 .line-name > svg { flex: none; color: var(--muted-foreground) }
@@ -67,5 +73,6 @@
 .line-name small { overflow: hidden; text-overflow: ellipsis; white-space: nowrap }
 .sheet-grid td.line-amount { padding-inline-end: calc(0.25rem - 1px) }
 .sheet-grid td.line-payer { padding-inline-start: calc(0.25rem - 1px) }
-.line-payer select { padding-inline-end: 1.6rem; background-position: right 0.3rem center }
+.line-payer select { padding-inline-end: 1.6rem }
+.line-payer select:not(:hover, :focus) { background-image: none }
 .sheet-grid td.line-menu { padding-inline: 0.25rem; text-align: center }
