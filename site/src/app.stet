@@ -1,5 +1,4 @@
 // A cost sheet for a party that several families pay for.
-import widgets/dialog
 import widgets/toasts
 import widgets/tooltips
 import ./balances_panel { BalancesPanel }
@@ -11,6 +10,7 @@ import ./party
 import ./refund_dialog { RefundDialog }
 import ./settle_panel { SettlePanel }
 import ./sheet_panel { SheetPanel }
+import ./starting_over { ReplaceDialog }
 
 view Page() {
   <div on.keydown={if not event.in_text_field { party.hear_undo_keys(event) }}>
@@ -26,7 +26,7 @@ view Page() {
       }
     </main>
     <OpenDialog/>
-    <dialog.ConfirmDialog/>
+    <ReplaceDialog/>
     <toasts.ToastList/>
     <tooltips.Tooltips/>
   </div>

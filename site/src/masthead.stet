@@ -4,6 +4,7 @@ import ./badge
 import ./inline_field { InlineField }
 import ./party
 import ./sample
+import ./sharing
 import ./sheet_menu { SheetMenu }
 import ./starting_over
 
@@ -54,6 +55,7 @@ pub view Masthead() {
       >
         <Icon name={icons.redo_2}/>
       </button>
+      <button on.click={sharing.copy_link()}><Icon name={icons.link}/>"Share"</button>
       <SheetMenu/>
     </div>
   </header>

@@ -1,8 +1,10 @@
 // The menu of things to do with the sheet as a whole.
+import browser
 import icons { Icon }
 import widgets/menus { Menu, MenuItem, RadioItem, Submenu }
 import ./money { Currency }
 import ./party
+import ./spreadsheet
 import ./starting_over
 
 pub view SheetMenu() {
@@ -12,7 +14,12 @@ pub view SheetMenu() {
     <MenuItem on.click={starting_over.show_example()}>"Example party"</MenuItem>
     <hr/>
     <CurrencyMenu/>
+    <MenuItem on.click={download()}>"Download as CSV"</MenuItem>
   </Menu>
+}
+
+fn download() {
+  Files.download(File([spreadsheet.to_csv(party.books, party.current)], "party-costs.csv"))
 }
 
 view CurrencyMenu() {

@@ -5,31 +5,44 @@ import ./party
 import ./sample
 import ./sheet { Sheet }
 
-// Asks first if there's work to lose, since Undo doesn't outlast a reload. Returns false if the
-// person would rather keep theirs.
-pub fn replace_sheet(replacement: Sheet, question: Str, accept: Str) -> Bool {
+data Offer { replacement: Sheet, question: Text, accept: Text }
+
+// This isn't asked by `dialog.confirm`, which would take the arrival of a link for Back, and
+// decline.
+var waiting: Offer? = none
+
+pub fn start_blank() {
+  offer(Sheet { currency: party.currency }, "Start a new sheet?", "Start a new sheet")
+}
+
+pub fn show_example() {
+  offer(sample.party, "Go back to the example?", "Show the example")
+}
+
+// Asks first if there's work to lose, since Undo doesn't outlast a reload.
+pub fn offer(replacement: Sheet, question: Str, accept: Str) {
   has_work =
     party.current != sample.party and party.current != replacement and not party.families.is_empty()
-  detail = "This browser keeps one sheet at a time. To keep the one you have, copy its link first."
-  if has_work
-      and not await dialog.confirm(question, detail: detail, accept: accept, is_destructive: true) {
-    return false
-  }
+  if has_work { @waiting = Offer { replacement, question, accept } } else { switch_to(replacement) }
+}
 
+fn switch_to(replacement: Sheet) {
   party.apply(:replace(replacement))
+  @waiting = none
+  if party.families.is_empty() { dialogs.open(:families) } else { dialogs.close() }
 }
 
-pub action start_blank() {
-  skip if running
+pub view ReplaceDialog() {
+  asked = @waiting else return
 
-  blank = Sheet { currency: party.currency }
-  if await replace_sheet(blank, "Start a new sheet?", "Start a new sheet") {
-    dialogs.open(:families)
-  }
-}
-
-pub action show_example() {
-  skip if running
-
-  _ = await replace_sheet(sample.party, "Go back to the example?", "Show the example")
+  <dialog.AlertDialog class="confirm" aria-label={asked.question} on.close={@waiting = none}>
+    <h2>{asked.question}</h2>
+    <p>
+      "This browser keeps one sheet at a time. To keep yours, cancel and copy its link with Share."
+    </p>
+    <div class="confirm-buttons">
+      <button on.click={@waiting = none}>"Cancel"</button>
+      <button class="danger" on.click={switch_to(asked.replacement)}>{asked.accept}</button>
+    </div>
+  </dialog.AlertDialog>
 }

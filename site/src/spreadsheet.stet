@@ -1,0 +1,43 @@
+// Writes the grid's figures as CSV, for a spreadsheet.
+import csv
+import ./ledger { Ledger }
+import ./sheet { Sheet }
+import ./wording
+
+type Amount = Decimal(2)
+
+fn number(cents: Int) -> Text { Amount.units(cents).text() }
+
+pub fn to_csv(books: Ledger, sheet: Sheet) -> Text {
+  var writer = csv.Writer.for_people(',')
+  count = books.families.size
+  writer.write_row(
+    ["Receipt", "Note", "Amount", "Paid by"] + books.families.map(family => family.name)
+  )
+  for line in books.lines {
+    note = if line.problem() is none { wording.caption(line, sheet) } else { "Not counted" }
+    payer = sheet.family(line.payer_id)?.name else ""
+    writer.write_row(
+      [line.name, note, number(line.cost()), payer]
+        + List.filled_by(count, column => number(line.cost_to(column)))
+    )
+  }
+
+  writer.write_row(
+    total_row("Share of the party", List.filled_by(count, column => books.cost_to(column)))
+  )
+  writer.write_row(
+    total_row("Paid to shops, less refunds", List.filled_by(count, column => books.paid_by(column)))
+  )
+  writer.write_row(
+    total_row("Repaid to other families", List.filled_by(count, column => books.repaid_by(column)))
+  )
+  writer.write_row(total_row("Balance", books.balances))
+
+  // Excel needs this mark to read the file as UTF-8.
+  "\u{feff}{writer.take_text()}"
+}
+
+fn total_row(label: Str, totals: [Int]) -> List<Text> {
+  [label, "", number(totals.sum()), ""] + totals.map(number)
+}
