@@ -78,6 +78,9 @@ h2 { font: 700 1.35rem var(--font-heading) }
   vertical-align: 0.1em;
 }
 
+/* This keeps notices clear of the bar under the grid. */
+.toasts { --toasts-inset: auto 1rem 7rem auto }
+
 .form-dialog { width: 30rem }
 .form-dialog .goods { max-height: 14rem; overflow-y: auto }
 

@@ -17,6 +17,11 @@ view Page() {
     <Bunting/>
     <main>
       <Masthead/>
+      if party.is_unreadable {
+        <p class="alert warning" role="alert">
+          "The sheet that this browser saved couldn't be read, so this is the example."
+        </p>
+      }
       <SheetPanel/>
       if not party.current.receipts.is_empty() or not party.current.repaid.is_empty() {
         <div class="results">

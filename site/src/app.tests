@@ -1,5 +1,5 @@
-import test_tabs { css, open_tab }
-import ./helpers { add_family, enter }
+import test_tabs { css, open_blank_tab, open_tab }
+import ./helpers { add_family, enter, pick, shares }
 
 with test_tabs
 
@@ -17,6 +17,24 @@ test "the page fits a phone, a tablet and a laptop, with long names and a proble
 
   tab.resize(340, 800)
   expect not tab.overflows_horizontally(css(".sheet-grid"))
+}
+
+test "a saved sheet that can't be read is reported" {
+  tab = open_blank_tab()
+  tab.store(:local, "party-sheet", `{"families":[{"id":1}]}`)
+  tab.visit("/")
+  expect tab.is_visible(
+    "The sheet that this browser saved couldn't be read, so this is the example."
+  )
+}
+
+test "a row that's removed in another tab while it's being typed in does no harm" {
+  (first, second) = (open_tab("/"), open_tab("/"))
+  first.type("Park's part of Magician", "$1")
+  pick(second, "Magician", "Remove")
+  expect shares(first).size == 6 and first.is_visible("In any cell, type")
+  enter(first, "Park's part of Dinosaur cake", "x")
+  expect shares(second)[1] == "$32.00 $0.00 $0.00 $32.00"
 }
 
 test "clicking and typing at random never breaks the page" {

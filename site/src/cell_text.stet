@@ -3,7 +3,10 @@ import ./cells { Cell, Heads, max_heads }
 import ./money { Cents, Currency, Percent }
 
 const exemptions: List<Text> = ["x", "-", "–", "no", "out", "skip", "exempt"]
-const head_words: List<Text> = ["kid", "kids", "child", "children", "head", "heads"]
+
+const head_words: List<Text> = [
+  "kid", "kids", "child", "children", "head", "heads", "share", "shares",
+]
 
 pub type Mistake = not_a_sum | not_a_percentage | too_many_heads | unknown
 

@@ -3,6 +3,7 @@ expect read("$12") == Cell.fixed(1200)
 expect read("12.50") == Cell.fixed(1250)
 expect read("12") == Cell.heads(12)
 expect read("2 Kids") == Cell.heads(2)
+expect read("2 shares") == Cell.heads(2)
 expect read("12.5 %") == Cell.percent(1250)
 expect read("X") == Cell.exempt
 

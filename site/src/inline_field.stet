@@ -66,7 +66,7 @@ pub view InlineField(
     autocomplete="off"
     value={@typed else text}
     aria-invalid={@typed is some(entered) and objection(entered) is not none}
-    on.focus={select_all(id)}
+    on.focus={begin(id)}
     on.input={@draft = Draft { field_id: "{id}", text: value }}
     on.keydown={hear(event)}
     on.blur={if not commit() { drop_draft() }}
@@ -78,8 +78,10 @@ fn find_field(id: Str) -> HTMLInputElement? {
   document.get_element_by_id(id)?.as<HTMLInputElement>()
 }
 
-// Typing then replaces the old value.
-fn select_all(id: Str) {
+// Selects the old value, so that typing replaces it. A draft can only be left over if its field was
+// removed while it had the focus.
+fn begin(id: Str) {
+  drop_draft()
   if find_field(id) is some(field) { field.select() }
 }
 

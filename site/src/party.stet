@@ -22,6 +22,7 @@ pub live current = @saved.value
 pub live books = Ledger(@current)
 pub live families = @current.families
 pub live currency = @current.currency
+pub live is_unreadable = @saved.is_unreadable
 pub live can_undo = @history.can_undo()
 pub live can_redo = @history.can_redo()
 
