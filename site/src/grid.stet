@@ -55,7 +55,7 @@ pub view Grid() {
       }
     }
     view body() {
-      for line in party.books.lines { <LineRow line={line}/> }
+      for line in party.books.lines row_height 54 { <LineRow line={line}/> }
       <Totals/>
     }
   </data_table.Table>
@@ -88,7 +88,7 @@ view Totals() {
       view cell(column) { {party.currency.format(books.repaid_by(column))} }
     </TotalRow>
   }
-  <TotalRow label="Balance" in_all={none}>
+  <TotalRow id="balance-row" label="Balance" in_all={none}>
     view cell(column) {
       balance = books.balances.get(column) else return
       <span class.success={balance > 0} class.danger={balance < 0}>
@@ -98,8 +98,8 @@ view Totals() {
   </TotalRow>
 }
 
-view TotalRow(label: Str, in_all: Int?, cell: view(Int)) {
-  <tr class="totals">
+view TotalRow(label: Str, in_all: Int?, cell: view(Int), ...tr) {
+  <tr class="totals" ...>
     <td>{label}</td>
     <td class="numeric">
       if in_all is some(cents) { {party.currency.format(cents)} }

@@ -1,5 +1,8 @@
-import test_tabs { css, open_tab }
-import ./helpers { shares, totals }
+import test_tabs { css, open_tab, wait }
+import ./changes
+import ./helpers { add_receipt, shares, totals }
+import ./links
+import ./sample
 
 with test_tabs
 
@@ -34,4 +37,22 @@ test "each line says how it's split" {
     "Refund on Balloons",
     "Delivery of Party bags and Balloons",
   ]
+}
+
+test "a long sheet can be walked from top to bottom, and shows a receipt that's added" {
+  set_time_limit(120s)
+  var long = sample.party
+  for number in 1..=60 {
+    long = changes.apply(long, :add_purchase("Prize {number}", 400, 1, :equal))
+  }
+
+  tab = open_tab("/#{links.prefix}{links.pack(long)}")
+  tab.click("Park's part of Trampoline hall")
+  for _ in 0..40 { tab.press("down") }
+  expect tab.is_focused("Park's part of Prize 36")
+
+  add_receipt(tab, "Pizza", "80", "Rivera")
+  wait(1s)
+  expect tab.bounding_box("Pizza: Name").overlaps(tab.bounding_box(css(".sheet-grid")))
+  expect totals(tab)[0] == "Share of the party $855.54 $221.08 $183.11 $251.08 $200.27"
 }

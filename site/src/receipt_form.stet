@@ -19,7 +19,9 @@ pub view ReceiptForm() {
 
     if not party.apply(:add_purchase(@draft.name, amount, payer, @basis)) { return }
     @draft = LineDraft { payer }
-    Window.scroll_into_view("name-{party.current.next_id - 1}")
+
+    // The new row is just above the totals.
+    Window.scroll_into_view("balance-row")
     Window.focus("new-receipt-name")
   }
 

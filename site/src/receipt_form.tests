@@ -37,6 +37,7 @@ test "the spare cent moves to the next family with each receipt" {
     "$1.00 $1.00 $1.00 $1.01",
     "$1.01 $1.00 $1.00 $1.00",
   ]
-  expect tab.count(css(".line:nth-child(8) .spare-cent")) == 1
-  expect tab.count(css(".line:nth-child(8) [data-label=Lindqvist] .spare-cent")) == 1
+  cups = ".line:has([aria-label='Cups: Name'])"
+  expect tab.count(css("{cups} .spare-cent")) == 1
+  expect tab.count(css("{cups} [data-label=Lindqvist] .spare-cent")) == 1
 }

@@ -3,7 +3,7 @@ import json { Json }
 import ./cells { Cell, Heads }
 import ./money { Currency, Owed, Price }
 
-// These keep the page quick, and a delivery's exact fractions within an Int.
+// These keep the grid to a size that can be drawn, and a delivery's exact fractions within an Int.
 pub const max_families = 40
 pub const max_lines = 500
 
