@@ -43,3 +43,10 @@ test "closing the bar brings back the legend" {
   tab.click("Close the cell's bar")
   expect tab.is_visible("In any cell, type")
 }
+
+test "the bar doesn't pass a fraction of a cent off as exact" {
+  tab = open_tab("/")
+  tab.type("Okafor's part of Balloons", "50%")
+  tab.click("Park's part of Balloons")
+  expect tab.texts(css(".reading"))[0].starts_with("1 of 3 shares in just over $15.99 left")
+}

@@ -42,6 +42,16 @@ test "a delivery moves below a later purchase that it brought" {
     == [5, 6, 7, 8, 9, 11, 12]
 }
 
+test "unmarking a repayment puts it back in the plan that people had begun on" {
+  begun: List<Repayment> = [
+    Repayment { from: 3, to: 1, amount: 42_65 },
+    Repayment { from: 4, to: 1, amount: 56_27 },
+    Repayment { from: 3, to: 2, amount: 46_89 },
+  ]
+  expect Ledger(after([:mark_paid(begun[2], begun), :unmark_paid(begun[2])])).repayments_due()
+    == begun
+}
+
 test "a full sheet of the largest receipts can be delivered and settled, and takes no more" {
   var sheet = Sheet {}
   for number in 0..max_families { sheet = apply(sheet, :add_family("Family {number}", 99)) }

@@ -35,3 +35,12 @@ test "a delivery whose goods are all removed waits to be told what it brought" {
   tab.click("Save")
   expect problems(tab) == [] and shares(tab).last() == "$1.85 $3.18 $1.86 $1.06"
 }
+
+test "a purchase can be taken out of a delivery" {
+  tab = open_tab("/")
+  pick(tab, "Party shop delivery", "Choose what it brought…")
+  tab.click("Party bags ($47.60)")
+  tab.click("Save")
+  expect tab.texts(css(".line-name small")).last() == "Delivery of Balloons"
+  expect shares(tab).last() == "$1.99 $1.99 $1.98 $1.99"
+}

@@ -69,3 +69,14 @@ test "the message for the group chat has the balances and the repayments" {
     • Rivera pays Lindqvist $46.89
     """
 }
+
+test "there's no confetti while rows aren't counted" {
+  tab = open_tab("/")
+  enter(tab, "Park's part of Balloons", "$99")
+  expect tab.is_visible("3 rows aren't counted yet, so these figures may change.")
+  enter(tab, "Park's part of Magician", "90%")
+  expect tab.is_visible("4 rows aren't counted yet, so these figures may change.")
+  for step in repayments(tab) { tab.click(step) }
+  expect standings(tab).all(words => words.ends_with("is all square"))
+    and tab.count(css(".confetti")) == 0
+}

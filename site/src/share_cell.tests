@@ -101,3 +101,10 @@ test "two tabs that edit at once keep both edits, and neither can undo the other
   second.click("Undo")
   expect shares(first)[0] == "$96.00 $48.00 $0.00 $96.00"
 }
+
+test "a row that leaves some of the receipt to nobody says how much" {
+  tab = open_tab("/")
+  enter(tab, "Okafor's part of Magician", "x")
+  enter(tab, "Park's part of Magician", "x")
+  expect problems(tab)[0].starts_with("Not counted. Nobody is paying for $70.00 of this.")
+}
