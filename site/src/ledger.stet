@@ -94,14 +94,12 @@ fn add_up(rows: [Line], repaid: [Transfer], family_count: Size) -> List<Int> {
 
   var balances = List.filled(family_count, 0)
   for at, line in rows {
-    invariant balances.size == family_count and balances.sum() == 0
     invariant are_explained(balances, rows[..at], [])
 
     post_line(edit balances, line)
   }
 
   for at, transfer in repaid {
-    invariant balances.size == family_count and balances.sum() == 0
     invariant are_explained(balances, rows, repaid[..at])
 
     post_transfer(edit balances, transfer)

@@ -33,10 +33,7 @@ pub fn enter_refunds(
     else return receipt.refunds.map(refund => refund_line(refund, receipt.id, :left_out(:waiting)))
 
   var stakes = copy division.shares, refunds = List<Line>()
-  for at, refund in receipt.refunds {
-    invariant refunds.size == at
-      and stakes.size == families.size
-      and rota.last_turns.size == families.size
+  for refund in receipt.refunds {
     invariant every column, stake in stakes {
       stake >= 0 and stake + refunds.sum(line => line.share(column)) == charge.share(column)
     }

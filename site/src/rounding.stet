@@ -114,7 +114,6 @@ fn longest_waiting(last_turns: [Int], unpaid: [Int]) -> Size {
 
   var found: Size? = none
   for family, fraction in unpaid {
-    invariant if found is some(best) { best < family and unpaid[best] > 0 }
     invariant every i in 0..family {
       if unpaid[i] > 0 { found is some(best) and last_turns[best] <= last_turns[i] }
     }

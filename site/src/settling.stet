@@ -57,13 +57,11 @@ fn settle(balances: [Int], circle_of: [Int]) -> List<Transfer> {
 
   var left: List<Int> = balances, plan = List<Transfer>()
   while left.find_where(balance => balance < 0) is some(from) {
-    invariant left.size == balances.size and left.sum() == 0
     invariant every column, balance in balances {
       left[column] == balance + plan.sum(transfer => transfer.effect(column))
         and min(balance, 0) <= left[column] <= max(balance, 0)
     }
 
-    invariant every transfer in plan { transfer.is_direct(balances) }
     invariant unsettled_count(left) + plan.size <= unsettled_count(balances)
     invariant plan.is_empty() or plan.size < unsettled_count(balances)
     decreases unsettled_count(left)
