@@ -1,5 +1,7 @@
+import json
 import test_tabs { css, open_blank_tab, open_tab }
 import ./helpers { add_family, enter, pick, shares }
+import ./sample
 
 with test_tabs
 
@@ -26,6 +28,19 @@ test "a saved sheet that can't be read is reported" {
   expect tab.is_visible(
     "The sheet that this browser saved couldn't be read, so this is the example."
   )
+}
+
+test "a saved sheet whose delivery lists a purchase below it is reported, and not spread wrongly" {
+  var stored = sample.party
+  stored.title = "Written by hand"
+  stored.receipts.swap(4, 5)
+  tab = open_blank_tab()
+  tab.store(:local, "party-sheet", json.encode(stored))
+  tab.visit("/")
+  expect tab.value("Party name") == sample.party.title
+    and tab.is_visible(
+      "The sheet that this browser saved couldn't be read, so this is the example."
+    )
 }
 
 test "a row that's removed in another tab while it's being typed in does no harm" {

@@ -1,11 +1,16 @@
 // What people type in. Everything else on the page is worked out from this.
 import json { Json }
+import unicode
 import ./cells { Cell, Heads }
 import ./money { Currency, Owed, Price }
 
 // These keep the grid to a size that can be drawn, and a delivery's exact fractions within an Int.
 pub const max_families = 40
 pub const max_lines = 500
+
+// Only a sheet that was written by hand could come near these. They keep its sums within an Int.
+pub const max_id = Int.max_value() / 2 - 1
+pub const max_repaid = money.max_owed / 2
 
 // Families, receipts and refunds all draw their ids from the sheet's one counter.
 pub type Id = Int
@@ -87,21 +92,85 @@ pub fn column_of(families: [Family], id: Id) -> Size? {
 // Reads a sheet that was saved or shared. That may have been written by hand, so this returns none
 // unless it keeps to what the page's own edits do.
 pub fn read(text: Str) -> Sheet? {
+  claim if result is some(sheet) { sheet.is_sound() }
+
   sheet = try json.try_decode<Sheet>(text)
   if sheet.is_sound() { sheet } else { none }
 }
 
+// What the rest of the page relies on. `agreed` can hold anything, since the ledger checks it.
 pub fn Sheet.is_sound(self) -> Bool {
-  ids = @families.map(family => family.id)
-    + @receipts.flat_map(receipt => receipt.refunds.map(refund => refund.id) + [receipt.id])
-
   @families.size <= max_families
     and @line_count() <= max_lines
-    and Set.of(ids).size == ids.size
-    and ids.all(id => 0 < id < @next_id)
-    and 0 < @next_id < Int.max_value() / 2
-    and @repaid.all(
-      repayment => @family(repayment.from) is not none and @family(repayment.to) is not none
-    )
-    and @repaid.sum(repayment => i128(repayment.amount)) <= money.max_owed / 2
+    and 0 < @next_id <= max_id
+    and are_told_apart(@families, @next_id)
+    and (@receipts.all(receipt => receipt.is_sound(@families, @next_id)))
+    and share_no_ids(@receipts)
+    and follow_their_goods(@receipts)
+    and (@repaid.all(repayment => repayment.is_between(@families)))
+    and @repaid.sum(repayment => i128(repayment.amount)) <= max_repaid
+}
+
+pub fn is_family(id: Id, families: [Family]) -> Bool { families.any(family => family.id == id) }
+
+pub fn is_name(text: Str) -> Bool { not unicode.trim(text).is_empty() }
+
+// Two families with one name would make the repayments ambiguous.
+pub fn are_told_apart(families: [Family], next_id: Id) -> Bool {
+  every later, family in families {
+    is_name(family.name) and 0 < family.id < next_id and every earlier in 0..later {
+      families[earlier].id != family.id
+        and unicode.name_key(families[earlier].name) != unicode.name_key(family.name)
+    }
+  }
+}
+
+pub fn Receipt.is_sound(self, families: [Family], next_id: Id) -> Bool {
+  is_sound_line(@id, @name, @paid_by, families, next_id)
+    and (every later, refund in @refunds {
+      is_sound_line(refund.id, refund.name, refund.received_by, families, next_id)
+        and refund.id != @id
+        and every earlier in 0..later { @refunds[earlier].id != refund.id }
+    })
+    and match @kind {
+      :purchase(split) => every id, _ in split.cells { is_family(id, families) }
+      :delivery(_) => true
+    }
+}
+
+fn is_sound_line(id: Id, name: Str, payer: Id, families: [Family], next_id: Id) -> Bool {
+  0 < id < next_id and not is_family(id, families) and is_name(name) and is_family(payer, families)
+}
+
+// Whether this is the id of the receipt, or of one of its refunds.
+pub fn Receipt.has_line(self, id: Id) -> Bool {
+  @id == id or @refunds.any(refund => refund.id == id)
+}
+
+pub fn share_no_ids(receipts: [Receipt]) -> Bool {
+  every later, receipt in receipts {
+    every earlier in 0..later { are_apart(receipts[earlier], receipt) }
+  }
+}
+
+pub fn are_apart(one: Receipt, other: Receipt) -> Bool {
+  not one.has_line(other.id) and other.refunds.all(refund => not one.has_line(refund.id))
+}
+
+// Whether all that each delivery lists is a purchase above it.
+pub fn follow_their_goods(receipts: [Receipt]) -> Bool {
+  every row, receipt in receipts {
+    match receipt.kind {
+      :purchase(_) => true
+      :delivery(brought) => brought.all(id => has_purchase(receipts[..row], id))
+    }
+  }
+}
+
+pub fn has_purchase(receipts: [Receipt], id: Id) -> Bool {
+  receipts.any(receipt => receipt.id == id and receipt.kind is :purchase(_))
+}
+
+pub fn Repayment.is_between(self, families: [Family]) -> Bool {
+  @from != @to and is_family(@from, families) and is_family(@to, families)
 }
