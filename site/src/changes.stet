@@ -3,7 +3,8 @@ import unicode
 import ./cells { Cell, Heads }
 import ./money { Currency, Price }
 import ./sheet {
-  Basis, Family, Id, Kind, Receipt, Refund, Repayment, Sheet, Split, max_families, max_lines,
+  Basis, Family, Id, Kind, Receipt, Refund, Repayment, Sheet, Split, share_no_ids,
+  follow_their_goods, has_purchase, is_name, max_families, max_id, max_lines, max_repaid,
 }
 
 pub type Change =
@@ -37,6 +38,8 @@ pub type Refusal =
   | too_many_families
   | too_many_lines
   | family_has_paid
+  | used_up
+  | unsound
   | gone
 
 pub fn Refusal.advice(self) -> Text {
@@ -46,22 +49,32 @@ pub fn Refusal.advice(self) -> Text {
     :too_many_families => "A sheet has room for {max_families} families."
     :too_many_lines => "A sheet has room for {max_lines} rows."
     :family_has_paid => "This family has paid or received money. Give its rows to another family, and unmark its repayments, before you remove it."
+    :used_up => "This sheet can't record any more. Start a new one."
+    :unsound => "That sheet is damaged."
     :gone => "That's no longer on the sheet."
   }
 }
 
 // Returns the sheet with the change made.
 pub fn apply(take sheet: Sheet, change: Change) -> Sheet fails Refusal {
+  claim if succeeds and (old sheet).is_sound() { result.is_sound() }
+
+  // A repayment stays on record until it's unmarked, whatever else is edited.
+  claim if succeeds and change is not (:mark_paid(_, _) | :unmark_paid(_) | :replace(_)) {
+    result.repaid == (old sheet).repaid
+  }
+
   match change {
-    :replace(replacement) => sheet = replacement
+    :replace(replacement) => sheet = if replacement.is_sound() {
+      replacement
+    } else {
+      fail Refusal.unsound
+    }
     :set_title(title) => sheet.title = unicode.trim(title)
     :set_currency(currency) => sheet.currency = currency
     :add_family(name, children) => add_family(edit sheet, name, children)
-    :rename_family(id, name) => {
-      new_name = family_name(name, id, sheet)
-      sheet.families[family_column(id, sheet)].name = new_name
-    }
-    :set_children(id, children) => sheet.families[family_column(id, sheet)].children = children
+    :rename_family(id, name) => rename_family(edit sheet, id, name)
+    :set_children(id, children) => set_children(edit sheet, id, children)
     :remove_family(id) => remove_family(edit sheet, id)
     :add_purchase(name, amount, paid_by, basis) =>
       add_receipt(edit sheet, name, amount, paid_by, :purchase(Split { basis }))
@@ -82,7 +95,8 @@ pub fn apply(take sheet: Sheet, change: Change) -> Sheet fails Refusal {
   sheet
 }
 
-fn new_id(edit sheet: Sheet) -> Id {
+fn new_id(edit sheet: Sheet) -> Id fails Refusal {
+  if sheet.next_id >= max_id { fail Refusal.used_up }
   sheet.next_id += 1
   sheet.next_id - 1
 }
@@ -96,6 +110,8 @@ fn receipt_row(id: Id, sheet: Sheet) -> Size fails Refusal {
 }
 
 fn tidy_name(typed: Str) -> Text fails Refusal {
+  claim if succeeds { is_name(result) }
+
   name = unicode.trim(typed)
   if name.is_empty() { fail Refusal.no_name }
   name
@@ -113,21 +129,66 @@ fn family_name(typed: Str, id: Id, sheet: Sheet) -> Text fails Refusal {
 }
 
 fn add_family(edit sheet: Sheet, name: Str, children: Heads) fails Refusal {
+  claim if succeeds and (old sheet).is_sound() { sheet.is_sound() }
+
   if sheet.families.size >= max_families { fail Refusal.too_many_families }
   id = new_id(edit sheet)
   sheet.families.push(Family { id, name: family_name(name, id, sheet), children })
 }
 
+fn rename_family(edit sheet: Sheet, id: Id, name: Str) fails Refusal {
+  claim if succeeds and (old sheet).is_sound() { sheet.is_sound() }
+
+  new_name = family_name(name, id, sheet)
+  sheet.families[family_column(id, sheet)].name = new_name
+}
+
+fn set_children(edit sheet: Sheet, id: Id, children: Heads) fails Refusal {
+  claim if succeeds and (old sheet).is_sound() { sheet.is_sound() }
+
+  sheet.families[family_column(id, sheet)].children = children
+}
+
 // A family can't go while it has paid or received money, since that would vanish with it.
 fn remove_family(edit sheet: Sheet, id: Id) fails Refusal {
+  claim if succeeds and (old sheet).is_sound() { sheet.is_sound() }
+
   has_paid = sheet.receipts.any(receipt => receipt.paid_by == id)
     or sheet.receipts.any(receipt => receipt.refunds.any(refund => refund.received_by == id))
     or sheet.repaid.any(repayment => repayment.from == id or repayment.to == id)
   if has_paid { fail Refusal.family_has_paid }
 
   sheet.families.remove(family_column(id, sheet))
-  for edit receipt in sheet.receipts {
+  spec before = sheet
+  for at, edit receipt in sheet.receipts {
+    invariant identical(sheet, Sheet { ..before, receipts: sheet.receipts })
+      and sheet.receipts.size == before.receipts.size
+    invariant every row, now in sheet.receipts {
+      if row < at {
+        has_lost_cell(before.receipts[row], now, id)
+      } else {
+        identical(now, before.receipts[row])
+      }
+    }
+
     if edit receipt.kind is :purchase(split) { split.cells.retain((family, _) => family != id) }
+  }
+
+  prove if (old sheet).is_sound() { share_no_ids(sheet.receipts) }
+  prove if (old sheet).is_sound() {
+    sheet.receipts.all(receipt => receipt.is_sound(sheet.families, sheet.next_id))
+  }
+
+  prove if (old sheet).is_sound() { sheet.line_count() <= max_lines }
+  prove if (old sheet).is_sound() { follow_their_goods(sheet.receipts) }
+}
+
+spec fn has_lost_cell(was: Receipt, now: Receipt, id: Id) -> Bool {
+  identical(now, Receipt { ..was, kind: now.kind }) and match (was.kind, now.kind) {
+    (:purchase(before), :purchase(after)) => every family, _ in after.cells {
+      family != id and before.cells.has(family)
+    }
+    else => was.kind == now.kind
   }
 }
 
@@ -139,17 +200,30 @@ fn new_line_id(edit sheet: Sheet, payer: Id) -> Id fails Refusal {
 
 fn add_receipt(edit sheet: Sheet, name: Str, amount: Price, paid_by: Id, take kind: Kind)
     fails Refusal {
+  proved require match kind {
+    :purchase(split) => split.cells.is_empty()
+    :delivery(brought) => every id in brought { has_purchase(sheet.receipts, id) }
+  }
+
+  claim if succeeds and (old sheet).is_sound() { sheet.is_sound() }
+
   id = new_line_id(edit sheet, paid_by)
   sheet.receipts.push(Receipt { id, name: tidy_name(name), amount, paid_by, kind })
 }
 
 fn add_refund(edit sheet: Sheet, name: Str, amount: Price, received_by: Id, of: Id) fails Refusal {
+  claim if succeeds and (old sheet).is_sound() { sheet.is_sound() }
+
   id = new_line_id(edit sheet, received_by)
   refund = Refund { id, name: tidy_name(name), amount, received_by }
   sheet.receipts[receipt_row(of, sheet)].refunds.push(refund)
+  prove if (old sheet).is_sound() { share_no_ids(sheet.receipts) }
+  prove if (old sheet).is_sound() { follow_their_goods(sheet.receipts) }
 }
 
 fn edit_line(edit sheet: Sheet, id: Id, detail: Detail) fails Refusal {
+  claim if succeeds and (old sheet).is_sound() { sheet.is_sound() }
+
   if detail is :payer(payer) and sheet.family(payer) is none { fail Refusal.gone }
   for edit receipt in sheet.receipts {
     if receipt.id == id {
@@ -176,11 +250,58 @@ fn set_detail(edit name: Text, edit amount: Price, edit payer: Id, detail: Detai
 
 // A receipt takes its refunds with it, and leaves any delivery that brought it.
 fn remove_line(edit sheet: Sheet, id: Id) {
+  claim if (old sheet).is_sound() { sheet.is_sound() }
+
   sheet.receipts.retain(receipt => receipt.id != id)
-  for edit receipt in sheet.receipts {
+  spec before = sheet
+  for at, edit receipt in sheet.receipts {
+    invariant identical(sheet, Sheet { ..before, receipts: sheet.receipts })
+      and sheet.receipts.size == before.receipts.size
+    invariant sheet.line_count() <= before.line_count()
+    invariant every row, now in sheet.receipts {
+      if row < at {
+        has_lost_line(before.receipts[row], now, id)
+      } else {
+        identical(now, before.receipts[row])
+      }
+    }
+
     receipt.refunds.retain(refund => refund.id != id)
     if edit receipt.kind is :delivery(brought) { brought.retain(purchase => purchase != id) }
   }
+
+  prove if (old sheet).is_sound() { share_no_ids(before.receipts) }
+  prove if (old sheet).is_sound() { share_no_ids(sheet.receipts) }
+  prove if (old sheet).is_sound() {
+    sheet.receipts.all(receipt => receipt.is_sound(sheet.families, sheet.next_id))
+  }
+
+  prove if (old sheet).is_sound() { sheet.line_count() <= max_lines }
+  prove every other: Id {
+    if other != id and has_purchase((old sheet).receipts, other) {
+      has_purchase(sheet.receipts, other)
+    }
+  }
+
+  prove if (old sheet).is_sound() {
+    sheet.receipts.all(receipt => receipt.lists_only_purchases(sheet.receipts))
+  }
+
+  prove if (old sheet).is_sound() { follow_their_goods(sheet.receipts) }
+}
+
+spec fn has_lost_line(was: Receipt, now: Receipt, id: Id) -> Bool {
+  identical(now, Receipt {
+    ..was,
+    kind: now.kind,
+    refunds: was.refunds.filter(refund => refund.id != id),
+  })
+    and match (was.kind, now.kind) {
+      (:delivery(before), :delivery(after)) => every other in after {
+        other != id and before.has(other)
+      }
+      else => identical(was.kind, now.kind)
+    }
 }
 
 fn edit_split(edit sheet: Sheet, purchase: Id, change: fn(edit Split)) fails Refusal {
@@ -190,6 +311,8 @@ fn edit_split(edit sheet: Sheet, purchase: Id, change: fn(edit Split)) fails Ref
 }
 
 fn set_cell(edit sheet: Sheet, purchase: Id, family: Id, typed: Cell?) fails Refusal {
+  claim if succeeds and (old sheet).is_sound() { sheet.is_sound() }
+
   if sheet.family(family) is none { fail Refusal.gone }
   edit_split(edit sheet, purchase, split => match typed {
     some(cell) => split.cells[family] = cell
@@ -203,25 +326,54 @@ fn delivery_of(brought: [Id], sheet: Sheet) -> Kind {
 
 // A delivery has to come after all that it brought, so it may move down the sheet.
 fn set_brought(edit sheet: Sheet, delivery: Id, brought: [Id]) fails Refusal {
+  claim if succeeds and (old sheet).is_sound() { sheet.is_sound() }
+
   row = receipt_row(delivery, sheet)
   if sheet.receipts[row].kind is :purchase(_) { fail Refusal.gone }
 
   var moved = sheet.receipts.remove(row)
   moved.kind = delivery_of(brought, sheet)
-  last_brought = sheet.receipts.find_last_where(receipt => brought.has(receipt.id)) else 0
-  sheet.receipts.insert(
-    if last_brought < row or sheet.receipts.is_empty() { row } else { last_brought + 1 },
-    moved,
-  )
+  last_brought = sheet.receipts.find_last_where(receipt => brought.has(receipt.id))
+  place = if last_brought is some(last) { max(row, last + 1) } else { row }
+  prove every below in place..sheet.receipts.size {
+    not moved.has_brought(sheet.receipts[below].id)
+  }
+
+  prove if (old sheet).is_sound() {
+    every other in sheet.receipts { not other.has_brought(moved.id) }
+  }
+
+  prove if (old sheet).is_sound() { follow_their_goods(sheet.receipts) }
+  sheet.receipts.insert(place, moved)
+  prove if (old sheet).is_sound() { share_no_ids(sheet.receipts) }
+  prove if (old sheet).is_sound() {
+    sheet.receipts.all(receipt => receipt.is_sound(sheet.families, sheet.next_id))
+  }
+
+  prove if (old sheet).is_sound() { sheet.line_count() <= max_lines }
+  prove every other: Id {
+    if has_purchase((old sheet).receipts, other) { has_purchase(sheet.receipts, other) }
+  }
+
+  prove if (old sheet).is_sound() {
+    sheet.receipts.all(receipt => receipt.lists_only_purchases(sheet.receipts))
+  }
+
+  prove if (old sheet).is_sound() { follow_their_goods(sheet.receipts) }
 }
 
 fn mark_paid(edit sheet: Sheet, repayment: Repayment, plan: [Repayment]) fails Refusal {
-  if not plan.has(repayment) { fail Refusal.gone }
+  claim if succeeds and (old sheet).is_sound() { sheet.is_sound() }
+
+  if not plan.has(repayment) or not repayment.is_between(sheet.families) { fail Refusal.gone }
+  if sheet.total_repaid() + repayment.amount > max_repaid { fail Refusal.used_up }
   sheet.repaid.push(repayment)
   sheet.agreed = plan.filter(other => other != repayment)
 }
 
 fn unmark_paid(edit sheet: Sheet, repayment: Repayment) fails Refusal {
+  claim if succeeds and (old sheet).is_sound() { sheet.is_sound() }
+
   sheet.repaid.remove(sheet.repaid.find(repayment) else fail Refusal.gone)
   sheet.agreed.push(repayment)
 }

@@ -52,6 +52,54 @@ test "unmarking a repayment puts it back in the plan that people had begun on" {
     == begun
 }
 
+test "a delivery at the top that's given nothing stays there" {
+  gone = [5, 6, 7, 8, 9].map(id => Change.remove_line(id))
+  sheet = after(gone + [:add_purchase("Hats", 500, 1, :equal), :set_brought(11, [8])])
+  expect sheet.receipts.map(receipt => receipt.id) == [11, 12]
+}
+
+test "a tick from a tab that hasn't heard of a family's removal is refused" {
+  debt = Repayment { from: 4, to: 1, amount: 100 }
+  expect after([:remove_line(7), :remove_family(4), :mark_paid(debt, [debt])]) fails Refusal.gone
+}
+
+test "a sheet from a link can't be edited into one that wouldn't read back" {
+  nearly_full = Sheet {
+    ..sample.party,
+    next_id: max_id - 1,
+    repaid: [Repayment { from: 1, to: 2, amount: max_repaid - 1 }],
+  }
+
+  cent = Repayment { from: 2, to: 1, amount: 1 }
+  filling: List<Change> = [:replace(nearly_full), :add_family("Quinn", 1), :mark_paid(cent, [cent])]
+  expect sheet.read(json.encode(after(filling))) is not none
+  expect after(filling + [:add_family("Reyes", 1)]) fails Refusal.used_up
+  expect after(filling + [:mark_paid(cent, [cent])]) fails Refusal.used_up
+  expect after([:replace(Sheet { ..sample.party, next_id: 3 })]) fails Refusal.unsound
+}
+
+test "each kind of edit changes what it names, and nothing else" {
+  var wanted = sample.party, changes = List<Change>()
+  changes.extend([:set_title(" Pirates "), :set_currency(:euro)])
+  (wanted.title, wanted.currency) = ("Pirates", :euro)
+  changes.extend([:rename_family(2, " Lind "), :set_children(2, 5)])
+  wanted.families[1] = Family { id: 2, name: "Lind", children: 5 }
+  changes.extend([
+    :edit_line(6, :name("Clown")), :edit_line(6, :amount(7)), :edit_line(7, :payer(1)),
+  ])
+  (wanted.receipts[1].name, wanted.receipts[1].amount, wanted.receipts[2].paid_by) = ("Clown", 7, 1)
+  changes.extend([
+    :edit_line(10, :name("Burst")), :edit_line(10, :amount(8)), :edit_line(10, :payer(2)),
+  ])
+  wanted.receipts[4].refunds[0] = Refund { id: 10, name: "Burst", amount: 8, received_by: 2 }
+  changes.extend([:clear_cells(8), :set_basis(8, :equal), :set_cell(7, 2, none)])
+  (wanted.receipts[2].kind, wanted.receipts[3].kind) = (:purchase(Split {}), :purchase(Split {}))
+  changes.extend([:set_cell(6, 2, none), :remove_family(4)])
+  wanted.families.remove(3)
+  wanted.receipts[1].kind = :purchase(Split {})
+  expect after(changes) == wanted
+}
+
 test "a full sheet of the largest receipts can be delivered and settled, and takes no more" {
   var sheet = Sheet {}
   for number in 0..max_families { sheet = apply(sheet, :add_family("Family {number}", 99)) }

@@ -19,6 +19,10 @@ live saved = storage.slot(
 )
 
 pub live current = @saved.value
+
+// `sheet.read` and `changes.apply` are proved to keep this. It's tested for any other way in.
+tested claim @current.is_sound()
+
 pub live books = Ledger(@current)
 pub live families = @current.families
 pub live currency = @current.currency

@@ -79,7 +79,9 @@ pub fn Sheet.purchases(self) -> List<Receipt> {
   @receipts.filter(receipt => receipt.kind is :purchase(_))
 }
 
-pub fn Sheet.line_count(self) -> Int { @receipts.sum(receipt => 1 + receipt.refunds.size) }
+pub fn Sheet.line_count(self) -> i128 { @receipts.sum(receipt => i128(1 + receipt.refunds.size)) }
+
+pub fn Sheet.total_repaid(self) -> i128 { @repaid.sum(repayment => i128(repayment.amount)) }
 
 // The column that a family has, counting from 0.
 pub fn column_of(families: [Family], id: Id) -> Size? {
@@ -104,11 +106,11 @@ pub fn Sheet.is_sound(self) -> Bool {
     and @line_count() <= max_lines
     and 0 < @next_id <= max_id
     and are_told_apart(@families, @next_id)
-    and (@receipts.all(receipt => receipt.is_sound(@families, @next_id)))
+    and @receipts.all(receipt => receipt.is_sound(@families, @next_id))
     and share_no_ids(@receipts)
     and follow_their_goods(@receipts)
-    and (@repaid.all(repayment => repayment.is_between(@families)))
-    and @repaid.sum(repayment => i128(repayment.amount)) <= max_repaid
+    and @repaid.all(repayment => repayment.is_between(@families))
+    and @total_repaid() <= max_repaid
 }
 
 pub fn is_family(id: Id, families: [Family]) -> Bool { families.any(family => family.id == id) }
@@ -157,15 +159,19 @@ pub fn are_apart(one: Receipt, other: Receipt) -> Bool {
   not one.has_line(other.id) and other.refunds.all(refund => not one.has_line(refund.id))
 }
 
-// Whether all that each delivery lists is a purchase above it.
+// Whether each delivery only lists purchases, and is below all of them.
 pub fn follow_their_goods(receipts: [Receipt]) -> Bool {
-  every row, receipt in receipts {
-    match receipt.kind {
-      :purchase(_) => true
-      :delivery(brought) => brought.all(id => has_purchase(receipts[..row], id))
+  receipts.all(receipt => receipt.lists_only_purchases(receipts))
+    and every later, receipt in receipts {
+      every earlier in 0..later { not receipts[earlier].has_brought(receipt.id) }
     }
-  }
 }
+
+pub fn Receipt.lists_only_purchases(self, receipts: [Receipt]) -> Bool {
+  if @kind is :delivery(brought) { brought.all(id => has_purchase(receipts, id)) } else { true }
+}
+
+pub fn Receipt.has_brought(self, id: Id) -> Bool { @kind is :delivery(brought) and brought.has(id) }
 
 pub fn has_purchase(receipts: [Receipt], id: Id) -> Bool {
   receipts.any(receipt => receipt.id == id and receipt.kind is :purchase(_))
