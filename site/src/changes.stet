@@ -3,9 +3,11 @@ import unicode
 import ./cells { Cell, Heads }
 import ./money { Currency, Price }
 import ./sheet {
-  Basis, Family, Id, Kind, Receipt, Refund, Repayment, Sheet, Split, share_no_ids,
-  follow_their_goods, has_purchase, is_name, max_families, max_id, max_lines, max_repaid,
+  Basis, Family, Id, Kind, Receipt, Refund, Repayment, Sheet, Split, follow_their_goods,
+  has_purchase, is_name, max_families, max_id, max_lines, max_repaid, share_no_ids,
 }
+
+part proofs/changes
 
 pub type Change =
   | replace(Sheet)
@@ -65,11 +67,8 @@ pub fn apply(take sheet: Sheet, change: Change) -> Sheet fails Refusal {
   }
 
   match change {
-    :replace(replacement) => sheet = if replacement.is_sound() {
-      replacement
-    } else {
-      fail Refusal.unsound
-    }
+    :replace(replacement) if replacement.is_sound() => sheet = replacement
+    :replace(_) => fail Refusal.unsound
     :set_title(title) => sheet.title = unicode.trim(title)
     :set_currency(currency) => sheet.currency = currency
     :add_family(name, children) => add_family(edit sheet, name, children)
@@ -153,43 +152,24 @@ fn set_children(edit sheet: Sheet, id: Id, children: Heads) fails Refusal {
 fn remove_family(edit sheet: Sheet, id: Id) fails Refusal {
   claim if succeeds and (old sheet).is_sound() { sheet.is_sound() }
 
-  has_paid = sheet.receipts.any(receipt => receipt.paid_by == id)
-    or sheet.receipts.any(receipt => receipt.refunds.any(refund => refund.received_by == id))
-    or sheet.repaid.any(repayment => repayment.from == id or repayment.to == id)
-  if has_paid { fail Refusal.family_has_paid }
+  if has_paid(id, sheet) { fail Refusal.family_has_paid }
 
-  sheet.families.remove(family_column(id, sheet))
+  column = family_column(id, sheet)
+  sheet.families.remove(column)
   spec before = sheet
   for at, edit receipt in sheet.receipts {
-    invariant identical(sheet, Sheet { ..before, receipts: sheet.receipts })
-      and sheet.receipts.size == before.receipts.size
-    invariant every row, now in sheet.receipts {
-      if row < at {
-        has_lost_cell(before.receipts[row], now, id)
-      } else {
-        identical(now, before.receipts[row])
-      }
-    }
+    invariant is_part_done(before, sheet, at, (was, now) => has_lost_cell(was, now, id))
 
     if edit receipt.kind is :purchase(split) { split.cells.retain((family, _) => family != id) }
   }
 
-  prove if (old sheet).is_sound() { share_no_ids(sheet.receipts) }
-  prove if (old sheet).is_sound() {
-    sheet.receipts.all(receipt => receipt.is_sound(sheet.families, sheet.next_id))
-  }
-
-  prove if (old sheet).is_sound() { sheet.line_count() <= max_lines }
-  prove if (old sheet).is_sound() { follow_their_goods(sheet.receipts) }
+  proof sound_without_family(old sheet, before, sheet, column)
 }
 
-spec fn has_lost_cell(was: Receipt, now: Receipt, id: Id) -> Bool {
-  identical(now, Receipt { ..was, kind: now.kind }) and match (was.kind, now.kind) {
-    (:purchase(before), :purchase(after)) => every family, _ in after.cells {
-      family != id and before.cells.has(family)
-    }
-    else => was.kind == now.kind
-  }
+fn has_paid(id: Id, sheet: Sheet) -> Bool {
+  sheet.receipts.any(receipt => receipt.paid_by == id)
+    or sheet.receipts.any(receipt => receipt.refunds.any(refund => refund.received_by == id))
+    or sheet.repaid.any(repayment => repayment.from == id or repayment.to == id)
 }
 
 fn new_line_id(edit sheet: Sheet, payer: Id) -> Id fails Refusal {
@@ -217,8 +197,9 @@ fn add_refund(edit sheet: Sheet, name: Str, amount: Price, received_by: Id, of: 
   id = new_line_id(edit sheet, received_by)
   refund = Refund { id, name: tidy_name(name), amount, received_by }
   sheet.receipts[receipt_row(of, sheet)].refunds.push(refund)
-  prove if (old sheet).is_sound() { share_no_ids(sheet.receipts) }
-  prove if (old sheet).is_sound() { follow_their_goods(sheet.receipts) }
+  prove if (old sheet).is_sound() {
+    share_no_ids(sheet.receipts) and follow_their_goods(sheet.receipts)
+  }
 }
 
 fn edit_line(edit sheet: Sheet, id: Id, detail: Detail) fails Refusal {
@@ -255,53 +236,14 @@ fn remove_line(edit sheet: Sheet, id: Id) {
   sheet.receipts.retain(receipt => receipt.id != id)
   spec before = sheet
   for at, edit receipt in sheet.receipts {
-    invariant identical(sheet, Sheet { ..before, receipts: sheet.receipts })
-      and sheet.receipts.size == before.receipts.size
+    invariant is_part_done(before, sheet, at, (was, now) => has_lost_line(was, now, id))
     invariant sheet.line_count() <= before.line_count()
-    invariant every row, now in sheet.receipts {
-      if row < at {
-        has_lost_line(before.receipts[row], now, id)
-      } else {
-        identical(now, before.receipts[row])
-      }
-    }
 
     receipt.refunds.retain(refund => refund.id != id)
     if edit receipt.kind is :delivery(brought) { brought.retain(purchase => purchase != id) }
   }
 
-  prove if (old sheet).is_sound() { share_no_ids(before.receipts) }
-  prove if (old sheet).is_sound() { share_no_ids(sheet.receipts) }
-  prove if (old sheet).is_sound() {
-    sheet.receipts.all(receipt => receipt.is_sound(sheet.families, sheet.next_id))
-  }
-
-  prove if (old sheet).is_sound() { sheet.line_count() <= max_lines }
-  prove every other: Id {
-    if other != id and has_purchase((old sheet).receipts, other) {
-      has_purchase(sheet.receipts, other)
-    }
-  }
-
-  prove if (old sheet).is_sound() {
-    sheet.receipts.all(receipt => receipt.lists_only_purchases(sheet.receipts))
-  }
-
-  prove if (old sheet).is_sound() { follow_their_goods(sheet.receipts) }
-}
-
-spec fn has_lost_line(was: Receipt, now: Receipt, id: Id) -> Bool {
-  identical(now, Receipt {
-    ..was,
-    kind: now.kind,
-    refunds: was.refunds.filter(refund => refund.id != id),
-  })
-    and match (was.kind, now.kind) {
-      (:delivery(before), :delivery(after)) => every other in after {
-        other != id and before.has(other)
-      }
-      else => identical(was.kind, now.kind)
-    }
+  proof sound_without_line(old sheet, before, sheet, id)
 }
 
 fn edit_split(edit sheet: Sheet, purchase: Id, change: fn(edit Split)) fails Refusal {
@@ -335,31 +277,8 @@ fn set_brought(edit sheet: Sheet, delivery: Id, brought: [Id]) fails Refusal {
   moved.kind = delivery_of(brought, sheet)
   last_brought = sheet.receipts.find_last_where(receipt => brought.has(receipt.id))
   place = if last_brought is some(last) { max(row, last + 1) } else { row }
-  prove every below in place..sheet.receipts.size {
-    not moved.has_brought(sheet.receipts[below].id)
-  }
-
-  prove if (old sheet).is_sound() {
-    every other in sheet.receipts { not other.has_brought(moved.id) }
-  }
-
-  prove if (old sheet).is_sound() { follow_their_goods(sheet.receipts) }
   sheet.receipts.insert(place, moved)
-  prove if (old sheet).is_sound() { share_no_ids(sheet.receipts) }
-  prove if (old sheet).is_sound() {
-    sheet.receipts.all(receipt => receipt.is_sound(sheet.families, sheet.next_id))
-  }
-
-  prove if (old sheet).is_sound() { sheet.line_count() <= max_lines }
-  prove every other: Id {
-    if has_purchase((old sheet).receipts, other) { has_purchase(sheet.receipts, other) }
-  }
-
-  prove if (old sheet).is_sound() {
-    sheet.receipts.all(receipt => receipt.lists_only_purchases(sheet.receipts))
-  }
-
-  prove if (old sheet).is_sound() { follow_their_goods(sheet.receipts) }
+  proof sound_after_moving(old sheet, sheet, row, place, sheet.receipts[place])
 }
 
 fn mark_paid(edit sheet: Sheet, repayment: Repayment, plan: [Repayment]) fails Refusal {
