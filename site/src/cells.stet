@@ -39,24 +39,52 @@ pub spec fn Cell.allows(self, amount: Int, part: Int, unit: Int) -> Bool {
   }
 }
 
+// The claims' own version of `rest`, which shares no code with it.
+spec fn left_over(amount: Int, cells: [Cell]) -> Int {
+  amount * 10_000 - cells.sum(cell => match cell {
+    :fixed(cents) => cents * 10_000
+    :percent(percent) => amount * percent
+    else => 0
+  })
+}
+
+spec fn all_heads(cells: [Cell]) -> Int {
+  cells.sum(cell => if cell is :heads(count) { count } else { 0 })
+}
+
+spec fn add_up(amount: Int, cells: [Cell]) -> Bool {
+  left_over(amount, cells) == 0 or (left_over(amount, cells) > 0 and all_heads(cells) > 0)
+}
+
+// Whether the cells add up, and each has its exact share. Every head takes an equal part of the
+// rest.
+pub spec fn is_resolved(exact: Exact, amount: Int, cells: [Cell]) -> Bool {
+  add_up(amount, cells)
+    and exact.amount == amount
+    and exact.parts.size == cells.size
+    and every i, cell in cells {
+      cell.allows(amount, exact.parts[i], exact.unit)
+        and if cell is :heads(count) {
+          exact.parts[i] * all_heads(cells) * 10_000
+            == count * left_over(amount, cells) * exact.unit
+        }
+    }
+}
+
+// Whether the cells don't add up, and are out by this much.
+pub spec fn is_mismatch(mismatch: Mismatch, amount: Int, cells: [Cell]) -> Bool {
+  left = left_over(amount, cells)
+  not add_up(amount, cells) and match mismatch {
+    :over(cents) => left < 0 and cents == -left / 10_000
+    :short(cents) => left > 0 and cents == left / 10_000
+  }
+}
+
 // Fixed sums and percentages of the whole receipt come first, and the rest is divided by heads.
 pub fn resolve(amount: Price, cells: [Cell]) -> Exact fails Mismatch {
-  spec left = rest(amount, cells)
-  claim succeeds == (left == 0 or (left > 0 and any cell in cells { cell.head_count() > 0 }))
-  claim if succeeds { result.amount == amount and result.parts.size == cells.size }
-  claim if succeeds {
-    every i, cell in cells { cell.allows(amount, result.parts[i], result.unit) }
-  }
-
-  // Every head takes an equal part of what's left.
-  spec all_heads = cells.sum(cell => cell.head_count())
-  claim if succeeds {
-    every i, cell in cells {
-      if cell is :heads(count) {
-        result.parts[i] * all_heads * 10_000 == count * left * result.unit
-      }
-    }
-  }
+  claim succeeds == add_up(amount, cells)
+  claim if succeeds { is_resolved(result, amount, cells) }
+  claim if fails mismatch { is_mismatch(mismatch, amount, cells) }
 
   for_heads = rest(amount, cells)
   heads = cells.sum(cell => cell.head_count())

@@ -1,7 +1,8 @@
 // Works down the sheet's receipts, and divides each one and its refunds among the families.
 import ./cells
 import ./lines { Line, Outcome, Problem, is_payment }
-import ./refunds { are_refunds_for, are_within_shares, enter_refunds }
+import ./promises { are_divided, is_divided }
+import ./refunds { follow_charge, are_refunds_for, are_within_shares, enter_refunds }
 import ./rounding { Division, Exact, Rota }
 import ./sheet { Family, Id, Receipt, Sheet, Split, column_of }
 import ./spreading
@@ -13,8 +14,11 @@ pub spec fn Entry.adds_up(self, family_count: Int) -> Bool {
   @charge.adds_up(family_count) and every refund in @refunds { refund.adds_up(family_count) }
 }
 
-spec fn is_charge_for(line: Line, receipt: Receipt, families: [Family]) -> Bool {
+pub spec fn charges_of(entries: [Entry]) -> List<Line> { entries.map(entry => entry.charge) }
+
+pub spec fn is_charge_for(line: Line, receipt: Receipt, families: [Family]) -> Bool {
   line.id == receipt.id
+    and line.name == receipt.name
     and line.source == :receipt(receipt.kind)
     and is_payment(line, receipt.amount, receipt.paid_by, families)
     and if receipt.kind is :purchase(split) and line.outcome is :counted(_, division) {
@@ -51,6 +55,10 @@ pub fn enter_all(sheet: Sheet) -> List<Entry> {
     are_within_shares(entry.refunds, entry.charge, sheet.families.size)
   }
 
+  // A line is left out only for the reason that it gives, and is otherwise divided as promised.
+  claim are_divided(charges_of(result), sheet.families)
+  claim every entry in result { follow_charge(entry.refunds, entry.charge, sheet.families) }
+
   // An exempt family pays nothing toward the item, or toward its delivery.
   claim every row, entry in result {
     every column, family in sheet.families {
@@ -82,6 +90,7 @@ fn enter_charge(receipt: Receipt, families: [Family], earlier: [Entry], edit rot
   proved require every entry in earlier { entry.charge.adds_up(families.size) }
   claim rota.last_turns.size == families.size
   claim is_charge_for(result, receipt, families) and result.adds_up(families.size)
+  claim is_divided(result, charges_of(earlier), families)
   claim every column, family in families {
     if is_exempt(receipt, family) { result.share(column) == 0 }
   }
@@ -148,12 +157,31 @@ fn goods(brought: [Id], earlier: [Entry], family_count: Size) -> List<Division> 
     }
   }
 
+  spec listed = charges_of(earlier).filter(item => brought.has(item.id))
+  claim if fails problem { problem is :waiting }
+  claim fails == any item in listed { item.outcome is :left_out(_) }
+  claim if succeeds { are_divisions_of(result, listed, family_count) }
+
   var found = List<Division>()
-  for entry in earlier {
+  for at, entry in earlier {
+    invariant are_divisions_of(
+      found,
+      charges_of(earlier[..at]).filter(item => brought.has(item.id)),
+      family_count,
+    )
+
     if not brought.has(entry.charge.id) { continue }
     :counted(_, division) = entry.charge.outcome else fail Problem.waiting
     found.push(division)
   }
 
   found
+}
+
+spec fn are_divisions_of(found: [Division], items: [Line], family_count: Int) -> Bool {
+  found.size == items.size
+    and found.sum(item => item.exact.amount) == items.sum(item => item.amount)
+    and every column in 0..family_count {
+      found.sum(item => item.shares[column]) == items.sum(item => item.share(column))
+    }
 }

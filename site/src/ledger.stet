@@ -1,9 +1,13 @@
 // All that follows from a sheet: its lines, each family's balance, and the repayments to make.
-import ./entries
+import ./entries { Entry, charges_of, is_charge_for }
 import ./lines { Line }
+import ./promises { are_divided, are_sent_back, charges, find_all_goods }
+import ./refunds { follow_charge }
 import ./settling { Transfer, settles }
-import ./sheet { Family, Repayment, Sheet, column_of }
+import ./sheet { Family, Repayment, Sheet, column_of, follow_their_goods, share_no_ids }
 import ./spreading
+
+part proofs/ledger
 
 pub type Ledger {
   pub readonly families: List<Family>,
@@ -14,6 +18,7 @@ pub type Ledger {
   pub readonly plan: List<Transfer>,
 }
   claim every line in @lines { line.adds_up(@families.size) }
+  claim are_divided(charges(@lines), @families) and are_sent_back(@lines, @families)
   claim @balances.size == @families.size and are_explained(@balances, @lines, @repaid)
   // No cent is made or lost, and making the planned repayments leaves every balance at zero.
   claim @balances.sum() == 0 and settles(@plan, @balances)
@@ -34,16 +39,37 @@ pub fn Ledger.new(sheet: Sheet) -> Ledger {
     result.lines == entered.flat_map(entry => [entry.charge] + entry.refunds)
   }
 
-  var rows = List<Line>()
-  for entry in entries.enter_all(sheet) {
-    rows.push(entry.charge)
-    rows.extend(entry.refunds)
-  }
+  spec charged = charges(result.lines)
+  claim charged.size == sheet.receipts.size
+    and every row, line in charged { is_charge_for(line, sheet.receipts[row], sheet.families) }
 
+  claim if sheet.is_sound() { find_all_goods(charged) }
+
+  rows = lines_of(entries.enter_all(sheet), sheet.families)
+  proof goods_are_above(sheet, charges(rows))
   repaid = as_transfers(sheet.repaid, sheet.families)
   balances = add_up(rows, repaid, sheet.families.size)
   plan = settling.plan_for(balances, as_transfers(sheet.agreed, sheet.families))
   Ledger { families: sheet.families, lines: rows, repaid, balances, plan }
+}
+
+fn lines_of(entered: [Entry], families: [Family]) -> List<Line> {
+  proved require every entry in entered {
+    not entry.charge.is_refund() and follow_charge(entry.refunds, entry.charge, families)
+  }
+
+  claim result == entered.flat_map(entry => [entry.charge] + entry.refunds)
+  claim identical(charges(result), charges_of(entered)) and are_sent_back(result, families)
+
+  var rows = List<Line>()
+  for at, entry in entered {
+    invariant identical(charges(rows), charges_of(entered[..at])) and are_sent_back(rows, families)
+
+    rows.push(entry.charge)
+    rows.extend(entry.refunds)
+  }
+
+  rows
 }
 
 // What the party cost after refunds, without the lines that are left out.

@@ -39,6 +39,7 @@ pub spec fn Line.adds_up(self, family_count: Int) -> Bool {
 // Whether the line has this amount and, if it's counted, credits this family with it.
 pub spec fn is_payment(line: Line, amount: Int, payer_id: Id, families: [Family]) -> Bool {
   line.amount == amount
+    and line.payer_id == payer_id
     and if line.outcome is :counted(payer, _) {
       payer < families.size and families[payer].id == payer_id
     }
@@ -68,11 +69,25 @@ pub fn Line.cost(self) -> Int {
 
 // A family's part of that cost.
 pub fn Line.cost_to(self, column: Int) -> Int {
+  claim match (@outcome, @source) {
+    (:left_out(_), _) => result == 0
+    (:counted(_, division), source) => if 0 <= column < division.shares.size {
+      result == division.shares[column] * if source is :refund(_) { -1 } else { 1 }
+    }
+  }
+
   if @is_refund() { -@share(column) } else { @share(column) }
 }
 
 // How much of that cost came out of a family's own pocket.
 pub fn Line.paid_by(self, column: Int) -> Int {
+  // A refund counts against whoever was handed it.
+  claim result == match (@outcome, @source) {
+    (:counted(payer, _), :receipt(_)) if payer == column => @amount
+    (:counted(payer, _), :refund(_)) if payer == column => -@amount
+    else => 0
+  }
+
   if @outcome is :counted(payer, _) and payer == column { @cost() } else { 0 }
 }
 

@@ -1,12 +1,15 @@
 // Turns a receipt's refunds into lines, each of which goes back along the receipt's own split.
 import ./lines { Line, Outcome, is_payment }
+import ./promises { is_sent_back }
 import ./rounding { Rota }
 import ./sheet { Family, Id, Receipt, Refund, column_of }
 import ./spreading
 
 pub spec fn are_refunds_for(refunds: [Line], receipt: Receipt, families: [Family]) -> Bool {
   refunds.size == receipt.refunds.size and every i, refund in receipt.refunds {
-    refunds[i].source == :refund(receipt.id)
+    refunds[i].id == refund.id
+      and refunds[i].name == refund.name
+      and refunds[i].source == :refund(receipt.id)
       and is_payment(refunds[i], refund.amount, refund.received_by, families)
   }
 }
@@ -18,6 +21,10 @@ pub spec fn are_within_shares(refunds: [Line], charge: Line, family_count: Int) 
   }
 }
 
+pub spec fn follow_charge(refunds: [Line], charge: Line, families: [Family]) -> Bool {
+  every i, refund in refunds { is_sent_back(refund, charge, refunds[..i], families) }
+}
+
 pub fn enter_refunds(
   receipt: Receipt,
   charge: Line,
@@ -25,9 +32,11 @@ pub fn enter_refunds(
   edit rota: Rota,
 ) -> List<Line> {
   proved require rota.last_turns.size == families.size and charge.adds_up(families.size)
+  proved require charge.id == receipt.id
   claim rota.last_turns.size == families.size and are_refunds_for(result, receipt, families)
   claim every refund in result { refund.adds_up(families.size) }
   claim are_within_shares(result, charge, families.size)
+  claim follow_charge(result, charge, families)
 
   :counted(_, division) = charge.outcome
     else return receipt.refunds.map(refund => refund_line(refund, receipt.id, :left_out(:waiting)))
@@ -37,6 +46,9 @@ pub fn enter_refunds(
     invariant every column, stake in stakes {
       stake >= 0 and stake + refunds.sum(line => line.share(column)) == charge.share(column)
     }
+
+    invariant stakes.sum() == charge.amount + refunds.sum(line => line.cost())
+    invariant follow_charge(refunds, charge, families)
 
     outcome = divide_refund(refund, families, edit stakes, edit rota)
     refunds.push(refund_line(refund, receipt.id, outcome))

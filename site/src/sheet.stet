@@ -24,6 +24,12 @@ pub type Basis = equal | children
 pub data Split { basis: Basis = :equal, cells: Map<Id, Cell> = Map() }
 
 pub fn Split.cell_for(self, family: Family) -> Cell {
+  claim match (@cells.get(family.id), @basis) {
+    (some(typed), _) => result == typed
+    (none, :equal) => result == :heads(1)
+    (none, :children) => result == :heads(family.children)
+  }
+
   @cells.get(family.id) else :heads(if @basis is :children { family.children } else { 1 })
 }
 

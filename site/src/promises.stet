@@ -1,0 +1,93 @@
+// What the page promises of every line: when it's counted, and how it's then divided. None of this
+// runs. It's written apart from the code that divides the lines, so that one slip can't alter both.
+import ./cells { Cell, is_mismatch, is_resolved }
+import ./lines { Line }
+import ./sheet { Family, is_family }
+
+// The lines of the purchases and deliveries.
+pub spec fn charges(lines: [Line]) -> List<Line> { lines.filter(line => not line.is_refund()) }
+
+pub spec fn are_divided(charged: [Line], families: [Family]) -> Bool {
+  every row, line in charged { is_divided(line, charged[..row], families) }
+}
+
+pub spec fn is_divided(line: Line, above: [Line], families: [Family]) -> Bool {
+  :receipt(kind) = line.source else return false
+  if not is_family(line.payer_id, families) { return line.outcome is :left_out(:no_payer) }
+  match kind {
+    :purchase(split) => follows_row(line, families.map(family => split.cell_for(family)))
+    :delivery(brought) =>
+      follows_goods(line, above.filter(item => brought.has(item.id)), families.size)
+  }
+}
+
+// A purchase is counted unless its cells promise too much, or leave some to nobody.
+pub spec fn follows_row(line: Line, row: [Cell]) -> Bool {
+  match line.outcome {
+    :counted(_, division) => is_resolved(division.exact, line.amount, row)
+    :left_out(:mismatch(mismatch)) => is_mismatch(mismatch, line.amount, row)
+    else => false
+  }
+}
+
+// A delivery is counted once all of its goods are, in proportion to each family's share of them.
+pub spec fn follows_goods(line: Line, goods: [Line], family_count: Int) -> Bool {
+  if goods.is_empty() { return line.outcome is :left_out(:nothing_delivered) }
+  if any item in goods { item.outcome is :left_out(_) } {
+    return line.outcome is :left_out(:waiting)
+  }
+
+  :counted(_, division) = line.outcome else return false
+  division.exact.unit == goods.sum(item => item.amount)
+    and division.exact.parts.size == family_count
+    and every column, part in division.exact.parts {
+      part == line.amount * goods.sum(item => item.share(column))
+    }
+}
+
+// Whether the goods that are above a delivery are just the purchases that it lists.
+pub spec fn find_all_goods(charged: [Line]) -> Bool {
+  every row, line in charged {
+    if line.source is :receipt(:delivery(brought)) {
+      (every id in brought {
+        any item in charged[..row] { item.id == id }
+      })
+        and every at, item in charged {
+          if brought.has(item.id) { at < row and item.source is :receipt(:purchase(_)) }
+        }
+    }
+  }
+}
+
+// Each refund follows the nearest receipt above it, and the refunds between the two.
+pub spec fn are_sent_back(lines: [Line], families: [Family]) -> Bool {
+  every row, line in lines {
+    if line.is_refund() {
+      row > 0 and every top in 0..row {
+        if not lines[top].is_refund()
+            and every between in top + 1..row { lines[between].is_refund() } {
+          is_sent_back(line, lines[top], lines[top + 1..row], families)
+        }
+      }
+    }
+  }
+}
+
+// A refund is counted if its receipt is and has that much left, in proportion to what each family
+// has left in it.
+pub spec fn is_sent_back(line: Line, charge: Line, earlier: [Line], families: [Family]) -> Bool {
+  if line.source != :refund(charge.id) { return false }
+  if charge.outcome is :left_out(_) { return line.outcome is :left_out(:waiting) }
+  if not is_family(line.payer_id, families) { return line.outcome is :left_out(:no_payer) }
+  left = charge.amount + earlier.sum(refund => refund.cost())
+  if line.amount > left {
+    return line.outcome is :left_out(:refund_too_large(most)) and most == left
+  }
+
+  :counted(_, division) = line.outcome else return false
+  division.exact.unit == left
+    and division.exact.parts.size == families.size
+    and every column, part in division.exact.parts {
+      part == line.amount * (charge.share(column) - earlier.sum(refund => refund.share(column)))
+    }
+}

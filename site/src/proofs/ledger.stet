@@ -1,0 +1,26 @@
+part of ledger
+
+proof fn goods_are_above(sheet: Sheet, charged: [Line]) {
+  spec receipts = sheet.receipts
+
+  require charged.size == receipts.size and every row, line in charged {
+    line.id == receipts[row].id and line.source == :receipt(receipts[row].kind)
+  }
+
+  claim if share_no_ids(receipts) and follow_their_goods(receipts) { find_all_goods(charged) }
+
+  if not (share_no_ids(receipts) and follow_their_goods(receipts)) { return }
+  prove every row, delivery in receipts {
+    every at, item in receipts {
+      if delivery.has_brought(item.id) { at < row and item.kind is :purchase(_) }
+    }
+  }
+
+  prove every row, delivery in receipts {
+    if delivery.kind is :delivery(brought) {
+      every id in brought {
+        any at in 0..row { receipts[at].id == id }
+      }
+    }
+  }
+}
