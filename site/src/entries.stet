@@ -1,9 +1,9 @@
 // Works down the sheet's receipts, and divides each one and its refunds among the families.
 import ./cells
 import ./lines { Line, Outcome, Problem, is_payment }
-import ./promises { are_divided, is_divided }
+import ./promises { are_divided, divisions, is_divided }
 import ./refunds { follow_charge, are_refunds_for, are_within_shares, enter_refunds }
-import ./rounding { Division, Exact, Rota }
+import ./rounding { Division, Exact, Rota, take_turns }
 import ./sheet { Family, Id, Receipt, Sheet, Split, column_of }
 import ./spreading
 
@@ -15,6 +15,8 @@ pub spec fn Entry.adds_up(self, family_count: Int) -> Bool {
 }
 
 pub spec fn charges_of(entries: [Entry]) -> List<Line> { entries.map(entry => entry.charge) }
+
+pub spec fn refunds_of(entries: [Entry]) -> List<Line> { entries.flat_map(entry => entry.refunds) }
 
 pub spec fn is_charge_for(line: Line, receipt: Receipt, families: [Family]) -> Bool {
   line.id == receipt.id
@@ -59,6 +61,8 @@ pub fn enter_all(sheet: Sheet) -> List<Entry> {
   claim are_divided(charges_of(result), sheet.families)
   claim every entry in result { follow_charge(entry.refunds, entry.charge, sheet.families) }
 
+  claim take_turns(divisions(charges_of(result))) and take_turns(divisions(refunds_of(result)))
+
   // An exempt family pays nothing toward the item, or toward its delivery.
   claim every row, entry in result {
     every column, family in sheet.families {
@@ -76,6 +80,8 @@ pub fn enter_all(sheet: Sheet) -> List<Entry> {
     invariant entries.size == at
     invariant paying.last_turns.size == sheet.families.size
       and refunding.last_turns.size == sheet.families.size
+    invariant paying.rounded == divisions(charges_of(entries))
+    invariant refunding.rounded == divisions(refunds_of(entries))
 
     charge = enter_charge(receipt, sheet.families, entries, edit paying)
     returned = enter_refunds(receipt, charge, sheet.families, edit refunding)
@@ -91,6 +97,7 @@ fn enter_charge(receipt: Receipt, families: [Family], earlier: [Entry], edit rot
   claim rota.last_turns.size == families.size
   claim is_charge_for(result, receipt, families) and result.adds_up(families.size)
   claim is_divided(result, charges_of(earlier), families)
+  claim rota.rounded == (old rota).rounded + divisions([result])
   claim every column, family in families {
     if is_exempt(receipt, family) { result.share(column) == 0 }
   }

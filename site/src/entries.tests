@@ -50,6 +50,23 @@ test "spare cents rotate down the sheet, through deliveries, and past refunds" {
   expect shares(receipts) == [[34, 33, 33], [1, 0, 0], [100, 100, 100], [33, 34, 33], [33, 33, 34]]
 }
 
+test "refunds take their spare cents in turn from one receipt to the next" {
+  receipts = [
+    refunded(purchase(10, 300), [100]),
+    refunded(delivery(11, 300, [10]), [100]),
+    refunded(purchase(12, 300), [301, 100]),
+  ]
+  expect shares(receipts).filter(row => row.sum() == 100)
+    == [[34, 33, 33], [33, 34, 33], [33, 33, 34]]
+}
+
+test "a row that's left out takes nobody's turn" {
+  unpaid = Receipt { ..purchase(11, 100), paid_by: 7 }
+  broken = purchase(12, 100, [(1, :fixed(101))])
+  expect shares([purchase(10, 100), unpaid, broken, delivery(13, 100, [12]), purchase(14, 100)])[4]
+    == [33, 34, 33]
+}
+
 test "an exempt family pays for neither the item nor its delivery, and gets none of its refund" {
   cake = refunded(purchase(10, 1000, [(1, :exempt)]), [200])
   expect shares([cake, purchase(11, 300), delivery(12, 50, [10])])

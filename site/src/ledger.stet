@@ -1,7 +1,9 @@
 // All that follows from a sheet: its lines, each family's balance, and the repayments to make.
-import ./entries { Entry, charges_of, is_charge_for }
+import ./entries { Entry, charges_of, is_charge_for, refunds_of }
 import ./lines { Line }
-import ./promises { are_divided, are_sent_back, charges, find_all_goods }
+import ./promises {
+  are_divided, are_sent_back, charges, find_all_goods, refunds_among, spare_cents_rotate,
+}
 import ./refunds { follow_charge }
 import ./settling { Transfer, settles }
 import ./sheet { Family, Repayment, Sheet, column_of, follow_their_goods, share_no_ids }
@@ -19,6 +21,7 @@ pub type Ledger {
 }
   claim every line in @lines { line.adds_up(@families.size) }
   claim are_divided(charges(@lines), @families) and are_sent_back(@lines, @families)
+  claim spare_cents_rotate(@lines)
   claim @balances.size == @families.size and are_explained(@balances, @lines, @repaid)
   // No cent is made or lost, and making the planned repayments leaves every balance at zero.
   claim @balances.sum() == 0 and settles(@plan, @balances)
@@ -60,10 +63,12 @@ fn lines_of(entered: [Entry], families: [Family]) -> List<Line> {
 
   claim result == entered.flat_map(entry => [entry.charge] + entry.refunds)
   claim identical(charges(result), charges_of(entered)) and are_sent_back(result, families)
+  claim identical(refunds_among(result), refunds_of(entered))
 
   var rows = List<Line>()
   for at, entry in entered {
     invariant identical(charges(rows), charges_of(entered[..at])) and are_sent_back(rows, families)
+    invariant identical(refunds_among(rows), refunds_of(entered[..at]))
 
     rows.push(entry.charge)
     rows.extend(entry.refunds)

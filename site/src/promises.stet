@@ -2,10 +2,23 @@
 // runs. It's written apart from the code that divides the lines, so that one slip can't alter both.
 import ./cells { Cell, is_mismatch, is_resolved }
 import ./lines { Line }
+import ./rounding { Division, take_turns }
 import ./sheet { Family, is_family }
 
 // The lines of the purchases and deliveries.
 pub spec fn charges(lines: [Line]) -> List<Line> { lines.filter(line => not line.is_refund()) }
+
+pub spec fn refunds_among(lines: [Line]) -> List<Line> { lines.filter(line => line.is_refund()) }
+
+// How each line that's counted was divided.
+pub spec fn divisions(lines: [Line]) -> List<Division> {
+  lines.flat_map(line => if line.outcome is :counted(_, division) { [division] } else { [] })
+}
+
+// One rota runs down all of the purchases and deliveries, and another down all of the refunds.
+pub spec fn spare_cents_rotate(lines: [Line]) -> Bool {
+  take_turns(divisions(charges(lines))) and take_turns(divisions(refunds_among(lines)))
+}
 
 pub spec fn are_divided(charged: [Line], families: [Family]) -> Bool {
   every row, line in charged { is_divided(line, charged[..row], families) }

@@ -1,6 +1,6 @@
 // Turns a receipt's refunds into lines, each of which goes back along the receipt's own split.
 import ./lines { Line, Outcome, is_payment }
-import ./promises { is_sent_back }
+import ./promises { divisions, is_sent_back }
 import ./rounding { Rota }
 import ./sheet { Family, Id, Receipt, Refund, column_of }
 import ./spreading
@@ -37,6 +37,7 @@ pub fn enter_refunds(
   claim every refund in result { refund.adds_up(families.size) }
   claim are_within_shares(result, charge, families.size)
   claim follow_charge(result, charge, families)
+  claim rota.rounded == (old rota).rounded + divisions(result)
 
   :counted(_, division) = charge.outcome
     else return receipt.refunds.map(refund => refund_line(refund, receipt.id, :left_out(:waiting)))
@@ -49,6 +50,7 @@ pub fn enter_refunds(
 
     invariant stakes.sum() == charge.amount + refunds.sum(line => line.cost())
     invariant follow_charge(refunds, charge, families)
+    invariant rota.rounded == (old rota).rounded + divisions(refunds)
 
     outcome = divide_refund(refund, families, edit stakes, edit rota)
     refunds.push(refund_line(refund, receipt.id, outcome))

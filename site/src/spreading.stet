@@ -45,6 +45,7 @@ pub fn send_back(refund: Price, edit stakes: List<Int>, edit rota: Rota) -> Divi
   proved require stakes.size == rota.last_turns.size and every stake in stakes { stake >= 0 }
   claim (result is none) == (refund > (old stakes).sum())
   claim if result is none { stakes == old stakes }
+  claim rota.rounded == (old rota).rounded + if result is some(division) { [division] } else { [] }
   claim stakes.size == (old stakes).size and rota.last_turns.size == stakes.size
   claim if result is some(division) {
     division.exact.amount == refund
