@@ -1,4 +1,5 @@
 import json
+import ./generated { Pick, Step, edited }
 import ./ledger { Ledger }
 import ./sample
 import ./statements
@@ -115,50 +116,6 @@ test "a full sheet of the largest receipts can be delivered and settled, and tak
     and Ledger(sheet).plan.size == max_families - 1
   expect apply(sheet, :add_family("One more", 1)) fails Refusal.too_many_families
   expect apply(sheet, :add_refund("One more", 1, 1, 41)) fails Refusal.too_many_lines
-}
-
-// Few ids and modest prices make the steps meet, and make most rows add up.
-type Pick = Int where 0 <= it <= 7
-type SmallPrice = Int where 1 <= it <= 20_000
-
-type Step =
-  | family(Heads)
-  | purchase(SmallPrice, Pick, Basis)
-  | delivery(SmallPrice, Pick, List<Pick>)
-  | refund(SmallPrice, Pick, Pick)
-  | cell(Pick, Pick, Cell?)
-  | bring(Pick, List<Pick>)
-  | drop_line(Pick)
-  | drop_family(Pick)
-  | pay(Pick)
-
-fn change_for(step: Step, sheet: Sheet) -> Change? {
-  if sheet.families.is_empty() or sheet.receipts.is_empty() { return none }
-  family = List.filled_by(8, pick => sheet.families[pick % sheet.families.size].id)
-  receipt = List.filled_by(8, pick => sheet.receipts[pick % sheet.receipts.size].id)
-  plan = Ledger(sheet).repayments_due()
-  match step {
-    :family(children) => :add_family("Family {sheet.next_id}", children)
-    :purchase(amount, payer, basis) => :add_purchase("Hats", amount, family[payer], basis)
-    :delivery(amount, payer, picks) =>
-      :add_delivery("Van", amount, family[payer], picks.map(pick => receipt[pick]))
-    :refund(amount, payer, of) => :add_refund("Return", amount, family[payer], receipt[of])
-    :cell(row, column, cell) => :set_cell(receipt[row], family[column], cell)
-    :bring(row, picks) => :set_brought(receipt[row], picks.map(pick => receipt[pick]))
-    :drop_line(row) => :remove_line(receipt[row])
-    :drop_family(column) => :remove_family(family[column])
-    :pay(pick) => :mark_paid(try plan.get(pick), plan)
-  }
-}
-
-fn edited(steps: [Step]) -> Sheet {
-  var sheet = sample.party
-  for step in steps {
-    change = change_for(step, sheet) else continue
-    sheet = apply(sheet, change) catch _ { continue }
-  }
-
-  sheet
 }
 
 test "marking the repayments in any order never alters the rest, and ends at zero" (

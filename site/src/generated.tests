@@ -1,0 +1,58 @@
+// Makes sheets for tests, by editing the example in generated ways.
+import ./cells { Cell, Heads }
+import ./changes { Change }
+import ./ledger { Ledger }
+import ./sample
+import ./sheet { Basis, Sheet }
+
+// Few ids and modest prices make the steps meet, and make most rows add up.
+pub type Pick = Int where 0 <= it <= 7
+pub type SmallPrice = Int where 1 <= it <= 20_000
+
+pub type Step =
+  | family(Heads)
+  | rename(Pick, Text)
+  | children(Pick, Pick)
+  | purchase(SmallPrice, Pick, Basis)
+  | delivery(SmallPrice, Pick, List<Pick>)
+  | refund(SmallPrice, Pick, Pick)
+  | cell(Pick, Pick, Cell?)
+  | reprice(Pick, SmallPrice)
+  | bring(Pick, List<Pick>)
+  | drop_line(Pick)
+  | drop_family(Pick)
+  | pay(Pick)
+  | unpay(Pick)
+
+fn change_for(step: Step, sheet: Sheet) -> Change? {
+  if sheet.families.is_empty() or sheet.receipts.is_empty() { return none }
+  family = List.filled_by(8, pick => sheet.families[pick % sheet.families.size].id)
+  receipt = List.filled_by(8, pick => sheet.receipts[pick % sheet.receipts.size].id)
+  plan = Ledger(sheet).repayments_due()
+  match step {
+    :family(children) => :add_family("Family {sheet.next_id}", children)
+    :rename(column, name) => :rename_family(family[column], name)
+    :children(column, count) => :set_children(family[column], count)
+    :purchase(amount, payer, basis) => :add_purchase("Hats", amount, family[payer], basis)
+    :delivery(amount, payer, picks) =>
+      :add_delivery("Van", amount, family[payer], picks.map(pick => receipt[pick]))
+    :refund(amount, payer, of) => :add_refund("Return", amount, family[payer], receipt[of])
+    :cell(row, column, cell) => :set_cell(receipt[row], family[column], cell)
+    :reprice(row, amount) => :edit_line(receipt[row], :amount(amount))
+    :bring(row, picks) => :set_brought(receipt[row], picks.map(pick => receipt[pick]))
+    :drop_line(row) => :remove_line(receipt[row])
+    :drop_family(column) => :remove_family(family[column])
+    :pay(pick) => :mark_paid(try plan.get(pick), plan)
+    :unpay(pick) => :unmark_paid(try sheet.repaid.get(pick))
+  }
+}
+
+pub fn edited(steps: [Step]) -> Sheet {
+  var sheet = sample.party
+  for step in steps {
+    change = change_for(step, sheet) else continue
+    sheet = changes.apply(sheet, change) catch _ { continue }
+  }
+
+  sheet
+}

@@ -1,0 +1,104 @@
+// Compares the ledger with a slow, plain one that's written from README.md and shares no code with
+// it.
+import ./generated { Step, edited }
+import ./ledger { Ledger }
+import ./sheet { Family, Id, Receipt, Sheet, Split }
+
+// Divides cents by weight. A spare cent goes to the first in the queue, who then goes to the back.
+fn divide(cents: Int, weights: [Int], edit queue: List<Size>) -> List<Int> {
+  whole = weights.sum()
+  var shares = weights.map(weight => Int(i128(cents) * weight / whole))
+  for column in copy queue {
+    if shares.sum() == cents or i128(cents) * weights[column] % whole == 0 { continue }
+    shares[column] += 1
+    queue.retain(other => other != column)
+    queue.push(column)
+  }
+
+  shares
+}
+
+// Returns none if the cells don't add up.
+fn weigh_cells(cents: Int, split: Split, families: [Family]) -> List<Int>? {
+  var promised = List.filled(families.size, 0), heads = List.filled(families.size, 0)
+  for column, family in families {
+    match split.cells.get(family.id) {
+      none => heads[column] = if split.basis == :equal { 1 } else { family.children }
+      some(:heads(count)) => heads[column] = count
+      some(:fixed(sum)) => promised[column] = sum * 10_000
+      some(:percent(hundredths)) => promised[column] = cents * hundredths
+      some(:exempt) => {}
+    }
+  }
+
+  rest = cents * 10_000 - promised.sum()
+  if rest == 0 { return promised }
+  if rest < 0 or heads.sum() == 0 { return none }
+  List.filled_by(families.size, column => promised[column] * heads.sum() + heads[column] * rest)
+}
+
+fn weigh(receipt: Receipt, families: [Family], costs: Map<Id, List<Int>>) -> List<Int>? {
+  match receipt.kind {
+    :purchase(split) => weigh_cells(receipt.amount, split, families)
+    :delivery(brought) => {
+      if brought.is_empty() { return none }
+      var weights = List.filled(families.size, 0)
+      for id in brought {
+        for column, share in try costs.get(id) { weights[column] += share }
+      }
+
+      weights
+    }
+  }
+}
+
+// `costs` has what each counted row costs each family, and `balances` is by family.
+data Model { costs: Map<Id, List<Int>> = Map(), balances: Map<Id, Int> = Map() }
+
+fn Model.count(edit self, row: Id, payer: Id, costs: [Int], families: [Family]) {
+  @costs[row] = costs
+  @balances.get_or_insert(payer, 0) += costs.sum()
+  for column, family in families { @balances.get_or_insert(family.id, 0) -= costs[column] }
+}
+
+fn model_of(sheet: Sheet) -> Model {
+  var model = Model {}
+  var paying = List.filled_by(sheet.families.size, column => Size(column)), refunding = copy paying
+  for receipt in sheet.receipts {
+    weights = weigh(receipt, sheet.families, model.costs) else continue
+    var stakes = divide(receipt.amount, weights, edit paying)
+    model.count(receipt.id, receipt.paid_by, stakes, sheet.families)
+    for refund in receipt.refunds {
+      if refund.amount > stakes.sum() { continue }
+      gains = divide(refund.amount, stakes, edit refunding)
+      model.count(refund.id, refund.received_by, gains.map(gain => -gain), sheet.families)
+      for column, gain in gains { stakes[column] -= gain }
+    }
+  }
+
+  for repayment in sheet.repaid {
+    model.balances.get_or_insert(repayment.from, 0) += repayment.amount
+    model.balances.get_or_insert(repayment.to, 0) -= repayment.amount
+  }
+
+  model
+}
+
+test "every share, balance and repayment agrees with the plain ledger" (steps: List<Step>) {
+  sheet = edited(steps)
+  books = Ledger(sheet)
+  var model = model_of(sheet)
+  expect books.lines.size == sheet.line_count()
+  for line in books.lines {
+    costs = List.filled_by(sheet.families.size, column => line.cost_to(column))
+    expect model.costs.get(line.id) == if line.problem() is none { some(costs) } else { none }
+  }
+
+  expect books.balances == sheet.families.map(family => model.balances.get(family.id) else 0)
+  for repayment in books.repayments_due() {
+    model.balances.get_or_insert(repayment.from, 0) += repayment.amount
+    model.balances.get_or_insert(repayment.to, 0) -= repayment.amount
+  }
+
+  expect model.balances.all((_, balance) => balance == 0)
+}
