@@ -133,6 +133,18 @@ test "marking the repayments in any order never alters the rest, and ends at zer
   expect Ledger(sheet).balances.all(balance => balance == 0)
 }
 
+test "unmarking a repayment straight away brings back the same list" (
+  steps: List<Step>,
+  pick: Pick,
+) {
+  sheet = edited(steps)
+  plan = Ledger(sheet).repayments_due()
+  if plan.is_empty() { return }
+  paid = plan[pick % plan.size]
+  again = Ledger(apply(apply(sheet, :mark_paid(paid, plan)), :unmark_paid(paid))).repayments_due()
+  expect again.size == plan.size and plan.all(repayment => again.has(repayment))
+}
+
 test "every statement adds up to its family's balance" (steps: List<Step>) {
   sheet = edited(steps)
   books = Ledger(sheet)

@@ -1,5 +1,5 @@
-import test_tabs { css, open_tab }
-import ./helpers { enter, repayments, standings, totals }
+import test_tabs { BrowserTab, css, open_tab }
+import ./helpers { add_family, add_receipt, enter, repayments, standings, totals }
 
 with test_tabs
 
@@ -79,4 +79,47 @@ test "there's no confetti while rows aren't counted" {
   for step in repayments(tab) { tab.click(step) }
   expect standings(tab).all(words => words.ends_with("is all square"))
     and tab.count(css(".confetti")) == 0
+}
+
+// Bell has repaid half of one $40 receipt and owes half of another, and Diaz owes for the hats.
+fn with_twin_repayments() -> BrowserTab {
+  tab = open_tab("/")
+  tab.click("Start your own")
+  for name in ["Ames", "Bell", "Cruz", "Diaz"] { add_family(tab, name, "1") }
+  tab.click("Done")
+  add_pair_receipt(tab, "Hall", "40", "Ames", ["Cruz", "Diaz"])
+  tab.click("Bell pays Ames $20.00")
+  add_pair_receipt(tab, "Cake", "40", "Ames", ["Cruz", "Diaz"])
+  add_pair_receipt(tab, "Hats", "10", "Cruz", ["Ames", "Bell"])
+  tab
+}
+
+fn add_pair_receipt(tab: BrowserTab, name: Str, amount: Str, payer: Str, exempt: [Str]) {
+  add_receipt(tab, name, amount, payer)
+  for family in exempt { enter(tab, "{family}'s part of {name}", "x") }
+}
+
+fn box(row: Int) -> Text { css(".settle li:nth-child({row}) input") }
+
+fn ticks(tab: BrowserTab) -> List<Bool> {
+  List.filled_by(repayments(tab).size, i => tab.is_checked(box(i + 1)))
+}
+
+const twins: List<Text> = ["Bell pays Ames $20.00", "Bell pays Ames $20.00", "Diaz pays Cruz $5.00"]
+
+test "a repayment that's just like an earlier one is listed and ticked separately" {
+  tab = with_twin_repayments()
+  expect repayments(tab) == twins and ticks(tab) == [true, false, false]
+  tab.click(box(2))
+  expect repayments(tab) == twins and ticks(tab) == [true, true, false]
+  expect totals(tab).last() == "Balance $0.00 $0.00 +$5.00 −$5.00"
+}
+
+test "twin repayments that are both taken back become one, which ticking another doesn't alter" {
+  tab = with_twin_repayments()
+  for row in [2, 2, 1] { tab.click(box(row)) }
+  merged: List<Text> = ["Bell pays Ames $40.00", "Diaz pays Cruz $5.00"]
+  expect repayments(tab) == merged
+  tab.click(box(2))
+  expect repayments(tab) == merged and ticks(tab) == [false, true]
 }

@@ -3,11 +3,15 @@
 import ./circles
 import ./money { Owed }
 
+part proofs/settling
+
 // `from` and `to` are families' columns.
 pub data Transfer { from: Size, to: Size, amount: Owed }
 
 // What making the transfer does to a family's balance.
 pub fn Transfer.effect(self, column: Int) -> Int {
+  claim result == @amount * (Int(column == @from) - Int(column == @to))
+
   if @from == @to { return 0 }
   if column == @from { @amount } else if column == @to { -@amount } else { 0 }
 }
@@ -19,12 +23,49 @@ fn Transfer.is_direct(self, balances: [Int]) -> Bool {
 
 fn unsettled_count(balances: [Int]) -> Int { balances.count(balance => balance != 0) }
 
+fn Transfer.involves(self, column: Int) -> Bool { column == @from or column == @to }
+
+// Whether one of its families is in no other transfer of the plan.
+fn Transfer.is_loose_end(self, plan: [Transfer]) -> Bool {
+  plan.count(other => other.involves(@from)) <= 1 or plan.count(other => other.involves(@to)) <= 1
+}
+
+// A loop, such as two transfers between the same families, has one more than it needs. Once the
+// rest of a plan had been paid, a loop would be too long to keep, and would change under people.
+spec fn has_no_loop(plan: [Transfer]) -> Bool {
+  decreases plan.size
+
+  plan.is_empty() or any at in 0..plan.size {
+    plan[at].is_loose_end(plan) and has_no_loop(plan.without(at))
+  }
+}
+
 pub spec fn settles(plan: [Transfer], balances: [Int]) -> Bool {
   (every column, balance in balances {
     balance + plan.sum(transfer => transfer.effect(column)) == 0
   })
     and (every transfer in plan { transfer.is_direct(balances) })
     and (plan.is_empty() or plan.size < unsettled_count(balances))
+    and has_no_loop(plan)
+}
+
+// Making any one transfer of a plan leaves the others as a plan for the new balances.
+pub proof fn rest_still_settles(plan: [Transfer], at: Int, before: [Int], after: [Int]) {
+  require settles(plan, before) and 0 <= at < plan.size and after.size == before.size
+  require every column, balance in after { balance == before[column] + plan[at].effect(column) }
+  claim settles(plan.without(at), after)
+
+  spec rest = plan.without(at)
+  fewer_make_no_loop(plan, at)
+  prove every column, balance in after {
+    balance + rest.sum(transfer => transfer.effect(column)) == 0
+  }
+
+  prove every i, transfer in rest { transfer.is_direct(after) } by {
+    is_still_owed(rest, i, before)
+  }
+
+  is_short(rest, after)
 }
 
 // Once people have begun on a plan, a new one would confuse them. So this keeps the `agreed` one
@@ -47,6 +88,22 @@ fn still_settles(plan: [Transfer], balances: [Int]) -> Bool {
 
   plan.all(transfer => transfer.is_direct(balances))
     and (plan.is_empty() or plan.size < unsettled_count(balances))
+    and comes_apart(plan)
+}
+
+// Takes away loose ends, until nothing is left or only loops are.
+fn comes_apart(plan: [Transfer]) -> Bool {
+  claim result == has_no_loop(plan)
+
+  var left: List<Transfer> = plan
+  while left.find_where(transfer => transfer.is_loose_end(left)) is some(at) {
+    invariant has_no_loop(left) == has_no_loop(plan)
+
+    proof fewer_make_no_loop(left, at)
+    left.remove(at)
+  }
+
+  left.is_empty()
 }
 
 // Each transfer clears a debtor or a creditor. The circles only suggest who pays whom, so a wrong
@@ -64,6 +121,7 @@ fn settle(balances: [Int], circle_of: [Int]) -> List<Transfer> {
 
     invariant unsettled_count(left) + plan.size <= unsettled_count(balances)
     invariant plan.is_empty() or plan.size < unsettled_count(balances)
+    invariant clear_in_turn(plan, left)
     decreases unsettled_count(left)
 
     to = creditor_for(from, left, circle_of)
@@ -73,6 +131,7 @@ fn settle(balances: [Int], circle_of: [Int]) -> List<Transfer> {
     plan.push(Transfer { from, to, amount })
   }
 
+  proof clearing_makes_no_loop(plan, left)
   plan
 }
 

@@ -15,6 +15,15 @@ test "an agreed plan is kept until it stops settling everything" {
   expect plan_for([-100, -101, 100, 101], agreed) == [pays(0, 2, 100), pays(1, 3, 101)]
 }
 
+test "an agreed plan with a loop is replaced at once, and not when its other transfers are made" {
+  twice = [pays(0, 1, 20), pays(0, 1, 20), pays(2, 3, 5)]
+  expect plan_for([-40, 40, -5, 5], twice) == [pays(0, 1, 40), pays(2, 3, 5)]
+  square = [pays(0, 2, 1), pays(0, 3, 2), pays(1, 2, 4), pays(1, 3, 8), pays(4, 5, 50)]
+  expect plan_for([-3, -12, 5, 10, -50, 50], square).size == 4
+  chain = [pays(1, 2, 4), pays(0, 2, 1), pays(1, 3, 8)]
+  expect plan_for([-1, -12, 5, 8], chain) == chain
+}
+
 test "a crowd that's too large to search is still settled" {
   var balances = List.filled_by(39, i => -(i + 1))
   balances.push(780)
