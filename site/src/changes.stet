@@ -57,6 +57,10 @@ pub fn Refusal.advice(self) -> Text {
   }
 }
 
+pub spec fn is_one_fewer(after: [Repayment], before: [Repayment], gone: Repayment) -> Bool {
+  before.find(gone) is some(at) and after == before.without(at)
+}
+
 // Returns the sheet with the change made.
 pub fn apply(take sheet: Sheet, change: Change) -> Sheet fails Refusal {
   claim if succeeds and (old sheet).is_sound() { result.is_sound() }
@@ -64,6 +68,29 @@ pub fn apply(take sheet: Sheet, change: Change) -> Sheet fails Refusal {
   // A repayment stays on record until it's unmarked, whatever else is edited.
   claim if succeeds and change is not (:mark_paid(_, _) | :unmark_paid(_) | :replace(_)) {
     result.repaid == (old sheet).repaid
+  }
+
+  // Marking records just that repayment, and leaves the rest of the plan, even one that's like it.
+  claim if change is :mark_paid(repayment, plan) {
+    succeeds
+        == (plan.has(repayment)
+          and repayment.is_between((old sheet).families)
+          and (old sheet).total_repaid() + repayment.amount <= max_repaid)
+      and if succeeds {
+        identical(result, Sheet { ..old sheet, repaid: result.repaid, agreed: result.agreed })
+          and result.repaid == (old sheet).repaid + [repayment]
+          and is_one_fewer(result.agreed, plan, repayment)
+      }
+  }
+
+  // Unmarking takes just one off the record, even if another is like it.
+  claim if change is :unmark_paid(repayment) {
+    succeeds == (old sheet).repaid.has(repayment)
+      and if succeeds {
+        identical(result, Sheet { ..old sheet, repaid: result.repaid, agreed: result.agreed })
+          and is_one_fewer(result.repaid, (old sheet).repaid, repayment)
+          and result.agreed == (old sheet).agreed + [repayment]
+      }
   }
 
   match change {
@@ -284,10 +311,12 @@ fn set_brought(edit sheet: Sheet, delivery: Id, brought: [Id]) fails Refusal {
 fn mark_paid(edit sheet: Sheet, repayment: Repayment, plan: [Repayment]) fails Refusal {
   claim if succeeds and (old sheet).is_sound() { sheet.is_sound() }
 
-  if not plan.has(repayment) or not repayment.is_between(sheet.families) { fail Refusal.gone }
+  at = plan.find(repayment) else fail Refusal.gone
+  if not repayment.is_between(sheet.families) { fail Refusal.gone }
   if sheet.total_repaid() + repayment.amount > max_repaid { fail Refusal.used_up }
   sheet.repaid.push(repayment)
-  sheet.agreed = plan.filter(other => other != repayment)
+  sheet.agreed = plan
+  sheet.agreed.remove(at)
 }
 
 fn unmark_paid(edit sheet: Sheet, repayment: Repayment) fails Refusal {

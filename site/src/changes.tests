@@ -53,6 +53,14 @@ test "unmarking a repayment puts it back in the plan that people had begun on" {
     == begun
 }
 
+test "of two repayments that are alike, just one is marked or unmarked" {
+  twin = Repayment { from: 3, to: 1, amount: 20_00 }
+  once = after([:mark_paid(twin, [twin, twin])])
+  expect once.repaid == [twin] and once.agreed == [twin]
+  twice = apply(once, :mark_paid(twin, [twin]))
+  expect twice.repaid == [twin, twin] and apply(twice, :unmark_paid(twin)) == once
+}
+
 test "a delivery at the top that's given nothing stays there" {
   gone = [5, 6, 7, 8, 9].map(id => Change.remove_line(id))
   sheet = after(gone + [:add_purchase("Hats", 500, 1, :equal), :set_brought(11, [8])])

@@ -4,7 +4,7 @@ import ./lines { Line, Outcome, Problem, is_payment }
 import ./promises { are_divided, divisions, is_divided }
 import ./refunds { follow_charge, are_refunds_for, are_within_shares, enter_refunds }
 import ./rounding { Division, Exact, Rota, take_turns }
-import ./sheet { Family, Id, Receipt, Sheet, Split, column_of }
+import ./sheet { Family, Id, Receipt, Split, column_of }
 import ./spreading
 
 // A receipt's own line, and those of its refunds.
@@ -45,46 +45,44 @@ spec fn brought_nothing_for(receipt: Receipt, family: Family, receipts: [Receipt
   }
 }
 
-pub fn enter_all(sheet: Sheet) -> List<Entry> {
-  claim result.size == sheet.receipts.size
+pub fn enter_all(receipts: [Receipt], families: [Family]) -> List<Entry> {
+  claim result.size == receipts.size
   claim every row, entry in result {
-    is_charge_for(entry.charge, sheet.receipts[row], sheet.families)
-      and are_refunds_for(entry.refunds, sheet.receipts[row], sheet.families)
+    is_charge_for(entry.charge, receipts[row], families)
+      and are_refunds_for(entry.refunds, receipts[row], families)
   }
 
-  claim every entry in result { entry.adds_up(sheet.families.size) }
+  claim every entry in result { entry.adds_up(families.size) }
   claim every entry in result {
-    are_within_shares(entry.refunds, entry.charge, sheet.families.size)
+    are_within_shares(entry.refunds, entry.charge, families.size)
   }
 
   // A line is left out only for the reason that it gives, and is otherwise divided as promised.
-  claim are_divided(charges_of(result), sheet.families)
-  claim every entry in result { follow_charge(entry.refunds, entry.charge, sheet.families) }
+  claim are_divided(charges_of(result), families)
+  claim every entry in result { follow_charge(entry.refunds, entry.charge, families) }
 
   claim take_turns(divisions(charges_of(result))) and take_turns(divisions(refunds_of(result)))
 
   // An exempt family pays nothing toward the item, or toward its delivery.
   claim every row, entry in result {
-    every column, family in sheet.families {
-      if is_exempt(sheet.receipts[row], family)
-          or brought_nothing_for(sheet.receipts[row], family, sheet.receipts) {
+    every column, family in families {
+      if is_exempt(receipts[row], family) or brought_nothing_for(receipts[row], family, receipts) {
         entry.charge.share(column) == 0
       }
     }
   }
 
   // A spare cent of a refund is a gain, so it mustn't use up a family's turn to pay one.
-  var paying = Rota(sheet.families.size), refunding = Rota(sheet.families.size)
+  var paying = Rota(families.size), refunding = Rota(families.size)
   var entries = List<Entry>()
-  for at, receipt in sheet.receipts {
+  for at, receipt in receipts {
     invariant entries.size == at
-    invariant paying.last_turns.size == sheet.families.size
-      and refunding.last_turns.size == sheet.families.size
+    invariant paying.last_turns.size == families.size and refunding.last_turns.size == families.size
     invariant paying.rounded == divisions(charges_of(entries))
     invariant refunding.rounded == divisions(refunds_of(entries))
 
-    charge = enter_charge(receipt, sheet.families, entries, edit paying)
-    returned = enter_refunds(receipt, charge, sheet.families, edit refunding)
+    charge = enter_charge(receipt, families, entries, edit paying)
+    returned = enter_refunds(receipt, charge, families, edit refunding)
     entries.push(Entry { charge, refunds: returned })
   }
 

@@ -23,7 +23,7 @@ fn refunded(receipt: Receipt, amounts: [Price]) -> Receipt {
 }
 
 fn lines_of(receipts: [Receipt]) -> List<Line> {
-  enter_all(Sheet { families, receipts }).flat_map(entry => [entry.charge] + entry.refunds)
+  enter_all(receipts, families).flat_map(entry => [entry.charge] + entry.refunds)
 }
 
 fn shares(receipts: [Receipt]) -> List<List<Int>> {

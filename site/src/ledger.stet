@@ -6,7 +6,7 @@ import ./promises {
 }
 import ./refunds { follow_charge }
 import ./settling { Transfer, settles }
-import ./sheet { Family, Repayment, Sheet, column_of, follow_their_goods, share_no_ids }
+import ./sheet { Family, Repayment, Sheet, column_of, follow_their_goods, is_family, share_no_ids }
 import ./spreading
 
 part proofs/ledger
@@ -27,7 +27,7 @@ pub type Ledger {
   claim @balances.sum() == 0 and settles(@plan, @balances)
 
 // Whether each balance is what the family paid, less its shares, plus what it has repaid.
-spec fn are_explained(balances: [Int], rows: [Line], repaid: [Transfer]) -> Bool {
+pub spec fn are_explained(balances: [Int], rows: [Line], repaid: [Transfer]) -> Bool {
   every column, balance in balances {
     balance
       == rows.sum(line => line.paid_by(column))
@@ -36,10 +36,25 @@ spec fn are_explained(balances: [Int], rows: [Line], repaid: [Transfer]) -> Bool
   }
 }
 
+// Whether the two lists have the same sums, between the same families.
+pub spec fn are_the_same(
+  transfers: [Transfer],
+  repayments: [Repayment],
+  families: [Family],
+) -> Bool {
+  transfers.size == repayments.size and every i, transfer in transfers {
+    transfer.from < families.size
+      and families[transfer.from].id == repayments[i].from
+      and transfer.to < families.size
+      and families[transfer.to].id == repayments[i].to
+      and transfer.amount == repayments[i].amount
+  }
+}
+
 pub fn Ledger.new(sheet: Sheet) -> Ledger {
   claim result.families == sheet.families
-  claim if entries.enter_all(sheet) returns entered {
-    result.lines == entered.flat_map(entry => [entry.charge] + entry.refunds)
+  claim if entries.enter_all(sheet.receipts, sheet.families) returns entered {
+    identical(result.lines, entered.flat_map(entry => [entry.charge] + entry.refunds))
   }
 
   spec charged = charges(result.lines)
@@ -47,8 +62,18 @@ pub fn Ledger.new(sheet: Sheet) -> Ledger {
     and every row, line in charged { is_charge_for(line, sheet.receipts[row], sheet.families) }
 
   claim if sheet.is_sound() { find_all_goods(charged) }
+  claim if sheet.is_sound() { are_the_same(result.repaid, sheet.repaid, sheet.families) }
 
-  rows = lines_of(entries.enter_all(sheet), sheet.families)
+  // The plan that people have begun on is kept for as long as it settles everything.
+  claim every agreed: List<Transfer> {
+    if sheet.families.all_distinct(family => family.id)
+        and are_the_same(agreed, sheet.agreed, sheet.families)
+        and settles(agreed, result.balances) {
+      result.plan == agreed
+    }
+  }
+
+  rows = lines_of(entries.enter_all(sheet.receipts, sheet.families), sheet.families)
   proof goods_are_above(sheet, charges(rows))
   repaid = as_transfers(sheet.repaid, sheet.families)
   balances = add_up(rows, repaid, sheet.families.size)
@@ -61,7 +86,7 @@ fn lines_of(entered: [Entry], families: [Family]) -> List<Line> {
     not entry.charge.is_refund() and follow_charge(entry.refunds, entry.charge, families)
   }
 
-  claim result == entered.flat_map(entry => [entry.charge] + entry.refunds)
+  claim identical(result, entered.flat_map(entry => [entry.charge] + entry.refunds))
   claim identical(charges(result), charges_of(entered)) and are_sent_back(result, families)
   claim identical(refunds_among(result), refunds_of(entered))
 
@@ -93,6 +118,8 @@ pub fn Ledger.left_out_count(self) -> Int { @lines.count(line => line.problem() 
 
 // The plan, in the form that a sheet records.
 pub fn Ledger.repayments_due(self) -> List<Repayment> {
+  claim are_the_same(@plan, result, @families)
+
   @plan.map(transfer => Repayment {
     from: @families[transfer.from].id,
     to: @families[transfer.to].id,
@@ -103,6 +130,12 @@ pub fn Ledger.repayments_due(self) -> List<Repayment> {
 fn as_transfers(repayments: [Repayment], families: [Family]) -> List<Transfer> {
   claim every transfer in result {
     transfer.from < families.size and transfer.to < families.size
+  }
+
+  claim if every repayment in repayments {
+    is_family(repayment.from, families) and is_family(repayment.to, families)
+  } {
+    are_the_same(result, repayments, families)
   }
 
   var transfers = List<Transfer>()

@@ -44,20 +44,13 @@ fn lead(due_count: Int) -> Text {
 }
 
 view StepRow(step: Step) {
-  fn set_paid(is_paid: Bool) {
-    plan = party.books.repayments_due()
-    party.apply(
-      if is_paid { :mark_paid(step.repayment, plan) } else { :unmark_paid(step.repayment) }
-    )
-  }
-
   <li>
     <label class.paid={step.is_paid}>
       <input
         type="checkbox"
         aria-label={summary.describe(step.repayment, party.current)}
         checked={step.is_paid}
-        on.change={set_paid(checked)}
+        on.change={party.apply(step.mark(checked, party.books))}
       />
       <span class="who">
         <Named id={step.repayment.from}/>

@@ -60,6 +60,11 @@ pub fn Receipt.left_to_refund(self) -> Int {
 // Money that one family hands to another, to settle up.
 pub data Repayment { from: Id, to: Id, amount: Owed }
 
+// What making the repayment does to a family's balance.
+pub spec fn Repayment.effect(self, family: Id) -> Int {
+  @amount * (Int(family == @from) - Int(family == @to))
+}
+
 pub data Sheet {
   title: Text = "",
   currency: Currency = :dollar,

@@ -1,15 +1,54 @@
 // The repayments as a checklist, and as a message for the families' group chat.
+import ./changes { Change }
 import ./ledger { Ledger }
 import ./sheet { Repayment, Sheet }
 import ./statements { standing }
 
 pub data Step { repayment: Repayment, is_paid: Bool }
 
+pub spec fn with_mark(steps: [Step], is_paid: Bool) -> List<Repayment> {
+  steps.filter(step => step.is_paid == is_paid).map(step => step.repayment)
+}
+
+// The change that ticks or unticks the step.
+pub fn Step.mark(self, is_paid: Bool, books: Ledger) -> Change {
+  if is_paid { :mark_paid(@repayment, books.repayments_due()) } else { :unmark_paid(@repayment) }
+}
+
 // A step keeps its place when it's ticked, so a second click can't land on another one.
 pub fn checklist(books: Ledger, sheet: Sheet) -> List<Step> {
+  // What's ticked is what's on record, and what isn't is the plan, each as often as it's there.
+  claim is_permutation(with_mark(result, true), sheet.repaid)
+  claim if books.repayments_due() returns due { is_permutation(with_mark(result, false), due) }
+
   paid = sheet.repaid.map(repayment => Step { repayment, is_paid: true })
   due = books.repayments_due().map(repayment => Step { repayment, is_paid: false })
-  (paid + due).sorted_by(step => (step.repayment.from, step.repayment.to, step.repayment.amount))
+  prove with_mark(paid + due, true) == sheet.repaid
+  prove with_mark(paid + due, false) == books.repayments_due()
+  in_order(paid + due)
+}
+
+fn in_order(steps: [Step]) -> List<Step> {
+  claim every is_paid: Bool {
+    is_permutation(with_mark(result, is_paid), with_mark(steps, is_paid))
+  }
+
+  sorted = steps.sorted_by(step => (step.repayment.from, step.repayment.to, step.repayment.amount))
+  proof sorting_keeps_marks(sorted, steps, true)
+  proof sorting_keeps_marks(sorted, steps, false)
+  sorted
+}
+
+proof fn sorting_keeps_marks(sorted: [Step], steps: [Step], is_paid: Bool) {
+  require is_permutation(sorted, steps)
+  claim is_permutation(with_mark(sorted, is_paid), with_mark(steps, is_paid))
+
+  permutation_filter(sorted, steps, step => step.is_paid == is_paid)
+  permutation_map(
+    sorted.filter(step => step.is_paid == is_paid),
+    steps.filter(step => step.is_paid == is_paid),
+    step => step.repayment,
+  )
 }
 
 pub fn describe(repayment: Repayment, sheet: Sheet) -> Text {

@@ -1,0 +1,94 @@
+// What the checklist promises a parent, from the sheet to the boxes and back. None of this runs.
+import ./changes
+import ./ledger { Ledger, are_the_same }
+import ./settling { Transfer, rest_still_settles }
+import ./sheet { Family, Repayment, Sheet, max_repaid }
+import ./summary { Step, checklist, with_mark }
+
+// The boxes that aren't ticked come to just what each family owes, or is owed.
+pub proof fn open_boxes_settle_everything(sheet: Sheet, books: Ledger, steps: [Step]) {
+  require sheet.is_sound()
+    and identical(books, Ledger(sheet))
+    and identical(steps, checklist(books, sheet))
+  claim every column, family in sheet.families {
+    books.balances[column] + with_mark(steps, false).sum(repayment => repayment.effect(family.id))
+      == 0
+  }
+
+  prove every column, family in sheet.families {
+    books.balances[column] + with_mark(steps, false).sum(repayment => repayment.effect(family.id))
+      == 0
+  } by {
+    have_one_effect(books.plan, books.repayments_due(), sheet.families, column)
+    permutation_sum(
+      with_mark(steps, false),
+      books.repayments_due(),
+      repayment => repayment.effect(family.id),
+    )
+  }
+}
+
+// Any open box can be ticked, unless the record of repayments is full.
+pub proof fn open_box_can_be_ticked(sheet: Sheet, books: Ledger, step: Step) {
+  require sheet.is_sound() and identical(books, Ledger(sheet))
+  require checklist(books, sheet).has(step) and not step.is_paid
+  require sheet.total_repaid() + step.repayment.amount <= max_repaid
+  claim changes.apply(sheet, step.mark(true, books)).repaid == sheet.repaid + [step.repayment]
+
+  prove with_mark(checklist(books, sheet), false).has(step.repayment)
+  prove books.repayments_due().has(step.repayment)
+  prove step.repayment.is_between(sheet.families)
+}
+
+// Ticking a box moves its two families' balances by its sum, and leaves all the other repayments.
+pub proof fn ticking_alters_nothing_else(
+  sheet: Sheet,
+  step: Step,
+  before: Ledger,
+  ticked: Sheet,
+  after: Ledger,
+) {
+  require sheet.is_sound() and identical(before, Ledger(sheet))
+  require changes.apply(sheet, step.mark(true, before)) returns changed
+    and identical(changed, ticked)
+  require identical(after, Ledger(ticked))
+  claim every column, family in sheet.families {
+    after.balances[column] == before.balances[column] + step.repayment.effect(family.id)
+  }
+
+  claim changes.is_one_fewer(after.repayments_due(), before.repayments_due(), step.repayment)
+
+  at = before.repayments_due().find(step.repayment) else return
+  prove ticked.is_sound()
+  prove identical(after.lines, before.lines)
+  prove every column, family in sheet.families {
+    after.balances[column] == before.balances[column] + step.repayment.effect(family.id)
+  } by {
+    have_one_effect(before.repaid, sheet.repaid, sheet.families, column)
+    have_one_effect(after.repaid, ticked.repaid, sheet.families, column)
+  }
+
+  rest_still_settles(before.plan, at, before.balances, after.balances)
+  prove are_the_same(before.plan.without(at), ticked.agreed, sheet.families)
+  prove after.plan == before.plan.without(at)
+}
+
+proof fn have_one_effect(
+  transfers: [Transfer],
+  repayments: [Repayment],
+  families: [Family],
+  column: Int,
+) {
+  require are_the_same(transfers, repayments, families) and 0 <= column < families.size
+  require families.all_distinct(family => family.id)
+  claim transfers.sum(transfer => transfer.effect(column))
+    == repayments.sum(repayment => repayment.effect(families[column].id))
+
+  if transfers.is_empty() { return }
+  have_one_effect(
+    transfers[..transfers.size - 1],
+    repayments[..repayments.size - 1],
+    families,
+    column,
+  )
+}
