@@ -7,6 +7,7 @@ import ./sheet { Id, column_of }
 import ./summary { Step }
 
 const confetti_count = 24
+const locked_advice = "To take back one of these, untick the one below."
 
 pub view SettlePanel() {
   live steps = summary.checklist(party.books, party.current)
@@ -20,7 +21,9 @@ pub view SettlePanel() {
     if @caveat is some(warning) { <p class="alert warning">{warning}</p> }
     <p class="lead" role="status">{lead(party.books.plan.size)}</p>
     <ul>
-      for i, step in @steps key i { <StepRow step={step}/> }
+      for i, step in @steps key i {
+        <StepRow step={step} is_locked={summary.is_locked(@steps, i)}/>
+      }
     </ul>
     if party.books.plan.is_empty() and not @steps.is_empty() and @caveat is none { <Confetti/> }
     <button
@@ -43,13 +46,14 @@ fn lead(due_count: Int) -> Text {
   }
 }
 
-view StepRow(step: Step) {
+view StepRow(step: Step, is_locked: Bool) {
   <li>
-    <label class.paid={step.is_paid}>
+    <label class.paid={step.is_paid} title={if is_locked { some(locked_advice) } else { none }}>
       <input
         type="checkbox"
         aria-label={summary.describe(step.repayment, party.current)}
         checked={step.is_paid}
+        disabled={is_locked}
         on.change={party.apply(step.mark(checked, party.books))}
       />
       <span class="who">

@@ -115,6 +115,15 @@ test "a repayment that's just like an earlier one is listed and ticked separatel
   expect totals(tab).last() == "Balance $0.00 $0.00 +$5.00 −$5.00"
 }
 
+test "of two ticked twins only the lower can be unticked, so a second click can't clear both" {
+  tab = with_twin_repayments()
+  expect not tab.is_disabled(box(1))
+  tab.click(box(2))
+  expect tab.is_disabled(box(1))
+  tab.click(box(2))
+  expect repayments(tab) == twins and ticks(tab) == [true, false, false]
+}
+
 test "twin repayments that are both taken back become one, which ticking another doesn't alter" {
   tab = with_twin_repayments()
   for row in [2, 2, 1] { tab.click(box(row)) }

@@ -28,6 +28,10 @@ pub fn checklist(books: Ledger, sheet: Sheet) -> List<Step> {
   in_order(paid + due)
 }
 
+// Of two ticked steps that are alike, unticking either would clear the lower box. A second click
+// would then take back both, so only the lower one can be unticked.
+pub fn is_locked(steps: [Step], at: Size) -> Bool { steps[at].is_paid and steps.get(at + 1) == steps[at] }
+
 fn in_order(steps: [Step]) -> List<Step> {
   claim every is_paid: Bool {
     is_permutation(with_mark(result, is_paid), with_mark(steps, is_paid))
