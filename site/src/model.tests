@@ -102,3 +102,13 @@ test "every share, balance and repayment agrees with the plain ledger" (steps: L
 
   expect model.balances.all((_, balance) => balance == 0)
 }
+
+test "the refund dialog offers just what the ledger would count" (steps: List<Step>) {
+  sheet = edited(steps)
+  model = model_of(sheet)
+  for receipt in sheet.receipts {
+    charged = model.costs.get(receipt.id) else continue
+    refunded = receipt.refunds.sum(refund => model.costs.get(refund.id)?.sum() else 0)
+    expect receipt.left_to_refund() == charged.sum() + refunded
+  }
+}

@@ -13,6 +13,10 @@ pub fn Section.total(self) -> Int { @items.sum(item => item.cents) }
 
 // The sections that have anything in them.
 pub fn statement(column: Size, books: Ledger, sheet: Sheet) -> List<Section> {
+  claim if column < books.families.size {
+    result.sum(section => section.items.sum(item => item.cents)) == books.balances[column]
+  }
+
   sections = [
     Section { title: "Paid to shops", items: payments(column, books) },
     Section { title: "Share of the party", items: shares(column, books, sheet) },
@@ -22,6 +26,8 @@ pub fn statement(column: Size, books: Ledger, sheet: Sheet) -> List<Section> {
 }
 
 fn payments(column: Size, books: Ledger) -> List<Item> {
+  claim result.sum(item => item.cents) == books.lines.sum(line => line.paid_by(column))
+
   books.lines.filter(line => line.paid_by(column) != 0).map(line => Item {
     name: line.name,
     note: if line.is_refund() { "Was handed this refund" } else { "" },
@@ -30,6 +36,8 @@ fn payments(column: Size, books: Ledger) -> List<Item> {
 }
 
 fn shares(column: Size, books: Ledger, sheet: Sheet) -> List<Item> {
+  claim result.sum(item => item.cents) == -books.lines.sum(line => line.cost_to(column))
+
   books.lines.map(line => Item {
     name: if line.is_refund() { "{line.name} (refund)" } else { line.name },
     note: reasons.reason(line, column, sheet),
@@ -38,6 +46,8 @@ fn shares(column: Size, books: Ledger, sheet: Sheet) -> List<Item> {
 }
 
 fn repayments(column: Size, books: Ledger) -> List<Item> {
+  claim result.sum(item => item.cents) == books.repaid.sum(transfer => transfer.effect(column))
+
   books.repaid.filter(transfer => transfer.effect(column) != 0).map(transfer => Item {
     name: if transfer.from == column {
       "Paid {books.families[transfer.to].name}"

@@ -30,7 +30,9 @@ pub fn checklist(books: Ledger, sheet: Sheet) -> List<Step> {
 
 // Of two ticked steps that are alike, unticking either would clear the lower box. A second click
 // would then take back both, so only the lower one can be unticked.
-pub fn is_locked(steps: [Step], at: Size) -> Bool { steps[at].is_paid and steps.get(at + 1) == steps[at] }
+pub fn is_locked(steps: [Step], at: Size) -> Bool {
+  steps[at].is_paid and steps.get(at + 1) == steps[at]
+}
 
 fn in_order(steps: [Step]) -> List<Step> {
   claim every is_paid: Bool {
