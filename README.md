@@ -44,7 +44,12 @@ These are open questions, and this is how the page answers them today.
   has gone longest without one, working down the sheet. So editing a row can move a cent in the rows
   below it. A refund's spare cents are a gain, and have a rota of their own.
 - **What if the sheet changes after someone has paid?** That repayment stays on record, and new ones
-  make up the difference. Otherwise, ticking one never alters the rest.
+  make up the difference. Otherwise, ticking one never alters the rest. Unticking one from before the
+  change may merge it with the new ones.
+- **What if two repayments are identical?** Each has its own box. Once both are ticked, the lower one
+  has to be unticked first.
+- **What if a saved sheet or a link was written by hand?** Unless it's sound, as defined below, the
+  page says that it can't be read, and doesn't try to mend it.
 
 A family that's added later takes the usual share of every row. One can't be removed while it has
 paid or received money. A sheet holds 40 families and 500 rows, each under a million, in a single
@@ -52,36 +57,51 @@ currency. Choosing another currency only changes the symbol.
 
 ## The rules, and how they're kept
 
-These are **proved** for every sheet. A proof says nothing of a call that panics.
+A sheet is **sound** if it keeps to the limits, no id is used twice, every family and row has a name,
+and no two families have the same one. Its payers and cells name families that are on it, each
+repayment on record is between two of them, and a delivery lists only purchases above it.
+
+These are **proved**, for every sheet unless they say a sound one. A proof says nothing of a call
+that panics, as an overflow would. The largest sheet is tested for that.
 
 | Rule | Where |
 |-|-|
 | The shares of every counted receipt, delivery and refund add up to the cent. None is negative, and each is less than a cent from the exact share. | `Ledger`, `Division` |
-| A spare cent goes to a family that has waited at least as long as any that's passed over, and that family then goes to the back of the rota. | `Rota.round` |
+| Every row is counted, unless the reason that it gives is true of it. | `Ledger`, `promises` |
+| A fixed sum is paid exactly, a percentage is of the whole receipt, and heads divide the rest equally. | `Ledger`, `is_resolved` |
+| A delivery is in proportion to the shares of its goods, which on a sound sheet are all that it lists. A refund is in proportion to what each family has left in the receipt. | `Ledger`, `promises` |
+| Down the whole sheet, a spare cent goes to a family that has gone at least as long without one as any that's passed over. So nobody gets a second while one that's passed over has had none since the first. Refunds have a rota of their own. | `Ledger`, `take_turns` |
 | An exempt family pays nothing toward that item, or toward a delivery that brought only things it's exempt from. | `enter_all` |
-| A fixed sum is paid exactly, a percentage is of the whole receipt, and heads divide the rest equally. Cells are refused only if they promise too much, or leave some to nobody. | `resolve` |
-| A delivery is in proportion to the shares of its goods, and a refund to what each family has left in the receipt. | `spread_delivery`, `send_back` |
 | No family's refunds come to more than its share of the receipt, so an exempt one gets none. | `enter_all` |
-| The balances add up to zero. Making the suggested repayments leaves every one at exactly zero. | `Ledger` |
+| A balance is what the family paid, less the refunds that it was handed and its shares, plus what it has repaid. Its statement adds up to that, and the balances add up to zero. | `Ledger`, `statement` |
 | Repayments only go from a family that owes to one that's owed, and there are fewer of them than families with a balance. | `settles` |
+| The ticked boxes are the repayments on record, and the others are those still to make. On a sound sheet, making those leaves every balance at exactly zero. | `checklist`, `ticking` |
+| On a sound sheet, any open box can be ticked, until the record comes to about 500 billion. That records it, moves its two families' balances by its sum, and leaves the other repayments as they were. | `ticking` |
+| Unticking takes just that one repayment off the record. No other edit changes the record, short of replacing the sheet. | `apply` |
+| A sheet that's read from storage or a link is sound, and every edit keeps it so. | `read`, `apply` |
 
-These are **only tested**.
+The proofs stop at the views: they cover the ledger, the checklist and the edit that a box asks for,
+and not how those are drawn or wired up. These are **only tested**.
 
-- That one rota is carried down the whole sheet, that a delivery finds all of its goods, and that a
-  row is left out only for the reasons that the page gives.
-- That a refund counts against whoever was handed it, and that ticking a repayment records it
-  against the right two families.
+- That `is_sound` asks for all that's said above, and that the open sheet is still sound after Undo
+  or another tab's change. Page tests check that after every event.
+- That an edit other than a tick is accepted, and does what it's asked.
+- Which of two families that have waited equally long gets a spare cent. Every share and balance is
+  compared with a plain ledger in model.tests, on generated edits.
+- That a box keeps its place when it's ticked, and that unticking it at once brings back the same list.
 - That a new list of repayments is the shortest there is. It's compared with a brute-force search
   on seven families. With more than twelve unsettled, the page doesn't search, and the list may be longer.
-- Reading what's typed, editing, Undo, saving, links, the CSV file, the statements, and all that's
-  drawn. Page tests read the figures back and compare them with ones worked out by hand.
+- Reading what's typed, Undo, saving, links, the CSV file, the party's total, all wording, and all
+  that's drawn. Page tests read the figures back and compare them with ones worked out by hand.
 
 ## The code
 
 It's all in site/src, with each file's tests and styles beside it.
 
 - **The rules** have no vars or views. Read them in this order: `sheet`, `rounding`, `cells`,
-  `spreading`, `entries`, `ledger`, `settling` and `changes`.
+  `spreading`, `entries`, `ledger`, `settling`, `changes` and `summary`.
+- **What's promised** of the lines is in `promises`, and of the checklist in `ticking`. Neither runs.
+  The longer proofs are in site/src/proofs.
 - **The state** is in `party`, where every edit is one `Change` and one step of Undo.
 - **The views** begin at `app`.
 
