@@ -263,6 +263,7 @@ fn remove_line(edit sheet: Sheet, id: Id) {
   sheet.receipts.retain(receipt => receipt.id != id)
   spec before = sheet
   for at, edit receipt in sheet.receipts {
+    // The receipts so far have lost every mention of the line, and nothing else.
     invariant is_part_done(before, sheet, at, (was, now) => has_lost_line(was, now, id))
     invariant sheet.line_count() <= before.line_count()
 

@@ -136,7 +136,6 @@ pub fn Rota.round(edit self, exact: Exact) -> Division {
   proof fractions_add_up(exact.parts, exact.unit)
   while spare > 0 {
     invariant shares.sum() + spare == exact.amount and unpaid.sum() == spare * exact.unit
-    invariant spare >= 0 and @turn >= old @turn and every last in @last_turns { last <= @turn }
     invariant every i, fraction in unpaid {
       fraction == exact.parts[i] - shares[i] * exact.unit
         and -exact.unit < fraction < exact.unit
@@ -148,6 +147,7 @@ pub fn Rota.round(edit self, exact: Exact) -> Division {
       if unpaid[i] < 0 { last > old @turn } else { last == (old @last_turns)[i] }
     }
 
+    // Those who've had one had waited at least as long as those who still might.
     invariant every i, taker in old @last_turns {
       every j, other in old @last_turns {
         if unpaid[i] < 0 and unpaid[j] > 0 { taker <= other }

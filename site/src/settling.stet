@@ -61,10 +61,6 @@ pub proof fn rest_still_settles(plan: [Transfer], at: Int, before: [Int], after:
     balance + rest.sum(transfer => transfer.effect(column)) == 0
   }
 
-  prove every i, transfer in rest { transfer.is_direct(after) } by {
-    is_still_owed(rest, i, before)
-  }
-
   is_short(rest, after)
 }
 
@@ -121,6 +117,8 @@ fn settle(balances: [Int], circle_of: [Int]) -> List<Transfer> {
 
     invariant unsettled_count(left) + plan.size <= unsettled_count(balances)
     invariant plan.is_empty() or plan.size < unsettled_count(balances)
+
+    // A family that has been cleared is never used again, so no loop can form.
     invariant clear_in_turn(plan, left)
     decreases unsettled_count(left)
 

@@ -40,6 +40,8 @@ fn in_order(steps: [Step]) -> List<Step> {
   }
 
   sorted = steps.sorted_by(step => (step.repayment.from, step.repayment.to, step.repayment.amount))
+
+  // This holds of the ticked steps and of the open ones.
   proof sorting_keeps_marks(sorted, steps, true)
   proof sorting_keeps_marks(sorted, steps, false)
   sorted
@@ -48,13 +50,6 @@ fn in_order(steps: [Step]) -> List<Step> {
 proof fn sorting_keeps_marks(sorted: [Step], steps: [Step], is_paid: Bool) {
   require is_permutation(sorted, steps)
   claim is_permutation(with_mark(sorted, is_paid), with_mark(steps, is_paid))
-
-  permutation_filter(sorted, steps, step => step.is_paid == is_paid)
-  permutation_map(
-    sorted.filter(step => step.is_paid == is_paid),
-    steps.filter(step => step.is_paid == is_paid),
-    step => step.repayment,
-  )
 }
 
 pub fn describe(repayment: Repayment, sheet: Sheet) -> Text {

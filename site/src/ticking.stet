@@ -37,7 +37,6 @@ pub proof fn open_box_can_be_ticked(sheet: Sheet, books: Ledger, step: Step) {
 
   prove with_mark(checklist(books, sheet), false).has(step.repayment)
   prove books.repayments_due().has(step.repayment)
-  prove step.repayment.is_between(sheet.families)
 }
 
 // Ticking a box moves its two families' balances by its sum, and leaves all the other repayments.

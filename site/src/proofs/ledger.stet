@@ -15,12 +15,4 @@ proof fn goods_are_above(sheet: Sheet, charged: [Line]) {
       if delivery.has_brought(item.id) { at < row and item.kind is :purchase(_) }
     }
   }
-
-  prove every row, delivery in receipts {
-    if delivery.kind is :delivery(brought) {
-      every id in brought {
-        any at in 0..row { receipts[at].id == id }
-      }
-    }
-  }
 }

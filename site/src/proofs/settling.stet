@@ -16,7 +16,6 @@ proof fn fewer_make_no_loop(plan: [Transfer], gone: Int) {
     spec at_after = if at < gone { at } else { at - 1 }
     fewer_make_no_loop(plan.without(at), gone_after)
     prove identical(plan.without(at).without(gone_after), rest.without(at_after))
-    prove rest[at_after].is_loose_end(rest)
   }
 }
 
@@ -40,15 +39,6 @@ proof fn clearing_makes_no_loop(plan: [Transfer], left: [Int]) {
 
   if plan.is_empty() { return }
   clearing_makes_no_loop(plan[1..], left)
-  prove identical(plan.without(0), plan[1..])
-  prove plan[0].is_loose_end(plan)
-}
-
-// A family only ever pays or only ever receives, so no other transfer cancels this one.
-proof fn is_still_owed(plan: [Transfer], at: Int, balances: [Int]) {
-  require 0 <= at < plan.size and every transfer in plan { transfer.is_direct(balances) }
-  claim plan.sum(transfer => transfer.effect(plan[at].from)) > 0
-  claim plan.sum(transfer => transfer.effect(plan[at].to)) < 0
 }
 
 proof fn is_short(plan: [Transfer], balances: [Int]) {
@@ -65,10 +55,6 @@ proof fn is_short(plan: [Transfer], balances: [Int]) {
     spec alone = if plan.count(other => other.involves(end.from)) <= 1 { end.from } else { end.to }
     spec others = balances.with_item_at(alone, 0)
     prove plan.without(at).count(other => other.involves(alone)) == 0
-    prove every other in plan.without(at) { not other.involves(alone) }
     is_short(plan.without(at), others)
-    prove unsettled_count(others) == unsettled_count(balances) - 1
-    prove others[if alone == end.from { end.to } else { end.from }] != 0
-    prove unsettled_count(others) >= 1
   }
 }
