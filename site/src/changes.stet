@@ -3,7 +3,7 @@ import unicode
 import ./cells { Cell, Heads }
 import ./money { Currency, Price }
 import ./sheet {
-  Basis, Family, Id, Kind, Receipt, Refund, Repayment, Sheet, Split, follow_their_goods,
+  Basis, Family, Id, Kind, Receipt, Refund, Repayment, Sheet, Split, are_apart, follow_their_goods,
   has_purchase, is_name, max_families, max_id, max_lines, max_repaid, share_no_ids,
 }
 
@@ -223,7 +223,25 @@ fn add_refund(edit sheet: Sheet, name: Str, amount: Price, received_by: Id, of: 
 
   id = new_line_id(edit sheet, received_by)
   refund = Refund { id, name: tidy_name(name), amount, received_by }
-  sheet.receipts[receipt_row(of, sheet)].refunds.push(refund)
+  row = receipt_row(of, sheet)
+  sheet.receipts[row].refunds.push(refund)
+
+  // The new id is in no other receipt, so this one is still apart from them.
+  prove if (old sheet).is_sound() {
+    every at, other in sheet.receipts { at == row or not other.has_line(id) }
+  }
+
+  prove if (old sheet).is_sound() {
+    every at, other in sheet.receipts {
+      at == row
+        or if at < row {
+          are_apart(other, sheet.receipts[row])
+        } else {
+          are_apart(sheet.receipts[row], other)
+        }
+    }
+  }
+
   prove if (old sheet).is_sound() {
     share_no_ids(sheet.receipts) and follow_their_goods(sheet.receipts)
   }

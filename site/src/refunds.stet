@@ -53,7 +53,9 @@ pub fn enter_refunds(
     invariant rota.rounded == (old rota).rounded + divisions(refunds)
 
     outcome = divide_refund(refund, families, edit stakes, edit rota)
-    refunds.push(refund_line(refund, receipt.id, outcome))
+    entered = refund_line(refund, receipt.id, outcome)
+    prove is_sent_back(entered, charge, refunds, families)
+    refunds.push(entered)
   }
 
   refunds

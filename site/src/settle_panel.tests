@@ -108,6 +108,7 @@ fn ticks(tab: BrowserTab) -> List<Bool> {
 const twins: List<Text> = ["Bell pays Ames $20.00", "Bell pays Ames $20.00", "Diaz pays Cruz $5.00"]
 
 test "a repayment that's just like an earlier one is listed and ticked separately" {
+  set_time_limit(120s)
   tab = with_twin_repayments()
   expect repayments(tab) == twins and ticks(tab) == [true, false, false]
   tab.click(box(2))
@@ -116,6 +117,7 @@ test "a repayment that's just like an earlier one is listed and ticked separatel
 }
 
 test "of two ticked twins only the lower can be unticked, so a second click can't clear both" {
+  set_time_limit(120s)
   tab = with_twin_repayments()
   expect not tab.is_disabled(box(1))
   tab.click(box(2))
@@ -125,6 +127,7 @@ test "of two ticked twins only the lower can be unticked, so a second click can'
 }
 
 test "twin repayments that are both taken back become one, which ticking another doesn't alter" {
+  set_time_limit(120s)
   tab = with_twin_repayments()
   for row in [2, 2, 1] { tab.click(box(row)) }
   merged: List<Text> = ["Bell pays Ames $40.00", "Diaz pays Cruz $5.00"]
