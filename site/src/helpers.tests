@@ -1,5 +1,7 @@
 // Steps and questions that several page tests share.
 import test_tabs { BrowserTab, css, role }
+import ./sample
+import ./sheet { Sheet }
 
 // Every share in the grid, a row at a time.
 pub fn shares(tab: BrowserTab) -> List<Text> {
@@ -53,4 +55,10 @@ pub fn add_family(tab: BrowserTab, name: Str, children: Str) {
 pub fn pick_for_sheet(tab: BrowserTab, item: Str) {
   tab.click("Sheet menu")
   tab.click(role(:menuitem, item))
+}
+
+// The sheet that a reload would show.
+pub fn saved_sheet(tab: BrowserTab) -> Sheet {
+  text = tab.stored(:local, "party-sheet") else return sample.party
+  sheet.read(text) else panic("the page only saves sheets that it can read")
 }

@@ -1,0 +1,48 @@
+// A tab that was frozen, or in the back/forward cache, hasn't heard what another has saved.
+import json
+import test_tabs { BrowserTab, open_tab }
+import ./helpers { enter, pick, repayments, saved_sheet }
+
+with test_tabs
+
+fn save_unheard(tab: BrowserTab, change: Change) -> Sheet {
+  theirs = changes.apply(saved_sheet(tab), change)
+  tab.store(:local, "party-sheet", json.encode(theirs), is_heard: false)
+  theirs
+}
+
+const add_hats = Change.add_purchase("Hats", 5_00, 1, :equal)
+
+test "a box that two tabs both tick is recorded once" {
+  tab = open_tab("/")
+  shown = repayments(tab)
+  plan = Ledger(sample.party).repayments_due()
+  _ = save_unheard(tab, :mark_paid(plan[0], plan))
+  tab.click(shown[0])
+  expect saved_sheet(tab).repaid == [plan[0]]
+  expect repayments(tab) == shown and tab.is_checked(shown[0])
+}
+
+test "Undo doesn't erase a receipt that another tab has added" {
+  tab = open_tab("/")
+  enter(tab, "Party name", "Pirates")
+  theirs = save_unheard(tab, add_hats)
+  tab.click("Undo")
+  expect saved_sheet(tab) == theirs and tab.is_disabled("Undo")
+}
+
+test "a tab that still shows the example doesn't replace the real sheet without asking" {
+  tab = open_tab("/")
+  theirs = save_unheard(tab, add_hats)
+  tab.click("Start your own")
+  expect saved_sheet(tab) == theirs
+}
+
+test "removing a row doesn't remove the one that has its id on another party's sheet" {
+  tab = open_tab("/")
+  var pirates = sample.party
+  pirates.receipts[1].name = "Ship"
+  _ = save_unheard(tab, :replace(pirates))
+  pick(tab, "Magician", "Remove")
+  expect saved_sheet(tab) == pirates
+}
