@@ -2,6 +2,7 @@
 import widgets/toasts
 import widgets/tooltips
 import ./balances_panel { BalancesPanel }
+import ./changes
 import ./delivery_dialog { BroughtDialog, DeliveryDialog }
 import ./dialogs
 import ./families_dialog { FamiliesDialog }
@@ -11,6 +12,10 @@ import ./refund_dialog { RefundDialog }
 import ./settle_panel { SettlePanel }
 import ./sheet_panel { SheetPanel }
 import ./starting_over { ReplaceDialog }
+
+// Whatever is saved, even by Undo, is a change to the sheet that this tab was showing.
+claim never uses Storage.set except [party.save]
+claim never uses changes.apply except [changes.apply_if_seen]
 
 view Page() {
   <div on.keydown={if not event.in_text_field { party.hear_undo_keys(event) }}>

@@ -61,6 +61,18 @@ pub spec fn is_one_fewer(after: [Repayment], before: [Repayment], gone: Repaymen
   before.find(gone) is some(at) and after == before.without(at)
 }
 
+// Makes a change that was asked for by someone who was looking at `seen`. On any other sheet, its
+// ids could name other rows, its repayment could be paid already, and it could replace unseen work.
+pub fn apply_if_seen(take saved: Sheet, seen: Sheet, change: Change) -> Sheet fails Refusal {
+  claim if succeeds {
+    old saved == seen and apply(old saved, change) returns changed and identical(result, changed)
+  }
+
+  claim if old saved == seen and apply(old saved, change) returns _ { succeeds }
+
+  apply(saved, change)
+}
+
 // Returns the sheet with the change made.
 pub fn apply(take sheet: Sheet, change: Change) -> Sheet fails Refusal {
   claim if succeeds and (old sheet).is_sound() { result.is_sound() }

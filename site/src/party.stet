@@ -32,14 +32,21 @@ pub live can_redo = @history.can_redo()
 
 // Makes a change as one step for Undo. If it's refused, this says why and returns false.
 pub fn apply(change: Change) -> ignorable Bool {
-  before = @saved.change(it => replace(edit it, changes.apply(it, change))) catch refusal {
+  before = copy @current
+  if not save(change) { return false }
+  if before == @current { return true }
+  offer_undo.stop()
+  @history.record(before)
+  true
+}
+
+fn save(change: Change) -> ignorable Bool {
+  seen = copy @current
+  @saved.change(it => it = changes.apply_if_seen(it, seen, change)) catch refusal {
     toasts.show(refusal.advice(), duration: 8s)
     return false
   }
 
-  if before == @current { return true }
-  offer_undo.stop()
-  @history.record(before)
   true
 }
 
