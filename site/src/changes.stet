@@ -43,6 +43,7 @@ pub type Refusal =
   | used_up
   | unsound
   | gone
+  | out_of_date
 
 pub fn Refusal.advice(self) -> Text {
   match self {
@@ -54,6 +55,8 @@ pub fn Refusal.advice(self) -> Text {
     :used_up => "This sheet can't record any more. Start a new one."
     :unsound => "That sheet is damaged."
     :gone => "That's no longer on the sheet."
+    :out_of_date =>
+      "Another tab had changed the sheet, so that wasn't done. This is the sheet as it is now."
   }
 }
 
@@ -70,6 +73,7 @@ pub fn apply_if_seen(take saved: Sheet, seen: Sheet, change: Change) -> Sheet fa
 
   claim if old saved == seen and apply(old saved, change) returns _ { succeeds }
 
+  if saved != seen { fail Refusal.out_of_date }
   apply(saved, change)
 }
 

@@ -42,7 +42,7 @@ pub fn apply(change: Change) -> ignorable Bool {
 
 fn save(change: Change) -> ignorable Bool {
   seen = copy @current
-  @saved.change(it => it = changes.apply_if_seen(it, seen, change)) catch refusal {
+  @saved.change(it => it = changes.apply_if_seen(copy it, seen, change)) catch refusal {
     toasts.show(refusal.advice(), duration: 8s)
     return false
   }
@@ -74,12 +74,12 @@ pub fn undo() {
 
 fn step_back() {
   var restored = copy @current
-  if @history.undo(edit restored) { @saved.set(restored) }
+  if @history.undo(edit restored) { save(:replace(restored)) }
 }
 
 pub fn redo() {
   var restored = copy @current
-  if @history.redo(edit restored) { @saved.set(restored) }
+  if @history.redo(edit restored) { save(:replace(restored)) }
 }
 
 pub fn hear_undo_keys(key: KeyEvent) {

@@ -1,7 +1,7 @@
 // A tab that was frozen, or in the back/forward cache, hasn't heard what another has saved.
 import json
 import test_tabs { BrowserTab, open_tab }
-import ./helpers { enter, pick, repayments, saved_sheet }
+import ./helpers { enter, notices, pick, repayments, saved_sheet }
 
 with test_tabs
 
@@ -35,7 +35,10 @@ test "a tab that still shows the example doesn't replace the real sheet without 
   tab = open_tab("/")
   theirs = save_unheard(tab, add_hats)
   tab.click("Start your own")
-  expect saved_sheet(tab) == theirs
+  expect saved_sheet(tab) == theirs and not tab.is_visible("New family")
+  tab.click("Start your own")
+  tab.click("Start a new sheet")
+  expect tab.is_visible("New family")
 }
 
 test "removing a row doesn't remove the one that has its id on another party's sheet" {
@@ -45,4 +48,23 @@ test "removing a row doesn't remove the one that has its id on another party's s
   _ = save_unheard(tab, :replace(pirates))
   pick(tab, "Magician", "Remove")
   expect saved_sheet(tab) == pirates
+}
+
+test "an edit that's refused says why, and works the second time" {
+  tab = open_tab("/")
+  theirs = save_unheard(tab, add_hats)
+  enter(tab, "Party name", "Pirates")
+  expect notices(tab).contains("Another tab had changed the sheet")
+  expect tab.value("Hats: Amount") == "$5.00"
+  enter(tab, "Party name", "Pirates")
+  expect saved_sheet(tab) == Sheet { ..theirs, title: "Pirates" }
+}
+
+test "edits and Undo still work in a browser that can't save them" {
+  tab = open_tab("/")
+  tab.set_storage_full(true)
+  for name in ["Pirates", "Mermaids", "Robots"] { enter(tab, "Party name", name) }
+  tab.click("Undo")
+  expect tab.value("Party name") == "Mermaids"
+  expect tab.is_visible("Your changes couldn't be saved on this device.")
 }

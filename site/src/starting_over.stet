@@ -27,8 +27,8 @@ pub fn offer(replacement: Sheet, question: Str, accept: Str) {
 }
 
 fn switch_to(replacement: Sheet) {
-  party.apply(:replace(replacement))
   @waiting = none
+  if not party.apply(:replace(replacement)) { return }
   if party.families.is_empty() { dialogs.open(:families) } else { dialogs.close() }
 }
 
