@@ -1,5 +1,5 @@
 import test_tabs { BrowserTab, css, open_tab }
-import ./helpers { add_family, add_receipt, enter, repayments, standings, totals }
+import ./helpers { add_family, add_receipt, enter, repayments, saved_sheet, standings, totals }
 
 with test_tabs
 
@@ -42,6 +42,14 @@ test "a family that has already paid is paid back if its share then falls" {
   enter(tab, "Park's part of Magician", "x")
   expect repayments(tab) == ["Okafor pays Park $35.00"] + plan
   expect not tab.is_checked("Okafor pays Park $35.00")
+}
+
+test "a click that also ends an edit doesn't tick the repayment that takes the box's place" {
+  tab = open_tab("/")
+  tab.type("Park's part of Trampoline hall", "x")
+  tab.click(plan[0])
+  expect saved_sheet(tab).repaid == []
+  expect repayments(tab)[0] == "Rivera pays Okafor $62.92"
 }
 
 test "the list warns while a row isn't counted, and so does its copy" {
