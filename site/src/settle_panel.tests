@@ -52,6 +52,25 @@ test "a click that also ends an edit doesn't tick the repayment that takes the b
   expect repayments(tab)[0] == "Rivera pays Okafor $62.92"
 }
 
+test "however the list changes under a press, no box changes but the one that was pressed" {
+  set_time_limit(120s)
+  (field, text) = each(
+    ("Park's part of Trampoline hall", "x"),
+    ("Okafor's part of Dinosaur cake", "$5"),
+    ("Magician: Amount", "900"),
+    ("Park's part of Magician", "90%"),
+  )
+  pressed = plan[each(0..plan.size)]
+  tab = open_tab("/")
+  tab.click(plan[1])
+  tab.type(field, text)
+  tab.click(pressed)
+  sheet = saved_sheet(tab)
+  recorded = sheet.repaid.map(repayment => summary.describe(repayment, sheet))
+  expect recorded.filter(words => words != pressed)
+    == if pressed == plan[1] { [] } else { [plan[1]] }
+}
+
 test "the list warns while a row isn't counted, and so does its copy" {
   tab = open_tab("/")
   enter(tab, "Park's part of Magician", "90%")
