@@ -20,8 +20,8 @@ pub view SettlePanel() {
     </header>
     if @caveat is some(warning) { <p class="alert warning">{warning}</p> }
     <p class="lead" role="status">{lead(party.books.plan.size)}</p>
-    <ul>
-      for i, step in @steps key i {
+    <ul tabindex="-1">
+      for i, step in @steps key summary.box_key(@steps, i) {
         <StepRow step={step} is_locked={summary.is_locked(@steps, i)}/>
       }
     </ul>

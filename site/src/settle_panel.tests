@@ -64,7 +64,17 @@ test "however the list changes under a press, no box changes but the one that wa
   tab = open_tab("/")
   tab.click(plan[1])
   tab.type(field, text)
-  tab.click(pressed)
+
+  // `click` would fail the test if the box moved away, which is a harmless way for this to end.
+  if each(false, true) {
+    tab.finger_down(pressed, 8.0, 8.0)
+    tab.finger_up()
+  } else {
+    tab.hover(pressed)
+    tab.pointer_down()
+    tab.pointer_up()
+  }
+
   sheet = saved_sheet(tab)
   recorded = sheet.repaid.map(repayment => summary.describe(repayment, sheet))
   expect recorded.filter(words => words != pressed)
@@ -161,4 +171,12 @@ test "twin repayments that are both taken back become one, which ticking another
   expect repayments(tab) == merged
   tab.click(box(2))
   expect repayments(tab) == merged and ticks(tab) == [false, true]
+}
+
+test "a box keeps the focus when it's ticked and unticked from the keyboard" {
+  tab = open_tab("/")
+  tab.press_in(plan[1], "space")
+  expect tab.is_checked(plan[1]) and tab.is_focused(plan[1])
+  tab.press("space")
+  expect not tab.is_checked(plan[1]) and tab.is_focused(plan[1])
 }

@@ -34,6 +34,13 @@ pub fn is_locked(steps: [Step], at: Size) -> Bool {
   steps[at].is_paid and steps.get(at + 1) == steps[at]
 }
 
+// What a step's box is known by: its repayment, and how many like it are above. By position alone,
+// a box could become another repayment between a press and its release.
+pub fn box_key(steps: [Step], at: Size) -> (Repayment, Size) {
+  repayment = steps[at].repayment
+  (repayment, steps[..at].count(step => step.repayment == repayment))
+}
+
 fn in_order(steps: [Step]) -> List<Step> {
   claim every is_paid: Bool {
     is_permutation(with_mark(result, is_paid), with_mark(steps, is_paid))
