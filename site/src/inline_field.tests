@@ -1,7 +1,9 @@
+import json
 import test_tabs { open_tab }
 import ./helpers { pick, saved_sheet }
 import ./links
 import ./sample
+import ./sheet { Sheet }
 
 with test_tabs
 
@@ -21,4 +23,37 @@ test "what's being typed isn't entered on a sheet that takes this one's place" {
   tab.visit("/#{links.prefix}{links.pack(pirates)}")
   tab.click("Party name")
   expect saved_sheet(tab) == pirates
+}
+
+// It has the example's ids and figures, under other names.
+fn another_party() -> Sheet {
+  var other = Sheet { ..sample.party, title: "Pirates" }
+  for edit family in other.families { family.name = "Captain {family.name}" }
+  for edit receipt in other.receipts {
+    receipt.name = "Pirate {receipt.name}"
+    for edit refund in receipt.refunds { refund.name = "Pirate {refund.name}" }
+  }
+
+  other
+}
+
+test "in any field, typing goes with the sheet that it was meant for" {
+  set_time_limit(120s)
+  field = each(
+    "Party name",
+    "Magician: Name",
+    "Unopened pack: Amount",
+    "Park's part of Magician",
+    "Park: Name",
+    "Park: Children",
+  )
+  arrivals: List<Sheet> = each([another_party()], [Sheet {}, sample.party])
+  tab = open_tab("/")
+  if field.starts_with("Park:") { tab.click("Families") }
+  tab.type(field, "77")
+  expect tab.screen().contains(`"77"`)
+  for arrival in arrivals { tab.store(:local, "party-sheet", json.encode(arrival)) }
+  expect not tab.screen().contains(`"77"`)
+  tab.press("enter")
+  expect saved_sheet(tab) == arrivals.last()
 }
