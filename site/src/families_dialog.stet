@@ -81,7 +81,7 @@ view FamilyRow(family: Family, column: Int) {
     <InlineField
       id="family-name-{family.id}"
       class="family-name"
-      aria-label="{family.name}: Name"
+      label="{family.name}: Name"
       text={family.name}
       objection={inline_field.accept_anything}
       on.commit={party.apply(:rename_family(family.id, value))}
@@ -89,7 +89,7 @@ view FamilyRow(family: Family, column: Int) {
     <InlineField
       id="family-children-{family.id}"
       class="family-children"
-      aria-label="{family.name}: Children"
+      label="{family.name}: Children"
       inputmode="numeric"
       text="{family.children}"
       objection={objection_to_children}

@@ -1,8 +1,9 @@
 import test_tabs { css, open_tab, wait }
 import ./changes
-import ./helpers { add_receipt, shares, totals }
+import ./helpers { add_receipt, saved_sheet, shares, totals }
 import ./links
 import ./sample
+import ./sheet { Sheet }
 
 with test_tabs
 
@@ -39,14 +40,18 @@ test "each line says how it's split" {
   ]
 }
 
-test "a long sheet can be walked from top to bottom, and shows a receipt that's added" {
-  set_time_limit(120s)
+fn with_prizes(count: Int) -> Sheet {
   var long = sample.party
-  for number in 1..=60 {
+  for number in 1..=count {
     long = changes.apply(long, :add_purchase("Prize {number}", 400, 1, :equal))
   }
 
-  tab = open_tab("/#{links.prefix}{links.pack(long)}")
+  long
+}
+
+test "a long sheet can be walked from top to bottom, and shows a receipt that's added" {
+  set_time_limit(120s)
+  tab = open_tab("/#{links.prefix}{links.pack(with_prizes(60))}")
   tab.click("Park's part of Trampoline hall")
   for _ in 0..40 { tab.press("down") }
   expect tab.is_focused("Park's part of Prize 36")
@@ -55,4 +60,16 @@ test "a long sheet can be walked from top to bottom, and shows a receipt that's 
   wait(1s)
   expect tab.bounding_box("Pizza: Name").overlaps(tab.bounding_box(css(".sheet-grid")))
   expect totals(tab)[0] == "Share of the party $855.54 $221.08 $183.11 $251.08 $200.27"
+}
+
+test "what's being typed is kept when its row is scrolled far out of view" {
+  set_time_limit(120s)
+  long = with_prizes(300)
+  tab = open_tab("/#{links.prefix}{links.pack(long)}")
+  tab.type("Park's part of Trampoline hall", "x")
+  tab.scroll_by(css(".sheet-grid"), 0.0, 15_000.0)
+  wait(1s)
+  expect not tab.is_visible("Prize 100: Name")
+  tab.click("Party name")
+  expect saved_sheet(tab) == changes.apply(long, :set_cell(5, 3, some(:exempt)))
 }

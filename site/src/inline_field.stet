@@ -21,6 +21,7 @@ pub fn accept_anything(_text: Str) -> Text? { none }
 // below.
 pub view InlineField(
   id: HtmlName,
+  label: Str,
   text: Str,
   objection: fn(Str) -> Text?,
   on.commit: Text,
@@ -29,11 +30,21 @@ pub view InlineField(
 ) {
   live typed = typed_in(id)
 
+  // Sheets reuse ids, and a field that's removed never hears that it was left. So a draft only
+  // lasts while its field stays as it was.
+  task drop_stray_draft {
+    restart on label, text
+
+    entered = copy @typed else return
+    drop_draft()
+    turn_down(entered, "The sheet changed while you were typing.")
+  }
+
   // Returns false if the draft can't be kept.
   fn commit() -> Bool {
     entered = copy @typed else return true
     if objection(entered) is some(advice) {
-      toasts.show("“{entered}” wasn't entered. {advice}", duration: 8s)
+      turn_down(entered, advice)
       return false
     }
 
@@ -63,6 +74,7 @@ pub view InlineField(
   <input
     id={id}
     class="inline-field"
+    aria-label={label}
     autocomplete="off"
     value={@typed else text}
     aria-invalid={@typed is some(entered) and objection(entered) is not none}
@@ -72,6 +84,10 @@ pub view InlineField(
     on.blur={if not commit() { drop_draft() }}
     ...
   />
+}
+
+fn turn_down(entered: Str, reason: Str) {
+  toasts.show("“{entered}” wasn't entered. {reason}", duration: 8s)
 }
 
 fn find_field(id: Str) -> HTMLInputElement? {

@@ -1,6 +1,6 @@
 import json
 import test_tabs { open_tab }
-import ./helpers { pick, saved_sheet }
+import ./helpers { notices, pick, saved_sheet }
 import ./links
 import ./sample
 import ./sheet { Sheet }
@@ -22,7 +22,7 @@ test "what's being typed isn't entered on a sheet that takes this one's place" {
   tab.type("Magician: Amount", "170")
   tab.visit("/#{links.prefix}{links.pack(pirates)}")
   tab.click("Party name")
-  expect saved_sheet(tab) == pirates
+  expect saved_sheet(tab) == pirates and notices(tab).contains("“170” wasn't entered.")
 }
 
 // It has the example's ids and figures, under other names.

@@ -53,7 +53,7 @@ fn payer_label(line: Line) -> Str {
 view NameField(line: Line) {
   <InlineField
     id="name-{line.id}"
-    aria-label="{line.name}: Name"
+    label="{line.name}: Name"
     text={line.name}
     objection={inline_field.accept_anything}
     on.commit={party.apply(:edit_line(line.id, :name(value)))}
@@ -69,7 +69,7 @@ view AmountField(line: Line) {
 
   <InlineField
     id="amount-{line.id}"
-    aria-label="{line.name}: Amount"
+    label="{line.name}: Amount"
     inputmode="decimal"
     text={party.currency.format(line.amount)}
     objection={objection_to_price}

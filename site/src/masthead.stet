@@ -23,7 +23,7 @@ pub view Masthead() {
       <InlineField
         id="title"
         class="party-title"
-        aria-label="Party name"
+        label="Party name"
         placeholder="Name your party"
         text={party.current.title}
         objection={inline_field.accept_anything}

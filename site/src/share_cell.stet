@@ -41,7 +41,7 @@ view CellField(line: Line, split: Split, family: Family) {
 
   <InlineField
     id={@spot.field_id()}
-    aria-label="{family.name}'s part of {line.name}"
+    label="{family.name}'s part of {line.name}"
     placeholder={wording.empty_cell(split.basis, family)}
     spellcheck="false"
     autocapitalize="none"
