@@ -41,6 +41,15 @@ test "work isn't replaced without asking, and even then Undo brings it back" {
   expect tab.value("Party name") == "Pirates"
 }
 
+test "a party that so far only has a name isn't replaced without asking" {
+  tab = open_tab("/")
+  tab.click("Start your own")
+  tab.press("escape")
+  enter(tab, "Party name", "Pirates")
+  pick_for_sheet(tab, "Example party")
+  expect tab.value("Party name") == "Pirates" and tab.is_visible("Show the example")
+}
+
 test "another currency changes the symbol and no figure" {
   tab = open_tab("/")
   pick_for_sheet(tab, "Currency")
