@@ -1,5 +1,8 @@
-import test_tabs { css, open_tab }
-import ./helpers { add_family, add_receipt, enter, pick_for_sheet, repayments, shares }
+import json
+import test_tabs { css, open_blank_tab, open_tab }
+import ./changes { Change }
+import ./helpers { add_family, add_receipt, enter, pick_for_sheet, repayments, saved_sheet, shares }
+import ./links
 
 with test_tabs
 
@@ -48,6 +51,25 @@ test "a party that so far only has a name isn't replaced without asking" {
   enter(tab, "Party name", "Pirates")
   pick_for_sheet(tab, "Example party")
   expect tab.value("Party name") == "Pirates" and tab.is_visible("Show the example")
+}
+
+test "however little has been typed, and whatever would replace it, the page asks first" {
+  set_time_limit(120s)
+  (start, change) = each(
+    (Sheet {}, Change.set_title("Pirates")),
+    (Sheet {}, Change.add_family("Ames", 1)),
+    (sample.party, Change.set_children(1, 5)),
+  )
+  work = changes.apply(start, change)
+  tab = open_blank_tab()
+  tab.store(:local, "party-sheet", json.encode(work))
+  tab.visit("/")
+  match each("New sheet", "Example party", "a link") {
+    "a link" => tab.visit("/#{links.prefix}{links.pack(Sheet { title: "Robots" })}")
+    item => pick_for_sheet(tab, item)
+  }
+
+  expect saved_sheet(tab) == work and tab.is_visible("Cancel")
 }
 
 test "another currency changes the symbol and no figure" {
