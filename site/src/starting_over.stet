@@ -21,8 +21,8 @@ pub fn show_example() {
 
 // Asks first if there's work to lose, since Undo doesn't outlast a reload.
 pub fn offer(replacement: Sheet, question: Str, accept: Str) {
-  has_work =
-    party.current != sample.party and party.current != replacement and not party.families.is_empty()
+  is_blank = party.current.title.is_empty() and party.families.is_empty()
+  has_work = not is_blank and party.current != sample.party and party.current != replacement
   if has_work { @waiting = Offer { replacement, question, accept } } else { switch_to(replacement) }
 }
 
