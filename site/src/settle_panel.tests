@@ -163,6 +163,15 @@ test "of two ticked twins only the lower can be unticked, so a second click can'
   expect repayments(tab) == twins and ticks(tab) == [true, false, false]
 }
 
+test "a box that's locked says why, to someone who has no mouse" {
+  set_time_limit(120s)
+  tab = with_twin_repayments()
+  advice = "To take back one of these, untick the one below."
+  expect not tab.has_text(css(".settle"), advice)
+  tab.click(box(2))
+  expect tab.has_text(css(".settle li:nth-child(1)"), advice)
+}
+
 test "twin repayments that are both taken back become one, which ticking another doesn't alter" {
   set_time_limit(120s)
   tab = with_twin_repayments()
