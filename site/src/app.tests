@@ -2,6 +2,7 @@ import json
 import test_tabs { css, open_blank_tab, open_tab }
 import ./helpers { add_family, enter, pick, shares }
 import ./sample
+import ./sheet { Repayment, Sheet }
 
 with test_tabs
 
@@ -19,6 +20,20 @@ test "the page fits a phone, a tablet and a laptop, with long names and a proble
 
   tab.resize(340, 800)
   expect not tab.overflows_horizontally(css(".sheet-grid"))
+}
+
+test "hovering tells nothing that isn't written on the page" {
+  twin = Repayment { from: 3, to: 1, amount: 20_00 }
+  tab = open_blank_tab()
+  tab.store(:local, "party-sheet", json.encode(Sheet { ..sample.party, repaid: [twin, twin] }))
+  tab.visit("/")
+  enter(tab, "Park's part of Magician", "90%")
+  var repeating_their_text = 0
+  for text in Set.of(tab.texts(css("[title]"))) {
+    repeating_their_text += tab.texts(css("[title=\"{text}\"]", text: text)).size
+  }
+
+  expect repeating_their_text == tab.texts(css("[title]")).size
 }
 
 test "a saved sheet that can't be read is reported" {
