@@ -7,7 +7,6 @@ import ./sheet { Id, column_of }
 import ./summary { Step }
 
 const confetti_count = 24
-const locked_advice = "To take back one of these, untick the one below."
 
 pub view SettlePanel() {
   live steps = summary.checklist(party.books, party.current)
@@ -25,6 +24,12 @@ pub view SettlePanel() {
         <StepRow step={step} is_locked={summary.is_locked(@steps, i)}/>
       }
     </ul>
+    // This is under the list, so that no box moves when it appears.
+    if any i in 0..@steps.size { summary.is_locked(@steps, i) } {
+      <small class="muted">
+        "Where two ticked repayments are alike, untick the lower one first."
+      </small>
+    }
     if party.books.plan.is_empty() and not @steps.is_empty() and @caveat is none { <Confetti/> }
     <button
       class="copy"
@@ -48,7 +53,7 @@ fn lead(due_count: Int) -> Text {
 
 view StepRow(step: Step, is_locked: Bool) {
   <li>
-    <label class.paid={step.is_paid} title={if is_locked { some(locked_advice) } else { none }}>
+    <label class.paid={step.is_paid}>
       <input
         type="checkbox"
         aria-label={summary.describe(step.repayment, party.current)}

@@ -166,10 +166,10 @@ test "of two ticked twins only the lower can be unticked, so a second click can'
 test "a box that's locked says why, to someone who has no mouse" {
   set_time_limit(120s)
   tab = with_twin_repayments()
-  advice = "To take back one of these, untick the one below."
-  expect not tab.has_text(css(".settle"), advice)
+  advice = "Where two ticked repayments are alike, untick the lower one first."
+  expect not tab.is_visible(advice)
   tab.click(box(2))
-  expect tab.has_text(css(".settle li:nth-child(1)"), advice)
+  expect tab.is_visible(advice)
 }
 
 test "twin repayments that are both taken back become one, which ticking another doesn't alter" {
