@@ -6,7 +6,9 @@ import ./promises {
 }
 import ./refunds { follow_charge }
 import ./settling { Transfer, settles }
-import ./sheet { Family, Repayment, Sheet, column_of, follow_their_goods, is_family, share_no_ids }
+import ./sheet {
+  Family, Receipt, Repayment, Sheet, column_of, follow_their_goods, is_family, share_no_ids,
+}
 import ./spreading
 
 part proofs/ledger
@@ -79,6 +81,16 @@ pub fn Ledger.new(sheet: Sheet) -> Ledger {
   balances = add_up(rows, repaid, sheet.families.size)
   plan = settling.plan_for(balances, as_transfers(sheet.agreed, sheet.families))
   Ledger { families: sheet.families, lines: rows, repaid, balances, plan }
+}
+
+// The page draws each of these lists, so no link may make one long enough to freeze it.
+pub proof fn is_small_enough_to_draw(sheet: Sheet, books: Ledger) {
+  require sheet.is_sound() and identical(books, Ledger(sheet))
+  claim books.families.size <= 40 and books.plan.size <= 40
+  claim books.lines.size <= 500
+  claim books.repaid.size <= 1_000
+
+  has_a_line_for_each(entries.enter_all(sheet.receipts, sheet.families), sheet.receipts)
 }
 
 fn lines_of(entered: [Entry], families: [Family]) -> List<Line> {

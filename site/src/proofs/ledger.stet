@@ -16,3 +16,13 @@ proof fn goods_are_above(sheet: Sheet, charged: [Line]) {
     }
   }
 }
+
+proof fn has_a_line_for_each(entered: [Entry], receipts: [Receipt]) {
+  require entered.size == receipts.size
+  require every row, entry in entered { entry.refunds.size == receipts[row].refunds.size }
+  claim entered.flat_map(entry => [entry.charge] + entry.refunds).size
+    == receipts.sum(receipt => i128(1 + receipt.refunds.size))
+
+  if entered.is_empty() { return }
+  has_a_line_for_each(entered[..entered.size - 1], receipts[..receipts.size - 1])
+}
