@@ -4,7 +4,7 @@ import ./cells { Cell, Heads }
 import ./money { Currency, Price }
 import ./sheet {
   Basis, Family, Id, Kind, Receipt, Refund, Repayment, Sheet, Split, are_apart, follow_their_goods,
-  has_purchase, is_name, max_families, max_id, max_lines, max_repaid, share_no_ids,
+  has_purchase, is_name, max_families, max_id, max_lines, max_repaid, max_repayments, share_no_ids,
 }
 
 part proofs/changes
@@ -91,6 +91,7 @@ pub fn apply(take sheet: Sheet, change: Change) -> Sheet fails Refusal {
     succeeds
         == (plan.has(repayment)
           and repayment.is_between((old sheet).families)
+          and (old sheet).repaid.size < max_repayments
           and (old sheet).total_repaid() + repayment.amount <= max_repaid)
       and if succeeds {
         identical(result, Sheet { ..old sheet, repaid: result.repaid, agreed: result.agreed })
@@ -348,6 +349,7 @@ fn mark_paid(edit sheet: Sheet, repayment: Repayment, plan: [Repayment]) fails R
 
   at = plan.find(repayment) else fail Refusal.gone
   if not repayment.is_between(sheet.families) { fail Refusal.gone }
+  if sheet.repaid.size >= max_repayments { fail Refusal.used_up }
   if sheet.total_repaid() + repayment.amount > max_repaid { fail Refusal.used_up }
   sheet.repaid.push(repayment)
   sheet.agreed = plan

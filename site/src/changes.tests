@@ -126,6 +126,22 @@ test "a full sheet of the largest receipts can be delivered and settled, and tak
   expect apply(sheet, :add_refund("One more", 1, 1, 41)) fails Refusal.too_many_lines
 }
 
+test "40 families can settle up 25 times, and a record of 1,000 repayments takes no more" {
+  var busy = Sheet {}
+  for number in 0..40 { busy = apply(busy, :add_family("Family {number}", 1)) }
+  for _ in 0..25 {
+    busy = apply(busy, :add_purchase("Hall", 400_00, 1, :equal))
+    plan = Ledger(busy).repayments_due()
+    for repayment in plan { busy = apply(busy, :mark_paid(repayment, plan)) }
+  }
+
+  expect busy.repaid.size == 975 and Ledger(busy).plan.is_empty()
+  cent = Repayment { from: 2, to: 1, amount: 1 }
+  for _ in 975..1_000 { busy = apply(busy, :mark_paid(cent, [cent])) }
+  expect sheet.read(json.encode(busy)) == busy
+  expect apply(busy, :mark_paid(cent, [cent])) fails Refusal.used_up
+}
+
 test "marking the repayments in any order never alters the rest, and ends at zero" (
   steps: List<Step>,
   pick: Pick,

@@ -1,4 +1,7 @@
 import test_tabs { BrowserTab, css, open_tab }
+import ./links
+import ./sample
+import ./sheet { Repayment, Sheet }
 import ./helpers { add_family, add_receipt, enter, repayments, saved_sheet, standings, totals }
 
 with test_tabs
@@ -188,4 +191,13 @@ test "a box keeps the focus when it's ticked and unticked from the keyboard" {
   expect tab.is_checked(plan[1]) and tab.is_focused(plan[1])
   tab.press("space")
   expect not tab.is_checked(plan[1]) and tab.is_focused(plan[1])
+}
+
+test "a full record of repayments is drawn, and one can still be taken back" {
+  set_time_limit(120s)
+  repaid = List.filled_by(1_000, i => Repayment { from: 1, to: 2, amount: i + 1 })
+  tab = open_tab("/#{links.prefix}{links.pack(Sheet { ..sample.party, repaid })}")
+  expect tab.count(css(".settle .paid")) == 1_000
+  tab.click(box(1))
+  expect saved_sheet(tab).repaid == repaid[1..]
 }

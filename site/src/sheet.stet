@@ -8,6 +8,9 @@ import ./money { Currency, Owed, Price }
 pub const max_families = 40
 pub const max_lines = 500
 
+// Each repayment on record is drawn too. This lets the most families settle up 25 times over.
+pub const max_repayments = 1_000
+
 // Only a sheet that was written by hand could come near these. They keep its sums within an Int.
 pub const max_id = Int.max_value() / 2 - 1
 pub const max_repaid = money.max_owed / 2
@@ -115,6 +118,7 @@ pub fn read(text: Str) -> Sheet? {
 pub fn Sheet.is_sound(self) -> Bool {
   @families.size <= max_families
     and @line_count() <= max_lines
+    and @repaid.size <= max_repayments
     and 0 < @next_id <= max_id
     and are_told_apart(@families, @next_id)
     and @receipts.all(receipt => receipt.is_sound(@families, @next_id))

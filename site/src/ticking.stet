@@ -2,7 +2,7 @@
 import ./changes
 import ./ledger { Ledger, are_the_same }
 import ./settling { Transfer, rest_still_settles }
-import ./sheet { Family, Repayment, Sheet, max_repaid }
+import ./sheet { Family, Repayment, Sheet, max_repaid, max_repayments }
 import ./summary { Step, checklist, with_mark }
 
 // The boxes that aren't ticked come to just what each family owes, or is owed.
@@ -32,6 +32,7 @@ pub proof fn open_boxes_settle_everything(sheet: Sheet, books: Ledger, steps: [S
 pub proof fn open_box_can_be_ticked(sheet: Sheet, books: Ledger, step: Step) {
   require sheet.is_sound() and identical(books, Ledger(sheet))
   require checklist(books, sheet).has(step) and not step.is_paid
+  require sheet.repaid.size < max_repayments
   require sheet.total_repaid() + step.repayment.amount <= max_repaid
   claim changes.apply(sheet, step.mark(true, books)).repaid == sheet.repaid + [step.repayment]
 
