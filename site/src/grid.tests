@@ -73,3 +73,15 @@ test "what's being typed is kept when its row is scrolled far out of view" {
   tab.click("Party name")
   expect saved_sheet(tab) == changes.apply(long, :set_cell(5, 3, some(:exempt)))
 }
+
+test "the arrows reach the next purchase past more refunds than are drawn" {
+  set_time_limit(120s)
+  var long = sample.party
+  for number in 1..=200 {
+    long = changes.apply(long, :add_refund("Ticket {number}", 100, 1, 5))
+  }
+
+  tab = open_tab("/#{links.prefix}{links.pack(long)}")
+  tab.press_in("Park's part of Trampoline hall", "down")
+  expect tab.is_focused("Park's part of Magician")
+}
