@@ -85,3 +85,19 @@ test "the arrows reach the next purchase past more refunds than are drawn" {
   tab.press_in("Park's part of Trampoline hall", "down")
   expect tab.is_focused("Park's part of Magician")
 }
+
+test "a move in any column reaches its row, wherever the sheet has been scrolled to" {
+  set_time_limit(120s)
+  (start, key, next) = each(
+    ("Park's part of Magician", "down", "Park's part of Dinosaur cake"),
+    ("Magician: Amount", "up", "Trampoline hall: Amount"),
+    ("Magician: Name", "enter", "Dinosaur cake: Name"),
+  )
+  tab = open_tab("/#{links.prefix}{links.pack(with_prizes(300))}")
+  tab.resize(each(1280, 390), 800)
+  tab.click(start)
+  tab.scroll_by(start, 0.0, 12_000.0)
+  wait(1s)
+  tab.press(key)
+  expect tab.is_focused(next)
+}
