@@ -18,5 +18,13 @@ pub fn move_from(spot: Spot, rows: Int) {
   purchases = party.current.purchases()
   row = purchases.find_where(purchase => purchase.id == spot.purchase) else return
   next = purchases.get(row + rows) else return
-  Window.focus(Spot { ..spot, purchase: next.id }.field_id())
+  focus_in_row(next.id, Spot { ..spot, purchase: next.id }.field_id())
+}
+
+pub const grid_id: HtmlName = "grid"
+
+// Only the rows near those in view are drawn, so this has to bring the row there first.
+pub fn focus_in_row(line: Id, field_id: Str) {
+  Window.reveal_row(grid_id, "{line}")
+  Window.focus(field_id)
 }

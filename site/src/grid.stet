@@ -2,6 +2,7 @@
 import fields
 import extra/data_table { Column }
 import ./badge { Badge }
+import ./cursor
 import ./line_row { LineRow }
 import ./party
 import ./sheet { Family }
@@ -41,6 +42,7 @@ pub view Grid() {
   live table = data_table.table(@keys, row => "{row.id}", @columns, is_paged: false)
 
   <data_table.Table
+    id={cursor.grid_id}
     table={@table}
     label="Receipts and shares"
     empty="No receipts yet. Add the first one below."

@@ -1,5 +1,6 @@
 // One row of the grid, for a purchase, a delivery charge or a refund.
 import icons { Icon }
+import ./cursor
 import ./family_options { FamilyOptions }
 import ./inline_field { InlineField }
 import ./line_menu { LineMenu }
@@ -84,7 +85,7 @@ fn objection_to_price(typed: Str) -> Text? {
 
 fn move_from(line: Line, rows: Int, field: Str) {
   row = party.books.lines.find_where(other => other.id == line.id) else return
-  if party.books.lines.get(row + rows) is some(next) { Window.focus("{field}-{next.id}") }
+  if party.books.lines.get(row + rows) is some(next) { cursor.focus_in_row(next.id, "{field}-{next.id}") }
 }
 
 view LineIcon(line: Line) {
