@@ -94,6 +94,7 @@ test "every share, balance and repayment agrees with the plain ledger" (steps: L
     expect model.costs.get(line.id) == if line.problem() is none { some(costs) } else { none }
   }
 
+  expect books.total() == model.costs.values().sum(costs => costs.sum())
   expect books.balances == sheet.families.map(family => model.balances.get(family.id) else 0)
   for repayment in books.repayments_due() {
     model.balances.get_or_insert(repayment.from, 0) += repayment.amount
