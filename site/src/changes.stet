@@ -1,6 +1,7 @@
 // Every way in which a sheet can be edited.
 import unicode
 import ./cells { Cell, Heads }
+import ./exemptions { keeps_exemptions }
 import ./money { Currency, Price }
 import ./sheet {
   Basis, Family, Id, Kind, Receipt, Refund, Repayment, Sheet, Split, are_apart, follow_their_goods,
@@ -195,6 +196,7 @@ fn set_children(edit sheet: Sheet, id: Id, children: Heads) fails Refusal {
 // A family can't go while it has paid or received money, since that would vanish with it.
 fn remove_family(edit sheet: Sheet, id: Id) fails Refusal {
   claim if succeeds and (old sheet).is_sound() { sheet.is_sound() }
+  claim if succeeds { keeps_exemptions(old sheet, sheet, :remove_family(id)) }
 
   if has_paid(id, sheet) { fail Refusal.family_has_paid }
 
@@ -294,6 +296,7 @@ fn set_detail(edit name: Text, edit amount: Price, edit payer: Id, detail: Detai
 // A receipt takes its refunds with it, and leaves any delivery that brought it.
 fn remove_line(edit sheet: Sheet, id: Id) {
   claim if (old sheet).is_sound() { sheet.is_sound() }
+  claim keeps_exemptions(old sheet, sheet, :remove_line(id))
 
   sheet.receipts.retain(receipt => receipt.id != id)
   spec before = sheet

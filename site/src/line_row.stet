@@ -85,7 +85,9 @@ fn objection_to_price(typed: Str) -> Text? {
 
 fn move_from(line: Line, rows: Int, field: Str) {
   row = party.books.lines.find_where(other => other.id == line.id) else return
-  if party.books.lines.get(row + rows) is some(next) { cursor.focus_in_row(next.id, "{field}-{next.id}") }
+  if party.books.lines.get(row + rows) is some(next) {
+    cursor.focus_in_row(next.id, "{field}-{next.id}")
+  }
 }
 
 view LineIcon(line: Line) {

@@ -21,8 +21,8 @@ spec fn is_part_done(
 
 spec fn has_lost_cell(was: Receipt, now: Receipt, id: Id) -> Bool {
   identical(now, Receipt { ..was, kind: now.kind }) and match (was.kind, now.kind) {
-    (:purchase(before), :purchase(after)) => every family, _ in after.cells {
-      family != id and before.cells.has(family)
+    (:purchase(before), :purchase(after)) => every family: Id {
+      after.cells.get(family) == if family == id { none } else { before.cells.get(family) }
     }
     else => was.kind == now.kind
   }
