@@ -40,20 +40,33 @@ These are open questions, and this is how the page answers them today.
   is scaled to fit, so three cells of 33.33% fall short.
 - **How is a delivery spread?** In proportion to each family's share of the purchases that it
   brought, before any refunds.
+- **How are several refunds on one receipt divided?** Each by what the families have left in it. So
+  a full refund returns each share exactly, but a later one can be a cent or so off the first split.
 - **Who gets a spare cent?** Of the families whose exact share has a fraction of a cent, the one that
   has gone longest without one, working down the sheet. So editing a row can move a cent in the rows
   below it. A refund's spare cents are a gain, and have a rota of their own.
 - **What if the sheet changes after someone has paid?** That repayment stays on record, and new ones
   make up the difference. Otherwise, ticking one never alters the rest. Unticking one from before the
-  change may merge it with the new ones.
+  change works the open ones out afresh, which can alter those of other families too.
+- **What if someone pays a sum that isn't on the list?** It can't be recorded. So tick what's been
+  paid before you change the sheet.
 - **What if two repayments are identical?** Each has its own box. Once both are ticked, the lower one
   has to be unticked first.
 - **What if a saved sheet or a link was written by hand?** Unless it's sound, as defined below, the
-  page says that it can't be read, and doesn't try to mend it.
+  page says that it can't be read, and doesn't try to mend it. The next edit moves the saved text to
+  the browser's key `party-sheet.unread`, which the page doesn't show.
+- **What if two tabs are open?** They show the same sheet. One that has missed a save refuses its next
+  edit, tick or Undo, says so, and catches up. Browsers can't lock this storage, so of two saves within
+  a few milliseconds one can still be lost.
+- **When is typing saved?** At Enter, or when the field is left. A reload before that loses it, and
+  it's dropped, with a notice, if that field changes under it. A browser that's killed can lose its
+  last minute of saves.
+- **What does the CSV file say of a row that isn't counted?** "Not counted", with an amount of 0.00, so
+  that the column adds up to the party's total.
 
 A family that's added later takes the usual share of every row. One can't be removed while it has
-paid or received money. A sheet holds 40 families and 500 rows, each under a million, in a single
-currency. Choosing another currency only changes the symbol.
+paid or received money. A sheet holds 40 families, 1,000 repayments on record, and 500 rows, each
+under a million, in a single currency. Choosing another currency only changes the symbol.
 
 ## The rules, and how they're kept
 
@@ -72,23 +85,29 @@ that panics, as an overflow would. The largest sheet is tested for that.
 | A delivery is in proportion to the shares of its goods, which on a sound sheet are all that it lists. A refund is in proportion to what each family has left in the receipt. | `Ledger`, `promises` |
 | Down the whole sheet, a spare cent goes to a family that has gone at least as long without one as any that's passed over. So nobody gets a second while one that's passed over has had none since the first. Refunds have a rota of their own. | `Ledger`, `take_turns` |
 | An exempt family pays nothing toward that item, or toward a delivery that brought only things it's exempt from. | `enter_all` |
+| Once a family is marked exempt, it stays so until that cell is edited or emptied, its row or the family is removed, or the sheet is replaced. | `exemptions` |
 | No family's refunds come to more than its share of the receipt, so an exempt one gets none. | `enter_all` |
 | A balance is what the family paid, less the refunds that it was handed and its shares, plus what it has repaid. Its statement adds up to that, and the balances add up to zero. | `Ledger`, `statement` |
 | Repayments only go from a family that owes to one that's owed, and there are fewer of them than families with a balance. | `settles` |
 | The ticked boxes are the repayments on record, and the others are those still to make. On a sound sheet, making those leaves every balance at exactly zero. | `checklist`, `ticking` |
-| On a sound sheet, any open box can be ticked, until the record comes to about 500 billion. That records it, moves its two families' balances by its sum, and leaves the other repayments as they were. | `ticking` |
+| On a sound sheet, any open box can be ticked, until the record has 1,000 repayments or comes to about 500 billion. That records it, moves its two families' balances by its sum, and leaves the other repayments as they were. | `ticking` |
 | Unticking takes just that one repayment off the record. No other edit changes the record, short of replacing the sheet. | `apply` |
 | A sheet that's read from storage or a link is sound, and every edit keeps it so. | `read`, `apply` |
+| A sound sheet's ledger has at most 40 families, 500 rows, 1,000 repayments on record and 40 to make. Nothing limits a name's length. | `is_small_enough_to_draw` |
+| An edit is refused unless the saved sheet is the one that it was meant for. Only one function writes to storage, for Undo too, and nothing edits a sheet without that check. | `apply_if_seen`, `app` |
 
 The proofs stop at the views: they cover the ledger, the checklist and the edit that a box asks for,
 and not how those are drawn or wired up. These are **only tested**.
 
-- That `is_sound` asks for all that's said above, and that the open sheet is still sound after Undo
-  or another tab's change. Page tests check that after every event.
-- That an edit other than a tick is accepted, and does what it's asked.
+- That `is_sound` asks for all that's said above, and that the open sheet is always sound. Page tests
+  check that after every event.
+- That the function which saves gives that check the sheet on screen, and saves its answer.
+- That an edit other than a tick is accepted, and does just what it's asked, exemptions aside.
+  edits.tests checks that on generated sheets.
 - Which of two families that have waited equally long gets a spare cent. Every share and balance is
   compared with a plain ledger in model.tests, on generated edits.
-- That a box keeps its place when it's ticked, and that unticking it at once brings back the same list.
+- That a box keeps its place when it's ticked, that unticking it at once brings back the same list,
+  and that a press changes no other box if the list moves under it.
 - That a new list of repayments is the shortest there is. It's compared with a brute-force search
   on seven families. With more than twelve unsettled, the page doesn't search, and the list may be longer.
 - Reading what's typed, Undo, saving, links, the CSV file, the party's total, all wording, and all
@@ -100,8 +119,8 @@ It's all in site/src, with each file's tests and styles beside it.
 
 - **The rules** have no vars or views. Read them in this order: `sheet`, `rounding`, `cells`,
   `spreading`, `entries`, `ledger`, `settling`, `changes` and `summary`.
-- **What's promised** of the lines is in `promises`, and of the checklist in `ticking`. Neither runs.
-  The longer proofs are in site/src/proofs.
+- **What's promised** of the lines is in `promises`, of the checklist in `ticking`, and of the edits
+  in `exemptions`. None of those runs. The longer proofs are in site/src/proofs.
 - **The state** is in `party`, where every edit is one `Change` and one step of Undo.
 - **The views** begin at `app`.
 

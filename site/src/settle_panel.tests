@@ -47,6 +47,16 @@ test "a family that has already paid is paid back if its share then falls" {
   expect not tab.is_checked("Okafor pays Park $35.00")
 }
 
+test "unticking a repayment from before a change can alter other families' repayments" {
+  tab = open_tab("/")
+  tab.click(plan[1])
+  enter(tab, "Dinosaur cake: Amount", "100")
+  expect repayments(tab).has("Park pays Lindqvist $24.00")
+  tab.click(plan[1])
+  expect repayments(tab)
+    == ["Park pays Okafor $86.92", "Park pays Lindqvist $14.62", "Rivera pays Lindqvist $32.27"]
+}
+
 test "a click that also ends an edit doesn't tick the repayment that takes the box's place" {
   tab = open_tab("/")
   tab.type("Park's part of Trampoline hall", "x")
