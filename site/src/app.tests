@@ -1,6 +1,6 @@
 import json
 import test_tabs { css, open_blank_tab, open_tab }
-import ./helpers { add_family, enter, pick, shares }
+import ./helpers { add_family, enter, pick, saved_sheet, shares }
 import ./sample
 import ./sheet { Repayment, Sheet }
 
@@ -43,6 +43,15 @@ test "a saved sheet that can't be read is reported" {
   expect tab.is_visible(
     "The sheet that this browser saved couldn't be read, so this is the example."
   )
+}
+
+test "an edit sets an unreadable sheet aside, and doesn't erase it" {
+  tab = open_blank_tab()
+  tab.store(:local, "party-sheet", `{"families":[{"id":1}]}`)
+  tab.visit("/")
+  enter(tab, "Party name", "Pirates")
+  expect saved_sheet(tab).title == "Pirates"
+  expect tab.stored(:local, "party-sheet.unread") == `{"families":[{"id":1}]}`
 }
 
 test "a saved sheet whose delivery lists a purchase below it is reported, and not spread wrongly" {

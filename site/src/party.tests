@@ -62,6 +62,7 @@ test "an edit that's refused says why, and works the second time" {
 
 test "edits and Undo still work in a browser that can't save them" {
   tab = open_tab("/")
+  if each(false, true) { enter(tab, "Party name", "Saved") }
   tab.set_storage_full(true)
   for name in ["Pirates", "Mermaids", "Robots"] { enter(tab, "Party name", name) }
   tab.click("Undo")
