@@ -41,7 +41,7 @@ These are open questions, and this is how the page answers them today.
 - **How is a delivery spread?** In proportion to each family's share of the purchases that it
   brought, before any refunds.
 - **How are several refunds on one receipt divided?** Each by what the families have left in it. So
-  a full refund returns each share exactly, but a later one can be a cent or so off the first split.
+  a full refund returns each share exactly, but earlier ones' spare cents can tilt a later one.
 - **Who gets a spare cent?** Of the families whose exact share has a fraction of a cent, the one that
   has gone longest without one, working down the sheet. So editing a row can move a cent in the rows
   below it. A refund's spare cents are a gain, and have a rota of their own.

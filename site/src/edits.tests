@@ -1,5 +1,5 @@
-// No claim says what an edit of the grid does, so one that dropped an exemption would leave them
-// all true. This lists a sheet's facts, and checks which of them each edit alters.
+// The claims let an edit of the grid do anything that keeps the sheet sound and its exemptions in
+// place. This lists a sheet's facts, and checks which of them each edit alters.
 import ./cell_text
 import ./cells { Cell, Heads }
 import ./changes { Change }
