@@ -31,42 +31,43 @@ that holds the sheet as it is then, and the repayments can be copied for a group
 
 ## Where the brief was silent
 
-These are open questions, and this is how the page answers them today.
+The owner has settled these rules.
 
-- **Is a percentage of the whole receipt, or of what the fixed sums leave?** Of the whole. Sums and
-  percentages come first, and the shares divide the rest.
-- **What if a row promises too much, or leaves some to nobody?** It says by how much, and is left
-  out of the balances until it's mended, with its refunds and any delivery that brought it. Nothing
-  is scaled to fit, so three cells of 33.33% fall short.
-- **How is a delivery spread?** In proportion to each family's share of the purchases that it
-  brought, before any refunds.
-- **How are several refunds on one receipt divided?** Each by what the families have left in it. So
-  a full refund returns each share exactly, but earlier ones' spare cents can tilt a later one.
-- **Who gets a spare cent?** Of the families whose exact share has a fraction of a cent, the one that
-  has gone longest without one, working down the sheet. So editing a row can move a cent in the rows
-  below it. A refund's spare cents are a gain, and have a rota of their own.
-- **What if the sheet changes after someone has paid?** That repayment stays on record, and new ones
-  make up the difference. Otherwise, ticking one never alters the rest. Unticking one from before the
-  change works the open ones out afresh, which can alter those of other families too.
-- **What if someone pays a sum that isn't on the list?** It can't be recorded. So tick what's been
-  paid before you change the sheet.
-- **What if two repayments are identical?** Each has its own box. Once both are ticked, the lower one
-  has to be unticked first.
-- **What if a saved sheet or a link was written by hand?** Unless it's sound, as defined below, the
-  page says that it can't be read, and doesn't try to mend it. The next edit moves the saved text to
-  the browser's key `party-sheet.unread`, which the page doesn't show.
-- **What if two tabs are open?** They show the same sheet. One that has missed a save refuses its next
-  edit, tick or Undo, says so, and catches up. Browsers can't lock this storage, so of two saves within
-  a few milliseconds one can still be lost.
-- **When is typing saved?** At Enter, or when the field is left. A reload before that loses it, and
-  it's dropped, with a notice, if that field changes under it. A browser that's killed can lose its
-  last minute of saves.
-- **What does the CSV file say of a row that isn't counted?** "Not counted", with an amount of 0.00, so
-  that the column adds up to the party's total.
+- **A percentage is of the whole receipt.** Sums and percentages come first, and the shares divide
+  the rest.
+- **A row that promises too much, or leaves some to nobody, isn't counted.** It says by how much, and
+  is left out of the balances until it's mended, with its refunds and any delivery that brought it.
+  Nothing is scaled to fit, so three cells of 33.33% fall short.
+- **A delivery is spread** in proportion to each family's share of the purchases that it brought,
+  before any refunds.
+- **A refund is divided** by what the families have left in its receipt. So a full refund returns each
+  share exactly, but earlier ones' spare cents can tilt a later one.
+- **A spare cent goes to the family that has gone longest without one,** of those whose exact share has
+  a fraction of a cent, working down the sheet. So editing a row can move a cent in the rows below it.
+  A refund's spare cents are a gain, and have a rota of their own.
+- **A repayment stays on record if the sheet then changes,** and new ones make up the difference.
+  Otherwise, ticking one never alters the rest. Unticking one from before the change works the open
+  ones out afresh, which can alter those of other families too.
+- **A sum that isn't on the list can't be recorded.** So tick what's been paid before you change the
+  sheet.
+- **Identical repayments each have their own box.** Once both are ticked, the lower one has to be
+  unticked first.
+- **A saved sheet or a link has to be sound,** as defined below. Otherwise the page says that it can't
+  be read, and doesn't try to mend it. The next edit moves the saved text to the browser's key
+  `party-sheet.unread`, which the page doesn't show.
+- **Two open tabs show the same sheet.** One that has missed a save refuses its next edit, tick or
+  Undo, says so, and catches up. Browsers can't lock this storage, so of two saves within a few
+  milliseconds one can still be lost.
+- **Typing is saved at Enter, or when the field is left.** A reload before that loses it, and it's
+  dropped, with a notice, if that field changes under it. A browser that's killed can lose its last
+  minute of saves.
+- **In the CSV file, a row that isn't counted** says "Not counted", with an amount of 0.00, so that the
+  column adds up to the party's total.
 
 A family that's added later takes the usual share of every row. One can't be removed while it has
 paid or received money. A sheet holds 40 families, 1,000 repayments on record, and 500 rows, each
-under a million, in a single currency. Choosing another currency only changes the symbol.
+under a million, in a single currency. Choosing another currency only changes the symbol. A name can
+be of any length.
 
 ## The rules, and how they're kept
 
