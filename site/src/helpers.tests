@@ -1,7 +1,22 @@
 // Steps and questions that several page tests share.
-import test_tabs { BrowserTab, css, role }
+import test_tabs { BrowserTab, css, open_tab, role }
+import ./changes { Change }
+import ./links
 import ./sample
 import ./sheet { Sheet }
+
+// These families, with a child each, after some edits. Ids count from 1, in the order of adding.
+pub fn sheet_of(names: [Text], edits: [Change]) -> Sheet {
+  var made = Sheet {}
+  for name in names { made = changes.apply(made, :add_family(name, 1)) }
+  for change in edits { made = changes.apply(made, change) }
+  made
+}
+
+pub const three: List<Text> = ["Ames", "Bell", "Cruz"]
+pub const seven: List<Text> = three + ["Diaz", "Evans", "Fox", "Gray"]
+
+pub fn open_sheet(shown: Sheet) -> BrowserTab { open_tab("/#{links.prefix}{links.pack(shown)}") }
 
 // Every share in the grid, a row at a time.
 pub fn shares(tab: BrowserTab) -> List<Text> {
