@@ -1,8 +1,10 @@
 // Compares the ledger with a slow, plain one that's written from README.md and shares no code with
 // it.
-import ./generated { Step, edited }
+import ./changes
+import ./generated { Pick, Step, edited }
+import ./helpers { sheet_of, three }
 import ./ledger { Ledger }
-import ./sheet { Family, Id, Receipt, Sheet, Split }
+import ./sheet { Basis, Family, Id, Receipt, Sheet, Split }
 
 // Divides cents by weight. A spare cent goes to the first in the queue, who then goes to the back.
 fn divide(cents: Int, weights: [Int], edit queue: List<Size>) -> List<Int> {
@@ -52,6 +54,16 @@ fn weigh(receipt: Receipt, families: [Family], costs: Map<Id, List<Int>>) -> Lis
   }
 }
 
+// A refund goes by the receipt's own weights if that needs no rounding and overdraws nobody.
+fn divide_refund(cents: Int, weights: [Int], stakes: [Int], edit queue: List<Size>) -> List<Int> {
+  parts = weights.map(weight => Int(i128(cents) * weight / weights.sum()))
+  if parts.sum() == cents and every column, part in parts { part <= stakes[column] } {
+    return parts
+  }
+
+  divide(cents, stakes, edit queue)
+}
+
 // `costs` has what each counted row costs each family, and `balances` is by family.
 data Model { costs: Map<Id, List<Int>> = Map(), balances: Map<Id, Int> = Map() }
 
@@ -70,7 +82,7 @@ fn model_of(sheet: Sheet) -> Model {
     model.count(receipt.id, receipt.paid_by, stakes, sheet.families)
     for refund in receipt.refunds {
       if refund.amount > stakes.sum() { continue }
-      gains = divide(refund.amount, stakes, edit refunding)
+      gains = divide_refund(refund.amount, weights, stakes, edit refunding)
       model.count(refund.id, refund.received_by, gains.map(gain => -gain), sheet.families)
       for column, gain in gains { stakes[column] -= gain }
     }
@@ -84,8 +96,7 @@ fn model_of(sheet: Sheet) -> Model {
   model
 }
 
-test "every share, balance and repayment agrees with the plain ledger" (steps: List<Step>) {
-  sheet = edited(steps)
+fn expect_to_agree(sheet: Sheet) {
   books = Ledger(sheet)
   var model = model_of(sheet)
   expect books.lines.size == sheet.line_count()
@@ -102,6 +113,32 @@ test "every share, balance and repayment agrees with the plain ledger" (steps: L
   }
 
   expect model.balances.all((_, balance) => balance == 0)
+}
+
+test "every share, balance and repayment agrees with the plain ledger" (steps: List<Step>) {
+  expect_to_agree(edited(steps))
+}
+
+// With sums this small, refunds often divide evenly, and often use up a family's share.
+type FewCents = Int where 1 <= it <= 12
+
+test "runs of small refunds agree with the plain ledger" (
+  children: (Pick, Pick),
+  receipts: List<(FewCents, Basis, List<FewCents>)>,
+) {
+  var sheet = sheet_of(three, [:set_children(1, children.0), :set_children(2, children.1)])
+  for (cents, basis, refunds) in receipts.first_items(6) {
+    purchase = sheet.next_id
+    sheet = changes.apply(sheet, :add_purchase("Hats", 10 + cents, 1, basis))
+    sheet = changes.apply(sheet, :add_delivery("Van", 10 + cents, 2, [purchase]))
+    for refund in refunds.first_items(6) {
+      for of in [purchase, purchase + 1] {
+        sheet = changes.apply(sheet, :add_refund("Return", refund, 3, of))
+      }
+    }
+  }
+
+  expect_to_agree(sheet)
 }
 
 test "the refund dialog offers just what the ledger would count" (steps: List<Step>) {

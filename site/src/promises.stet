@@ -2,7 +2,7 @@
 // runs. It's written apart from the code that divides the lines, so that one slip can't alter both.
 import ./cells { Cell, is_mismatch, is_resolved }
 import ./lines { Line }
-import ./rounding { Division, take_turns }
+import ./rounding { Division, Exact, take_turns }
 import ./sheet { Family, is_family }
 
 // The lines of the purchases and deliveries.
@@ -86,11 +86,11 @@ pub spec fn are_sent_back(lines: [Line], families: [Family]) -> Bool {
   }
 }
 
-// A refund is counted if its receipt is and has that much left, in proportion to what each family
-// has left in it.
+// A refund is counted if its receipt is and has that much left. It goes back along the receipt's
+// exact shares if it fits them, and otherwise in proportion to what each family has left.
 pub spec fn is_sent_back(line: Line, charge: Line, earlier: [Line], families: [Family]) -> Bool {
   if line.source != :refund(charge.id) { return false }
-  if charge.outcome is :left_out(_) { return line.outcome is :left_out(:waiting) }
+  :counted(_, charged) = charge.outcome else return line.outcome is :left_out(:waiting)
   if not is_family(line.payer_id, families) { return line.outcome is :left_out(:no_payer) }
   left = charge.amount + earlier.sum(refund => refund.cost())
   if line.amount > left {
@@ -98,9 +98,31 @@ pub spec fn is_sent_back(line: Line, charge: Line, earlier: [Line], families: [F
   }
 
   :counted(_, division) = line.outcome else return false
+  stakes = range_list(0, families.size).map(
+    column => charge.share(column) - earlier.sum(refund => refund.share(column))
+  )
+  if fits_split(line.amount, charged.exact, stakes) {
+    return follows_split(division, line.amount, charged.exact)
+  }
+
   division.exact.unit == left
     and division.exact.parts.size == families.size
-    and every column, part in division.exact.parts {
-      part == line.amount * (charge.share(column) - earlier.sum(refund => refund.share(column)))
-    }
+    and every column, part in division.exact.parts { part == line.amount * stakes[column] }
+}
+
+// Whether each family's part of a refund, by a receipt's exact shares, is a whole number of cents
+// and no more than it has left in the receipt.
+pub spec fn fits_split(refund: Int, split: Exact, stakes: [Int]) -> Bool {
+  whole = split.amount * split.unit
+  every column, part in split.parts {
+    refund * part % whole == 0 and refund * part / whole <= stakes[column]
+  }
+}
+
+// Whether each family gets just that part. None has a spare cent, so nobody's turn is used.
+pub spec fn follows_split(division: Division, refund: Int, split: Exact) -> Bool {
+  division.shares.size == split.parts.size and every column, cents in division.shares {
+    cents * (split.amount * split.unit) == refund * split.parts[column]
+      and not division.was_rounded_up(column)
+  }
 }
