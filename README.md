@@ -40,8 +40,11 @@ The owner has settled these rules.
   Nothing is scaled to fit, so three cells of 33.33% fall short.
 - **A delivery is spread** in proportion to each family's share of the purchases that it brought,
   before any refunds.
-- **A refund is divided** by what the families have left in its receipt. So a full refund returns each
-  share exactly, but earlier ones' spare cents can tilt a later one.
+- **A refund goes back along its receipt's exact shares,** as they were before rounding, if that gives
+  every family a whole number of cents and no more than it has left in the receipt. That uses no spare
+  cent, and nobody's turn. Any other refund is divided by what each family has left, so a full refund
+  returns each share exactly. A delivery's refunds follow the same rule. A sheet that was saved or
+  shared before this rule follows it too, which can leave a cent to repay.
 - **A spare cent goes to the family that has gone longest without one,** of those whose exact share has
   a fraction of a cent, working down the sheet. So editing a row can move a cent in the rows below it.
   A refund's spare cents are a gain, and have a rota of their own.
@@ -83,7 +86,8 @@ that panics, as an overflow would. The largest sheet is tested for that.
 | The shares of every counted receipt, delivery and refund add up to the cent. None is negative, and each is less than a cent from the exact share. | `Ledger`, `Division` |
 | Every row is counted, unless the reason that it gives is true of it. | `Ledger`, `promises` |
 | A fixed sum is paid exactly, a percentage is of the whole receipt, and heads divide the rest equally. | `Ledger`, `is_resolved` |
-| A delivery is in proportion to the shares of its goods, which on a sound sheet are all that it lists. A refund is in proportion to what each family has left in the receipt. | `Ledger`, `promises` |
+| A delivery is in proportion to the shares of its goods, which on a sound sheet are all that it lists. | `Ledger`, `promises` |
+| A refund that divides into whole cents along its receipt's exact shares comes back just so, with no spare cent, whenever every family has that much left in the receipt. Any other is in proportion to what each has left. | `Ledger`, `is_sent_back` |
 | Down the whole sheet, a spare cent goes to a family that has gone at least as long without one as any that's passed over. So nobody gets a second while one that's passed over has had none since the first. Refunds have a rota of their own. | `Ledger`, `take_turns` |
 | An exempt family pays nothing toward that item, or toward a delivery that brought only things it's exempt from. | `enter_all` |
 | Once a family is marked exempt, it stays so until that cell is edited or emptied, its row or the family is removed, or the sheet is replaced. | `exemptions` |

@@ -6,10 +6,10 @@ with test_tabs
 test "each family's balance is in words and in a bar" {
   tab = open_tab("/")
   expect standings(tab) == [
-    "Okafor gets back $98.92",
+    "Okafor gets back $98.91",
     "Lindqvist gets back $46.89",
     "Park owes $89.54",
-    "Rivera owes $56.27",
+    "Rivera owes $56.26",
   ]
   expect tab.count(css(".track .owes")) == 2
   bar = tab.attribute(css("[role=tab]:nth-child(3) .owes"), "style") else ""
@@ -30,7 +30,7 @@ test "a family's statement accounts for its balance" {
     "Dinosaur cake 1 of 3 shares in $64.00 −$21.33",
     "Party bags 3 of 9 kids sharing $47.60, plus a spare cent −$15.87",
     "Balloons 1 of 4 shares in $31.99, plus a spare cent −$8.00",
-    "Unopened pack (refund) Had $8.00 of the $31.99 left in the receipt +$1.50",
+    "Unopened pack (refund) 1/4 of $6.00, as the receipt was split +$1.50",
     "Party shop delivery Has $23.87 of the $79.59 of goods delivered −$2.38",
   ]
   expect tab.texts(css(".verdict")) == ["Park owes $89.54"]

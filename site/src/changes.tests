@@ -46,7 +46,7 @@ test "a delivery moves below a later purchase that it brought" {
 test "unmarking a repayment puts it back in the plan that people had begun on" {
   begun: List<Repayment> = [
     Repayment { from: 3, to: 1, amount: 42_65 },
-    Repayment { from: 4, to: 1, amount: 56_27 },
+    Repayment { from: 4, to: 1, amount: 56_26 },
     Repayment { from: 3, to: 2, amount: 46_89 },
   ]
   expect Ledger(after([:mark_paid(begun[2], begun), :unmark_paid(begun[2])])).repayments_due()

@@ -9,7 +9,7 @@ test "a family that's exempt from the cake pays nothing for its delivery" {
   tab.type(css("#new-delivery-amount"), "64")
   tab.click("Add the charge")
   expect shares(tab).last() == "$21.34 $0.00 $21.33 $21.33"
-  expect standings(tab)[3] == "Rivera owes $13.60"
+  expect standings(tab)[3] == "Rivera owes $13.59"
 }
 
 test "one charge is spread over several purchases" {

@@ -17,13 +17,13 @@ test "the example shows every family's share of every line" {
     "$21.34 $0.00 $21.33 $21.33",
     "$15.86 $5.29 $15.87 $10.58",
     "$8.00 $8.00 $8.00 $7.99",
-    "−$1.51 −$1.50 −$1.50 −$1.49",
+    "−$1.50 −$1.50 −$1.50 −$1.50",
     "$2.39 $1.32 $2.38 $1.86",
   ]
   expect totals(tab) == [
-    "Share of the party $535.54 $141.08 $103.11 $171.08 $120.27",
+    "Share of the party $535.54 $141.09 $103.11 $171.08 $120.26",
     "Paid to shops, less refunds $535.54 $240.00 $150.00 $81.54 $64.00",
-    "Balance +$98.92 +$46.89 −$89.54 −$56.27",
+    "Balance +$98.91 +$46.89 −$89.54 −$56.26",
   ]
 }
 
@@ -59,7 +59,7 @@ test "a long sheet can be walked from top to bottom, and shows a receipt that's 
   add_receipt(tab, "Pizza", "80", "Rivera")
   wait(1s)
   expect tab.bounding_box("Pizza: Name").overlaps(tab.bounding_box(css(".sheet-grid")))
-  expect totals(tab)[0] == "Share of the party $855.54 $221.08 $183.11 $251.08 $200.27"
+  expect totals(tab)[0] == "Share of the party $855.54 $221.09 $183.11 $251.08 $200.26"
 }
 
 test "what's being typed is kept when its row is scrolled far out of view" {

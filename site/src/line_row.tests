@@ -12,7 +12,7 @@ test "a receipt's name, amount and payer are edited in place" {
   expect tab.value("Ice rink: Amount") == "$1,000.00"
     and shares(tab)[0] == "$250.00 $125.00 $375.00 $250.00"
   expect standings(tab)[0..3]
-    == ["Okafor owes $331.08", "Lindqvist owes $48.11", "Park gets back $625.46"]
+    == ["Okafor owes $331.09", "Lindqvist owes $48.11", "Park gets back $625.46"]
 }
 
 test "an empty name or a bad amount is turned down" {

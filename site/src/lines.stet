@@ -18,6 +18,10 @@ pub type Outcome = counted(payer: Size, division: Division) | left_out(Problem)
 
 pub type Source = receipt(Kind) | refund(of: Id)
 
+// What a refund was divided in proportion to: its receipt's exact shares, or what each family had
+// left in the receipt.
+pub type RefundRule = original_split | what_is_left
+
 pub data Line {
   key id: Id,
   name: Text,
@@ -25,6 +29,8 @@ pub data Line {
   payer_id: Id,
   source: Source,
   outcome: Outcome,
+  // Only a refund that's counted has one.
+  refund_rule: RefundRule? = none,
 }
 
 // Whether the line is left out, or else has a share for each family, and those add up to the cent.

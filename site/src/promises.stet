@@ -98,14 +98,15 @@ pub spec fn is_sent_back(line: Line, charge: Line, earlier: [Line], families: [F
   }
 
   :counted(_, division) = line.outcome else return false
-  stakes = range_list(0, families.size).map(
-    column => charge.share(column) - earlier.sum(refund => refund.share(column))
-  )
+  stakes = range_list(0, families.size)
+    .map(column => charge.share(column) - earlier.sum(refund => refund.share(column)))
   if fits_split(line.amount, charged.exact, stakes) {
-    return follows_split(division, line.amount, charged.exact)
+    return line.refund_rule == some(:original_split)
+      and follows_split(division, line.amount, charged.exact)
   }
 
-  division.exact.unit == left
+  line.refund_rule == some(:what_is_left)
+    and division.exact.unit == left
     and division.exact.parts.size == families.size
     and every column, part in division.exact.parts { part == line.amount * stakes[column] }
 }
@@ -114,7 +115,7 @@ pub spec fn is_sent_back(line: Line, charge: Line, earlier: [Line], families: [F
 // and no more than it has left in the receipt.
 pub spec fn fits_split(refund: Int, split: Exact, stakes: [Int]) -> Bool {
   whole = split.amount * split.unit
-  every column, part in split.parts {
+  whole > 0 and stakes.size == split.parts.size and every column, part in split.parts {
     refund * part % whole == 0 and refund * part / whole <= stakes[column]
   }
 }

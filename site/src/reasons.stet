@@ -11,14 +11,23 @@ pub fn reason(line: Line, column: Size, sheet: Sheet) -> Text {
     :receipt(:purchase(split)) => purchase_reason(line, split, column, sheet)
     :receipt(:delivery(_)) =>
       "Has {stake(division.exact, column, sheet.currency)} of goods delivered"
+    :refund(_) if line.refund_rule == some(:original_split) => "{fraction(line.share(column), line.amount)} of {sheet.currency.format(line.amount)}, as the receipt was split"
     :refund(_) => "Had {stake(division.exact, column, sheet.currency)} left in the receipt"
   }
 
   if division.has_spare_cent(column) { "{why}, plus a spare cent" } else { why }
 }
 
-// A delivery or a refund is divided in proportion, so each part is its amount times a family's
-// stake.
+// Writes a part of a whole in its lowest terms, such as "2/7".
+fn fraction(part: Int, whole: Int) -> Text {
+  if part == 0 { return "None" }
+  if part == whole { return "All" }
+  common = part.gcd(whole)
+  "{part / common}/{whole / common}"
+}
+
+// A delivery, or a refund that goes by what's left, is divided in proportion. So each part is its
+// amount times a family's stake.
 fn stake(exact: Exact, column: Size, currency: Currency) -> Text {
   own = exact.parts[column] / exact.amount
   "{if own == 0 { "none" } else { currency.format(own) }} of the {currency.format(exact.unit)}"

@@ -8,7 +8,7 @@ test "a new receipt is split, credited to its payer, and leaves the form ready f
   tab.type("Split", "By children")
   add_receipt(tab, "Pizza", "80", "Rivera")
   expect shares(tab).last() == "$20.00 $10.00 $30.00 $20.00"
-  expect standings(tab)[3] == "Rivera gets back $3.73"
+  expect standings(tab)[3] == "Rivera gets back $3.74"
   expect tab.is_focused(css("#new-receipt-name")) and tab.value("Amount") == ""
   tab.press("enter")
   expect shares(tab).size == 8

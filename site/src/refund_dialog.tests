@@ -12,10 +12,10 @@ test "a refund goes back along a mixed split, and counts against whoever was han
   tab.click("Add the refund")
   expect shares(tab)[2] == "−$7.00 −$12.00 −$7.00 −$4.00"
   expect standings(tab) == [
-    "Okafor gets back $105.92",
+    "Okafor gets back $105.91",
     "Lindqvist gets back $28.89",
     "Park owes $82.54",
-    "Rivera owes $52.27",
+    "Rivera owes $52.26",
   ]
 }
 
@@ -26,7 +26,7 @@ test "a full refund returns each family's share to the cent, and nothing to an e
   tab.type(css("#{amount}"), "64")
   tab.click("Add the refund")
   expect shares(tab)[2..4] == ["$21.34 $0.00 $21.33 $21.33", "−$21.34 $0.00 −$21.33 −$21.33"]
-  expect standings(tab)[3] == "Rivera owes $98.94"
+  expect standings(tab)[3] == "Rivera owes $98.93"
 }
 
 test "a refund needs a receipt, and can't be more than is left of it" {

@@ -1,7 +1,7 @@
 // Turns a receipt's refunds into lines, each of which goes back along the receipt's own split.
-import ./lines { Line, Outcome, is_payment }
+import ./lines { Line, Outcome, RefundRule, is_payment }
 import ./promises { divisions, is_sent_back }
-import ./rounding { Rota }
+import ./rounding { Exact, Rota }
 import ./sheet { Family, Id, Receipt, Refund, column_of }
 import ./spreading
 
@@ -52,8 +52,8 @@ pub fn enter_refunds(
     invariant follow_charge(refunds, charge, families)
     invariant rota.rounded == (old rota).rounded + divisions(refunds)
 
-    outcome = divide_refund(refund, families, edit stakes, edit rota)
-    entered = refund_line(refund, receipt.id, outcome)
+    (outcome, rule) = divide_refund(refund, families, division.exact, edit stakes, edit rota)
+    entered = refund_line(refund, receipt.id, outcome, rule: rule)
     prove is_sent_back(entered, charge, refunds, families)
     refunds.push(entered)
   }
@@ -64,18 +64,20 @@ pub fn enter_refunds(
 fn divide_refund(
   refund: Refund,
   families: [Family],
+  split: Exact,
   edit stakes: List<Int>,
   edit rota: Rota,
-) -> Outcome {
+) -> (Outcome, RefundRule?) {
   proved require stakes.size == rota.last_turns.size and every stake in stakes { stake >= 0 }
+  proved require split.parts.size == stakes.size and split.amount > 0
 
-  receiver = column_of(families, refund.received_by) else return :left_out(:no_payer)
-  division = spreading.send_back(refund.amount, edit stakes, edit rota)
-    else return :left_out(:refund_too_large(stakes.sum()))
-  :counted(receiver, division)
+  receiver = column_of(families, refund.received_by) else return (:left_out(:no_payer), none)
+  (division, rule) = spreading.send_back(refund.amount, split, edit stakes, edit rota)
+    else return (:left_out(:refund_too_large(stakes.sum())), none)
+  (:counted(receiver, division), rule)
 }
 
-fn refund_line(refund: Refund, of: Id, take outcome: Outcome) -> Line {
+fn refund_line(refund: Refund, of: Id, take outcome: Outcome, rule: RefundRule? = none) -> Line {
   Line {
     id: refund.id,
     name: refund.name,
@@ -83,5 +85,6 @@ fn refund_line(refund: Refund, of: Id, take outcome: Outcome) -> Line {
     payer_id: refund.received_by,
     source: :refund(of),
     outcome,
+    refund_rule: rule,
   }
 }

@@ -2,6 +2,8 @@ import test_tabs { css, open_tab }
 import ./changes { Change }
 import ./helpers { open_sheet, pick, repayments, seven, shares, sheet_of, three }
 import ./money { Price }
+import ./sample
+import ./sheet { Repayment, Sheet }
 
 with test_tabs
 
@@ -57,4 +59,23 @@ test "an even refund on a delivery stays even when another is added above it" {
   tab.type(css("#new-refund-amount"), "1")
   tab.click("Add the refund")
   expect shares(tab)[1..] == ["−$0.34 −$0.33 −$0.33", "$3.34 $3.33 $3.33", "−$1.00 −$1.00 −$1.00"]
+}
+
+test "an even refund uses nobody's turn" {
+  edits = [purchase("Hall", 10_00), refund(3_00, 4), purchase("Cake", 3_00), refund(1_00, 6)]
+  tab = open_sheet(sheet_of(three, edits))
+  expect shares(tab)[1..] == ["−$1.00 −$1.00 −$1.00", "$1.00 $1.00 $1.00", "−$0.34 −$0.33 −$0.33"]
+}
+
+test "a sheet that was settled by the old rule keeps its record, and owes the cent that moved" {
+  repaid = [Repayment { from: 3, to: 1, amount: 89_54 }, Repayment { from: 4, to: 1, amount: 9_38 }]
+  agreed = [Repayment { from: 4, to: 2, amount: 46_89 }]
+  tab = open_sheet(Sheet { ..sample.party, repaid, agreed })
+  expect repayments(tab) == [
+    "Okafor pays Lindqvist $0.01",
+    "Park pays Okafor $89.54",
+    "Rivera pays Okafor $9.38",
+    "Rivera pays Lindqvist $46.88",
+  ]
+  expect tab.count(css(".settle .paid")) == 2
 }

@@ -8,14 +8,14 @@ with test_tabs
 
 const plan: List<Text> = [
   "Park pays Okafor $89.54",
-  "Rivera pays Okafor $9.38",
+  "Rivera pays Okafor $9.37",
   "Rivera pays Lindqvist $46.89",
 ]
 
 test "ticking every repayment, in any order, leaves every balance at zero" {
   tab = open_tab("/")
   expect tab.texts(css(".settle .named > :last-child, .settle .sum")).join(" ")
-    == "Park Okafor $89.54 Rivera Okafor $9.38 Rivera Lindqvist $46.89"
+    == "Park Okafor $89.54 Rivera Okafor $9.37 Rivera Lindqvist $46.89"
   expect tab.is_visible("$535.54 in all")
   for step in [1, 2, 0] {
     expect tab.count(css(".confetti")) == 0
@@ -24,7 +24,7 @@ test "ticking every repayment, in any order, leaves every balance at zero" {
   }
 
   expect totals(tab)[2..]
-    == ["Repaid to other families −$98.92 −$46.89 $89.54 $56.27", "Balance $0.00 $0.00 $0.00 $0.00"]
+    == ["Repaid to other families −$98.91 −$46.89 $89.54 $56.26", "Balance $0.00 $0.00 $0.00 $0.00"]
   expect standings(tab).all(words => words.ends_with("is all square"))
   expect tab.is_visible("All square. Every balance is exactly zero.")
     and tab.count(css(".confetti")) == 1
@@ -34,7 +34,7 @@ test "a repayment is on the statement, and a second click takes it back" {
   tab = open_tab("/")
   tab.click(plan[0])
   expect tab.texts(css(".statement li")).last() == "Received from Park −$89.54"
-  expect tab.texts(css(".verdict")) == ["Okafor gets back $9.38"]
+  expect tab.texts(css(".verdict")) == ["Okafor gets back $9.37"]
   tab.click(plan[0])
   expect repayments(tab) == plan and tab.count(css(".settle .paid")) == 0
 }
@@ -54,7 +54,7 @@ test "unticking a repayment from before a change can alter other families' repay
   expect repayments(tab).has("Park pays Lindqvist $24.00")
   tab.click(plan[1])
   expect repayments(tab)
-    == ["Park pays Okafor $86.92", "Park pays Lindqvist $14.62", "Rivera pays Lindqvist $32.27"]
+    == ["Park pays Okafor $86.91", "Park pays Lindqvist $14.63", "Rivera pays Lindqvist $32.26"]
 }
 
 test "a click that also ends an edit doesn't tick the repayment that takes the box's place" {
@@ -62,7 +62,7 @@ test "a click that also ends an edit doesn't tick the repayment that takes the b
   tab.type("Park's part of Trampoline hall", "x")
   tab.click(plan[0])
   expect saved_sheet(tab).repaid == []
-  expect repayments(tab)[0] == "Rivera pays Okafor $62.92"
+  expect repayments(tab)[0] == "Rivera pays Okafor $62.91"
 }
 
 test "however the list changes under a press, no box changes but the one that was pressed" {
@@ -109,13 +109,13 @@ test "the message for the group chat has the balances and the repayments" {
   expect tab.copied() == """
     Four friends turn seven: $535.54 in all
 
-    Okafor gets back $89.54 (share $141.08, spent $240.00)
+    Okafor gets back $89.54 (share $141.09, spent $240.00)
     Lindqvist gets back $46.89 (share $103.11, spent $150.00)
     Park owes $89.54 (share $171.08, spent $81.54)
-    Rivera owes $46.89 (share $120.27, spent $64.00)
+    Rivera owes $46.89 (share $120.26, spent $64.00)
 
     • Park pays Okafor $89.54
-    • Rivera pays Okafor $9.38 (done)
+    • Rivera pays Okafor $9.37 (done)
     • Rivera pays Lindqvist $46.89
     """
 }

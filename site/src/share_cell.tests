@@ -16,10 +16,10 @@ test "one row can mix a sum, a percentage, a head count and an exemption" {
     name => tab.value("{name}'s part of Trampoline hall")
   ) == ["$25.00", "12.5%", "5 kids", "exempt"]
   expect standings(tab) == [
-    "Okafor gets back $133.92",
+    "Okafor gets back $133.91",
     "Lindqvist gets back $46.89",
     "Park owes $184.54",
-    "Rivera gets back $3.73",
+    "Rivera gets back $3.74",
   ]
 }
 
@@ -37,7 +37,7 @@ test "a row that promises too much is left out of the totals until it's mended" 
     "Not counted. The sums and percentages come to $5.00 more than the receipt. Lower one of them.",
   ]
   expect shares(tab)[1] == "? ? ? ?"
-  expect totals(tab)[0] == "Share of the party $385.54 $106.08 $43.11 $136.08 $100.27"
+  expect totals(tab)[0] == "Share of the party $385.54 $106.09 $43.11 $136.08 $100.26"
   enter(tab, "Park's part of Magician", "$70")
   expect problems(tab) == [] and shares(tab)[1] == "$0.00 $60.00 $70.00 $20.00"
 }

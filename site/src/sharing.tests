@@ -44,11 +44,11 @@ test "the spreadsheet has every share and total" {
   expect tab.downloads()[0].body.starts_with("\u{feff}")
   expect rows[0] == "Receipt,Note,Amount,Paid by,Okafor,Lindqvist,Park,Rivera"
   expect rows[6..] == [
-    "Unopened pack,Refund on Balloons,-6.00,Park,-1.51,-1.50,-1.50,-1.49",
+    "Unopened pack,Refund on Balloons,-6.00,Park,-1.50,-1.50,-1.50,-1.50",
     "Party shop delivery,Delivery of Party bags and Balloons,7.95,Park,2.39,1.32,2.38,1.86",
-    "Share of the party,,535.54,,141.08,103.11,171.08,120.27",
+    "Share of the party,,535.54,,141.09,103.11,171.08,120.26",
     "Paid to shops, less refunds,,535.54,,240.00,150.00,81.54,64.00",
     "Repaid to other families,,0.00,,0.00,0.00,0.00,0.00",
-    "Balance,,0.00,,98.92,46.89,-89.54,-56.27",
+    "Balance,,0.00,,98.91,46.89,-89.54,-56.26",
   ]
 }

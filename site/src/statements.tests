@@ -1,3 +1,5 @@
+import ./changes { Change }
+import ./helpers { sheet_of, three }
 import ./sample
 
 fn notes(column: Size) -> List<Text> {
@@ -11,9 +13,31 @@ test "each share comes with its reason" {
     "1 of 3 shares in $64.00, plus a spare cent",
     "3 of 9 kids sharing $47.60",
     "1 of 4 shares in $31.99, plus a spare cent",
-    "Had $8.00 of the $31.99 left in the receipt, plus a spare cent",
+    "1/4 of $6.00, as the receipt was split",
     "Has $23.86 of the $79.59 of goods delivered, plus a spare cent",
   ]
   expect notes(1)[1..3] == ["40% of $150.00", "Exempt"]
   expect notes(3)[1] == "A fixed sum"
+}
+
+test "a refund's part is explained by the rule that gave it" {
+  edits: List<Change> = [
+    :add_purchase("Hall", 10_00, 1, :equal),
+    :set_cell(4, 1, some(:heads(2))),
+    :set_cell(4, 3, some(:exempt)),
+    :add_refund("Even", 3_00, 1, 4),
+    :add_refund("Uneven", 1_00, 1, 4),
+    :add_purchase("Hat", 5_00, 1, :equal),
+    :set_cell(7, 1, some(:percent(100_00))),
+    :add_refund("Own", 2_00, 1, 7),
+  ]
+  sheet = sheet_of(three, edits)
+  (ames, cruz) = (shares(0, Ledger(sheet), sheet), shares(2, Ledger(sheet), sheet))
+  expect [ames[1], cruz[1], ames[2], cruz[2], ames[4]].map(item => item.note) == [
+    "2/3 of $3.00, as the receipt was split",
+    "None of $3.00, as the receipt was split",
+    "Had $4.67 of the $7.00 left in the receipt, plus a spare cent",
+    "Had none of the $7.00 left in the receipt",
+    "All of $2.00, as the receipt was split",
+  ]
 }
