@@ -91,7 +91,7 @@ that panics, as an overflow would. The largest sheet is tested for that.
 | Down the whole sheet, a spare cent goes to a family that has gone at least as long without one as any that's passed over. So nobody gets a second while one that's passed over has had none since the first. Refunds have a rota of their own. | `Ledger`, `take_turns` |
 | An exempt family pays nothing toward that item, or toward a delivery that brought only things it's exempt from. | `enter_all` |
 | Once a family is marked exempt, it stays so until that cell is edited or emptied, its row or the family is removed, or the sheet is replaced. | `exemptions` |
-| No family's refunds come to more than its share of the receipt, so an exempt one gets none. | `enter_all` |
+| No family's refunds come to more than its share of the receipt, so an exempt one gets none. A receipt that's refunded in full costs every family nothing. | `enter_all` |
 | A balance is what the family paid, less the refunds that it was handed and its shares, plus what it has repaid. Its statement adds up to that, and the balances add up to zero. | `Ledger`, `statement` |
 | Repayments only go from a family that owes to one that's owed, and there are fewer of them than families with a balance. | `settles` |
 | The ticked boxes are the repayments on record, and the others are those still to make. On a sound sheet, making those leaves every balance at exactly zero. | `checklist`, `ticking` |

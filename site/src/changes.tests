@@ -126,6 +126,31 @@ test "a full sheet of the largest receipts can be delivered and settled, and tak
   expect apply(sheet, :add_refund("One more", 1, 1, 41)) fails Refusal.too_many_lines
 }
 
+test "the largest purchase, and the delivery of a full sheet, can be refunded by either rule" {
+  var sheet = Sheet {}
+  for number in 0..max_families { sheet = apply(sheet, :add_family("Family {number}", 99)) }
+  for _ in 5..max_lines {
+    sheet = apply(sheet, :add_purchase("Pony", 999_999_60, 1, :children))
+  }
+
+  sheet = apply(
+    sheet,
+    :add_delivery("Ship", money.max_cents, 2, sheet.receipts.map(receipt => receipt.id)),
+  )
+  for (amount, of) in [(999_999_20, 535), (39, 535), (999_999_60, 536), (39, 536)] {
+    sheet = apply(sheet, :add_refund("Refund", Price(amount), 1, of))
+  }
+
+  refunds = Ledger(sheet).lines.filter(line => line.is_refund())
+  expect sheet.line_count() == max_lines
+  expect refunds.map(line => (line.share(0), line.refund_rule)) == [
+    (24_999_98, some(:original_split)),
+    (1, some(:what_is_left)),
+    (24_999_99, some(:original_split)),
+    (1, some(:what_is_left)),
+  ]
+}
+
 test "40 families can settle up 25 times, and a record of 1,000 repayments takes no more" {
   var busy = Sheet {}
   for number in 0..40 { busy = apply(busy, :add_family("Family {number}", 1)) }

@@ -2,7 +2,7 @@
 import ./cells
 import ./lines { Line, Outcome, Problem, is_payment }
 import ./promises { are_divided, divisions, is_divided }
-import ./refunds { follow_charge, are_refunds_for, are_within_shares, enter_refunds }
+import ./refunds { follow_charge, are_refunds_for, are_within_shares, cancel_out_if_full, enter_refunds }
 import ./rounding { Division, Exact, Rota, take_turns }
 import ./sheet { Family, Id, Receipt, Split, column_of }
 import ./spreading
@@ -55,6 +55,7 @@ pub fn enter_all(receipts: [Receipt], families: [Family]) -> List<Entry> {
   claim every entry in result { entry.adds_up(families.size) }
   claim every entry in result {
     are_within_shares(entry.refunds, entry.charge, families.size)
+      and cancel_out_if_full(entry.refunds, entry.charge, families.size)
   }
 
   // A line is left out only for the reason that it gives, and is otherwise divided as promised.

@@ -21,6 +21,15 @@ pub spec fn are_within_shares(refunds: [Line], charge: Line, family_count: Int) 
   }
 }
 
+// Whether the receipt costs every family nothing, if the refunds come to all of it.
+pub spec fn cancel_out_if_full(refunds: [Line], charge: Line, family_count: Int) -> Bool {
+  if charge.cost() + refunds.sum(refund => refund.cost()) == 0 {
+    every column in 0..family_count {
+      refunds.sum(refund => refund.share(column)) == charge.share(column)
+    }
+  }
+}
+
 pub spec fn follow_charge(refunds: [Line], charge: Line, families: [Family]) -> Bool {
   every i, refund in refunds { is_sent_back(refund, charge, refunds[..i], families) }
 }
@@ -36,6 +45,7 @@ pub fn enter_refunds(
   claim rota.last_turns.size == families.size and are_refunds_for(result, receipt, families)
   claim every refund in result { refund.adds_up(families.size) }
   claim are_within_shares(result, charge, families.size)
+  claim cancel_out_if_full(result, charge, families.size)
   claim follow_charge(result, charge, families)
   claim rota.rounded == (old rota).rounded + divisions(result)
 
