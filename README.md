@@ -26,8 +26,9 @@ Then type in any purchase's cell, or use the buttons that appear under the grid.
 | `x` | nothing, since it's exempt |
 
 Enter and the up and down arrows move in a column, Tab moves along a row, and Ctrl+Z undoes. A row's
-menu adds a delivery charge or a refund. Tick each repayment as it's made. **Share** copies a link
-that holds the sheet as it is then, and the repayments can be copied for a group chat.
+menu adds a delivery charge or a refund, and clicking a refund's cell explains that part. Tick each
+repayment as it's made. **Share** copies a link that holds the sheet as it is then, and the repayments
+can be copied for a group chat.
 
 ## Where the brief was silent
 

@@ -12,7 +12,7 @@ import ./sheet { Family, column_of }
 
 pub view CellBar() {
   if cursor.current is some(spot)
-      and party.books.lines.first_where(line => line.id == spot.purchase) is some(line)
+      and party.books.lines.first_where(line => line.id == spot.line) is some(line)
       and column_of(party.families, spot.family) is some(column) {
     <CurrentCell spot={spot} line={line} family={party.families[column]} column={column}/>
   } else {
@@ -59,17 +59,19 @@ view CurrentCell(spot: Spot, line: Line, family: Family, column: Size) {
         }
       </span>
     </p>
-    // A press leaves the focus in the cell, so that a phone keeps its keyboard up.
-    <div
-      class="segmented"
-      role="group"
-      aria-label="Kind of cell"
-      on.mousedown={event.prevent_default()}
-    >
-      for choice in CellKind.all {
-        <button aria-pressed={choice == @kind} on.click={choose(choice)}>{choice.label}</button>
-      }
-    </div>
+    if not line.is_refund() {
+      // A press leaves the focus in the cell, so that a phone keeps its keyboard up.
+      <div
+        class="segmented"
+        role="group"
+        aria-label="Kind of cell"
+        on.mousedown={event.prevent_default()}
+      >
+        for choice in CellKind.all {
+          <button aria-pressed={choice == @kind} on.click={choose(choice)}>{choice.label}</button>
+        }
+      </div>
+    }
     <button class="ghost icon close" aria-label="Close the cell's bar" on.click={cursor.deselect()}>
       <Icon name={icons.x}/>
     </button>

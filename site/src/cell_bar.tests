@@ -1,5 +1,5 @@
 import test_tabs { css, open_tab }
-import ./helpers { shares }
+import ./helpers { enter, shares }
 
 with test_tabs
 
@@ -49,4 +49,20 @@ test "the bar doesn't pass a fraction of a cent off as exact" {
   tab.type("Okafor's part of Balloons", "50%")
   tab.click("Park's part of Balloons")
   expect tab.texts(css(".reading"))[0].starts_with("1 of 3 shares in just over $15.99 left")
+}
+
+test "a refund's cell names its rule, and the bar explains the part but offers no kinds" {
+  tab = open_tab("/")
+  tab.click(cell)
+  expect tab.is_visible("Exempt")
+  tab.click("Park's part of Unopened pack: −$1.50")
+  expect tab.texts(css(".refund .cell small")) == List.filled(4, "as first split")
+  expect tab.texts(css(".reading")) == ["1/4 of $6.00, as the receipt was split"]
+  expect not tab.is_visible("Exempt")
+
+  enter(tab, "Unopened pack: Amount", "6.01")
+  tab.focus("Okafor's part of Unopened pack: −$1.51")
+  expect tab.texts(css(".refund .cell small")) == List.filled(4, "by what's left")
+  expect tab.texts(css(".reading"))
+    == ["Had $8.00 of the $31.99 left in the receipt, plus a spare cent"]
 }

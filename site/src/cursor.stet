@@ -1,10 +1,10 @@
-// Which of the cells that can be typed in is the current one.
+// Which cell of a purchase or a refund is the current one.
 import ./party
 import ./sheet { Id }
 
-pub data Spot { purchase: Id, family: Id }
+pub data Spot { line: Id, family: Id }
 
-pub fn Spot.field_id(self) -> HtmlName { "cell-{@purchase}-{@family}" }
+pub fn Spot.field_id(self) -> HtmlName { "cell-{@line}-{@family}" }
 
 // It stays when the focus leaves, so that the bar's buttons can be reached by the keyboard.
 pub var current: Spot? = none
@@ -16,9 +16,9 @@ pub fn deselect() { @current = none }
 // Goes up or down by this many purchases, past any deliveries and refunds.
 pub fn move_from(spot: Spot, rows: Int) {
   purchases = party.current.purchases()
-  row = purchases.find_where(purchase => purchase.id == spot.purchase) else return
+  row = purchases.find_where(purchase => purchase.id == spot.line) else return
   next = purchases.get(row + rows) else return
-  focus_in_row(next.id, Spot { ..spot, purchase: next.id }.field_id())
+  focus_in_row(next.id, Spot { ..spot, line: next.id }.field_id())
 }
 
 pub const grid_id: HtmlName = "grid"

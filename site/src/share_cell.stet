@@ -12,8 +12,8 @@ import ./wording
 
 pub view ShareCell(line: Line, family: Family, column: Int) {
   <td class="numeric share" data-label={family.name} data-color={badge.color_of(column)}>
+    spot = Spot { line: line.id, family: family.id }
     if line.source is :receipt(:purchase(split)) {
-      spot = Spot { purchase: line.id, family: family.id }
       <label
         class="cell"
         class.current={cursor.current == spot}
@@ -23,6 +23,18 @@ pub view ShareCell(line: Line, family: Family, column: Int) {
         <CellField line={line} split={split} family={family}/>
         <Share line={line} column={column}/>
       </label>
+    } else if line.refund_rule is some(rule) {
+      // Nothing can be typed here, but the bar under the grid explains the part in full.
+      <button
+        class="cell"
+        class.current={cursor.current == spot}
+        aria-label="{family.name}'s part of {line.name}: {party.currency.format(line.cost_to(column))}"
+        on.focusin={cursor.select(spot)}
+        on.click={cursor.select(spot)}
+      >
+        <small>{wording.rule_name(rule)}</small>
+        <Share line={line} column={column}/>
+      </button>
     } else {
       <Share line={line} column={column}/>
     }
@@ -30,7 +42,7 @@ pub view ShareCell(line: Line, family: Family, column: Int) {
 }
 
 view CellField(line: Line, split: Split, family: Family) {
-  live spot = Spot { purchase: line.id, family: family.id }
+  live spot = Spot { line: line.id, family: family.id }
   live text = split.cells.get(family.id).map(cell => cell_text.write(cell, party.currency)) else ""
   live currency = party.currency
 

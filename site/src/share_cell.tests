@@ -108,3 +108,9 @@ test "a row that leaves some of the receipt to nobody says how much" {
   enter(tab, "Park's part of Magician", "x")
   expect problems(tab)[0].starts_with("Not counted. Nobody is paying for $70.00 of this.")
 }
+
+test "a refund's parts are printed, though their cells are buttons" {
+  tab = open_tab("/")
+  tab.set_printing(true)
+  expect shares(tab)[5] == "−$1.50 −$1.50 −$1.50 −$1.50"
+}

@@ -1,5 +1,5 @@
 // Says in words what each line is, and what's wrong with one that can't be counted.
-import ./lines { Line, Problem }
+import ./lines { Line, Problem, RefundRule }
 import ./money { Currency }
 import ./sheet { Basis, Family, Id, Sheet }
 
@@ -44,6 +44,12 @@ pub fn advice(problem: Problem, currency: Currency) -> Text {
 
 fn gap(cents: Int, currency: Currency) -> Text {
   if cents == 0 { "a fraction of a cent" } else { currency.format(cents) }
+}
+
+// The small print over a family's part of a refund.
+pub table rule_name(rule: RefundRule) -> Str {
+  :original_split => "as first split"
+  :what_is_left   => "by what's left"
 }
 
 // What an empty cell counts as.

@@ -41,13 +41,14 @@
   gap: 0;
   padding: 0.2rem 0.5rem;
   border-radius: 8px;
+  background: none;
   cursor: cell;
   transition: background-color 0.15s;
 }
 .cell:is(:hover, .current) { box-shadow: inset 0 0 0 1px var(--family) }
 .cell:focus-within { box-shadow: inset 0 0 0 2px var(--family-ink) }
 .cell:has([aria-invalid="true"]) { box-shadow: inset 0 0 0 2px var(--destructive) }
-.cell:not([data-kind="usual"], [data-kind="exempt"]) { background: var(--family-wash) }
+.cell[data-kind]:not([data-kind="usual"], [data-kind="exempt"]) { background: var(--family-wash) }
 .cell[data-kind="exempt"] {
   background: repeating-linear-gradient(-45deg, var(--family-wash) 0 5px, transparent 5px 10px);
 }
@@ -64,6 +65,19 @@
   cursor: inherit;
 }
 .cell .inline-field::placeholder { font-weight: 400 }
+
+/* A refund's cell is a button that looks like the others. */
+button.cell {
+  justify-content: stretch;
+  width: 100%;
+  height: auto;
+  border: 0;
+  outline: 0;
+  color: inherit;
+  font: inherit;
+  text-align: inherit;
+  cursor: pointer;
+}
 
 .sheet-grid .problem td { padding-block: 0.4rem; background: var(--destructive-soft); white-space: normal }
 .problem p { position: sticky; left: 1.1rem; max-width: min(60rem, 85vw); color: var(--destructive); font-size: 0.88rem }
