@@ -2,7 +2,9 @@
 import ./cells
 import ./lines { Line, Outcome, Problem, is_payment }
 import ./promises { are_divided, divisions, is_divided }
-import ./refunds { follow_charge, are_refunds_for, are_within_shares, cancel_out_if_full, enter_refunds }
+import ./refunds {
+  follow_charge, are_refunds_for, are_within_shares, cancel_out_if_full, enter_refunds,
+}
 import ./rounding { Division, Exact, Rota, take_turns }
 import ./sheet { Family, Id, Receipt, Split, column_of }
 import ./spreading

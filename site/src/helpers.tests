@@ -2,6 +2,7 @@
 import test_tabs { BrowserTab, css, open_tab, role }
 import ./changes { Change }
 import ./links
+import ./money { Price }
 import ./sample
 import ./sheet { Sheet }
 
@@ -15,6 +16,16 @@ pub fn sheet_of(names: [Text], edits: [Change]) -> Sheet {
 
 pub const three: List<Text> = ["Ames", "Bell", "Cruz"]
 pub const seven: List<Text> = three + ["Diaz", "Evans", "Fox", "Gray"]
+
+// Ames pays for the hall. Bell pays $45 for a cake and has $50 in its cell, so that isn't counted.
+pub fn with_uncounted_cake(names: [Text], hall: Price) -> Sheet {
+  edits: List<Change> = [
+    :add_purchase("Hall", hall, 1, :equal),
+    :add_purchase("Cake", 45_00, 2, :equal),
+    :set_cell(names.size + 2, 2, some(:fixed(50_00))),
+  ]
+  sheet_of(names, edits)
+}
 
 pub fn open_sheet(shown: Sheet) -> BrowserTab { open_tab("/#{links.prefix}{links.pack(shown)}") }
 

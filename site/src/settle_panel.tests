@@ -2,7 +2,10 @@ import test_tabs { BrowserTab, css, open_tab }
 import ./links
 import ./sample
 import ./sheet { Repayment, Sheet }
-import ./helpers { add_family, add_receipt, enter, repayments, saved_sheet, standings, totals }
+import ./helpers {
+  add_family, add_receipt, enter, open_sheet, pick, repayments, saved_sheet, standings, three,
+  totals, with_uncounted_cake,
+}
 
 with test_tabs
 
@@ -129,6 +132,20 @@ test "there's no confetti while rows aren't counted" {
   for step in repayments(tab) { tab.click(step) }
   expect standings(tab).all(words => words.ends_with("is all square"))
     and tab.count(css(".confetti")) == 0
+}
+
+test "nobody is all square until the row that isn't counted has gone" {
+  tab = open_sheet(with_uncounted_cake(three, 90_00))
+  for family in ["Bell", "Cruz"] { tab.click("{family} pays Ames $30.00") }
+  expect tab.texts(css(".lead")) == ["Nothing to repay on the rows counted so far."]
+  expect standings(tab)[1] == "Bell is even so far"
+  expect tab.texts(css(".verdict")) == ["Ames is even so far"]
+  tab.click("Copy for the group chat")
+  expect (tab.copied() else "").contains("\nBell is even so far (share $30.00, spent $0.00)\n")
+
+  pick(tab, "Cake", "Remove")
+  expect tab.texts(css(".lead")) == ["All square. Every balance is exactly zero."]
+  expect standings(tab)[1] == "Bell is all square"
 }
 
 // Bell has repaid half of one $40 receipt and owes half of another, and Diaz owes for the hats.

@@ -1,5 +1,5 @@
 import test_tabs { open_tab }
-import ./helpers { enter, notices, pick_for_sheet, shares }
+import ./helpers { enter, notices, open_sheet, pick_for_sheet, shares, three, with_uncounted_cake }
 
 with test_tabs
 
@@ -50,5 +50,14 @@ test "the spreadsheet has every share and total" {
     "Paid to shops, less refunds,,535.54,,240.00,150.00,81.54,64.00",
     "Repaid to other families,,0.00,,0.00,0.00,0.00,0.00",
     "Balance,,0.00,,98.91,46.89,-89.54,-56.26",
+  ]
+}
+
+test "the spreadsheet gives the amount of a row that isn't counted, but doesn't add it in" {
+  tab = open_sheet(with_uncounted_cake(three, 90_00))
+  pick_for_sheet(tab, "Download as CSV")
+  expect tab.downloads()[0].text().lines().map(row => "{row}")[2..4] == [
+    "Cake,Not counted ($45.00),0.00,Bell,0.00,0.00,0.00",
+    "Share of the party,,90.00,,30.00,30.00,30.00",
   ]
 }
