@@ -1,6 +1,9 @@
 import json
 import test_tabs { css, open_blank_tab, open_tab }
-import ./helpers { add_family, enter, pick, saved_sheet, shares }
+import ./changes { Change }
+import ./helpers {
+  add_family, enter, open_sheet, pick, problems, repayments, saved_sheet, shares, sheet_of, three,
+}
 import ./sample
 import ./sheet { Repayment, Sheet }
 
@@ -34,6 +37,33 @@ test "hovering tells nothing that isn't written on the page" {
   }
 
   expect repeating_their_text == tab.texts(css("[title]")).size
+}
+
+fn says_all_square(text: Str) -> Bool { text.lower_ascii().contains("all square") }
+
+test "whatever keeps a row from being counted, nothing says all square while people settle up" {
+  set_time_limit(120s)
+  hall = Change.add_purchase("Hall", 90_00, 1, :equal)
+  cake = Change.add_purchase("Cake", 45_00, 2, :equal)
+  edits: List<Change> = each(
+    [cake, :set_cell(4, 1, some(:fixed(50_00)))],
+    [hall, cake, :set_cell(5, 1, some(:fixed(50_00))), :add_refund("Refund", 1_00, 2, 5)],
+    [hall, :add_purchase("Cake", 45_00, 2, :children)]
+      + [1, 2, 3].map(family => Change.set_children(family, 0)),
+    [hall, :add_delivery("Van", 5_00, 1, [])],
+    [hall, :add_refund("Refund", 91_00, 1, 4)],
+  )
+  tab = open_sheet(sheet_of(three, edits))
+  expect not problems(tab).is_empty()
+  always(
+    () => not says_all_square(tab.screen()),
+    () => {
+      for step in repayments(tab) { tab.click(step) }
+      for family in three { tab.click(css("[role=tab]", showing: family)) }
+    },
+  )
+  tab.click("Copy for the group chat")
+  expect tab.copied() is some(message) and not says_all_square(message)
 }
 
 test "a saved sheet that can't be read is reported" {

@@ -16,3 +16,17 @@ test "a tick fills that box, and every other step keeps its place" (
     return
   }
 }
+
+test "once it's all repaid, the message says all square just when every row is counted" (
+  edits: List<generated.Step>,
+) {
+  var sheet = edited(edits)
+  plan = Ledger(sheet).repayments_due()
+  for repayment in plan { sheet = changes.apply(sheet, :mark_paid(repayment, plan)) }
+  books = Ledger(sheet)
+  is_all_counted = books.lines.all(line => line.outcome is :counted(_, _))
+  for family in sheet.families {
+    words = if is_all_counted { "is all square" } else { "is even so far" }
+    expect message(books, sheet).contains("\n{family.name} {words} (")
+  }
+}
