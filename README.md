@@ -65,8 +65,10 @@ The owner has settled these rules.
 - **Typing is saved at Enter, or when the field is left.** A reload before that loses it, and it's
   dropped, with a notice, if that field changes under it. A browser that's killed can lose its last
   minute of saves.
-- **In the CSV file, a row that isn't counted** says "Not counted", with an amount of 0.00, so that the
-  column adds up to the party's total.
+- **Nobody is "all square" while a row isn't counted,** on the page or in the group chat's text. A
+  family at zero "is even so far", and there's "Nothing to repay on the rows counted so far."
+- **In the CSV file, a row that isn't counted** has its amount in its note, as in "Not counted
+  ($45.00)". Its figures are 0.00, so that the columns add up.
 
 A family that's added later takes the usual share of every row. One can't be removed while it has
 paid or received money. A sheet holds 40 families, 1,000 repayments on record, and 500 rows, each
@@ -94,6 +96,7 @@ that panics, as an overflow would. The largest sheet is tested for that.
 | Once a family is marked exempt, it stays so until that cell is edited or emptied, its row or the family is removed, or the sheet is replaced. | `exemptions` |
 | No family's refunds come to more than its share of the receipt, so an exempt one gets none. A receipt that's refunded in full costs every family nothing. | `enter_all` |
 | A balance is what the family paid, less the refunds that it was handed and its shares, plus what it has repaid. Its statement adds up to that, and the balances add up to zero. | `Ledger`, `statement` |
+| A family's standing is "is all square" just when its balance is zero and every row is counted. Settle up's "All square" line needs that of every family. | `standing`, `lead` |
 | Repayments only go from a family that owes to one that's owed, and there are fewer of them than families with a balance. | `settles` |
 | The ticked boxes are the repayments on record, and the others are those still to make. On a sound sheet, making those leaves every balance at exactly zero. | `checklist`, `ticking` |
 | On a sound sheet, any open box can be ticked, until the record has 1,000 repayments or comes to about 500 billion. That records it, moves its two families' balances by its sum, and leaves the other repayments as they were. | `ticking` |
@@ -112,6 +115,8 @@ and not how those are drawn or wired up. These are **only tested**.
   edits.tests checks that on generated sheets.
 - Which of two families that have waited equally long gets a spare cent. Every share and balance is
   compared with a plain ledger in model.tests, on generated edits.
+- That nothing else on the page, or in the group chat's text, says "all square" while a row isn't
+  counted.
 - That a box keeps its place when it's ticked, that unticking it at once brings back the same list,
   and that a press changes no other box if the list moves under it.
 - That a new list of repayments is the shortest there is. It's compared with a brute-force search

@@ -40,7 +40,7 @@ view Standing(family: Family) {
   <Badge name={family.name} column={column}/>
   <span class="standing" data-color={badge.color_of(column)}>
     <span class="words">
-      <b>{family.name}</b> " " <span>{standing(balance, party.currency)}</span>
+      <b>{family.name}</b> " " <span>{standing(balance, party.books, party.currency)}</span>
     </span>
     <span class="track" aria-hidden="true">
       <i class.owes={balance < 0} style.width="{balance.abs() * 50 / largest}%"></i>
@@ -56,7 +56,7 @@ view Statement(family: Family, column: Size) {
     for section in statements.statement(column, party.books, party.current) key section.title {
       <StatementSection section={section}/>
     }
-    <p class="verdict">"{family.name} {standing(balance, party.currency)}"</p>
+    <p class="verdict">"{family.name} {standing(balance, party.books, party.currency)}"</p>
   </article>
 }
 

@@ -128,6 +128,10 @@ pub fn Ledger.repaid_by(self, column: Int) -> Int {
 
 pub fn Ledger.left_out_count(self) -> Int { @lines.count(line => line.problem() is not none) }
 
+pub spec fn Ledger.counts_every_row(self) -> Bool {
+  every line in @lines { line.outcome is :counted(_, _) }
+}
+
 // The plan, in the form that a sheet records.
 pub fn Ledger.repayments_due(self) -> List<Repayment> {
   claim are_the_same(@plan, result, @families)

@@ -18,7 +18,7 @@ pub view SettlePanel() {
       <span class="total">"{party.currency.format(party.books.total())} in all"</span>
     </header>
     if @caveat is some(warning) { <p class="alert warning">{warning}</p> }
-    <p class="lead" role="status">{lead(party.books.plan.size)}</p>
+    <p class="lead" role="status">{summary.lead(party.books)}</p>
     <ul tabindex="-1">
       for i, step in @steps key summary.box_key(@steps, i) {
         <StepRow step={step} is_locked={summary.is_locked(@steps, i)}/>
@@ -41,14 +41,6 @@ pub view SettlePanel() {
       <Icon name={icons.message_circle}/>"Copy for the group chat"
     </button>
   </section>
-}
-
-fn lead(due_count: Int) -> Text {
-  match due_count {
-    0 => "All square. Every balance is exactly zero."
-    1 => "One repayment brings every balance to zero."
-    else => "{due_count} repayments bring every balance to zero. Tick each one as it's made."
-  }
 }
 
 view StepRow(step: Step, is_locked: Bool) {

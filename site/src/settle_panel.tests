@@ -130,7 +130,7 @@ test "there's no confetti while rows aren't counted" {
   enter(tab, "Park's part of Magician", "90%")
   expect tab.is_visible("4 rows aren't counted yet, so these figures may change.")
   for step in repayments(tab) { tab.click(step) }
-  expect standings(tab).all(words => words.ends_with("is all square"))
+  expect standings(tab).all(words => words.ends_with("is even so far"))
     and tab.count(css(".confetti")) == 0
 }
 

@@ -15,7 +15,12 @@ pub fn to_csv(books: Ledger, sheet: Sheet) -> Text {
     ["Receipt", "Note", "Amount", "Paid by"] + books.families.map(family => family.name)
   )
   for line in books.lines {
-    note = if line.problem() is none { wording.caption(line, sheet) } else { "Not counted" }
+    note = if line.problem() is none {
+      wording.caption(line, sheet)
+    } else {
+      "Not counted ({sheet.currency.format(line.amount)})"
+    }
+
     payer = sheet.family(line.payer_id)?.name else ""
     writer.write_row(
       [line.name, note, number(line.cost()), payer]

@@ -60,7 +60,12 @@ fn repayments(column: Size, books: Ledger) -> List<Item> {
 }
 
 // Says where a family stands, as in "owes $12.00".
-pub fn standing(balance: Int, currency: Currency) -> Text {
-  if balance == 0 { return "is all square" }
+pub fn standing(balance: Int, books: Ledger, currency: Currency) -> Text {
+  claim (result == "is all square") == (balance == 0 and books.counts_every_row())
+
+  if balance == 0 {
+    return if books.left_out_count() == 0 { "is all square" } else { "is even so far" }
+  }
+
   "{if balance > 0 { "gets back" } else { "owes" }} {currency.format(balance.abs())}"
 }

@@ -65,6 +65,20 @@ pub fn describe(repayment: Repayment, sheet: Sheet) -> Text {
   "{from.name} pays {to.name} {sheet.currency.format(repayment.amount)}"
 }
 
+// Says how much is left to do, above the checklist.
+pub fn lead(books: Ledger) -> Text {
+  claim if result == "All square. Every balance is exactly zero." {
+    books.counts_every_row() and every balance in books.balances { balance == 0 }
+  }
+
+  match books.plan.size {
+    0 if books.left_out_count() > 0 => "Nothing to repay on the rows counted so far."
+    0 => "All square. Every balance is exactly zero."
+    1 => "One repayment brings every balance to zero."
+    else => "{books.plan.size} repayments bring every balance to zero. Tick each one as it's made."
+  }
+}
+
 // Warns that the figures are incomplete, if they are.
 pub fn caveat(books: Ledger) -> Text? {
   match books.left_out_count() {
@@ -82,7 +96,7 @@ pub fn message(books: Ledger, sheet: Sheet) -> Text {
     share = currency.format(books.cost_to(column))
     paid = currency.format(books.paid_by(column))
     rows.push(
-      "{family.name} {standing(books.balances[column], currency)} (share {share}, spent {paid})"
+      "{family.name} {standing(books.balances[column], books, currency)} (share {share}, spent {paid})"
     )
   }
 
