@@ -1,4 +1,5 @@
 import ./changes { Change }
+import ./generated { Step, edited }
 import ./helpers { sheet_of, three }
 import ./sample
 
@@ -40,4 +41,25 @@ test "a refund's part is explained by the rule that gave it" {
     "Had none of the $7.00 left in the receipt",
     "All of $2.00, as the receipt was split",
   ]
+}
+
+test "wherever a statement lists a refund, counted or not, it names the receipt" (
+  steps: List<Step>,
+) {
+  var sheet = edited(steps)
+
+  // These names show which items are a receipt's refunds, and none is part of another.
+  for edit receipt in sheet.receipts {
+    receipt.name = "<{receipt.id}>"
+    for edit refund in receipt.refunds { refund.name = "#{receipt.id}#" }
+  }
+
+  for column in 0..sheet.families.size {
+    items = statement(column, Ledger(sheet), sheet).flat_map(section => section.items)
+    for receipt in sheet.receipts {
+      listed = items.filter(item => item.name.contains("#{receipt.id}#"))
+      expect listed.size >= receipt.refunds.size
+      expect listed.all(item => item.name.contains(receipt.name))
+    }
+  }
 }
