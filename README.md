@@ -46,6 +46,8 @@ The owner has settled these rules.
   cent, and nobody's turn. Any other refund is divided by what each family has left, so a full refund
   returns each share exactly. A delivery's refunds follow the same rule. A sheet that was saved or
   shared before this rule follows it too, which can leave a cent to repay.
+- **A statement names a refund's receipt,** as in "Unopened pack (refund on Balloons)", or "Refund on
+  Hall" if its name is just "Refund".
 - **A spare cent goes to the family that has gone longest without one,** of those whose exact share has
   a fraction of a cent, working down the sheet. So editing a row can move a cent in the rows below it.
   A refund's spare cents are a gain, and have a rota of their own.

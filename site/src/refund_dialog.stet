@@ -5,13 +5,14 @@ import ./form_dialog { FormDialog }
 import ./line_draft { LineDraft }
 import ./party
 import ./sheet { Id }
+import ./wording
 
 // A refund usually goes to whoever paid.
 fn payer_of(receipt: Id?) -> Id? { party.current.receipt(try receipt)?.paid_by }
 
 pub view RefundDialog(first: Id?) {
   var chosen = first
-  var draft = LineDraft { name: "Refund", payer: payer_of(first) }
+  var draft = LineDraft { name: wording.usual_refund_name, payer: payer_of(first) }
   var advice: Text? = none
   live left = if @chosen is some(id) { party.current.receipt(id)?.left_to_refund() } else { none }
 

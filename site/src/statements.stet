@@ -3,6 +3,7 @@ import ./ledger { Ledger }
 import ./money { Currency }
 import ./reasons
 import ./sheet { Sheet }
+import ./wording
 
 // `cents` is what the item does to the family's balance.
 pub data Item { name: Text, note: Text, cents: Int }
@@ -18,18 +19,18 @@ pub fn statement(column: Size, books: Ledger, sheet: Sheet) -> List<Section> {
   }
 
   sections = [
-    Section { title: "Paid to shops", items: payments(column, books) },
+    Section { title: "Paid to shops", items: payments(column, books, sheet) },
     Section { title: "Share of the party", items: shares(column, books, sheet) },
     Section { title: "Repayments", items: repayments(column, books) },
   ]
   sections.filter(section => not section.items.is_empty())
 }
 
-fn payments(column: Size, books: Ledger) -> List<Item> {
+fn payments(column: Size, books: Ledger, sheet: Sheet) -> List<Item> {
   claim result.sum(item => item.cents) == books.lines.sum(line => line.paid_by(column))
 
   books.lines.filter(line => line.paid_by(column) != 0).map(line => Item {
-    name: line.name,
+    name: wording.full_name(line, sheet),
     note: if line.is_refund() { "Was handed this refund" } else { "" },
     cents: line.paid_by(column),
   })
@@ -39,7 +40,7 @@ fn shares(column: Size, books: Ledger, sheet: Sheet) -> List<Item> {
   claim result.sum(item => item.cents) == -books.lines.sum(line => line.cost_to(column))
 
   books.lines.map(line => Item {
-    name: if line.is_refund() { "{line.name} (refund)" } else { line.name },
+    name: wording.full_name(line, sheet),
     note: reasons.reason(line, column, sheet),
     cents: -line.cost_to(column),
   })

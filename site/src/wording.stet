@@ -5,6 +5,8 @@ import ./sheet { Basis, Family, Id, Sheet }
 
 pub const price_advice = "An amount looks like 12.50, and is above zero and under a million."
 
+pub const usual_refund_name = "Refund"
+
 // The small print under a line's name.
 pub fn caption(line: Line, sheet: Sheet) -> Text {
   match line.source {
@@ -17,6 +19,13 @@ pub fn caption(line: Line, sheet: Sheet) -> Text {
     :receipt(:delivery(brought)) => "Delivery of {receipt_names(brought, sheet)}"
     :refund(of) => "Refund on {receipt_names([of], sheet)}"
   }
+}
+
+// What a statement calls a line. It has no caption there, so a refund's name says what it was on.
+pub fn full_name(line: Line, sheet: Sheet) -> Text {
+  :refund(of) = line.source else return line.name
+  if line.name == usual_refund_name { return caption(line, sheet) }
+  "{line.name} (refund on {receipt_names([of], sheet)})"
 }
 
 fn receipt_names(ids: [Id], sheet: Sheet) -> Text {
