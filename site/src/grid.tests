@@ -1,6 +1,8 @@
-import test_tabs { css, open_tab, wait }
+import test_tabs { BrowserTab, css, open_tab, wait }
 import ./changes
-import ./helpers { add_receipt, saved_sheet, shares, totals }
+import ./helpers {
+  add_family, add_receipt, open_sheet, saved_sheet, seven, shares, totals, with_uncounted_cake,
+}
 import ./links
 import ./sample
 import ./sheet { Sheet }
@@ -100,4 +102,35 @@ test "a move in any column reaches its row, wherever the sheet has been scrolled
   wait(1s)
   tab.press(key)
   expect tab.is_focused(next)
+}
+
+// Whether all of the target is inside the grid, with no scrolling. `point_at` fails the test if
+// something else covers either end of it.
+fn is_in_view(tab: BrowserTab, target: Str) -> Bool {
+  (grid, box) = (tab.bounding_box(css(".sheet-grid")), tab.bounding_box(target))
+  if box.x < grid.x or box.x + box.width > grid.x + grid.width + 0.5 { return false }
+  for x in [2.0, box.width - 2.0] { tab.point_at(target, x, box.height / 2.0) }
+  tab.bounding_box(target) == box
+}
+
+fn expect_rows_in_view(tab: BrowserTab) {
+  for row in ["Hall", "Cake"] {
+    for part in ["Name", "Amount", "More"] { expect is_in_view(tab, "{row}: {part}") }
+  }
+
+  expect is_in_view(tab, css(".problem p"))
+}
+
+test "seven families fit a laptop, and with twelve the last one's cell hides nothing" {
+  set_time_limit(120s)
+  tab = open_sheet(with_uncounted_cake(seven, 210_00))
+  tab.resize(1280, 800)
+  expect not tab.overflows_horizontally(css(".sheet-grid"))
+
+  tab.click("Families")
+  for name in ["Hill", "Ito", "Jones", "King", "Lee"] { add_family(tab, name, "1") }
+  tab.click("Done")
+  tab.click("Lee's part of Hall")
+  expect is_in_view(tab, css(".cell.current"))
+  expect_rows_in_view(tab)
 }
