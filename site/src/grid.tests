@@ -1,9 +1,11 @@
 import test_tabs { BrowserTab, css, open_tab, wait }
-import ./changes
+import ./changes { Change }
 import ./helpers {
-  add_family, add_receipt, open_sheet, saved_sheet, seven, shares, totals, with_uncounted_cake,
+  add_family, add_receipt, open_sheet, saved_sheet, seven, shares, sheet_of, totals,
+  with_uncounted_cake,
 }
 import ./links
+import ./money { Price }
 import ./sample
 import ./sheet { Sheet }
 
@@ -133,4 +135,57 @@ test "seven families fit a laptop, and with twelve the last one's cell hides not
   tab.click("Lee's part of Hall")
   expect is_in_view(tab, css(".cell.current"))
   expect_rows_in_view(tab)
+}
+
+fn crowd(count: Size) -> List<Text> { List.filled_by(count, column => "No. {column + 1}") }
+
+test "however far the grid is scrolled, each row and the current cell stay in view" {
+  set_time_limit(120s)
+  (count, width) = each((9, 1280), (40, 1280), (12, 720))
+  tab = open_sheet(with_uncounted_cake(crowd(count), 210_00))
+  tab.resize(width, 800)
+  for family in [1, count / 2, count] {
+    tab.focus("No. {family}'s part of Hall")
+    for distance in [0.0, 45.0, 9_000.0, -130.0, -9_000.0] {
+      tab.scroll_by("Hall: Name", distance, 0.0)
+      wait(1s)
+      expect is_in_view(tab, css(".cell.current"))
+      expect_rows_in_view(tab)
+
+      // It's still under its own family's name.
+      heading = tab.bounding_box(css(".family-heading:nth-child({family + 3})"))
+      expect heading.x == tab.bounding_box(css("td:has(> .cell.current)")).x
+    }
+  }
+}
+
+test "the keys bring each field of a wide row wholly into view, next to the one before" {
+  set_time_limit(120s)
+  tab = open_sheet(with_uncounted_cake(crowd(12), 210_00))
+  tab.resize(each(1280, 720), 800)
+  tab.focus("Hall: Paid by")
+  for key in List.filled(12, "tab") + List.filled(11, "shift+tab") {
+    tab.press(key)
+    expect is_in_view(tab, css(".cell.current"))
+    headings = tab.bounding_boxes(css(".family-heading"))
+    expect every i in 1..12 { headings[i].x - headings[i - 1].x >= headings[i].width - 1.0 }
+  }
+
+  tab.press("shift+tab")
+  expect tab.is_focused("Hall: Paid by") and is_in_view(tab, "Hall: Paid by")
+}
+
+test "no figure is cut off, and seven families fit while the sums are under 1,000" {
+  set_time_limit(120s)
+  amount: Price = each(999_99, 9_999_99, 999_999_99)
+  edits: List<Change> = [
+    :set_currency(each(:dollar, :franc)),
+    :add_purchase("Hall", amount, 1, :equal),
+    :set_cell(8, 1, some(:percent(99_99))),
+    :add_refund("Refund", amount - 1, 2, 8),
+  ]
+  tab = open_sheet(sheet_of(["Lindqvist"] + seven[1..], edits))
+  tab.resize(1280, 800)
+  expect not tab.overflows_horizontally(css(".resolved, .cell, td.numeric, .family-heading b"))
+  if amount < 1_000_00 { expect not tab.overflows_horizontally(css(".sheet-grid")) }
 }
