@@ -30,6 +30,10 @@ menu adds a delivery charge or a refund, and clicking a refund's cell explains t
 repayment as it's made. **Share** copies a link that holds the sheet as it is then, and the repayments
 can be copied for a group chat.
 
+Seven families with short names and sums under 1,000 fit a window 1280 px wide. A wider grid scrolls
+sideways, and keeps each row's name, amount, menu and "Not counted" sentence in view. So it does the
+current cell, with the rest of its family's column, until the bar under the grid is closed.
+
 ## Where the brief was silent
 
 The owner has settled these rules.

@@ -1,8 +1,9 @@
 // The grid: receipts down the side, families across the top, and totals at the foot.
 import fields
-import extra/data_table { Column }
+import extra/data_table { Column, Width }
 import ./badge { Badge }
 import ./cursor
+import ./ledger { Ledger }
 import ./line_row { LineRow }
 import ./party
 import ./sheet { Family }
@@ -14,31 +15,57 @@ pub RowKey is fields.Fields
 // The name, the amount and the payer come before the families.
 const leading_columns = 3
 
-fn columns_for(families: [Family]) -> List<Column> {
+// These widths let seven families fit a window of 1280 px, even beside two scroll bars.
+const amount_width = 112
+const payer_width = 104
+const least_family_width = 100
+const menu_width = 48
+
+fn name_width(family_count: Size) -> Width {
+  if family_count < 7 { 256 } else { 220 }
+}
+
+// The least width holds a share under 1,000. A total has no spare cent to mark, so it has room for
+// one more digit.
+fn family_width(books: Ledger) -> Width {
+  var largest = 999_99
+  for column, balance in books.balances {
+    for line in books.lines { largest = max(largest, line.share(column)) }
+    for total in [books.cost_to(column), books.paid_by(column), books.repaid_by(column), balance] {
+      largest = max(largest, total.abs() / 10)
+    }
+  }
+
+  extra_characters = (largest / 100).with_commas().size - 3
+  Width(least_family_width + 8 * extra_characters)
+}
+
+fn columns_for(families: [Family], width: Width) -> List<Column> {
   var columns: List<Column> = [
-    data_table.column("name", "Receipt", sortable: false, width: 256),
-    data_table.column("amount", "Amount", width: 112, numeric: true, has_data: false),
-    data_table.column("payer", "Paid by", width: 120, has_data: false),
+    data_table.column("name", "Receipt", sortable: false, width: name_width(families.size)),
+    data_table.column("amount", "Amount", width: amount_width, numeric: true, has_data: false),
+    data_table.column("payer", "Paid by", width: payer_width, has_data: false),
   ]
   for family in families {
     columns.push(
       data_table.column(
         "family{family.id}",
         family.name,
-        width: 120,
+        width: width,
         numeric: true,
         has_data: false,
       )
     )
   }
 
-  columns.push(data_table.actions_column("Actions", width: 48))
+  columns.push(data_table.actions_column("Actions", width: menu_width))
   columns
 }
 
 pub view Grid() {
   live keys = party.books.lines.map(line => RowKey { id: line.id, name: line.name })
-  live columns = columns_for(party.families)
+  live width = family_width(party.books)
+  live columns = columns_for(party.families, @width)
   live table = data_table.table(@keys, row => "{row.id}", @columns, is_paged: false)
 
   <data_table.Table
@@ -48,6 +75,9 @@ pub view Grid() {
     empty="No receipts yet. Add the first one below."
     cards={false}
     class="pin-first sheet-grid"
+    style.--name-width="{name_width(party.families.size)}px"
+    style.--amount-width="{amount_width}px"
+    style.--menu-width="{menu_width}px"
   >
     view header(index, column) {
       if party.families.get(index - leading_columns) is some(family) {
@@ -64,7 +94,12 @@ pub view Grid() {
 }
 
 view FamilyHeading(family: Family, column: Int) {
-  <th scope="col" class="family-heading" data-color={badge.color_of(column)}>
+  <th
+    scope="col"
+    class="family-heading"
+    class.pinned={cursor.column == column}
+    data-color={badge.color_of(column)}
+  >
     <div>
       <Badge name={family.name} column={column}/>
       <span>
@@ -107,7 +142,9 @@ view TotalRow(label: Str, in_all: Int?, cell: view(Int), ...tr) {
       if in_all is some(cents) { {party.currency.format(cents)} }
     </td>
     <td></td>
-    for column in 0..party.families.size { <td class="numeric">cell(column)</td> }
+    for column in 0..party.families.size {
+      <td class="numeric" class.pinned={cursor.column == column}>cell(column)</td>
+    }
     <td></td>
   </tr>
 }

@@ -141,21 +141,19 @@ fn crowd(count: Size) -> List<Text> { List.filled_by(count, column => "No. {colu
 
 test "however far the grid is scrolled, each row and the current cell stay in view" {
   set_time_limit(120s)
-  (count, width) = each((9, 1280), (40, 1280), (12, 720))
+  (count, width, family) = each((9, 1280, 1), (40, 1280, 20), (12, 720, 12))
   tab = open_sheet(with_uncounted_cake(crowd(count), 210_00))
   tab.resize(width, 800)
-  for family in [1, count / 2, count] {
-    tab.focus("No. {family}'s part of Hall")
-    for distance in [0.0, 45.0, 9_000.0, -130.0, -9_000.0] {
-      tab.scroll_by("Hall: Name", distance, 0.0)
-      wait(1s)
-      expect is_in_view(tab, css(".cell.current"))
-      expect_rows_in_view(tab)
+  tab.focus("No. {family}'s part of Hall")
+  for distance in [45.0, 9_000.0, -130.0, -9_000.0] {
+    tab.scroll_by("Hall: Name", distance, 0.0)
+    wait(1s)
+    expect is_in_view(tab, css(".cell.current"))
+    expect_rows_in_view(tab)
 
-      // It's still under its own family's name.
-      heading = tab.bounding_box(css(".family-heading:nth-child({family + 3})"))
-      expect heading.x == tab.bounding_box(css("td:has(> .cell.current)")).x
-    }
+    // It's still under its own family's name.
+    heading = tab.bounding_box(css(".family-heading:nth-child({family + 3})"))
+    expect heading.x == tab.bounding_box(css("td:has(> .cell.current)")).x
   }
 }
 

@@ -28,6 +28,7 @@ pub view LineRow(line: Line) {
         class="inline-field"
         aria-label="{line.name}: {payer_label(line)}"
         value={line.payer_id}
+        on.focus={cursor.reveal_payers()}
         on.change={party.apply(:edit_line(line.id, :payer(value)))}
       >
         <FamilyOptions/>

@@ -11,7 +11,12 @@ import ./sheet { Family, Split }
 import ./wording
 
 pub view ShareCell(line: Line, family: Family, column: Int) {
-  <td class="numeric share" data-label={family.name} data-color={badge.color_of(column)}>
+  <td
+    class="numeric share"
+    class.pinned={cursor.column == column}
+    data-label={family.name}
+    data-color={badge.color_of(column)}
+  >
     spot = Spot { line: line.id, family: family.id }
     if line.source is :receipt(:purchase(split)) {
       <label
@@ -26,6 +31,7 @@ pub view ShareCell(line: Line, family: Family, column: Int) {
     } else if line.refund_rule is some(rule) {
       // Nothing can be typed here, but the bar under the grid explains the part in full.
       <button
+        id={spot.field_id()}
         class="cell"
         class.current={cursor.current == spot}
         aria-label="{family.name}'s part of {line.name}: {party.currency.format(line.cost_to(column))}"

@@ -52,6 +52,8 @@
     border-inline-start: 3px solid var(--family);
   }
 
+  .sheet-grid tr.line .cell small { white-space: normal }
+
   /* A phone zooms in on a field whose text is smaller than this. */
   .sheet-grid tr.line .inline-field { font-size: 16px }
 
