@@ -31,8 +31,8 @@ repayment as it's made. **Share** copies a link that holds the sheet as it is th
 can be copied for a group chat.
 
 Seven families with short names and sums under 1,000 fit a window 1280 px wide. A wider grid scrolls
-sideways, and keeps each row's name, amount, menu and "Not counted" sentence in view. So it does the
-current cell, with the rest of its family's column, until the bar under the grid is closed.
+sideways, and keeps each row's name, amount, menu and "Not counted" sentence in view. The current cell
+stays in view too, with the rest of its family's column, until the bar under the grid is closed.
 
 ## Where the brief was silent
 
@@ -128,7 +128,8 @@ and not how those are drawn or wired up. These are **only tested**.
 - That a new list of repayments is the shortest there is. It's compared with a brute-force search
   on seven families. With more than twelve unsettled, the page doesn't search, and the list may be longer.
 - Reading what's typed, Undo, saving, links, the CSV file, the party's total, all wording, and all
-  that's drawn. Page tests read the figures back and compare them with ones worked out by hand.
+  that's drawn. Page tests read the figures back and compare them with ones worked out by hand, and
+  measure what stays in view on a wide grid.
 
 ## The code
 
