@@ -34,6 +34,32 @@ Seven families with short names and sums under 1,000 fit a window 1280 px wide. 
 sideways, and keeps each row's name, amount, menu and "Not counted" sentence in view. The current cell
 stays in view too, with the rest of its family's column, until the bar under the grid is closed.
 
+## Payments and let-offs
+
+**Record a payment** takes any sum from $0.01 to $999,999.99 that one family has handed to another,
+with a note of up to 60 characters. An open repayment's menu has **Paid another sum…**, which fills
+that form in, and **Let off**. Both are listed under **Also on record**, oldest first.
+
+- **A payment of part or all of an open repayment** shrinks it, and leaves the others as they were,
+  even if a shorter list now exists.
+- **Any other payment works the open repayments out afresh,** and so does removing a payment or a
+  let-off. The form warns if a repayment between any other pair of families would change or go.
+- **A let-off gives up one open repayment,** and leaves the others. It moves the two balances as a
+  payment would, but is never shown as money paid. It has its own row in the grid and the CSV file, and
+  its own section in statements.
+- **A family is never let off more than its share of the party.** Its let-offs count oldest first, up
+  to that share, and count again if the share rises. A new one that couldn't count in full is refused.
+- **Let off all under $1.00** is one step, in the list's order. If any of them is refused, all are.
+- **The group chat's text** has the open repayments, then the ticked ones, then these.
+
+The ticket left these open.
+
+- A pair of families is the same pair whichever way the money goes, and a repayment that's only added
+  brings no warning.
+- A note's characters are counted as a reader would, so an emoji is one. Spaces at its ends are dropped.
+- A statement lists payments after ticked repayments. It lists a let-off even while that counts for
+  nothing, and gives the whole sum of one that counts for less.
+
 ## Where the brief was silent
 
 The owner has settled these rules.
@@ -58,8 +84,6 @@ The owner has settled these rules.
 - **A repayment stays on record if the sheet then changes,** and new ones make up the difference.
   Otherwise, ticking one never alters the rest. Unticking one from before the change works the open
   ones out afresh, which can alter those of other families too.
-- **A sum that isn't on the list can't be recorded.** So tick what's been paid before you change the
-  sheet.
 - **Identical repayments each have their own box.** Once both are ticked, the lower one has to be
   unticked first.
 - **A saved sheet or a link has to be sound,** as defined below. Otherwise the page says that it can't
@@ -77,15 +101,16 @@ The owner has settled these rules.
   ($45.00)". Its figures are 0.00, so that the columns add up.
 
 A family that's added later takes the usual share of every row. One can't be removed while it has
-paid or received money. A sheet holds 40 families, 1,000 repayments on record, and 500 rows, each
-under a million, in a single currency. Choosing another currency only changes the symbol. A name can
-be of any length.
+paid or received money, or a let-off names it. A sheet holds 40 families, 1,000 things on record
+(ticked repayments, payments and let-offs together), and 500 rows, each under a million, in a single
+currency. Choosing another currency only changes the symbol. A name can be of any length.
 
 ## The rules, and how they're kept
 
 A sheet is **sound** if it keeps to the limits, no id is used twice, every family and row has a name,
 and no two families have the same one. Its payers and cells name families that are on it, each
-repayment on record is between two of them, and a delivery lists only purchases above it.
+repayment, payment and let-off on record is between two of them, and a delivery lists only purchases
+above it.
 
 These are **proved**, for every sheet unless they say a sound one. A proof says nothing of a call
 that panics, as an overflow would. The largest sheet is tested for that.
