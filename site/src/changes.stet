@@ -2,10 +2,12 @@
 import unicode
 import ./cells { Cell, Heads }
 import ./exemptions { keeps_exemptions }
+import ./ledger { Ledger }
 import ./money { Currency, Price }
 import ./sheet {
-  Basis, Family, Id, Kind, Receipt, Refund, Repayment, Sheet, Split, are_apart, follow_their_goods,
-  has_purchase, is_name, max_families, max_id, max_lines, max_repaid, max_repayments, share_no_ids,
+  Basis, Dealing, Family, Id, Kind, Payment, Receipt, Refund, Repayment, Sheet, Split, are_apart,
+  follow_their_goods, has_purchase, is_name, is_note, max_families, max_id, max_lines,
+  max_note_characters, max_on_record, max_repaid, share_no_ids,
 }
 
 part proofs/changes
@@ -30,6 +32,8 @@ pub type Change =
   // `plan` is all of the repayments that were suggested, including this one.
   | mark_paid(Repayment, plan: List<Repayment>)
   | unmark_paid(Repayment)
+  | record_payment(Payment)
+  | remove_dealing(at: Size)
 
 // What a receipt and a refund both have.
 pub type Detail = name(Text) | amount(Price) | payer(Id)
@@ -41,6 +45,9 @@ pub type Refusal =
   | too_many_families
   | too_many_lines
   | family_has_paid
+  | family_on_record
+  | same_family
+  | long_note
   | used_up
   | unsound
   | gone
@@ -53,6 +60,10 @@ pub fn Refusal.advice(self) -> Text {
     :too_many_families => "A sheet has room for {max_families} families."
     :too_many_lines => "A sheet has room for {max_lines} rows."
     :family_has_paid => "This family has paid or received money. Give its rows to another family, and unmark its repayments, before you remove it."
+    :family_on_record =>
+      "This family is named under “Also on record”. Remove those lines before you remove it."
+    :same_family => "A family can't pay itself. Choose two different families."
+    :long_note => "A note has room for {max_note_characters} characters."
     :used_up => "This sheet can't record any more. Start a new one."
     :unsound => "That sheet is damaged."
     :gone => "That's no longer on the sheet."
@@ -92,7 +103,7 @@ pub fn apply(take sheet: Sheet, change: Change) -> Sheet fails Refusal {
     succeeds
         == (plan.has(repayment)
           and repayment.is_between((old sheet).families)
-          and (old sheet).repaid.size < max_repayments
+          and (old sheet).record_count() < max_on_record
           and (old sheet).total_repaid() + repayment.amount <= max_repaid)
       and if succeeds {
         identical(result, Sheet { ..old sheet, repaid: result.repaid, agreed: result.agreed })
@@ -134,6 +145,8 @@ pub fn apply(take sheet: Sheet, change: Change) -> Sheet fails Refusal {
     :set_brought(delivery, brought) => set_brought(edit sheet, delivery, brought)
     :mark_paid(repayment, plan) => mark_paid(edit sheet, repayment, plan)
     :unmark_paid(repayment) => unmark_paid(edit sheet, repayment)
+    :record_payment(payment) => record_payment(edit sheet, payment)
+    :remove_dealing(at) => remove_dealing(edit sheet, at)
   }
 
   sheet
@@ -199,6 +212,7 @@ fn remove_family(edit sheet: Sheet, id: Id) fails Refusal {
   claim if succeeds { keeps_exemptions(old sheet, sheet, :remove_family(id)) }
 
   if has_paid(id, sheet) { fail Refusal.family_has_paid }
+  if has_dealings(id, sheet) { fail Refusal.family_on_record }
 
   column = family_column(id, sheet)
   sheet.families.remove(column)
@@ -215,7 +229,11 @@ fn remove_family(edit sheet: Sheet, id: Id) fails Refusal {
 fn has_paid(id: Id, sheet: Sheet) -> Bool {
   sheet.receipts.any(receipt => receipt.paid_by == id)
     or sheet.receipts.any(receipt => receipt.refunds.any(refund => refund.received_by == id))
-    or sheet.repaid.any(repayment => repayment.from == id or repayment.to == id)
+    or sheet.repaid.any(repayment => repayment.involves(id))
+}
+
+fn has_dealings(id: Id, sheet: Sheet) -> Bool {
+  sheet.dealings.any(dealing => dealing.repayment().involves(id))
 }
 
 fn new_line_id(edit sheet: Sheet, payer: Id) -> Id fails Refusal {
@@ -352,7 +370,7 @@ fn mark_paid(edit sheet: Sheet, repayment: Repayment, plan: [Repayment]) fails R
 
   at = plan.find(repayment) else fail Refusal.gone
   if not repayment.is_between(sheet.families) { fail Refusal.gone }
-  if sheet.repaid.size >= max_repayments { fail Refusal.used_up }
+  if sheet.record_count() >= max_on_record { fail Refusal.used_up }
   if sheet.total_repaid() + repayment.amount > max_repaid { fail Refusal.used_up }
   sheet.repaid.push(repayment)
   sheet.agreed = plan
@@ -364,4 +382,28 @@ fn unmark_paid(edit sheet: Sheet, repayment: Repayment) fails Refusal {
 
   sheet.repaid.remove(sheet.repaid.find(repayment) else fail Refusal.gone)
   sheet.agreed.push(repayment)
+}
+
+fn record_payment(edit sheet: Sheet, typed: Payment) fails Refusal {
+  dealing = Dealing.payment(Payment { ..typed, note: unicode.trim(typed.note) })
+  if typed.from == typed.to { fail Refusal.same_family }
+  if not dealing.repayment().is_between(sheet.families) { fail Refusal.gone }
+  if not is_note(dealing.note()) { fail Refusal.long_note }
+  if sheet.record_count() >= max_on_record { fail Refusal.used_up }
+  sheet.agreed = still_agreed(Ledger(sheet).repayments_due(), dealing.repayment())
+  sheet.dealings.push(dealing)
+}
+
+// A sum that's paid toward one repayment leaves the others. Any other sum leaves nothing agreed, so
+// the ledger works the plan out afresh.
+fn still_agreed(take plan: List<Repayment>, paid: Repayment) -> List<Repayment> {
+  at = plan.find_where(open => open.covers(paid)) else return []
+  if plan[at].amount == paid.amount { plan.remove(at) } else { plan[at].amount -= paid.amount }
+  plan
+}
+
+fn remove_dealing(edit sheet: Sheet, at: Size) fails Refusal {
+  if at >= sheet.dealings.size { fail Refusal.gone }
+  sheet.dealings.remove(at)
+  sheet.agreed.clear()
 }

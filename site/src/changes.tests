@@ -1,6 +1,6 @@
 import json
-import ./generated { Pick, Step, edited }
-import ./ledger { Ledger }
+import ./generated { Pick, SmallPrice, Step, edited }
+import ./helpers { payment }
 import ./sample
 import ./statements
 
@@ -215,4 +215,52 @@ test "a delivery only lists purchases that are above it" (steps: List<Step>) {
 test "an edited sheet reads back as it was saved" (steps: List<Step>) {
   saved = edited(steps)
   expect sheet.read(json.encode(saved)) == saved
+}
+
+test "a payment needs two families that are on the sheet, and a note of at most 60 characters" {
+  expect after([payment(2, 2, 1)]) fails Refusal.same_family
+  expect after([payment(2, 77, 1)]) fails Refusal.gone
+  for character in ["n", "e\u{301}", "🎈", "👍🏽"] {
+    longest = character.repeat(60)
+    expect after([payment(2, 1, 1, note: " {longest} ")]).dealings[0].note() == longest
+    expect after([payment(2, 1, 1, note: character.repeat(61))]) fails Refusal.long_note
+  }
+}
+
+test "a family can't be removed while a payment names it" {
+  paid = each(payment(4, 1, 1), payment(1, 4, 1))
+  expect after([:remove_line(7), paid, :remove_family(4)]) fails Refusal.family_on_record
+  expect after([:remove_line(7), paid, :remove_dealing(0), :remove_family(4)]).families.size == 3
+}
+
+test "payments and ticks share the record's limit" {
+  cent = Repayment { from: 2, to: 1, amount: 1 }
+  nearly_full = Change.replace(Sheet { ..sample.party, repaid: List.filled(999, cent) })
+  last = each(payment(2, 1, 1), :mark_paid(cent, [cent]))
+  expect after([nearly_full, last]).record_count() == 1_000
+  expect after([nearly_full, last, payment(2, 1, 1)]) fails Refusal.used_up
+  expect after([nearly_full, last, :mark_paid(cent, [cent])]) fails Refusal.used_up
+}
+
+test "paying part or all of a repayment shrinks just that one" (
+  steps: List<Step>,
+  pick: Pick,
+  most: SmallPrice,
+) {
+  sheet = edited(steps)
+  var plan = Ledger(sheet).repayments_due()
+  if plan.is_empty() { return }
+  at = pick % plan.size
+  amount = Price(min(most, plan[at].amount))
+  paid = apply(sheet, payment(plan[at].from, plan[at].to, amount))
+  if amount == plan[at].amount { plan.remove(at) } else { plan[at].amount -= amount }
+  expect Ledger(paid).repayments_due() == plan
+}
+
+test "a list that was kept gives way to a shorter one at any other payment, or at a removal" {
+  part = payment(3, 1, 42_65)
+  expect Ledger(after([part])).plan.size == 3
+  expect Ledger(after([part, payment(1, 2, 1), payment(2, 1, 1)])).plan.size == 2
+  expect Ledger(after([part, payment(4, 1, 1), :remove_dealing(1)])).plan.size == 2
+  expect after([part, :remove_dealing(1)]) fails Refusal.gone
 }

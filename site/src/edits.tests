@@ -172,6 +172,8 @@ test "an edit of a family leaves the other families' cells" (
   if facts_of(sheet).any(fact => fact.what == "payer" and fact.value == "{of}")
       or sheet.repaid.any(repayment => [repayment.from, repayment.to].has(of)) {
     expect changes.apply(sheet, :remove_family(of)) fails changes.Refusal.family_has_paid
+  } else if sheet.dealings.any(it => [it.repayment().from, it.repayment().to].has(of)) {
+    expect changes.apply(sheet, :remove_family(of)) fails changes.Refusal.family_on_record
   } else {
     expect_change(sheet, :remove_family(of), [], fact => fact.of == of or fact.other == of)
   }

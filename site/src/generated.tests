@@ -3,7 +3,7 @@ import ./cells { Cell, Heads }
 import ./changes { Change }
 import ./ledger { Ledger }
 import ./sample
-import ./sheet { Basis, Sheet }
+import ./sheet { Basis, Payment, Sheet }
 
 // Few ids and modest prices make the steps meet, and make most rows add up.
 pub type Pick = Int where 0 <= it <= 7
@@ -23,6 +23,9 @@ pub type Step =
   | drop_family(Pick)
   | pay(Pick)
   | unpay(Pick)
+  | pay_any(Pick, Pick, SmallPrice)
+  | pay_toward(Pick, SmallPrice)
+  | drop_dealing(Pick)
 
 fn change_for(step: Step, sheet: Sheet) -> Change? {
   if sheet.families.is_empty() or sheet.receipts.is_empty() { return none }
@@ -44,6 +47,13 @@ fn change_for(step: Step, sheet: Sheet) -> Change? {
     :drop_family(column) => :remove_family(family[column])
     :pay(pick) => :mark_paid(try plan.get(pick), plan)
     :unpay(pick) => :unmark_paid(try sheet.repaid.get(pick))
+    :pay_any(from, to, amount) =>
+      :record_payment(Payment { from: family[from], to: family[to], amount, note: "Cash" })
+    :pay_toward(pick, amount) => {
+      open = try plan.get(pick % 3)
+      :record_payment(Payment { from: open.from, to: open.to, amount })
+    }
+    :drop_dealing(pick) => :remove_dealing(pick)
   }
 }
 

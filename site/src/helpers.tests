@@ -4,7 +4,7 @@ import ./changes { Change }
 import ./links
 import ./money { Price }
 import ./sample
-import ./sheet { Sheet }
+import ./sheet { Id, Payment, Sheet }
 
 // These families, with a child each, after some edits. Ids count from 1, in the order of adding.
 pub fn sheet_of(names: [Text], edits: [Change]) -> Sheet {
@@ -16,6 +16,10 @@ pub fn sheet_of(names: [Text], edits: [Change]) -> Sheet {
 
 pub const three: List<Text> = ["Ames", "Bell", "Cruz"]
 pub const seven: List<Text> = three + ["Diaz", "Evans", "Fox", "Gray"]
+
+pub fn payment(from: Id, to: Id, amount: Price, note: Str = "") -> Change {
+  :record_payment(Payment { from, to, amount, note })
+}
 
 // Ames pays for the hall. Bell pays $45 for a cake and has $50 in its cell, so that isn't counted.
 pub fn with_uncounted_cake(names: [Text], hall: Price) -> Sheet {

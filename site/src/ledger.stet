@@ -1,6 +1,7 @@
 // All that follows from a sheet: its lines, each family's balance, and the repayments to make.
 import ./entries { Entry, charges_of, is_charge_for, refunds_of }
 import ./lines { Line }
+import ./postings { Posting }
 import ./promises {
   are_divided, are_sent_back, charges, find_all_goods, refunds_among, spare_cents_rotate,
 }
@@ -17,6 +18,7 @@ pub type Ledger {
   pub readonly families: List<Family>,
   pub readonly lines: List<Line>,
   pub readonly repaid: List<Transfer>,
+  pub readonly posted: List<Posting>,
   // A family whose balance is positive is owed money.
   pub readonly balances: List<Int>,
   pub readonly plan: List<Transfer>,
@@ -24,17 +26,23 @@ pub type Ledger {
   claim every line in @lines { line.adds_up(@families.size) }
   claim are_divided(charges(@lines), @families) and are_sent_back(@lines, @families)
   claim spare_cents_rotate(@lines)
-  claim @balances.size == @families.size and are_explained(@balances, @lines, @repaid)
+  claim @balances.size == @families.size and are_explained(@balances, @lines, @repaid, @posted)
   // No cent is made or lost, and making the planned repayments leaves every balance at zero.
   claim @balances.sum() == 0 and settles(@plan, @balances)
 
 // Whether each balance is what the family paid, less its shares, plus what it has repaid.
-pub spec fn are_explained(balances: [Int], rows: [Line], repaid: [Transfer]) -> Bool {
+pub spec fn are_explained(
+  balances: [Int],
+  rows: [Line],
+  repaid: [Transfer],
+  posted: [Posting],
+) -> Bool {
   every column, balance in balances {
     balance
       == rows.sum(line => line.paid_by(column))
         - rows.sum(line => line.cost_to(column))
         + repaid.sum(transfer => transfer.effect(column))
+        + posted.sum(posting => posting.effect(column))
   }
 }
 
@@ -78,9 +86,10 @@ pub fn Ledger.new(sheet: Sheet) -> Ledger {
   rows = lines_of(entries.enter_all(sheet.receipts, sheet.families), sheet.families)
   proof goods_are_above(sheet, charges(rows))
   repaid = as_transfers(sheet.repaid, sheet.families)
-  balances = add_up(rows, repaid, sheet.families.size)
+  posted = postings.post_all(sheet.dealings, sheet.families)
+  balances = add_up(rows, repaid, posted, sheet.families.size)
   plan = settling.plan_for(balances, as_transfers(sheet.agreed, sheet.families))
-  Ledger { families: sheet.families, lines: rows, repaid, balances, plan }
+  Ledger { families: sheet.families, lines: rows, repaid, posted, balances, plan }
 }
 
 // The page draws each of these lists, so no link may make one long enough to freeze it.
@@ -123,7 +132,7 @@ pub fn Ledger.cost_to(self, column: Int) -> Int { @lines.sum(line => line.cost_t
 
 // What a family has handed to other families, less what it has had from them.
 pub fn Ledger.repaid_by(self, column: Int) -> Int {
-  @repaid.sum(transfer => transfer.effect(column))
+  @repaid.sum(transfer => transfer.effect(column)) + @posted.sum(posting => posting.effect(column))
 }
 
 pub fn Ledger.left_out_count(self) -> Int { @lines.count(line => line.problem() is not none) }
@@ -164,25 +173,32 @@ fn as_transfers(repayments: [Repayment], families: [Family]) -> List<Transfer> {
   transfers
 }
 
-fn add_up(rows: [Line], repaid: [Transfer], family_count: Size) -> List<Int> {
+fn add_up(rows: [Line], repaid: [Transfer], posted: [Posting], family_count: Size) -> List<Int> {
   proved require every line in rows { line.adds_up(family_count) }
   proved require every transfer in repaid {
     transfer.from < family_count and transfer.to < family_count
   }
 
-  claim result.size == family_count and result.sum() == 0 and are_explained(result, rows, repaid)
+  claim result.size == family_count
+    and result.sum() == 0
+    and are_explained(result, rows, repaid, posted)
 
   var balances = List.filled(family_count, 0)
   for at, line in rows {
-    invariant are_explained(balances, rows[..at], [])
+    invariant are_explained(balances, rows[..at], [], [])
 
     post_line(edit balances, line)
   }
 
   for at, transfer in repaid {
-    invariant are_explained(balances, rows, repaid[..at])
+    invariant are_explained(balances, rows, repaid[..at], [])
 
     post_transfer(edit balances, transfer)
+  }
+
+  for posting in posted {
+    balances[posting.from] += posting.cents
+    balances[posting.to] -= posting.cents
   }
 
   balances

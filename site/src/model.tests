@@ -73,6 +73,11 @@ fn Model.count(edit self, row: Id, payer: Id, costs: [Int], families: [Family]) 
   for column, family in families { @balances.get_or_insert(family.id, 0) -= costs[column] }
 }
 
+fn Model.hand_over(edit self, from: Id, to: Id, cents: Int) {
+  @balances.get_or_insert(from, 0) += cents
+  @balances.get_or_insert(to, 0) -= cents
+}
+
 fn model_of(sheet: Sheet) -> Model {
   var model = Model {}
   var paying = List.filled_by(sheet.families.size, column => Size(column)), refunding = copy paying
@@ -89,8 +94,13 @@ fn model_of(sheet: Sheet) -> Model {
   }
 
   for repayment in sheet.repaid {
-    model.balances.get_or_insert(repayment.from, 0) += repayment.amount
-    model.balances.get_or_insert(repayment.to, 0) -= repayment.amount
+    model.hand_over(repayment.from, repayment.to, repayment.amount)
+  }
+
+  for dealing in sheet.dealings {
+    match dealing {
+      :payment(paid) => model.hand_over(paid.from, paid.to, paid.amount)
+    }
   }
 
   model
@@ -108,8 +118,7 @@ fn expect_to_agree(sheet: Sheet) {
   expect books.total() == model.costs.values().sum(costs => costs.sum())
   expect books.balances == sheet.families.map(family => model.balances.get(family.id) else 0)
   for repayment in books.repayments_due() {
-    model.balances.get_or_insert(repayment.from, 0) += repayment.amount
-    model.balances.get_or_insert(repayment.to, 0) -= repayment.amount
+    model.hand_over(repayment.from, repayment.to, repayment.amount)
   }
 
   expect model.balances.all((_, balance) => balance == 0)

@@ -8,8 +8,10 @@ import ./money { Currency, Owed, Price }
 pub const max_families = 40
 pub const max_lines = 500
 
-// Each repayment on record is drawn too. This lets the most families settle up 25 times over.
-pub const max_repayments = 1_000
+// Everything on record is drawn too. This lets the most families settle up 25 times over.
+pub const max_on_record = 1_000
+
+pub const max_note_characters = 60
 
 // Only a sheet that was written by hand could come near these. They keep its sums within an Int.
 pub const max_id = Int.max_value() / 2 - 1
@@ -68,13 +70,34 @@ pub spec fn Repayment.effect(self, family: Id) -> Int {
   @amount * (Int(family == @from) - Int(family == @to))
 }
 
+// Any sum that one family has handed to another, whether or not it was asked to.
+pub data Payment { from: Id, to: Id, amount: Price, note: Text = "" }
+
+// What's on record between two families, other than a ticked repayment.
+pub type Dealing = payment(Payment)
+
+// The repayment that would move the balances in the same way.
+pub fn Dealing.repayment(self) -> Repayment {
+  match self {
+    :payment(paid) => Repayment { from: paid.from, to: paid.to, amount: paid.amount }
+  }
+}
+
+pub fn Dealing.note(self) -> Str {
+  match self {
+    :payment(paid) => paid.note
+  }
+}
+
 pub data Sheet {
   title: Text = "",
   currency: Currency = :dollar,
   families: List<Family> = [],
   receipts: List<Receipt> = [],
   repaid: List<Repayment> = [],
-  // The repayments that were still to make when the last one was marked as paid.
+  // These are oldest first.
+  dealings: List<Dealing> = [],
+  // The repayments that were still to make when one was last paid, in whole or in part.
   agreed: List<Repayment> = [],
   next_id: Id = 1,
 }
@@ -97,6 +120,8 @@ pub fn Sheet.line_count(self) -> i128 { @receipts.sum(receipt => i128(1 + receip
 
 pub fn Sheet.total_repaid(self) -> i128 { @repaid.sum(repayment => i128(repayment.amount)) }
 
+pub fn Sheet.record_count(self) -> Int { @repaid.size + @dealings.size }
+
 // The column that a family has, counting from 0.
 pub fn column_of(families: [Family], id: Id) -> Size? {
   claim if result is some(column) { column < families.size and families[column].id == id }
@@ -118,7 +143,7 @@ pub fn read(text: Str) -> Sheet? {
 pub fn Sheet.is_sound(self) -> Bool {
   @families.size <= max_families
     and @line_count() <= max_lines
-    and @repaid.size <= max_repayments
+    and @record_count() <= max_on_record
     and 0 < @next_id <= max_id
     and are_told_apart(@families, @next_id)
     and @receipts.all(receipt => receipt.is_sound(@families, @next_id))
@@ -126,6 +151,7 @@ pub fn Sheet.is_sound(self) -> Bool {
     and follow_their_goods(@receipts)
     and @repaid.all(repayment => repayment.is_between(@families))
     and @total_repaid() <= max_repaid
+    and @dealings.all(dealing => dealing.is_sound(@families))
 }
 
 pub fn is_family(id: Id, families: [Family]) -> Bool { families.any(family => family.id == id) }
@@ -195,3 +221,16 @@ pub fn has_purchase(receipts: [Receipt], id: Id) -> Bool {
 pub fn Repayment.is_between(self, families: [Family]) -> Bool {
   @from != @to and is_family(@from, families) and is_family(@to, families)
 }
+
+pub fn Repayment.involves(self, family: Id) -> Bool { @from == family or @to == family }
+
+// Whether `paid` is part or all of this repayment.
+pub fn Repayment.covers(self, paid: Repayment) -> Bool {
+  @from == paid.from and @to == paid.to and @amount >= paid.amount
+}
+
+pub fn Dealing.is_sound(self, families: [Family]) -> Bool {
+  @repayment().is_between(families) and is_note(@note())
+}
+
+pub fn is_note(text: Str) -> Bool { unicode.grapheme_count(text) <= max_note_characters }

@@ -53,6 +53,31 @@ test "payers, cells and repayments name families that are on the sheet" {
   expect not reads_back_with(it => it.repaid.push(Repayment { from: 2, to: 2, amount: 5 }))
 }
 
+test "a payment is between two families on the sheet, and its note keeps to the limit" {
+  paid = Payment { from: 1, to: 2, amount: 5, note: "n".repeat(60) }
+  expect reads_back_with(it => it.dealings.push(:payment(paid)))
+  for wrong in [
+    Payment { ..paid, from: 77 },
+    Payment { ..paid, to: 77 },
+    Payment { ..paid, to: 1 },
+    Payment { ..paid, note: "n".repeat(61) },
+  ] {
+    expect not reads_back_with(it => it.dealings.push(:payment(wrong)))
+  }
+}
+
+test "a sheet holds 1,000 things on record, of all kinds together" {
+  repaid = List.filled(400, Repayment { from: 1, to: 2, amount: 5 })
+  paid = Dealing.payment(Payment { from: 1, to: 2, amount: 5 })
+  expect reads_back(Sheet { ..sample.party, repaid, dealings: List.filled(600, paid) })
+  expect not reads_back(Sheet { ..sample.party, repaid, dealings: List.filled(601, paid) })
+}
+
+test "a sheet that was saved before there were payments still reads" {
+  text = json.encode(sample.party).replace(`"dealings":[],`, "")
+  expect not text.contains("dealings") and read(text) == sample.party
+}
+
 // Removing a family leaves it in `agreed`, so sheets like this have been saved.
 expect reads_back_with(it => it.agreed.push(Repayment { from: 77, to: 2, amount: 5 }))
 

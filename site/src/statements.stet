@@ -47,17 +47,26 @@ fn shares(column: Size, books: Ledger, sheet: Sheet) -> List<Item> {
 }
 
 fn repayments(column: Size, books: Ledger) -> List<Item> {
-  claim result.sum(item => item.cents) == books.repaid.sum(transfer => transfer.effect(column))
+  claim result.sum(item => item.cents) == books.repaid_by(column)
 
-  books.repaid.filter(transfer => transfer.effect(column) != 0).map(transfer => Item {
-    name: if transfer.from == column {
-      "Paid {books.families[transfer.to].name}"
-    } else {
-      "Received from {books.families[transfer.from].name}"
-    },
+  ticked = books.repaid.filter(transfer => transfer.effect(column) != 0).map(transfer => Item {
+    name: repayment_name(transfer.from, transfer.to, column, books),
     note: "",
     cents: transfer.effect(column),
   })
+
+  paid = books.posted.filter(posting => posting.involves(column)).map(posting => Item {
+    name: repayment_name(posting.from, posting.to, column, books),
+    note: posting.dealing.note(),
+    cents: posting.effect(column),
+  })
+
+  ticked + paid
+}
+
+fn repayment_name(from: Size, to: Size, column: Size, books: Ledger) -> Text {
+  if from == column { return "Paid {books.families[to].name}" }
+  "Received from {books.families[from].name}"
 }
 
 // Says where a family stands, as in "owes $12.00".

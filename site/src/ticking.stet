@@ -2,7 +2,7 @@
 import ./changes
 import ./ledger { Ledger, are_the_same }
 import ./settling { Transfer, rest_still_settles }
-import ./sheet { Family, Repayment, Sheet, max_repaid, max_repayments }
+import ./sheet { Family, Repayment, Sheet, max_on_record, max_repaid }
 import ./summary { Step, checklist, with_mark }
 
 // The boxes that aren't ticked come to just what each family owes, or is owed.
@@ -28,11 +28,11 @@ pub proof fn open_boxes_settle_everything(sheet: Sheet, books: Ledger, steps: [S
   }
 }
 
-// Any open box can be ticked, unless the record of repayments is full.
+// Any open box can be ticked, unless the record is full.
 pub proof fn open_box_can_be_ticked(sheet: Sheet, books: Ledger, step: Step) {
   require sheet.is_sound() and identical(books, Ledger(sheet))
   require checklist(books, sheet).has(step) and not step.is_paid
-  require sheet.repaid.size < max_repayments
+  require sheet.record_count() < max_on_record
   require sheet.total_repaid() + step.repayment.amount <= max_repaid
   claim changes.apply(sheet, step.mark(true, books)).repaid == sheet.repaid + [step.repayment]
 
