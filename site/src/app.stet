@@ -8,6 +8,7 @@ import ./dialogs
 import ./families_dialog { FamiliesDialog }
 import ./masthead { Bunting, Masthead }
 import ./party
+import ./payment_dialog { PaymentDialog }
 import ./refund_dialog { RefundDialog }
 import ./settle_panel { SettlePanel }
 import ./sheet_panel { SheetPanel }
@@ -28,7 +29,7 @@ view Page() {
         </p>
       }
       <SheetPanel/>
-      if not party.current.receipts.is_empty() or not party.current.repaid.is_empty() {
+      if not party.current.receipts.is_empty() or party.current.record_count() > 0 {
         <div class="results">
           <SettlePanel/>
           <BalancesPanel/>
@@ -50,5 +51,6 @@ view OpenDialog() {
     :refund(of) => <RefundDialog first={of}/>
     :delivery(of) => <DeliveryDialog first={of}/>
     :brought(by) => <BroughtDialog delivery={by}/>
+    :payment(draft) => <PaymentDialog first={draft}/>
   }
 }

@@ -7,8 +7,9 @@ import ./money { Currency, Price }
 import ./sheet {
   Basis, Dealing, Family, Id, Kind, Payment, Receipt, Refund, Repayment, Sheet, Split, are_apart,
   follow_their_goods, has_purchase, is_name, is_note, max_families, max_id, max_lines,
-  max_note_characters, max_on_record, max_repaid, share_no_ids,
+  max_on_record, max_repaid, share_no_ids,
 }
+import ./wording
 
 part proofs/changes
 
@@ -62,8 +63,8 @@ pub fn Refusal.advice(self) -> Text {
     :family_has_paid => "This family has paid or received money. Give its rows to another family, and unmark its repayments, before you remove it."
     :family_on_record =>
       "This family is named under “Also on record”. Remove those lines before you remove it."
-    :same_family => "A family can't pay itself. Choose two different families."
-    :long_note => "A note has room for {max_note_characters} characters."
+    :same_family => wording.same_family_advice
+    :long_note => wording.note_advice
     :used_up => "This sheet can't record any more. Start a new one."
     :unsound => "That sheet is damaged."
     :gone => "That's no longer on the sheet."

@@ -120,7 +120,7 @@ view Totals() {
   <TotalRow label="Paid to shops, less refunds" in_all={books.total()}>
     view cell(column) { {party.currency.format(books.paid_by(column))} }
   </TotalRow>
-  if not books.repaid.is_empty() {
+  if not books.repaid.is_empty() or not books.posted.is_empty() {
     <TotalRow label="Repaid to other families" in_all={none}>
       view cell(column) { {party.currency.format(books.repaid_by(column))} }
     </TotalRow>

@@ -21,6 +21,11 @@ pub fn payment(from: Id, to: Id, amount: Price, note: Str = "") -> Change {
   :record_payment(Payment { from, to, amount, note })
 }
 
+// Ames pays for a hall that they all share, and then come the edits.
+pub fn with_hall(names: [Text], hall: Price, edits: [Change] = []) -> Sheet {
+  sheet_of(names, [Change.add_purchase("Hall", hall, 1, :equal)] + edits)
+}
+
 // Ames pays for the hall. Bell pays $45 for a cake and has $50 in its cell, so that isn't counted.
 pub fn with_uncounted_cake(names: [Text], hall: Price) -> Sheet {
   edits: List<Change> = [
@@ -59,9 +64,30 @@ pub fn notices(tab: BrowserTab) -> Text { tab.texts(css(".toast")).join(" ") }
 
 pub fn repayments(tab: BrowserTab) -> List<Text> {
   List.filled_by(
-    tab.count(css(".settle li")),
+    tab.count(css(".settle ul li")),
     i => tab.name_of(css(".settle li:nth-child({i + 1}) input")),
   )
+}
+
+pub fn also_on_record(tab: BrowserTab) -> List<Text> { tab.texts(css(".dealings li > span")) }
+
+pub fn fill_payment(tab: BrowserTab, from: Str, to: Str, amount: Str, note: Str = "") {
+  tab.click("Record a payment")
+  tab.type("Who paid", from)
+  tab.type("Who was paid", to)
+  tab.type("How much", amount)
+  tab.type("Note (optional)", note)
+}
+
+pub fn record_payment(tab: BrowserTab, from: Str, to: Str, amount: Str, note: Str = "") {
+  fill_payment(tab, from, to, amount, note: note)
+  tab.click("Record the payment")
+}
+
+// The headings and the items of a family's statement.
+pub fn statement_of(tab: BrowserTab, family: Str) -> List<Text> {
+  tab.click(css("[role=tab]", showing: family))
+  tab.texts(css(".statement h4, .statement li"))
 }
 
 pub fn add_receipt(tab: BrowserTab, name: Str, amount: Str, payer: Str) {

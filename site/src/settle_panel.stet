@@ -2,6 +2,7 @@
 import icons { Icon }
 import ./badge { Badge }
 import ./copying
+import ./dealing_list { DealingList }
 import ./party
 import ./sheet { Id, column_of }
 import ./summary { Step }
@@ -12,7 +13,7 @@ pub view SettlePanel() {
   live steps = summary.checklist(party.books, party.current)
   live caveat = summary.caveat(party.books)
 
-  <section class="panel settle" aria-labelledby="settle-title">
+  <section class="panel settle" aria-labelledby="settle-title" tabindex="-1">
     <header>
       <h2 id="settle-title">"Settle up"</h2>
       <span class="total">"{party.currency.format(party.books.total())} in all"</span>
@@ -30,7 +31,10 @@ pub view SettlePanel() {
         "Where two ticked repayments are alike, untick the lower one first."
       </small>
     }
-    if party.books.plan.is_empty() and not @steps.is_empty() and @caveat is none { <Confetti/> }
+    <DealingList/>
+    if party.books.plan.is_empty() and party.current.record_count() > 0 and @caveat is none {
+      <Confetti/>
+    }
     <button
       class="copy"
       on.click={copying.copy_text(

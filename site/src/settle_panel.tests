@@ -118,8 +118,8 @@ test "the message for the group chat has the balances and the repayments" {
     Rivera owes $46.89 (share $120.26, spent $64.00)
 
     • Park pays Okafor $89.54
-    • Rivera pays Okafor $9.37 (done)
     • Rivera pays Lindqvist $46.89
+    • Rivera pays Okafor $9.37 (done)
     """
 }
 

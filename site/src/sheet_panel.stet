@@ -4,6 +4,7 @@ import ./cell_bar { CellBar }
 import ./dialogs
 import ./grid { Grid }
 import ./party
+import ./payment_draft { PaymentDraft }
 import ./receipt_form { ReceiptForm }
 
 pub view SheetPanel() {
@@ -26,6 +27,13 @@ pub view SheetPanel() {
         on.click={dialogs.open(:refund(none))}
       >
         <Icon name={icons.rotate_ccw}/>"Add refund"
+      </button>
+      <button
+        class="small"
+        disabled={party.families.size < 2}
+        on.click={dialogs.open(:payment(PaymentDraft {}))}
+      >
+        <Icon name={icons.hand_coins}/>"Record a payment"
       </button>
     </header>
     if party.families.is_empty() {

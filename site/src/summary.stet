@@ -1,6 +1,8 @@
 // The repayments as a checklist, and as a message for the families' group chat.
 import ./changes { Change }
 import ./ledger { Ledger }
+import ./money { Currency }
+import ./postings { Posting }
 import ./sheet { Repayment, Sheet }
 import ./statements { standing }
 
@@ -65,6 +67,17 @@ pub fn describe(repayment: Repayment, sheet: Sheet) -> Text {
   "{from.name} pays {to.name} {sheet.currency.format(repayment.amount)}"
 }
 
+// A line of "Also on record".
+pub fn describe_posting(posting: Posting, books: Ledger, currency: Currency) -> Text {
+  (from, to) = (books.families[posting.from].name, books.families[posting.to].name)
+  match posting.dealing {
+    :payment(paid) => {
+      note = if paid.note.is_empty() { "" } else { " ({paid.note})" }
+      "{from} paid {to} {currency.format(paid.amount)}{note}"
+    }
+  }
+}
+
 // Says how much is left to do, above the checklist.
 pub fn lead(books: Ledger) -> Text {
   claim if result == "All square. Every balance is exactly zero." {
@@ -101,10 +114,11 @@ pub fn message(books: Ledger, sheet: Sheet) -> Text {
   }
 
   rows.push("")
-  for step in checklist(books, sheet) {
+  for step in checklist(books, sheet).sorted_by(step => step.is_paid) {
     rows.push("• {describe(step.repayment, sheet)}{if step.is_paid { " (done)" } else { "" }}")
   }
 
+  for posting in books.posted { rows.push("• {describe_posting(posting, books, currency)}") }
   if caveat(books) is some(warning) { rows.push(warning) }
   rows.join("\n")
 }

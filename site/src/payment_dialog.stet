@@ -1,0 +1,57 @@
+// Records a payment of any sum, from one family to another.
+import ./dialogs
+import ./family_options { FamilyOptions }
+import ./form_dialog { FormDialog }
+import ./party
+import ./payment_draft { PaymentDraft }
+import ./sheet { Id }
+
+pub view PaymentDialog(first: PaymentDraft) {
+  var draft = first
+  var advice: Text? = none
+
+  fn record() {
+    payment = @draft.finish(party.current) catch unfinished {
+      @advice = unfinished.advice
+      Window.focus("payment-{unfinished.field}")
+      return
+    }
+
+    if party.apply(:record_payment(payment)) { dialogs.close() }
+  }
+
+  <FormDialog
+    title="Record a payment"
+    intro="Any sum that one family has handed to another, such as a deposit."
+    accept="Record the payment"
+    advice={edit @advice}
+    on.submit={record()}
+  >
+    <FamilyField id="payment-from" label="Who paid" chosen={edit @draft.from}/>
+    <FamilyField id="payment-to" label="Who was paid" chosen={edit @draft.to}/>
+    <label>
+      "How much"
+      <input
+        id="payment-amount"
+        autocomplete="off"
+        inputmode="decimal"
+        placeholder={party.currency.format(0)}
+        value={edit @draft.amount}
+      />
+    </label>
+    <label>
+      "Note (optional)"
+      <input id="payment-note" autocomplete="off" value={edit @draft.note}/>
+    </label>
+  </FormDialog>
+}
+
+view FamilyField(id: HtmlName, label: Str, edit chosen: Id?) {
+  <label>
+    {label}
+    <select id={id} value={edit @chosen}>
+      <option value="">"Choose…"</option>
+      <FamilyOptions/>
+    </select>
+  </label>
+}
