@@ -2,6 +2,7 @@
 import ./dialogs
 import ./family_options { FamilyOptions }
 import ./form_dialog { FormDialog }
+import ./inline_field
 import ./party
 import ./payment_draft { PaymentDraft }
 import ./sheet { Id }
@@ -9,6 +10,12 @@ import ./sheet { Id }
 pub view PaymentDialog(first: PaymentDraft) {
   var draft = first
   var advice: Text? = none
+  live needs_warning = @draft.needs_warning(party.books, party.current)
+
+  // A form that comes filled in is for another sum, so typing replaces the one that's there.
+  task choose_amount {
+    if not first.amount.is_empty() { inline_field.select_number("payment-amount") }
+  }
 
   fn record() {
     payment = @draft.finish(party.current) catch unfinished {
@@ -43,6 +50,9 @@ pub view PaymentDialog(first: PaymentDraft) {
       "Note (optional)"
       <input id="payment-note" autocomplete="off" value={edit @draft.note}/>
     </label>
+    if @needs_warning {
+      <p class="alert warning" role="alert">"This will change other repayments."</p>
+    }
   </FormDialog>
 }
 

@@ -1,10 +1,12 @@
-import test_tabs { css, open_tab }
+import test_tabs { BrowserTab, css, open_tab }
 import ./helpers {
-  add_receipt, also_on_record, fill_payment, notices, open_sheet, record_payment, repayments,
+  add_receipt, also_on_record, fill_payment, notices, open_sheet, pick, record_payment, repayments,
   saved_sheet, sheet_of, statement_of, three, totals, with_hall,
 }
 
 with test_tabs
+
+fn warns(tab: BrowserTab) -> Bool { tab.is_visible("This will change other repayments.") }
 
 test "a payment can be recorded once there are two families" {
   count = each(0..=2)
@@ -17,6 +19,7 @@ test "a deposit that's paid before any receipt counts, is kept and shared, and c
   set_time_limit(120s)
   tab = open_sheet(sheet_of(three, []))
   fill_payment(tab, "Bell", "Ames", "20", note: "Deposit")
+  expect not warns(tab)
   tab.click("Record the payment")
   expect repayments(tab) == ["Ames pays Bell $20.00"]
 
@@ -87,4 +90,56 @@ test "a double click records one payment, and one Undo takes it back" {
   expect also_on_record(tab) == ["Bell paid Ames $5.00"] and saved_sheet(tab).record_count() == 1
   tab.click("Undo")
   expect saved_sheet(tab) == with_hall(three, 90_00)
+}
+
+test "paying part of a repayment leaves the others, although a shorter list would now do" {
+  tab = open_tab("/")
+  pick(tab, "Park pays Okafor $89.54", "Paid another sum…")
+  expect tab.value("How much") == "89.54"
+  tab.type("How much", "$42.65")
+  expect not warns(tab)
+  tab.click("Record the payment")
+  kept: List<Text> = [
+    "Park pays Okafor $46.89",
+    "Rivera pays Okafor $9.37",
+    "Rivera pays Lindqvist $46.89",
+  ]
+  expect repayments(tab) == kept and also_on_record(tab) == ["Park paid Okafor $42.65"]
+  tab.reload()
+  expect repayments(tab) == kept
+}
+
+test "the form warns just when another pair's repayment would change or go" {
+  set_time_limit(120s)
+  tab = open_sheet(with_hall(three, 90_00))
+  cases: List<(Text, Text, Text, Bool, List<Text>)> = [
+    ("Bell", "Cruz", "30", true, ["Cruz pays Ames $60.00"]),
+    ("Bell", "Ames", "35", true, ["Cruz pays Ames $25.00", "Cruz pays Bell $5.00"]),
+    ("Bell", "Ames", "30", false, ["Cruz pays Ames $30.00"]),
+    ("Ames", "Bell", "5", false, ["Bell pays Ames $35.00", "Cruz pays Ames $30.00"]),
+  ]
+  for (from, to, amount, is_warned, left) in cases {
+    fill_payment(tab, from, to, amount)
+    expect warns(tab) == is_warned
+    tab.click("Record the payment")
+    expect repayments(tab) == left
+    tab.click("Undo")
+  }
+}
+
+test "another sum can be paid by keyboard alone, and the focus comes back to the list" {
+  tab = open_sheet(with_hall(three, 90_00))
+  tab.focus("Bell pays Ames $30.00")
+  for key in ["tab", "enter", "enter"] { tab.press(key) }
+  expect tab.is_focused("How much")
+  for key in ["7", "enter"] { tab.press(key) }
+  expect also_on_record(tab) == ["Bell paid Ames $7.00"]
+  expect tab.count(css(".settle:focus-within")) == 1
+}
+
+test "only an open repayment has a menu" {
+  tab = open_sheet(with_hall(three, 90_00))
+  tab.click("Bell pays Ames $30.00")
+  expect tab.is_visible("Cruz pays Ames $30.00: More")
+    and not tab.is_visible("Bell pays Ames $30.00: More")
 }

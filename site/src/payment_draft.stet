@@ -1,11 +1,19 @@
 // What the form for a payment asks for, as it's being filled in.
 import unicode
+import ./changes
+import ./ledger { Ledger }
 import ./line_draft { Unfinished }
-import ./money
-import ./sheet { Id, Payment, Sheet, is_note }
+import ./money { Currency }
+import ./sheet { Id, Payment, Repayment, Sheet, is_note }
 import ./wording
 
 pub data PaymentDraft { from: Id? = none, to: Id? = none, amount: Text = "", note: Text = "" }
+
+// The sum has no symbol, so another can be typed over it with one or without.
+pub fn PaymentDraft.of(open: Repayment, currency: Currency) -> PaymentDraft {
+  amount = currency.format(open.amount).replace(currency.symbol, "")
+  PaymentDraft { from: open.from, to: open.to, amount }
+}
 
 // Returns the payment, or fails with the first thing that's wrong.
 pub fn PaymentDraft.finish(self, sheet: Sheet) -> Payment fails Unfinished {
@@ -26,3 +34,19 @@ pub fn PaymentDraft.finish(self, sheet: Sheet) -> Payment fails Unfinished {
 
 // Another tab may have removed a family since it was chosen.
 fn on_sheet(chosen: Id?, sheet: Sheet) -> Id? { sheet.family(try chosen)?.id }
+
+// The note makes no difference to this, so the warning stays while that's being mended.
+pub fn PaymentDraft.needs_warning(self, books: Ledger, sheet: Sheet) -> Bool {
+  payment = PaymentDraft { ..self, note: "" }.finish(sheet) catch _ { return false }
+  changes_others(payment, books, sheet)
+}
+
+// Whether an open repayment between any other pair of families would change or go. This tries the
+// payment on a copy of the sheet, and one that would be refused changes nothing.
+pub fn changes_others(payment: Payment, books: Ledger, sheet: Sheet) -> Bool {
+  paid = changes.apply_if_seen(sheet, sheet, :record_payment(payment)) catch _ { return false }
+  after = Ledger(paid).repayments_due()
+  books.repayments_due().any(
+    open => not (open.involves(payment.from) and open.involves(payment.to)) and not after.has(open)
+  )
+}

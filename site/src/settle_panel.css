@@ -6,7 +6,9 @@ h2 { margin: 0 }
 
 ul { display: grid; gap: 0.5rem; padding: 0; list-style: none }
 ul:empty { display: none }
-li { margin: 0 }
+
+/* A ticked row keeps the room for its menu, so that ticking it moves nothing. */
+li { display: grid; grid-template-columns: minmax(0, 1fr) 2rem; align-items: center; column-gap: 0.25rem; margin: 0 }
 
 label {
   display: flex;
@@ -45,5 +47,5 @@ label input { flex: none; margin: 0 }
 }
 
 @media print {
-  .copy { display: none }
+  .settle :global(button) { display: none }
 }

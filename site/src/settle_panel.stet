@@ -1,10 +1,13 @@
 // The repayments that settle everything, to tick off as they're made.
 import icons { Icon }
+import widgets/menus { Menu, MenuItem }
 import ./badge { Badge }
 import ./copying
 import ./dealing_list { DealingList }
+import ./dialogs
 import ./party
-import ./sheet { Id, column_of }
+import ./payment_draft { PaymentDraft }
+import ./sheet { Id, Repayment, column_of }
 import ./summary { Step }
 
 const confetti_count = 24
@@ -65,7 +68,17 @@ view StepRow(step: Step, is_locked: Bool) {
       " "
       <b class="sum">{party.currency.format(step.repayment.amount)}</b>
     </label>
+    if not step.is_paid { <RepaymentMenu open={step.repayment}/> }
   </li>
+}
+
+view RepaymentMenu(open: Repayment) {
+  <Menu class="ghost icon small" aria-label="{summary.describe(open, party.current)}: More">
+    view label() { <Icon name={icons.ellipsis}/> }
+    <MenuItem on.click={dialogs.open(:payment(PaymentDraft.of(open, party.currency)))}>
+      "Paid another sum…"
+    </MenuItem>
+  </Menu>
 }
 
 view Named(id: Id) {
