@@ -7,7 +7,7 @@ import ./money { Currency, Price }
 import ./sheet {
   Basis, Dealing, Family, Id, Kind, Payment, Receipt, Refund, Repayment, Sheet, Split, are_apart,
   follow_their_goods, has_purchase, is_name, is_note, max_families, max_id, max_lines,
-  max_on_record, max_repaid, share_no_ids,
+  max_on_record, max_repaid, share_no_ids, total_let_off,
 }
 import ./wording
 
@@ -34,6 +34,7 @@ pub type Change =
   | mark_paid(Repayment, plan: List<Repayment>)
   | unmark_paid(Repayment)
   | record_payment(Payment)
+  | let_off(List<Repayment>)
   | remove_dealing(at: Size)
 
 // What a receipt and a refund both have.
@@ -49,12 +50,13 @@ pub type Refusal =
   | family_on_record
   | same_family
   | long_note
+  | over_share(family: Text, share: Int)
   | used_up
   | unsound
   | gone
   | out_of_date
 
-pub fn Refusal.advice(self) -> Text {
+pub fn Refusal.advice(self, currency: Currency) -> Text {
   match self {
     :no_name => "That needs a name."
     :name_taken => "Another family already has that name."
@@ -65,6 +67,7 @@ pub fn Refusal.advice(self) -> Text {
       "This family is named under “Also on record”. Remove those lines before you remove it."
     :same_family => wording.same_family_advice
     :long_note => wording.note_advice
+    :over_share(family, share) => "{family} can't be let off more in all than its share of the party, which is {currency.format(share)}. Nothing was let off."
     :used_up => "This sheet can't record any more. Start a new one."
     :unsound => "That sheet is damaged."
     :gone => "That's no longer on the sheet."
@@ -147,6 +150,7 @@ pub fn apply(take sheet: Sheet, change: Change) -> Sheet fails Refusal {
     :mark_paid(repayment, plan) => mark_paid(edit sheet, repayment, plan)
     :unmark_paid(repayment) => unmark_paid(edit sheet, repayment)
     :record_payment(payment) => record_payment(edit sheet, payment)
+    :let_off(chosen) => let_off(edit sheet, chosen)
     :remove_dealing(at) => remove_dealing(edit sheet, at)
   }
 
@@ -401,6 +405,21 @@ fn still_agreed(take plan: List<Repayment>, paid: Repayment) -> List<Repayment> 
   at = plan.find_where(open => open.covers(paid)) else return []
   if plan[at].amount == paid.amount { plan.remove(at) } else { plan[at].amount -= paid.amount }
   plan
+}
+
+fn let_off(edit sheet: Sheet, chosen: [Repayment]) fails Refusal {
+  if sheet.record_count() + chosen.size > max_on_record { fail Refusal.used_up }
+  books = Ledger(sheet)
+  sheet.agreed = books.repayments_due()
+  for open in chosen {
+    sheet.agreed.remove(sheet.agreed.find(open) else fail Refusal.gone)
+    sheet.dealings.push(:let_off(open))
+    column = family_column(open.from, sheet)
+    share = books.cost_to(column)
+    if total_let_off(sheet.dealings, open.from) > share {
+      fail Refusal.over_share(sheet.families[column].name, share)
+    }
+  }
 }
 
 fn remove_dealing(edit sheet: Sheet, at: Size) fails Refusal {

@@ -1,6 +1,6 @@
 import json
 import ./generated { Pick, SmallPrice, Step, edited }
-import ./helpers { payment }
+import ./helpers { letting_off, payment, three, with_hall }
 import ./sample
 import ./statements
 
@@ -263,4 +263,63 @@ test "a list that was kept gives way to a shorter one at any other payment, or a
   expect Ledger(after([part, payment(1, 2, 1), payment(2, 1, 1)])).plan.size == 2
   expect Ledger(after([part, payment(4, 1, 1), :remove_dealing(1)])).plan.size == 2
   expect after([part, :remove_dealing(1)]) fails Refusal.gone
+}
+
+test "only an open repayment can be let off, and only once" {
+  open = Repayment { from: 4, to: 1, amount: 9_37 }
+  expect after([:let_off([open])]).dealings == [:let_off(open)]
+  expect after([:let_off([open, open])]) fails Refusal.gone
+  expect after([letting_off(4, 1, 9_36)]) fails Refusal.gone
+}
+
+test "neither family of a let-off can be removed, even while it counts for nothing" {
+  sheet = with_hall(three, 90_00, edits: [letting_off(2, 1, 30_00), :remove_line(4)])
+  expect apply(sheet, :remove_family(each(1, 2))) fails Refusal.family_on_record
+  expect apply(sheet, :remove_family(3)).families.size == 2
+}
+
+test "let-offs that each fit a family's share are refused if together they don't" {
+  sheet = with_hall(three, 1_50, edits: [payment(2, 3, 90)])
+  plan = Ledger(sheet).repayments_due()
+  expect plan
+    == [Repayment { from: 3, to: 1, amount: 1_00 }, Repayment { from: 3, to: 2, amount: 40 }]
+  part_paid = apply(sheet, payment(3, 1, 60))
+  both = Ledger(part_paid).repayments_due()
+  expect apply(part_paid, :let_off([both[each(0, 1)]])).dealings.size == 3
+  expect apply(part_paid, :let_off(both)) fails Refusal.over_share("Cruz", 50)
+}
+
+test "a let-off leaves the other repayments, and is refused just if it's over the share" (
+  steps: List<Step>,
+  pick: Pick,
+) {
+  sheet = edited(steps)
+  books = Ledger(sheet)
+  var plan = books.repayments_due()
+  if plan.is_empty() { return }
+  column = books.plan[pick % plan.size].from
+  open = plan.remove(pick % plan.size)
+  used = books.let_offs().filter(posting => posting.from == column).sum(posting => posting.cents)
+  if used + open.amount > books.cost_to(column) {
+    expect apply(sheet, :let_off([open])) fails Refusal.over_share(_, _)
+    return
+  }
+
+  now = Ledger(apply(sheet, :let_off([open])))
+  expect now.repayments_due() == plan and now.posted.last()?.cents == Int(open.amount)
+  expect now.repaid_by(column) == books.repaid_by(column)
+}
+
+test "a link that's full of the largest let-offs counts them for no more than the share" {
+  huge = Dealing.let_off(Repayment { from: 4, to: 1, amount: money.max_owed })
+  sheet = after([
+    :replace(Sheet { ..sample.party, dealings: List.filled(998, huge) }),
+    payment(2, 4, 500_00),
+  ])
+  books = Ledger(sheet)
+  expect books.let_off_for(3) == 120_26
+  expect apply(
+    sheet,
+    :let_off(books.repayments_due().filter(open => open.from == 4)),
+  ) fails Refusal.over_share("Rivera", 120_26)
 }

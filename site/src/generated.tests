@@ -25,6 +25,7 @@ pub type Step =
   | unpay(Pick)
   | pay_any(Pick, Pick, SmallPrice)
   | pay_toward(Pick, SmallPrice)
+  | let_off(Pick)
   | drop_dealing(Pick)
 
 fn change_for(step: Step, sheet: Sheet) -> Change? {
@@ -53,6 +54,7 @@ fn change_for(step: Step, sheet: Sheet) -> Change? {
       open = try plan.get(pick % 3)
       :record_payment(Payment { from: open.from, to: open.to, amount })
     }
+    :let_off(pick) => :let_off([try plan.get(pick % 3)])
     :drop_dealing(pick) => :remove_dealing(pick)
   }
 }

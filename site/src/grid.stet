@@ -31,7 +31,13 @@ fn family_width(books: Ledger) -> Width {
   var largest = 999_99
   for column, balance in books.balances {
     for line in books.lines { largest = max(largest, line.share(column)) }
-    for total in [books.cost_to(column), books.paid_by(column), books.repaid_by(column), balance] {
+    for total in [
+      books.cost_to(column),
+      books.paid_by(column),
+      books.repaid_by(column),
+      books.let_off_for(column),
+      balance,
+    ] {
       largest = max(largest, total.abs() / 10)
     }
   }
@@ -120,9 +126,14 @@ view Totals() {
   <TotalRow label="Paid to shops, less refunds" in_all={books.total()}>
     view cell(column) { {party.currency.format(books.paid_by(column))} }
   </TotalRow>
-  if not books.repaid.is_empty() or not books.posted.is_empty() {
+  if not books.repaid.is_empty() or not books.payments().is_empty() {
     <TotalRow label="Repaid to other families" in_all={none}>
       view cell(column) { {party.currency.format(books.repaid_by(column))} }
+    </TotalRow>
+  }
+  if not books.let_offs().is_empty() {
+    <TotalRow label="Let off" in_all={none}>
+      view cell(column) { {party.currency.format(books.let_off_for(column))} }
     </TotalRow>
   }
   <TotalRow id="balance-row" label="Balance" in_all={none}>

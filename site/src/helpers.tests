@@ -4,7 +4,7 @@ import ./changes { Change }
 import ./links
 import ./money { Price }
 import ./sample
-import ./sheet { Id, Payment, Sheet }
+import ./sheet { Id, Payment, Repayment, Sheet }
 
 // These families, with a child each, after some edits. Ids count from 1, in the order of adding.
 pub fn sheet_of(names: [Text], edits: [Change]) -> Sheet {
@@ -19,6 +19,10 @@ pub const seven: List<Text> = three + ["Diaz", "Evans", "Fox", "Gray"]
 
 pub fn payment(from: Id, to: Id, amount: Price, note: Str = "") -> Change {
   :record_payment(Payment { from, to, amount, note })
+}
+
+pub fn letting_off(from: Id, to: Id, amount: Price) -> Change {
+  :let_off([Repayment { from, to, amount }])
 }
 
 // Ames pays for a hall that they all share, and then come the edits.

@@ -30,7 +30,8 @@ pub type Ledger {
   // No cent is made or lost, and making the planned repayments leaves every balance at zero.
   claim @balances.sum() == 0 and settles(@plan, @balances)
 
-// Whether each balance is what the family paid, less its shares, plus what it has repaid.
+// Whether each balance is what the family paid, less its shares, plus what it has repaid or
+// been let off.
 pub spec fn are_explained(
   balances: [Int],
   rows: [Line],
@@ -86,7 +87,8 @@ pub fn Ledger.new(sheet: Sheet) -> Ledger {
   rows = lines_of(entries.enter_all(sheet.receipts, sheet.families), sheet.families)
   proof goods_are_above(sheet, charges(rows))
   repaid = as_transfers(sheet.repaid, sheet.families)
-  posted = postings.post_all(sheet.dealings, sheet.families)
+  shares = List.filled_by(sheet.families.size, column => rows.sum(line => line.cost_to(column)))
+  posted = postings.post_all(sheet.dealings, sheet.families, shares)
   balances = add_up(rows, repaid, posted, sheet.families.size)
   plan = settling.plan_for(balances, as_transfers(sheet.agreed, sheet.families))
   Ledger { families: sheet.families, lines: rows, repaid, posted, balances, plan }
@@ -132,8 +134,20 @@ pub fn Ledger.cost_to(self, column: Int) -> Int { @lines.sum(line => line.cost_t
 
 // What a family has handed to other families, less what it has had from them.
 pub fn Ledger.repaid_by(self, column: Int) -> Int {
-  @repaid.sum(transfer => transfer.effect(column)) + @posted.sum(posting => posting.effect(column))
+  @repaid.sum(transfer => transfer.effect(column))
+    + @payments().sum(posting => posting.effect(column))
 }
+
+// What a family has been let off, less what it has let others off, as far as those count.
+pub fn Ledger.let_off_for(self, column: Int) -> Int {
+  @let_offs().sum(posting => posting.effect(column))
+}
+
+pub fn Ledger.payments(self) -> List<Posting> {
+  @posted.filter(posting => not posting.is_let_off())
+}
+
+pub fn Ledger.let_offs(self) -> List<Posting> { @posted.filter(posting => posting.is_let_off()) }
 
 pub fn Ledger.left_out_count(self) -> Int { @lines.count(line => line.problem() is not none) }
 

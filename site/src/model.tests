@@ -97,9 +97,19 @@ fn model_of(sheet: Sheet) -> Model {
     model.hand_over(repayment.from, repayment.to, repayment.amount)
   }
 
+  var asked = Map<Id, Int>()
   for dealing in sheet.dealings {
     match dealing {
       :payment(paid) => model.hand_over(paid.from, paid.to, paid.amount)
+      // What counts is the part of the family's running total that's still within its share.
+      :let_off(debt) => {
+        column =
+          sheet.families.find_where(family => family.id == debt.from) else panic("it's sound")
+        share = model.costs.values().sum(costs => costs[column])
+        before = asked.get(debt.from) else 0
+        asked[debt.from] = before + debt.amount
+        model.hand_over(debt.from, debt.to, min(before + debt.amount, share) - min(before, share))
+      }
     }
   }
 

@@ -43,7 +43,7 @@ pub fn apply(change: Change) -> ignorable Bool {
 fn save(change: Change) -> ignorable Bool {
   seen = copy @current
   @saved.change(it => it = changes.apply_if_seen(copy it, seen, change)) catch refusal {
-    toasts.show(refusal.advice(), duration: 8s)
+    toasts.show(refusal.advice(seen.currency), duration: 8s)
     return false
   }
 

@@ -73,19 +73,22 @@ pub spec fn Repayment.effect(self, family: Id) -> Int {
 // Any sum that one family has handed to another, whether or not it was asked to.
 pub data Payment { from: Id, to: Id, amount: Price, note: Text = "" }
 
-// What's on record between two families, other than a ticked repayment.
-pub type Dealing = payment(Payment)
+// What's on record between two families, other than a ticked repayment. A let-off holds the
+// repayment that was given up.
+pub type Dealing = payment(Payment) | let_off(Repayment)
 
-// The repayment that would move the balances in the same way.
+// The repayment that it stands for.
 pub fn Dealing.repayment(self) -> Repayment {
   match self {
     :payment(paid) => Repayment { from: paid.from, to: paid.to, amount: paid.amount }
+    :let_off(given_up) => given_up
   }
 }
 
 pub fn Dealing.note(self) -> Str {
   match self {
     :payment(paid) => paid.note
+    :let_off(_) => ""
   }
 }
 
@@ -97,7 +100,7 @@ pub data Sheet {
   repaid: List<Repayment> = [],
   // These are oldest first.
   dealings: List<Dealing> = [],
-  // The repayments that were still to make when one was last paid, in whole or in part.
+  // The repayments that were still to make when one was last paid, part paid or let off.
   agreed: List<Repayment> = [],
   next_id: Id = 1,
 }
@@ -121,6 +124,15 @@ pub fn Sheet.line_count(self) -> i128 { @receipts.sum(receipt => i128(1 + receip
 pub fn Sheet.total_repaid(self) -> i128 { @repaid.sum(repayment => i128(repayment.amount)) }
 
 pub fn Sheet.record_count(self) -> Int { @repaid.size + @dealings.size }
+
+// All that a family has been let off, whether or not it counts.
+pub fn total_let_off(dealings: [Dealing], family: Id) -> Int {
+  dealings.sum(dealing => if dealing is :let_off(given_up) and given_up.from == family {
+    Int(given_up.amount)
+  } else {
+    0
+  })
+}
 
 // The column that a family has, counting from 0.
 pub fn column_of(families: [Family], id: Id) -> Size? {

@@ -66,6 +66,12 @@ test "a payment is between two families on the sheet, and its note keeps to the 
   }
 }
 
+test "a let-off is between two families on the sheet" {
+  to = each(1, 2, 77)
+  expect reads_back_with(it => it.dealings.push(:let_off(Repayment { from: 1, to, amount: 5 })))
+    == (to == 2)
+}
+
 test "a sheet holds 1,000 things on record, of all kinds together" {
   repaid = List.filled(400, Repayment { from: 1, to: 2, amount: 5 })
   paid = Dealing.payment(Payment { from: 1, to: 2, amount: 5 })

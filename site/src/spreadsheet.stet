@@ -37,6 +37,12 @@ pub fn to_csv(books: Ledger, sheet: Sheet) -> Text {
   writer.write_row(
     total_row("Repaid to other families", List.filled_by(count, column => books.repaid_by(column)))
   )
+  if not books.let_offs().is_empty() {
+    writer.write_row(
+      total_row("Let off", List.filled_by(count, column => books.let_off_for(column)))
+    )
+  }
+
   writer.write_row(total_row("Balance", books.balances))
 
   // Excel needs this mark to read the file as UTF-8.

@@ -18,3 +18,17 @@ test "every row's amount is in the file, as a figure if it's counted and else in
     }
   }
 }
+
+test "each family's totals add up to its balance, with a row for let-offs just if there are any" (
+  steps: List<Step>,
+) {
+  sheet = edited(steps)
+  books = Ledger(sheet)
+  totals = csv.rows(to_csv(books, sheet), ',')[books.lines.size + 1..]
+  expect (totals[totals.size - 2][0] == "Let off")
+    == sheet.dealings.any(dealing => dealing is :let_off(_))
+  for column in 0..sheet.families.size {
+    cents = totals.map(row => Amount.read(row[4 + column])?.units else panic("it's a figure"))
+    expect cents[1..cents.size - 1].sum() - cents[0] == cents.last()
+  }
+}

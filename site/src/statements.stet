@@ -4,6 +4,7 @@ import ./money { Currency }
 import ./reasons
 import ./sheet { Sheet }
 import ./wording
+import ./postings { Posting }
 
 // `cents` is what the item does to the family's balance.
 pub data Item { name: Text, note: Text, cents: Int }
@@ -22,6 +23,7 @@ pub fn statement(column: Size, books: Ledger, sheet: Sheet) -> List<Section> {
     Section { title: "Paid to shops", items: payments(column, books, sheet) },
     Section { title: "Share of the party", items: shares(column, books, sheet) },
     Section { title: "Repayments", items: repayments(column, books) },
+    Section { title: "Let-offs", items: let_offs(column, books, sheet.currency) },
   ]
   sections.filter(section => not section.items.is_empty())
 }
@@ -55,7 +57,7 @@ fn repayments(column: Size, books: Ledger) -> List<Item> {
     cents: transfer.effect(column),
   })
 
-  paid = books.posted.filter(posting => posting.involves(column)).map(posting => Item {
+  paid = books.payments().filter(posting => posting.involves(column)).map(posting => Item {
     name: repayment_name(posting.from, posting.to, column, books),
     note: posting.dealing.note(),
     cents: posting.effect(column),
@@ -67,6 +69,26 @@ fn repayments(column: Size, books: Ledger) -> List<Item> {
 fn repayment_name(from: Size, to: Size, column: Size, books: Ledger) -> Text {
   if from == column { return "Paid {books.families[to].name}" }
   "Received from {books.families[from].name}"
+}
+
+fn let_offs(column: Size, books: Ledger, currency: Currency) -> List<Item> {
+  claim result.sum(item => item.cents) == books.let_off_for(column)
+
+  books.let_offs().filter(posting => posting.involves(column)).map(posting => Item {
+    name: if posting.from == column {
+      "Let off by {books.families[posting.to].name}"
+    } else {
+      "Let {books.families[posting.from].name} off"
+    },
+    note: shortfall(posting, currency),
+    cents: posting.effect(column),
+  })
+}
+
+fn shortfall(posting: Posting, currency: Currency) -> Text {
+  whole = posting.dealing.repayment().amount
+  if posting.cents == whole { return "" }
+  "Of {currency.format(whole)}, since nobody is let off more than their share"
 }
 
 // Says where a family stands, as in "owes $12.00".

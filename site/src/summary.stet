@@ -75,6 +75,15 @@ pub fn describe_posting(posting: Posting, books: Ledger, currency: Currency) -> 
       note = if paid.note.is_empty() { "" } else { " ({paid.note})" }
       "{from} paid {to} {currency.format(paid.amount)}{note}"
     }
+    :let_off(given_up) => {
+      counts = if posting.cents == given_up.amount {
+        ""
+      } else {
+        " (counts as {currency.format(posting.cents)})"
+      }
+
+      "{to} let {from} off {currency.format(given_up.amount)}{counts}"
+    }
   }
 }
 
