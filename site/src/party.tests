@@ -1,7 +1,10 @@
 // A tab that was frozen, or in the back/forward cache, hasn't heard what another has saved.
 import json
 import test_tabs { BrowserTab, open_tab }
-import ./helpers { enter, notices, pick, repayments, saved_sheet }
+import ./helpers {
+  enter, notices, open_sheet, payment, pick, record_payment, repayments, saved_sheet, three,
+  with_hall,
+}
 
 with test_tabs
 
@@ -58,6 +61,33 @@ test "an edit that's refused says why, and works the second time" {
   expect tab.value("Hats: Amount") == "$5.00"
   enter(tab, "Party name", "Pirates")
   expect saved_sheet(tab) == Sheet { ..theirs, title: "Pirates" }
+}
+
+type Dealt = recording | letting_off | removing
+
+fn deal(tab: BrowserTab, step: Dealt) {
+  match step {
+    :recording => record_payment(tab, "Cruz", "Ames", "5")
+    :letting_off => pick(tab, "Cruz pays Ames $30.00", "Let off")
+    :removing => tab.click("Remove Bell paid Ames $29.50")
+  }
+}
+
+fn nearly_paid() -> Sheet { with_hall(three, 90_00, edits: [payment(2, 1, 29_50)]) }
+
+test "a tab that's out of date can't record or remove a payment or a let-off" {
+  tab = open_sheet(nearly_paid())
+  theirs = save_unheard(tab, :set_title("Pirates"))
+  deal(tab, Dealt.all[each(0..Dealt.all.size)])
+  expect saved_sheet(tab) == theirs and notices(tab).contains("Another tab had changed the sheet")
+}
+
+test "recording or removing a payment or a let-off is one Undo" {
+  tab = open_sheet(nearly_paid())
+  deal(tab, Dealt.all[each(0..Dealt.all.size)])
+  expect saved_sheet(tab) != nearly_paid()
+  tab.click("Undo")
+  expect saved_sheet(tab) == nearly_paid()
 }
 
 test "edits and Undo still work in a browser that can't save them" {

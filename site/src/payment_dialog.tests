@@ -107,6 +107,20 @@ test "paying part of a repayment leaves the others, although a shorter list woul
   expect repayments(tab) == kept and also_on_record(tab) == ["Park paid Okafor $42.65"]
   tab.reload()
   expect repayments(tab) == kept
+  pick(tab, kept[1], "Let off")
+  expect repayments(tab) == [kept[0], kept[2]]
+}
+
+test "between two families an overpayment brings no warning, but is too much to let off" {
+  tab = open_sheet(with_hall(three[..2], 10_00))
+  fill_payment(tab, "Bell", "Ames", "50")
+  expect not warns(tab)
+  tab.click("Record the payment")
+  pick(tab, "Ames pays Bell $45.00", "Let off")
+  expect notices(tab)
+    .contains("Ames can't be let off more in all than its share of the party, which is $5.00.")
+  expect repayments(tab) == ["Ames pays Bell $45.00"]
+    and also_on_record(tab) == ["Bell paid Ames $50.00"]
 }
 
 test "the form warns just when another pair's repayment would change or go" {

@@ -5,7 +5,6 @@ h2 { margin: 0 }
 .lead, .total { color: var(--muted-foreground) }
 
 ul { display: grid; gap: 0.5rem; padding: 0; list-style: none }
-ul:empty { display: none }
 
 /* A ticked row keeps the room for its menu, so that ticking it moves nothing. */
 li { display: grid; grid-template-columns: minmax(0, 1fr) 2rem; align-items: center; column-gap: 0.25rem; margin: 0 }

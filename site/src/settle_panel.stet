@@ -23,11 +23,13 @@ pub view SettlePanel() {
     </header>
     if @caveat is some(warning) { <p class="alert warning">{warning}</p> }
     <p class="lead" role="status">{summary.lead(party.books)}</p>
-    <ul tabindex="-1">
-      for i, step in @steps key summary.box_key(@steps, i) {
-        <StepRow step={step} is_locked={summary.is_locked(@steps, i)}/>
-      }
-    </ul>
+    if not @steps.is_empty() {
+      <ul tabindex="-1">
+        for i, step in @steps key summary.box_key(@steps, i) {
+          <StepRow step={step} is_locked={summary.is_locked(@steps, i)}/>
+        }
+      </ul>
+    }
     // This is under the list, so that no box moves when it appears.
     if any i in 0..@steps.size { summary.is_locked(@steps, i) } {
       <small class="muted">
@@ -78,6 +80,7 @@ view RepaymentMenu(open: Repayment) {
     <MenuItem on.click={dialogs.open(:payment(PaymentDraft.of(open, party.currency)))}>
       "Paid another sum…"
     </MenuItem>
+    <MenuItem on.click={party.apply(:let_off([open]))}>"Let off"</MenuItem>
   </Menu>
 }
 
