@@ -2,7 +2,8 @@ import json
 import test_tabs { css, open_blank_tab, open_tab }
 import ./changes { Change }
 import ./helpers {
-  add_family, enter, open_sheet, pick, problems, repayments, saved_sheet, shares, sheet_of, three,
+  add_family, enter, open_sheet, pick, problems, record_payment, repayments, saved_sheet, shares,
+  sheet_of, three,
 }
 import ./sample
 import ./sheet { Repayment, Sheet }
@@ -16,9 +17,17 @@ test "the page fits a phone, a tablet and a laptop, with long names and a proble
   add_family(tab, "The Featherstonehaugh-Cholmondeleys", "2")
   tab.click("Done")
   enter(tab, "Park's part of Magician", "90%")
+  record_payment(
+    tab,
+    "The Featherstonehaugh-Cholmondeleys",
+    "Park",
+    "999,999.99",
+    note: "W".repeat(60),
+  )
   for width in [340, 700, 1280] {
     tab.resize(width, 800)
     expect not tab.overflows_horizontally(css("html"))
+    expect not tab.overflows_horizontally(css(".settle"))
   }
 
   tab.resize(340, 800)

@@ -63,12 +63,13 @@ test "an edit that's refused says why, and works the second time" {
   expect saved_sheet(tab) == Sheet { ..theirs, title: "Pirates" }
 }
 
-type Dealt = recording | letting_off | removing
+type Dealt = recording | letting_off | letting_off_all | removing
 
 fn deal(tab: BrowserTab, step: Dealt) {
   match step {
     :recording => record_payment(tab, "Cruz", "Ames", "5")
     :letting_off => pick(tab, "Cruz pays Ames $30.00", "Let off")
+    :letting_off_all => tab.click("Let off all under $1.00")
     :removing => tab.click("Remove Bell paid Ames $29.50")
   }
 }

@@ -14,6 +14,7 @@ const confetti_count = 24
 
 pub view SettlePanel() {
   live steps = summary.checklist(party.books, party.current)
+  live small = summary.small_repayments(@steps)
   live caveat = summary.caveat(party.books)
 
   <section class="panel settle" aria-labelledby="settle-title" tabindex="-1">
@@ -30,11 +31,16 @@ pub view SettlePanel() {
         }
       </ul>
     }
-    // This is under the list, so that no box moves when it appears.
+    // These are under the list, so that no box moves when they appear.
     if any i in 0..@steps.size { summary.is_locked(@steps, i) } {
       <small class="muted">
         "Where two ticked repayments are alike, untick the lower one first."
       </small>
+    }
+    if not @small.is_empty() {
+      <button on.click={party.apply(:let_off(@small))}>
+        "Let off all under {party.currency.format(summary.small_sum)}"
+      </button>
     }
     <DealingList/>
     if party.books.plan.is_empty() and party.current.record_count() > 0 and @caveat is none {

@@ -1,10 +1,11 @@
+import json
 import test_tabs { BrowserTab, css, open_tab }
 import ./links
 import ./sample
 import ./sheet { Repayment, Sheet }
 import ./helpers {
-  add_family, add_receipt, enter, open_sheet, pick, repayments, saved_sheet, standings, three,
-  totals, with_uncounted_cake,
+  add_family, add_receipt, also_on_record, enter, notices, open_sheet, pick, repayments,
+  saved_sheet, seven, standings, three, totals, with_hall, with_uncounted_cake,
 }
 
 with test_tabs
@@ -227,4 +228,63 @@ test "a full record of repayments is drawn, and one can still be taken back" {
   expect tab.count(css(".settle .paid")) == 1_000
   tab.click(box(1))
   expect saved_sheet(tab).repaid == repaid[1..]
+}
+
+const let_off_all = "Let off all under $1.00"
+const prompt_payers: List<Text> = ["Bell", "Cruz", "Diaz", "Evans"]
+
+// Four families have settled up when Gray's receipt leaves each of them $0.50 short.
+fn with_late_candles() -> BrowserTab {
+  tab = open_sheet(with_hall(seven, 210_00))
+  for family in prompt_payers { tab.click("{family} pays Ames $30.00") }
+  add_receipt(tab, "Candles", "3.50", "Gray")
+  tab
+}
+
+fn open_repayments(tab: BrowserTab) -> List<Text> {
+  repayments(tab).filter(words => not tab.is_checked(words))
+}
+
+test "all the repayments under $1.00 are let off as one step, even by a double click" {
+  set_time_limit(120s)
+  tab = with_late_candles()
+  tab.double_click(let_off_all)
+  large: List<Text> = ["Fox pays Ames $30.50", "Gray pays Ames $27.00"]
+  expect also_on_record(tab) == prompt_payers.map(family => "Ames let {family} off $0.50")
+  expect open_repayments(tab) == large and not tab.is_visible(let_off_all)
+
+  tab.click("Undo")
+  expect open_repayments(tab) == prompt_payers.map(family => "{family} pays Ames $0.50") + large
+  enter(tab, "Candles: Amount", "7")
+  expect open_repayments(tab)[..4] == prompt_payers.map(family => "{family} pays Ames $1.00")
+  expect not tab.is_visible(let_off_all)
+}
+
+test "four small repayments are let off if the record has room for all four, and else none is" {
+  set_time_limit(120s)
+  on_record = each(996, 997)
+  tab = with_late_candles()
+  var crowded = saved_sheet(tab)
+
+  // These cancel out.
+  cents = on_record - 5
+  crowded.repaid.extend(List.filled(cents, Repayment { from: 6, to: 7, amount: 1 }))
+  crowded.repaid.push(Repayment { from: 7, to: 6, amount: cents })
+  tab.store(:local, "party-sheet", json.encode(crowded))
+  tab.click(let_off_all)
+  if on_record == 996 {
+    expect saved_sheet(tab).record_count() == 1_000
+  } else {
+    expect notices(tab).contains("This sheet can't record any more.")
+    expect saved_sheet(tab) == crowded and tab.count(css(".settle label:not(.paid)")) == 6
+  }
+}
+
+test "small repayments are let off in the list's order, leaving any that's ticked" {
+  tab = open_sheet(with_hall(seven[..4], 3_96, edits: [:set_currency(:pound)]))
+
+  // Unticking Bell's puts it last in the plan, though not in the list.
+  for family in ["Bell", "Bell", "Diaz"] { tab.click("{family} pays Ames £0.99") }
+  tab.click("Let off all under £1.00")
+  expect also_on_record(tab) == ["Ames let Bell off £0.99", "Ames let Cruz off £0.99"]
 }

@@ -6,6 +6,9 @@ import ./postings { Posting }
 import ./sheet { Repayment, Sheet }
 import ./statements { standing }
 
+// A repayment under this isn't worth collecting.
+pub const small_sum = 1_00
+
 pub data Step { repayment: Repayment, is_paid: Bool }
 
 pub spec fn with_mark(steps: [Step], is_paid: Bool) -> List<Repayment> {
@@ -41,6 +44,13 @@ pub fn is_locked(steps: [Step], at: Size) -> Bool {
 pub fn box_key(steps: [Step], at: Size) -> (Repayment, Size) {
   repayment = steps[at].repayment
   (repayment, steps[..at].count(step => step.repayment == repayment))
+}
+
+// The open repayments that are small, in the list's order.
+pub fn small_repayments(steps: [Step]) -> List<Repayment> {
+  steps
+    .filter(step => not step.is_paid and step.repayment.amount < small_sum)
+    .map(step => step.repayment)
 }
 
 fn in_order(steps: [Step]) -> List<Step> {
