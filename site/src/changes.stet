@@ -4,10 +4,12 @@ import ./cells { Cell, Heads }
 import ./exemptions { keeps_exemptions }
 import ./ledger { Ledger }
 import ./money { Currency, Price }
+import ./paying { is_let_off, is_paid_toward }
+import ./postings { total_let_off }
 import ./sheet {
   Basis, Dealing, Family, Id, Kind, Payment, Receipt, Refund, Repayment, Sheet, Split, are_apart,
   follow_their_goods, has_purchase, is_name, is_note, max_families, max_id, max_lines,
-  max_on_record, max_repaid, share_no_ids, total_let_off,
+  max_on_record, max_repaid, share_no_ids,
 }
 import ./wording
 
@@ -100,6 +102,31 @@ pub fn apply(take sheet: Sheet, change: Change) -> Sheet fails Refusal {
   // A repayment stays on record until it's unmarked, whatever else is edited.
   claim if succeeds and change is not (:mark_paid(_, _) | :unmark_paid(_) | :replace(_)) {
     result.repaid == (old sheet).repaid
+  }
+
+  // So does a payment or a let-off, until it's removed.
+  claim if succeeds
+      and change is not (:record_payment(_) | :let_off(_) | :remove_dealing(_) | :replace(_)) {
+    result.dealings == (old sheet).dealings
+  }
+
+  claim if succeeds and change is :remove_dealing(at) {
+    at < (old sheet).dealings.size and result.dealings == (old sheet).dealings.without(at)
+  }
+
+  // These three alter no family and no row.
+  claim if succeeds and change is (:record_payment(_) | :let_off(_) | :remove_dealing(_)) {
+    identical(result, Sheet { ..old sheet, dealings: result.dealings, agreed: result.agreed })
+  }
+
+  // Any payment between two families is recorded, if its note fits and the record has room.
+  claim if change is :record_payment(typed) {
+    succeeds
+        == (tidied(typed).is_sound((old sheet).families)
+          and (old sheet).record_count() < max_on_record)
+      and if succeeds {
+        identical(result.dealings, (old sheet).dealings + [tidied(typed)])
+      }
   }
 
   // Marking records just that repayment, and leaves the rest of the plan, even one that's like it.
@@ -389,8 +416,17 @@ fn unmark_paid(edit sheet: Sheet, repayment: Repayment) fails Refusal {
   sheet.agreed.push(repayment)
 }
 
+fn tidied(typed: Payment) -> Dealing {
+  :payment(Payment { ..typed, note: unicode.trim(typed.note) })
+}
+
 fn record_payment(edit sheet: Sheet, typed: Payment) fails Refusal {
-  dealing = Dealing.payment(Payment { ..typed, note: unicode.trim(typed.note) })
+  claim if succeeds and (old sheet).is_sound() { sheet.is_sound() }
+  claim if succeeds {
+    is_paid_toward(sheet.agreed, Ledger(old sheet).repayments_due(), tidied(typed).repayment())
+  }
+
+  dealing = tidied(typed)
   if typed.from == typed.to { fail Refusal.same_family }
   if not dealing.repayment().is_between(sheet.families) { fail Refusal.gone }
   if not is_note(dealing.note()) { fail Refusal.long_note }
@@ -402,27 +438,58 @@ fn record_payment(edit sheet: Sheet, typed: Payment) fails Refusal {
 // A sum that's paid toward one repayment leaves the others. Any other sum leaves nothing agreed, so
 // the ledger works the plan out afresh.
 fn still_agreed(take plan: List<Repayment>, paid: Repayment) -> List<Repayment> {
+  claim is_paid_toward(result, old plan, paid)
+
   at = plan.find_where(open => open.covers(paid)) else return []
   if plan[at].amount == paid.amount { plan.remove(at) } else { plan[at].amount -= paid.amount }
   plan
 }
 
 fn let_off(edit sheet: Sheet, chosen: [Repayment]) fails Refusal {
+  claim if succeeds and (old sheet).is_sound() { sheet.is_sound() }
+  claim identical(sheet, Sheet { ..old sheet, dealings: sheet.dealings, agreed: sheet.agreed })
+  claim if succeeds { is_let_off(old sheet, sheet, chosen, Ledger(old sheet)) }
+
   if sheet.record_count() + chosen.size > max_on_record { fail Refusal.used_up }
   books = Ledger(sheet)
   sheet.agreed = books.repayments_due()
-  for open in chosen {
+  for at, open in chosen {
+    invariant identical(sheet, Sheet {
+      ..old sheet,
+      dealings: sheet.dealings,
+      agreed: sheet.agreed,
+    })
+
+    invariant is_let_off(old sheet, sheet, chosen[..at], books)
+    invariant if (old sheet).is_sound() {
+      sheet.agreed.all(repayment => repayment.is_between(sheet.families))
+        and sheet.dealings.all(dealing => dealing.is_sound(sheet.families))
+    }
+
     sheet.agreed.remove(sheet.agreed.find(open) else fail Refusal.gone)
     sheet.dealings.push(:let_off(open))
     column = family_column(open.from, sheet)
     share = books.cost_to(column)
-    if total_let_off(sheet.dealings, open.from) > share {
+    if let_off_so_far(open.from, sheet) > share {
       fail Refusal.over_share(sheet.families[column].name, share)
     }
   }
 }
 
+fn let_off_so_far(family: Id, sheet: Sheet) -> Int {
+  claim result == total_let_off(sheet.dealings, family)
+
+  var cents = 0
+  for dealing in sheet.dealings {
+    if dealing is :let_off(given_up) and given_up.from == family { cents += given_up.amount }
+  }
+
+  cents
+}
+
 fn remove_dealing(edit sheet: Sheet, at: Size) fails Refusal {
+  claim if succeeds and (old sheet).is_sound() { sheet.is_sound() }
+
   if at >= sheet.dealings.size { fail Refusal.gone }
   sheet.dealings.remove(at)
   sheet.agreed.clear()

@@ -1,11 +1,11 @@
 // All that follows from a sheet: its lines, each family's balance, and the repayments to make.
 import ./entries { Entry, charges_of, is_charge_for, refunds_of }
 import ./lines { Line }
-import ./postings { Posting }
+import ./postings { Posting, are_posted, counted_for, share_of }
 import ./promises {
   are_divided, are_sent_back, charges, find_all_goods, refunds_among, spare_cents_rotate,
 }
-import ./refunds { follow_charge }
+import ./refunds { are_within_shares, follow_charge }
 import ./settling { Transfer, settles }
 import ./sheet {
   Family, Receipt, Repayment, Sheet, column_of, follow_their_goods, is_family, share_no_ids,
@@ -27,6 +27,10 @@ pub type Ledger {
   claim are_divided(charges(@lines), @families) and are_sent_back(@lines, @families)
   claim spare_cents_rotate(@lines)
   claim @balances.size == @families.size and are_explained(@balances, @lines, @repaid, @posted)
+  // Nobody profits from being let off.
+  claim every column in 0..@families.size {
+    0 <= counted_for(@posted, column) <= share_of(@lines, column)
+  }
   // No cent is made or lost, and making the planned repayments leaves every balance at zero.
   claim @balances.sum() == 0 and settles(@plan, @balances)
 
@@ -74,6 +78,9 @@ pub fn Ledger.new(sheet: Sheet) -> Ledger {
 
   claim if sheet.is_sound() { find_all_goods(charged) }
   claim if sheet.is_sound() { are_the_same(result.repaid, sheet.repaid, sheet.families) }
+  claim if sheet.is_sound() {
+    are_posted(result.posted, sheet.dealings, sheet.families, result.lines)
+  }
 
   // The plan that people have begun on is kept for as long as it settles everything.
   claim every agreed: List<Transfer> {
@@ -84,11 +91,12 @@ pub fn Ledger.new(sheet: Sheet) -> Ledger {
     }
   }
 
-  rows = lines_of(entries.enter_all(sheet.receipts, sheet.families), sheet.families)
+  entered = entries.enter_all(sheet.receipts, sheet.families)
+  rows = lines_of(entered, sheet.families)
   proof goods_are_above(sheet, charges(rows))
   repaid = as_transfers(sheet.repaid, sheet.families)
-  shares = List.filled_by(sheet.families.size, column => rows.sum(line => line.cost_to(column)))
-  posted = postings.post_all(sheet.dealings, sheet.families, shares)
+  proof no_share_is_negative(entered, sheet.families.size)
+  posted = postings.post_all(sheet.dealings, sheet.families, rows)
   balances = add_up(rows, repaid, posted, sheet.families.size)
   plan = settling.plan_for(balances, as_transfers(sheet.agreed, sheet.families))
   Ledger { families: sheet.families, lines: rows, repaid, posted, balances, plan }
@@ -99,7 +107,7 @@ pub proof fn is_small_enough_to_draw(sheet: Sheet, books: Ledger) {
   require sheet.is_sound() and identical(books, Ledger(sheet))
   claim books.families.size <= 40 and books.plan.size <= 40
   claim books.lines.size <= 500
-  claim books.repaid.size <= 1_000
+  claim books.repaid.size + books.posted.size <= 1_000
 
   has_a_line_for_each(entries.enter_all(sheet.receipts, sheet.families), sheet.receipts)
 }
@@ -193,6 +201,10 @@ fn add_up(rows: [Line], repaid: [Transfer], posted: [Posting], family_count: Siz
     transfer.from < family_count and transfer.to < family_count
   }
 
+  proved require every posting in posted {
+    posting.from < family_count and posting.to < family_count
+  }
+
   claim result.size == family_count
     and result.sum() == 0
     and are_explained(result, rows, repaid, posted)
@@ -210,9 +222,14 @@ fn add_up(rows: [Line], repaid: [Transfer], posted: [Posting], family_count: Siz
     post_transfer(edit balances, transfer)
   }
 
-  for posting in posted {
-    balances[posting.from] += posting.cents
-    balances[posting.to] -= posting.cents
+  for at, posting in posted {
+    invariant are_explained(balances, rows, repaid, posted[..at])
+
+    post_dealing(edit balances, posting)
+    prove every column in 0..family_count {
+      posted[..at + 1].sum(it => it.effect(column))
+        == posted[..at].sum(it => it.effect(column)) + posting.effect(column)
+    }
   }
 
   balances
@@ -238,4 +255,13 @@ fn post_transfer(edit balances: List<Int>, transfer: Transfer) {
 
   balances[transfer.from] += transfer.amount
   balances[transfer.to] -= transfer.amount
+}
+
+fn post_dealing(edit balances: List<Int>, posting: Posting) {
+  proved require posting.from < balances.size and posting.to < balances.size
+  claim balances.size == (old balances).size and balances.sum() == (old balances).sum()
+  claim every column, was in old balances { balances[column] == was + posting.effect(column) }
+
+  balances[posting.from] += posting.cents
+  balances[posting.to] -= posting.cents
 }

@@ -64,6 +64,54 @@ pub proof fn rest_still_settles(plan: [Transfer], at: Int, before: [Int], after:
   is_short(rest, after)
 }
 
+// What stays true of a plan, against the balances that it began with, as transfers are taken out.
+pub spec fn is_orderly(plan: [Transfer], balances: [Int]) -> Bool {
+  has_no_loop(plan) and every transfer in plan { transfer.is_direct(balances) }
+}
+
+pub proof fn fewer_are_orderly(plan: [Transfer], at: Int, balances: [Int]) {
+  require is_orderly(plan, balances) and 0 <= at < plan.size
+  claim is_orderly(plan.without(at), balances)
+
+  fewer_make_no_loop(plan, at)
+}
+
+pub proof fn orderly_plan_settles(plan: [Transfer], before: [Int], after: [Int]) {
+  require is_orderly(plan, before) and after.size == before.size
+  require every column, balance in after {
+    balance + plan.sum(transfer => transfer.effect(column)) == 0
+  }
+
+  claim settles(plan, after)
+
+  is_short(plan, after)
+}
+
+// Making part of a transfer leaves the plan as it was, with what's left of that one.
+pub proof fn shrunk_still_settles(
+  plan: [Transfer],
+  at: Int,
+  left: Transfer,
+  before: [Int],
+  after: [Int],
+) {
+  require settles(plan, before) and 0 <= at < plan.size and after.size == before.size
+  require left.from == plan[at].from and left.to == plan[at].to
+  require every column, balance in after {
+    balance == before[column] + plan[at].effect(column) - left.effect(column)
+  }
+
+  claim settles(plan.with_item_at(at, left), after)
+
+  spec shrunk = plan.with_item_at(at, left)
+  sums_make_no_loop(plan, shrunk)
+  prove every column, balance in after {
+    balance + shrunk.sum(transfer => transfer.effect(column)) == 0
+  }
+
+  orderly_plan_settles(shrunk, before, after)
+}
+
 // Once people have begun on a plan, a new one would confuse them. So this keeps the `agreed` one
 // for as long as it still settles everything.
 pub fn plan_for(balances: [Int], agreed: [Transfer]) -> List<Transfer> {

@@ -125,15 +125,6 @@ pub fn Sheet.total_repaid(self) -> i128 { @repaid.sum(repayment => i128(repaymen
 
 pub fn Sheet.record_count(self) -> Int { @repaid.size + @dealings.size }
 
-// All that a family has been let off, whether or not it counts.
-pub fn total_let_off(dealings: [Dealing], family: Id) -> Int {
-  dealings.sum(dealing => if dealing is :let_off(given_up) and given_up.from == family {
-    Int(given_up.amount)
-  } else {
-    0
-  })
-}
-
 // The column that a family has, counting from 0.
 pub fn column_of(families: [Family], id: Id) -> Size? {
   claim if result is some(column) { column < families.size and families[column].id == id }
@@ -242,7 +233,8 @@ pub fn Repayment.covers(self, paid: Repayment) -> Bool {
 }
 
 pub fn Dealing.is_sound(self, families: [Family]) -> Bool {
-  @repayment().is_between(families) and is_note(@note())
+  @repayment().is_between(families)
+    and if self is :payment(paid) { is_note(paid.note) } else { true }
 }
 
 pub fn is_note(text: Str) -> Bool { unicode.grapheme_count(text) <= max_note_characters }

@@ -25,7 +25,20 @@ pub fn statement(column: Size, books: Ledger, sheet: Sheet) -> List<Section> {
     Section { title: "Repayments", items: repayments(column, books) },
     Section { title: "Let-offs", items: let_offs(column, books, sheet.currency) },
   ]
+  proof each_is_of_one_kind(books.posted, column)
+  prove if column < books.families.size {
+    sections.sum(section => section.items.sum(item => item.cents)) == books.balances[column]
+  }
+
   sections.filter(section => not section.items.is_empty())
+}
+
+proof fn each_is_of_one_kind(posted: [Posting], column: Int) {
+  claim posted.sum(posting => posting.effect(column))
+    == posted.filter(posting => posting.is_let_off()).sum(posting => posting.effect(column))
+      + posted.filter(posting => not posting.is_let_off()).sum(posting => posting.effect(column))
+
+  if not posted.is_empty() { each_is_of_one_kind(posted[..posted.size - 1], column) }
 }
 
 fn payments(column: Size, books: Ledger, sheet: Sheet) -> List<Item> {
@@ -49,7 +62,11 @@ fn shares(column: Size, books: Ledger, sheet: Sheet) -> List<Item> {
 }
 
 fn repayments(column: Size, books: Ledger) -> List<Item> {
-  claim result.sum(item => item.cents) == books.repaid_by(column)
+  claim result.sum(item => item.cents)
+    == books.repaid.sum(transfer => transfer.effect(column))
+      + books.posted
+        .filter(posting => not posting.is_let_off())
+        .sum(posting => posting.effect(column))
 
   ticked = books.repaid.filter(transfer => transfer.effect(column) != 0).map(transfer => Item {
     name: repayment_name(transfer.from, transfer.to, column, books),
@@ -72,7 +89,8 @@ fn repayment_name(from: Size, to: Size, column: Size, books: Ledger) -> Text {
 }
 
 fn let_offs(column: Size, books: Ledger, currency: Currency) -> List<Item> {
-  claim result.sum(item => item.cents) == books.let_off_for(column)
+  claim result.sum(item => item.cents)
+    == books.posted.filter(posting => posting.is_let_off()).sum(posting => posting.effect(column))
 
   books.let_offs().filter(posting => posting.involves(column)).map(posting => Item {
     name: if posting.from == column {

@@ -45,7 +45,7 @@ proof fn sound_without_family(first: Sheet, before: Sheet, after: Sheet, column:
 
   require identical(before, Sheet { ..first, families: before.families })
   require identical(before.families, first.families.without(column))
-  require not has_paid(id, first)
+  require not has_paid(id, first) and not has_dealings(id, first)
   require is_part_done(
     before,
     after,

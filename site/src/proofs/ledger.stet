@@ -26,3 +26,23 @@ proof fn has_a_line_for_each(entered: [Entry], receipts: [Receipt]) {
   if entered.is_empty() { return }
   has_a_line_for_each(entered[..entered.size - 1], receipts[..receipts.size - 1])
 }
+
+proof fn no_share_is_negative(entered: [Entry], family_count: Int) {
+  require every entry in entered { are_within_shares(entry.refunds, entry.charge, family_count) }
+  require every entry in entered {
+    not entry.charge.is_refund() and every refund in entry.refunds { refund.is_refund() }
+  }
+
+  claim every column in 0..family_count {
+    share_of(entered.flat_map(entry => [entry.charge] + entry.refunds), column) >= 0
+  }
+
+  if entered.is_empty() { return }
+  no_share_is_negative(entered[..entered.size - 1], family_count)
+  last = entered[entered.size - 1]
+  prove every column in 0..family_count {
+    share_of(last.refunds, column) == -last.refunds.sum(refund => refund.share(column))
+  }
+
+  prove every column in 0..family_count { share_of([last.charge] + last.refunds, column) >= 0 }
+}

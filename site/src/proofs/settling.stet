@@ -19,6 +19,22 @@ proof fn fewer_make_no_loop(plan: [Transfer], gone: Int) {
   }
 }
 
+// A loop is a matter of who pays whom, and not of how much.
+proof fn sums_make_no_loop(plan: [Transfer], other: [Transfer]) {
+  require other.size == plan.size and every at, transfer in plan {
+    other[at].from == transfer.from and other[at].to == transfer.to
+  }
+
+  decreases plan.size
+  claim if has_no_loop(plan) { has_no_loop(other) }
+
+  prove every at in 0..plan.size {
+    if plan[at].is_loose_end(plan) and has_no_loop(plan.without(at)) { has_no_loop(other) }
+  } by {
+    sums_make_no_loop(plan.without(at), other.without(at))
+  }
+}
+
 // Whether each transfer cleared one of its families, who is then in no later one.
 spec fn clear_in_turn(plan: [Transfer], left: [Int]) -> Bool {
   every at, transfer in plan {
