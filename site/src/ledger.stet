@@ -226,10 +226,6 @@ fn add_up(rows: [Line], repaid: [Transfer], posted: [Posting], family_count: Siz
     invariant are_explained(balances, rows, repaid, posted[..at])
 
     post_dealing(edit balances, posting)
-    prove every column in 0..family_count {
-      posted[..at + 1].sum(it => it.effect(column))
-        == posted[..at].sum(it => it.effect(column)) + posting.effect(column)
-    }
   }
 
   balances

@@ -105,10 +105,6 @@ pub proof fn shrunk_still_settles(
 
   spec shrunk = plan.with_item_at(at, left)
   sums_make_no_loop(plan, shrunk)
-  prove every column, balance in after {
-    balance + shrunk.sum(transfer => transfer.effect(column)) == 0
-  }
-
   orderly_plan_settles(shrunk, before, after)
 }
 
