@@ -36,9 +36,10 @@ stays in view too, with the rest of its family's column, until the bar under the
 
 ## Payments and let-offs
 
-**Record a payment** takes any sum from $0.01 to $999,999.99 that one family has handed to another,
-with a note of up to 60 characters. An open repayment's menu has **Paid another sum…**, which fills
-that form in, and **Let off**. Both are listed under **Also on record**, oldest first.
+**Record a payment**, above the grid, takes any sum from $0.01 to $999,999.99 that one family has
+handed to another, with a note of up to 60 characters. An open repayment's menu has **Paid another
+sum…**, which fills that form in, and **Let off**. Payments and let-offs are listed under **Also on
+record**, oldest first.
 
 - **A payment of part or all of an open repayment** shrinks it, and leaves the others as they were,
   even if a shorter list now exists.
@@ -109,8 +110,8 @@ currency. Choosing another currency only changes the symbol. A name can be of an
 
 A sheet is **sound** if it keeps to the limits, no id is used twice, every family and row has a name,
 and no two families have the same one. Its payers and cells name families that are on it, each
-repayment, payment and let-off on record is between two of them, and a delivery lists only purchases
-above it.
+repayment, payment and let-off on record is between two of them, no note is over 60 characters, and a
+delivery lists only purchases above it.
 
 These are **proved**, for every sheet unless they say a sound one. A proof says nothing of a call
 that panics, as an overflow would. The largest sheet is tested for that.
@@ -126,14 +127,19 @@ that panics, as an overflow would. The largest sheet is tested for that.
 | An exempt family pays nothing toward that item, or toward a delivery that brought only things it's exempt from. | `enter_all` |
 | Once a family is marked exempt, it stays so until that cell is edited or emptied, its row or the family is removed, or the sheet is replaced. | `exemptions` |
 | No family's refunds come to more than its share of the receipt, so an exempt one gets none. A receipt that's refunded in full costs every family nothing. | `enter_all` |
-| A balance is what the family paid, less the refunds that it was handed and its shares, plus what it has repaid. Its statement adds up to that, and the balances add up to zero. | `Ledger`, `statement` |
+| A balance is what the family paid, less the refunds that it was handed and its shares, plus what it has repaid and been let off, less what it has received and let others off. Its statement adds up to that, and the balances add up to zero. | `Ledger`, `statement` |
 | A family's standing is "is all square" just when its balance is zero and every row is counted. Settle up's "All square" line needs that of every family. | `standing`, `lead` |
 | Repayments only go from a family that owes to one that's owed, and there are fewer of them than families with a balance. | `settles` |
-| The ticked boxes are the repayments on record, and the others are those still to make. On a sound sheet, making those leaves every balance at exactly zero. | `checklist`, `ticking` |
-| On a sound sheet, any open box can be ticked, until the record has 1,000 repayments or comes to about 500 billion. That records it, moves its two families' balances by its sum, and leaves the other repayments as they were. | `ticking` |
-| Unticking takes just that one repayment off the record. No other edit changes the record, short of replacing the sheet. | `apply` |
+| The ticked boxes are the repayments on record, and the others are those still to make. On a sound sheet, making those leaves every balance at exactly zero, whatever else is on record. | `checklist`, `ticking` |
+| On a sound sheet, any open box can be ticked, until the record has 1,000 things or the ticked ones come to about 500 billion. That records it, moves its two families' balances by its sum, and leaves the other repayments as they were. | `ticking` |
+| Unticking takes just that one repayment off the record. No other edit changes the ticked repayments, short of replacing the sheet. | `apply` |
+| Any payment between two families on the sheet is recorded, if its note fits and the record has room. A payment or a let-off stays until it's removed or the sheet is replaced, and a removal takes just that one. | `apply` |
+| A family's let-offs never count for more in all than its share of the party. On a sound sheet they count oldest first, as far as that share goes, and a payment counts in full. | `Ledger`, `are_posted` |
+| On a sound sheet, recording or removing a payment or a let-off changes no row or share, and so not the party's total. | `paying` |
+| On a sound sheet, a payment moves its two families' balances by its sum. If it's part or all of an open repayment, that one shrinks or goes, and the others stay as they were. | `paying` |
+| On a sound sheet, let-offs that are accepted move the balances as if they'd been paid in full. Those repayments go, and the others stay as they were. | `paying` |
 | A sheet that's read from storage or a link is sound, and every edit keeps it so. | `read`, `apply` |
-| A sound sheet's ledger has at most 40 families, 500 rows, 1,000 repayments on record and 40 to make. Nothing limits a name's length. | `is_small_enough_to_draw` |
+| A sound sheet's ledger has at most 40 families, 500 rows, 1,000 things on record and 40 to make. Nothing limits a name's length. | `is_small_enough_to_draw` |
 | An edit is refused unless the saved sheet is the one that it was meant for. Only one function writes to storage, for Undo too, and nothing edits a sheet without that check. | `apply_if_seen`, `app` |
 
 The proofs stop at the views: they cover the ledger, the checklist and the edit that a box asks for,
@@ -142,8 +148,11 @@ and not how those are drawn or wired up. These are **only tested**.
 - That `is_sound` asks for all that's said above, and that the open sheet is always sound. Page tests
   check that after every event.
 - That the function which saves gives that check the sheet on screen, and saves its answer.
-- That an edit other than a tick is accepted, and does just what it's asked, exemptions aside.
-  edits.tests checks that on generated sheets.
+- That an edit of the families or the grid is accepted, and does just what it's asked, exemptions
+  aside. edits.tests checks that on generated sheets.
+- That a let-off which fits is accepted, which repayments are under $1.00, and how a note is counted.
+- That any other payment, or a removal, works the repayments out afresh, and when the form warns.
+- That a let-off is never shown as money paid, and that a double click does only one thing.
 - Which of two families that have waited equally long gets a spare cent. Every share and balance is
   compared with a plain ledger in model.tests, on generated edits.
 - That nothing else on the page, or in the group chat's text, says "all square" while a row isn't
@@ -161,9 +170,11 @@ and not how those are drawn or wired up. These are **only tested**.
 It's all in site/src, with each file's tests and styles beside it.
 
 - **The rules** have no vars or views. Read them in this order: `sheet`, `rounding`, `cells`,
-  `spreading`, `entries`, `ledger`, `settling`, `changes` and `summary`.
-- **What's promised** of the lines is in `promises`, of the checklist in `ticking`, and of the edits
-  in `exemptions`. None of those runs. The longer proofs are in site/src/proofs.
+  `spreading`, `entries`, `postings`, `ledger`, `settling`, `changes` and `summary`. A payment or a
+  let-off is a `Dealing` on the sheet, and a `Posting` once the ledger knows what it counts for.
+- **What's promised** of the lines is in `promises`, of the checklist in `ticking`, of payments and
+  let-offs in `paying`, and of the edits in `exemptions`. None of those runs. The longer proofs are in
+  site/src/proofs.
 - **The state** is in `party`, where every edit is one `Change` and one step of Undo.
 - **The views** begin at `app`.
 
