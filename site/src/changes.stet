@@ -171,8 +171,8 @@ pub fn apply(take sheet: Sheet, change: Change) -> Sheet fails Refusal {
     :edit_line(id, detail) => edit_line(edit sheet, id, detail)
     :remove_line(id) => remove_line(edit sheet, id)
     :set_cell(purchase, family, cell) => set_cell(edit sheet, purchase, family, cell)
-    :set_basis(purchase, basis) => edit_split(edit sheet, purchase, split => split.basis = basis)
-    :clear_cells(purchase) => edit_split(edit sheet, purchase, split => split.cells.clear())
+    :set_basis(purchase, basis) => set_basis(edit sheet, purchase, basis)
+    :clear_cells(purchase) => clear_cells(edit sheet, purchase)
     :set_brought(delivery, brought) => set_brought(edit sheet, delivery, brought)
     :mark_paid(repayment, plan) => mark_paid(edit sheet, repayment, plan)
     :unmark_paid(repayment) => unmark_paid(edit sheet, repayment)
@@ -366,6 +366,18 @@ fn edit_split(edit sheet: Sheet, purchase: Id, change: fn(edit Split)) fails Ref
   row = receipt_row(purchase, sheet)
   if edit sheet.receipts[row].kind is :purchase(split) { return change(edit split) }
   fail Refusal.gone
+}
+
+fn set_basis(edit sheet: Sheet, purchase: Id, basis: Basis) fails Refusal {
+  claim if succeeds and (old sheet).is_sound() { sheet.is_sound() }
+
+  edit_split(edit sheet, purchase, split => split.basis = basis)
+}
+
+fn clear_cells(edit sheet: Sheet, purchase: Id) fails Refusal {
+  claim if succeeds and (old sheet).is_sound() { sheet.is_sound() }
+
+  edit_split(edit sheet, purchase, split => split.cells.clear())
 }
 
 fn set_cell(edit sheet: Sheet, purchase: Id, family: Id, typed: Cell?) fails Refusal {
