@@ -12,6 +12,13 @@ experimental, and it has only been tried in Chromium.
     stet test           # runs the tests, a few of which need Chromium
     stet release        # writes the site to site/dist
 
+## A question for the owner
+
+**Should a family that's exempt from all that a delivery brought pay a part when it's split equally?**
+The ticket has the families pay equal parts "whatever their shares of the goods", and doesn't mention
+exemptions. It's a standing rule that such a family pays nothing toward the delivery, so that's kept.
+If Bell is exempt from Cake, its $9.00 Van costs Ames and Cruz $4.50 each, and Bell nothing.
+
 ## Using it
 
 A first visit shows an example. Press **Start your own**, add the families, and add the receipts.
@@ -34,6 +41,21 @@ Seven families with short names and sums under 1,000 fit a window 1280 px wide. 
 sideways, and keeps each row's name, amount, menu and "Not counted" sentence in view. The current cell
 stays in view too, with the rest of its family's column, until the bar under the grid is closed.
 
+## Deliveries
+
+A delivery's menu, and the form that adds one, offer two ways to split it.
+
+- **Split by goods** is in proportion to each family's share of the purchases that it brought, before
+  any refunds. New deliveries start with it, and so do those on old sheets and links.
+- **Split equally** has the families pay equal parts, whatever their shares of the goods and however
+  many children they have. Its small print and its note in the CSV file end in ", split equally", and
+  a statement explains a part as "1 of 3 shares in $9.00".
+- **A family that's exempt from all of the goods pays nothing,** either way. Only an `x` in each of its
+  cells does that, so one with `$0`, `0%` or no children still pays an equal part.
+- **Either way, it isn't counted** while it lists no goods, or any of them isn't counted. Its spare
+  cents and its refunds follow the same rules as any other row's.
+- **The choice belongs to that one delivery,** and stays when its amount, payer or goods change.
+
 ## Payments and let-offs
 
 **Record a payment**, above the grid, takes any sum from $0.01 to $999,999.99 that one family has
@@ -53,7 +75,7 @@ record**, oldest first.
 - **Let off all under $1.00** is one step, in the list's order. If any of them is refused, all are.
 - **The group chat's text** has the open repayments, then the ticked ones, then these.
 
-The ticket left these open.
+The owner has settled these too.
 
 - A pair of families is the same pair whichever way the money goes, and a repayment that's only added
   brings no warning.
@@ -70,8 +92,6 @@ The owner has settled these rules.
 - **A row that promises too much, or leaves some to nobody, isn't counted.** It says by how much, and
   is left out of the balances until it's mended, with its refunds and any delivery that brought it.
   Nothing is scaled to fit, so three cells of 33.33% fall short.
-- **A delivery is spread** in proportion to each family's share of the purchases that it brought,
-  before any refunds.
 - **A refund goes back along its receipt's exact shares,** as they were before rounding, if that gives
   every family a whole number of cents and no more than it has left in the receipt. That uses no spare
   cent, and nobody's turn. Any other refund is divided by what each family has left, so a full refund
