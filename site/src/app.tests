@@ -59,7 +59,7 @@ test "whatever keeps a row from being counted, nothing says all square while peo
     [hall, cake, :set_cell(5, 1, some(:fixed(50_00))), :add_refund("Refund", 1_00, 2, 5)],
     [hall, :add_purchase("Cake", 45_00, 2, :children)]
       + [1, 2, 3].map(family => Change.set_children(family, 0)),
-    [hall, :add_delivery("Van", 5_00, 1, [])],
+    [hall, :add_delivery("Van", 5_00, 1, [], :by_goods)],
     [hall, :add_refund("Refund", 91_00, 1, 4)],
   )
   tab = open_sheet(sheet_of(three, edits))

@@ -7,8 +7,8 @@ import ./money { Currency, Price }
 import ./paying { is_let_off, is_paid_toward }
 import ./postings { total_let_off }
 import ./sheet {
-  Basis, Dealing, Family, Id, Kind, Payment, Receipt, Refund, Repayment, Sheet, Split, are_apart,
-  follow_their_goods, has_purchase, is_name, is_note, max_families, max_id, max_lines,
+  Basis, Dealing, Family, Id, Kind, Payment, Receipt, Refund, Repayment, Sheet, Split, Spread,
+  are_apart, follow_their_goods, has_purchase, is_name, is_note, max_families, max_id, max_lines,
   max_on_record, max_repaid, share_no_ids,
 }
 import ./wording
@@ -24,7 +24,7 @@ pub type Change =
   | set_children(Id, Heads)
   | remove_family(Id)
   | add_purchase(name: Text, amount: Price, paid_by: Id, basis: Basis)
-  | add_delivery(name: Text, amount: Price, paid_by: Id, brought: List<Id>)
+  | add_delivery(name: Text, amount: Price, paid_by: Id, brought: List<Id>, spread: Spread)
   | add_refund(name: Text, amount: Price, received_by: Id, of: Id)
   | edit_line(Id, Detail)
   | remove_line(Id)
@@ -32,6 +32,7 @@ pub type Change =
   | set_basis(purchase: Id, basis: Basis)
   | clear_cells(purchase: Id)
   | set_brought(delivery: Id, brought: List<Id>)
+  | set_spread(delivery: Id, spread: Spread)
   // `plan` is all of the repayments that were suggested, including this one.
   | mark_paid(Repayment, plan: List<Repayment>)
   | unmark_paid(Repayment)
@@ -164,8 +165,8 @@ pub fn apply(take sheet: Sheet, change: Change) -> Sheet fails Refusal {
     :remove_family(id) => remove_family(edit sheet, id)
     :add_purchase(name, amount, paid_by, basis) =>
       add_receipt(edit sheet, name, amount, paid_by, :purchase(Split { basis }))
-    :add_delivery(name, amount, paid_by, brought) =>
-      add_receipt(edit sheet, name, amount, paid_by, delivery_of(brought, sheet))
+    :add_delivery(name, amount, paid_by, brought, spread) =>
+      add_receipt(edit sheet, name, amount, paid_by, delivery_of(brought, sheet), spread: spread)
     :add_refund(name, amount, received_by, of) =>
       add_refund(edit sheet, name, amount, received_by, of)
     :edit_line(id, detail) => edit_line(edit sheet, id, detail)
@@ -174,6 +175,7 @@ pub fn apply(take sheet: Sheet, change: Change) -> Sheet fails Refusal {
     :set_basis(purchase, basis) => set_basis(edit sheet, purchase, basis)
     :clear_cells(purchase) => clear_cells(edit sheet, purchase)
     :set_brought(delivery, brought) => set_brought(edit sheet, delivery, brought)
+    :set_spread(delivery, spread) => set_spread(edit sheet, delivery, spread)
     :mark_paid(repayment, plan) => mark_paid(edit sheet, repayment, plan)
     :unmark_paid(repayment) => unmark_paid(edit sheet, repayment)
     :record_payment(payment) => record_payment(edit sheet, payment)
@@ -274,8 +276,14 @@ fn new_line_id(edit sheet: Sheet, payer: Id) -> Id fails Refusal {
   new_id(edit sheet)
 }
 
-fn add_receipt(edit sheet: Sheet, name: Str, amount: Price, paid_by: Id, take kind: Kind)
-    fails Refusal {
+fn add_receipt(
+  edit sheet: Sheet,
+  name: Str,
+  amount: Price,
+  paid_by: Id,
+  take kind: Kind,
+  spread: Spread = :by_goods,
+) fails Refusal {
   proved require match kind {
     :purchase(split) => split.cells.is_empty()
     :delivery(brought) => every id in brought { has_purchase(sheet.receipts, id) }
@@ -284,7 +292,7 @@ fn add_receipt(edit sheet: Sheet, name: Str, amount: Price, paid_by: Id, take ki
   claim if succeeds and (old sheet).is_sound() { sheet.is_sound() }
 
   id = new_line_id(edit sheet, paid_by)
-  sheet.receipts.push(Receipt { id, name: tidy_name(name), amount, paid_by, kind })
+  sheet.receipts.push(Receipt { id, name: tidy_name(name), amount, paid_by, kind, spread })
 }
 
 fn add_refund(edit sheet: Sheet, name: Str, amount: Price, received_by: Id, of: Id) fails Refusal {
@@ -407,6 +415,14 @@ fn set_brought(edit sheet: Sheet, delivery: Id, brought: [Id]) fails Refusal {
   place = if last_brought is some(last) { max(row, last + 1) } else { row }
   sheet.receipts.insert(place, moved)
   proof sound_after_moving(old sheet, sheet, row, place, sheet.receipts[place])
+}
+
+fn set_spread(edit sheet: Sheet, delivery: Id, spread: Spread) fails Refusal {
+  claim if succeeds and (old sheet).is_sound() { sheet.is_sound() }
+
+  row = receipt_row(delivery, sheet)
+  if sheet.receipts[row].kind is :purchase(_) { fail Refusal.gone }
+  sheet.receipts[row].spread = spread
 }
 
 fn mark_paid(edit sheet: Sheet, repayment: Repayment, plan: [Repayment]) fails Refusal {

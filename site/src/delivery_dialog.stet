@@ -30,7 +30,9 @@ pub view DeliveryDialog(first: Id?) {
       return
     }
 
-    if party.apply(:add_delivery(@draft.name, amount, payer, @brought)) { dialogs.close() }
+    if party.apply(:add_delivery(@draft.name, amount, payer, @brought, :by_goods)) {
+      dialogs.close()
+    }
   }
 
   <FormDialog

@@ -5,7 +5,7 @@ import ./cells { Cell, Heads }
 import ./changes { Change }
 import ./generated { Pick, Step, edited }
 import ./money { Price }
-import ./sheet { Basis, Id, Sheet }
+import ./sheet { Basis, Id, Sheet, Spread }
 
 // `other` is the family that a cell is for, the purchase that was delivered, or the receipt that
 // was refunded.
@@ -36,7 +36,10 @@ fn facts_of(sheet: Sheet) -> List<Fact> {
           facts.push(Fact { of, what: "cell", other, value: cell_text.write(cell, :dollar) })
         }
       }
-      :delivery(brought) => facts.append(brought.map(other => Fact { of, what: "brought", other }))
+      :delivery(brought) => {
+        facts.push(Fact { of, what: "spread", value: receipt.spread.name })
+        facts.append(brought.map(other => Fact { of, what: "brought", other }))
+      }
     }
 
     for refund in receipt.refunds {
@@ -126,19 +129,24 @@ test "a new row has what was typed, and a delivery brings what was ticked" (
   column: Pick,
   amount: Price,
   basis: Basis,
+  spread: Spread,
 ) {
   sheet = edited(steps)
   (some(other), some(payer)) = (purchase_in(sheet, row), family_in(sheet, column)) else return
   of = sheet.next_id
-  for (change, link) in [
+  additions: List<(Change, List<Fact>)> = [
     (
       Change.add_purchase("New", amount, payer, basis),
-      Fact { of, what: "basis", value: basis.name },
+      [Fact { of, what: "basis", value: basis.name }],
     ),
-    (Change.add_delivery("New", amount, payer, [other]), Fact { of, what: "brought", other }),
-    (Change.add_refund("New", amount, payer, other), Fact { of, what: "refunds", other }),
-  ] {
-    expect_change(sheet, change, line_facts(of, "New", amount, payer) + [link], _ => false)
+    (
+      Change.add_delivery("New", amount, payer, [other], spread),
+      [Fact { of, what: "brought", other }, Fact { of, what: "spread", value: spread.name }],
+    ),
+    (Change.add_refund("New", amount, payer, other), [Fact { of, what: "refunds", other }]),
+  ]
+  for (change, links) in additions {
+    expect_change(sheet, change, line_facts(of, "New", amount, payer) + links, _ => false)
   }
 
   for van in sheet.receipts.filter(receipt => receipt.kind is :delivery(_)) {
@@ -149,6 +157,21 @@ test "a new row has what was typed, and a delivery brings what was ticked" (
       [ticked],
       fact => fact.of == van.id and fact.what == "brought",
     )
+  }
+}
+
+test "choosing how a delivery is split alters just that, and no other row has the choice" (
+  steps: List<Step>,
+  spread: Spread,
+) {
+  sheet = edited(steps)
+  for receipt in sheet.receipts {
+    change = Change.set_spread(receipt.id, spread)
+    if receipt.kind is :delivery(_) {
+      expect_setting(sheet, change, Fact { of: receipt.id, what: "spread", value: spread.name })
+    } else {
+      expect changes.apply(sheet, change) fails changes.Refusal.gone
+    }
   }
 }
 

@@ -120,6 +120,7 @@ fn enter_charge(receipt: Receipt, families: [Family], earlier: [Entry], edit rot
     payer_id: receipt.paid_by,
     source: :receipt(receipt.kind),
     outcome,
+    spread: receipt.spread,
   }
 }
 
@@ -142,12 +143,30 @@ fn divide_charge(receipt: Receipt, families: [Family], earlier: [Entry], edit ro
     }
     :delivery(brought) => {
       items = goods(brought, earlier, families.size)
-      spreading.spread_delivery(receipt.amount, items, families.size)
-        else fail Problem.nothing_delivered
+      spread = match receipt.spread {
+        :by_goods => spreading.spread_delivery(receipt.amount, items, families.size)
+        :equal =>
+          spreading.spread_equally(receipt.amount, exempt_from_all(brought, earlier, families))
+      }
+
+      spread else fail Problem.nothing_delivered
     }
   }
 
   :counted(payer, rota.round(exact))
+}
+
+// For each family, whether it's exempt from everything in a delivery, as all are from an empty one.
+fn exempt_from_all(brought: [Id], earlier: [Entry], families: [Family]) -> List<Bool> {
+  var are_exempt = List.filled(families.size, true)
+  for entry in earlier {
+    if not brought.has(entry.charge.id) { continue }
+    for column, family in families {
+      if not entry.charge.exempts(family.id) { are_exempt[column] = false }
+    }
+  }
+
+  are_exempt
 }
 
 // How each of the purchases in a delivery was divided.

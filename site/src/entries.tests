@@ -93,3 +93,31 @@ test "a delivery of nothing, and a receipt that nobody paid, are left out" {
   expect problems([delivery(10, 50, []), Receipt { ..purchase(11, 100), paid_by: 7 }])
     == [some(:nothing_delivered), some(:no_payer)]
 }
+
+fn equally(receipt: Receipt) -> Receipt { Receipt { ..receipt, spread: :equal } }
+
+test "a family with no share of the goods pays an equal part, unless it's exempt from them all" {
+  van = equally(delivery(12, 900, [10, 11]))
+  cake = purchase(10, 1000, [(3, :exempt)])
+  for cell in [Cell.fixed(0), :percent(0), :heads(0)] {
+    expect shares([cake, purchase(11, 300, [(3, cell)]), van])[2] == [300, 300, 300]
+  }
+
+  expect shares([cake, purchase(11, 300, basis: :children), van])[2] == [300, 300, 300]
+  expect shares([cake, purchase(11, 300, [(3, :exempt)]), van])[2] == [450, 450, 0]
+}
+
+test "an exemption from something else doesn't get a family out of an equal part" {
+  cake = purchase(10, 1000, [(3, :exempt)])
+  expect shares([cake, purchase(11, 300), equally(delivery(12, 900, [11]))])[2] == [300, 300, 300]
+}
+
+test "a delivery that's split equally still needs goods, all of them counted" {
+  broken = purchase(11, 1000, [(1, :fixed(1200))])
+  vans = [equally(delivery(12, 50, [])), equally(delivery(13, 50, [10, 11]))]
+  expect problems([purchase(10, 300), broken] + vans)[2..]
+    == [some(:nothing_delivered), some(:waiting)]
+}
+
+// Only a link that was written by hand could have this.
+expect shares([equally(purchase(10, 900, basis: :children))]) == [[600, 300, 0]]

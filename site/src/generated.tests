@@ -3,7 +3,7 @@ import ./cells { Cell, Heads }
 import ./changes { Change }
 import ./ledger { Ledger }
 import ./sample
-import ./sheet { Basis, Payment, Sheet }
+import ./sheet { Basis, Payment, Sheet, Spread }
 
 // Few ids and modest prices make the steps meet, and make most rows add up.
 pub type Pick = Int where 0 <= it <= 7
@@ -14,11 +14,12 @@ pub type Step =
   | rename(Pick, Text)
   | children(Pick, Pick)
   | purchase(SmallPrice, Pick, Basis)
-  | delivery(SmallPrice, Pick, List<Pick>)
+  | delivery(SmallPrice, Pick, List<Pick>, Spread)
   | refund(SmallPrice, Pick, Pick)
   | cell(Pick, Pick, Cell?)
   | reprice(Pick, SmallPrice)
   | bring(Pick, List<Pick>)
+  | spread(Pick, Spread)
   | drop_line(Pick)
   | drop_family(Pick)
   | pay(Pick)
@@ -38,12 +39,13 @@ fn change_for(step: Step, sheet: Sheet) -> Change? {
     :rename(column, name) => :rename_family(family[column], name)
     :children(column, count) => :set_children(family[column], count)
     :purchase(amount, payer, basis) => :add_purchase("Hats", amount, family[payer], basis)
-    :delivery(amount, payer, picks) =>
-      :add_delivery("Van", amount, family[payer], picks.map(pick => receipt[pick]))
+    :delivery(amount, payer, picks, spread) =>
+      :add_delivery("Van", amount, family[payer], picks.map(pick => receipt[pick]), spread)
     :refund(amount, payer, of) => :add_refund("Return", amount, family[payer], receipt[of])
     :cell(row, column, cell) => :set_cell(receipt[row], family[column], cell)
     :reprice(row, amount) => :edit_line(receipt[row], :amount(amount))
     :bring(row, picks) => :set_brought(receipt[row], picks.map(pick => receipt[pick]))
+    :spread(row, spread) => :set_spread(receipt[row], spread)
     :drop_line(row) => :remove_line(receipt[row])
     :drop_family(column) => :remove_family(family[column])
     :pay(pick) => :mark_paid(try plan.get(pick), plan)

@@ -2,7 +2,7 @@
 import ./cells { Mismatch }
 import ./money { Price }
 import ./rounding { Division }
-import ./sheet { Family, Id, Kind }
+import ./sheet { Family, Id, Kind, Spread }
 
 // Why a line can't be counted yet.
 pub type Problem =
@@ -29,6 +29,8 @@ pub data Line {
   payer_id: Id,
   source: Source,
   outcome: Outcome,
+  // Only a delivery uses this.
+  spread: Spread = :by_goods,
   // Only a refund that's counted has one.
   refund_rule: RefundRule? = none,
 }
@@ -64,6 +66,10 @@ pub fn Line.has_spare_cent(self, column: Int) -> Bool {
   @outcome is :counted(_, division)
     and 0 <= column < division.shares.size
     and division.has_spare_cent(column)
+}
+
+pub fn Line.exempts(self, family: Id) -> Bool {
+  @source is :receipt(:purchase(split)) and split.cells.get(family) == some(:exempt)
 }
 
 pub fn Line.is_refund(self) -> Bool { @source is :refund(_) }

@@ -1,10 +1,11 @@
 // Compares the ledger with a slow, plain one that's written from README.md and shares no code with
 // it.
+import ./cells { Cell }
 import ./changes
 import ./generated { Pick, Step, edited }
 import ./helpers { sheet_of, three }
 import ./ledger { Ledger }
-import ./sheet { Basis, Family, Id, Receipt, Sheet, Split }
+import ./sheet { Basis, Family, Id, Receipt, Sheet, Split, Spread }
 
 // Divides cents by weight. A spare cent goes to the first in the queue, who then goes to the back.
 fn divide(cents: Int, weights: [Int], edit queue: List<Size>) -> List<Int> {
@@ -39,7 +40,12 @@ fn weigh_cells(cents: Int, split: Split, families: [Family]) -> List<Int>? {
   List.filled_by(families.size, column => promised[column] * heads.sum() + heads[column] * rest)
 }
 
-fn weigh(receipt: Receipt, families: [Family], costs: Map<Id, List<Int>>) -> List<Int>? {
+fn has_an_x(sheet: Sheet, row: Id, family: Family) -> Bool {
+  sheet.receipt(row)?.kind is some(:purchase(split)) and split.cells.get(family.id) is some(:exempt)
+}
+
+fn weigh(receipt: Receipt, sheet: Sheet, costs: Map<Id, List<Int>>) -> List<Int>? {
+  families = sheet.families
   match receipt.kind {
     :purchase(split) => weigh_cells(receipt.amount, split, families)
     :delivery(brought) => {
@@ -49,7 +55,8 @@ fn weigh(receipt: Receipt, families: [Family], costs: Map<Id, List<Int>>) -> Lis
         for column, share in try costs.get(id) { weights[column] += share }
       }
 
-      weights
+      if receipt.spread == :by_goods { return weights }
+      families.map(family => if brought.all(id => has_an_x(sheet, id, family)) { 0 } else { 1 })
     }
   }
 }
@@ -82,7 +89,7 @@ fn model_of(sheet: Sheet) -> Model {
   var model = Model {}
   var paying = List.filled_by(sheet.families.size, column => Size(column)), refunding = copy paying
   for receipt in sheet.receipts {
-    weights = weigh(receipt, sheet.families, model.costs) else continue
+    weights = weigh(receipt, sheet, model.costs) else continue
     var stakes = divide(receipt.amount, weights, edit paying)
     model.count(receipt.id, receipt.paid_by, stakes, sheet.families)
     for refund in receipt.refunds {
@@ -143,18 +150,39 @@ type FewCents = Int where 1 <= it <= 12
 
 test "runs of small refunds agree with the plain ledger" (
   children: (Pick, Pick),
-  receipts: List<(FewCents, Basis, List<FewCents>)>,
+  receipts: List<(FewCents, Basis, Spread, List<FewCents>)>,
 ) {
   var sheet = sheet_of(three, [:set_children(1, children.0), :set_children(2, children.1)])
-  for (cents, basis, refunds) in receipts.first_items(6) {
+  for (cents, basis, spread, refunds) in receipts.first_items(6) {
     purchase = sheet.next_id
     sheet = changes.apply(sheet, :add_purchase("Hats", 10 + cents, 1, basis))
-    sheet = changes.apply(sheet, :add_delivery("Van", 10 + cents, 2, [purchase]))
+    sheet = changes.apply(sheet, :add_delivery("Van", 10 + cents, 2, [purchase], spread))
     for refund in refunds.first_items(6) {
       for of in [purchase, purchase + 1] {
         sheet = changes.apply(sheet, :add_refund("Return", refund, 3, of))
       }
     }
+  }
+
+  expect_to_agree(sheet)
+}
+
+// Generated edits seldom exempt a family from all of a delivery's goods, so these cells often do.
+const cells_that_cost_nothing: List<Cell> = [:exempt, :exempt, :fixed(0), :percent(0), :heads(0)]
+
+test "deliveries of goods that some families have no share in agree with the plain ledger" (
+  typed: List<(Pick, Pick, Pick)>,
+  vans: List<(FewCents, List<Pick>, Spread)>,
+) {
+  var sheet = sheet_of(three, List.filled(3, :add_purchase("Hats", 10_00, 1, :equal)))
+  for (row, column, pick) in typed.first_items(8) {
+    cell = cells_that_cost_nothing.get(pick)
+    sheet = changes.apply(sheet, :set_cell(4 + row % 3, 1 + column % 3, cell))
+  }
+
+  for (cents, picks, spread) in vans.first_items(6) {
+    brought = picks.first_items(2).map(pick => 4 + pick % 3)
+    sheet = changes.apply(sheet, :add_delivery("Van", cents, 2, brought, spread))
   }
 
   expect_to_agree(sheet)

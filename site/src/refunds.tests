@@ -52,7 +52,7 @@ test "an even refund goes by what's left if a family hasn't its part left" {
 }
 
 test "an even refund on a delivery stays even when another is added above it" {
-  edits = [purchase("Cake", 30_00), :add_delivery("Van", 10_00, 1, [4]), refund(3_00, 5)]
+  edits = [purchase("Cake", 30_00), :add_delivery("Van", 10_00, 1, [4], :by_goods), refund(3_00, 5)]
   tab = open_sheet(sheet_of(three, edits))
   expect shares(tab)[1..] == ["$3.34 $3.33 $3.33", "−$1.00 −$1.00 −$1.00"]
   pick(tab, "Cake", "Add a refund…")

@@ -41,6 +41,9 @@ pub fn Split.cell_for(self, family: Family) -> Cell {
 // A delivery lists the purchases that it brought, which come before it on the sheet.
 pub type Kind = purchase(Split) | delivery(List<Id>)
 
+// How a delivery's charge is divided: by each family's share of the goods, or in equal parts.
+pub type Spread = by_goods | equal
+
 pub data Refund { key id: Id, name: Text, amount: Price, received_by: Id }
 
 pub data Receipt {
@@ -49,6 +52,8 @@ pub data Receipt {
   amount: Price,
   paid_by: Id,
   kind: Kind,
+  // Only a delivery uses this. It's outside `kind` so that old sheets and links read as they are.
+  spread: Spread = :by_goods,
   refunds: List<Refund> = [],
 }
 

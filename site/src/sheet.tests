@@ -84,6 +84,12 @@ test "a sheet that was saved before there were payments still reads" {
   expect not text.contains("dealings") and read(text) == sample.party
 }
 
+test "a delivery that was saved before there was a choice is split by goods" {
+  text = json.encode(sample.party).replace(`"spread":"by_goods",`, "")
+  expect text.contains(`"kind":{"delivery":[8,9]},"refunds"`) and not text.contains("spread")
+  expect read(text) == sample.party and read(text)?.receipts[5].spread == some(:by_goods)
+}
+
 // Removing a family leaves it in `agreed`, so sheets like this have been saved.
 expect reads_back_with(it => it.agreed.push(Repayment { from: 77, to: 2, amount: 5 }))
 

@@ -30,6 +30,14 @@ pub fn spread_delivery(charge: Price, goods: [Division], family_count: Size) -> 
   Exact.in_proportion(charge, weights)
 }
 
+// Spreads a delivery charge in equal parts, over the families that aren't exempt from it. Returns
+// none if they all are.
+pub fn spread_equally(charge: Price, are_exempt: [Bool]) -> Exact? {
+  weights = are_exempt.map(is_exempt => Int(not is_exempt))
+  if weights.sum() == 0 { return none }
+  Exact.in_proportion(charge, weights)
+}
+
 pub fn added(left: [Int], right: [Int]) -> List<Int> {
   proved require left.size == right.size
   claim result.size == left.size and result.sum() == left.sum() + right.sum()
