@@ -4,7 +4,7 @@ import ./changes { Change }
 import ./links
 import ./money { Price }
 import ./sample
-import ./sheet { Id, Payment, Repayment, Sheet }
+import ./sheet { Id, Payment, Repayment, Sheet, Spread }
 
 // These families, with a child each, after some edits. Ids count from 1, in the order of adding.
 pub fn sheet_of(names: [Text], edits: [Change]) -> Sheet {
@@ -38,6 +38,16 @@ pub fn with_uncounted_cake(names: [Text], hall: Price) -> Sheet {
     :set_cell(names.size + 2, 2, some(:fixed(50_00))),
   ]
   sheet_of(names, edits)
+}
+
+// Ames pays $60 for a cake and has $40 in its cell, and pays $9 for the van that brought it.
+pub fn with_van(spread: Spread) -> Sheet {
+  edits: List<Change> = [
+    :add_purchase("Cake", 60_00, 1, :equal),
+    :set_cell(4, 1, some(:fixed(40_00))),
+    :add_delivery("Van", 9_00, 1, [4], spread),
+  ]
+  sheet_of(three, edits)
 }
 
 pub fn open_sheet(shown: Sheet) -> BrowserTab { open_tab("/#{links.prefix}{links.pack(shown)}") }

@@ -4,7 +4,8 @@ import widgets/menus { Menu, MenuItem, RadioItem }
 import ./dialogs
 import ./lines { Line }
 import ./party
-import ./sheet { Id, Split }
+import ./sheet { Id, Split, Spread }
+import ./wording
 
 pub view LineMenu(line: Line) {
   <Menu class="ghost icon small" aria-label="{line.name}: More">
@@ -12,9 +13,7 @@ pub view LineMenu(line: Line) {
     if line.source is :receipt(kind) {
       match kind {
         :purchase(split) => <PurchaseItems id={line.id} split={split}/>
-        :delivery(_) => <MenuItem on.click={dialogs.open(:brought(line.id))}>
-          "Choose what it brought…"
-        </MenuItem>
+        :delivery(_) => <DeliveryItems id={line.id} current={line.spread}/>
       }
       <MenuItem on.click={dialogs.open(:refund(line.id))}>"Add a refund…"</MenuItem>
     }
@@ -34,6 +33,16 @@ view PurchaseItems(id: Id, split: Split) {
   </MenuItem>
   <hr/>
   <MenuItem on.click={dialogs.open(:delivery(id))}>"Add a delivery charge…"</MenuItem>
+}
+
+view DeliveryItems(id: Id, current: Spread) {
+  for spread in Spread.all {
+    <RadioItem checked={spread == current} on.click={party.apply(:set_spread(id, spread))}>
+      {wording.spread_name(spread)}
+    </RadioItem>
+  }
+  <hr/>
+  <MenuItem on.click={dialogs.open(:brought(id))}>"Choose what it brought…"</MenuItem>
 }
 
 fn remove(line: Line) {

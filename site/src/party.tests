@@ -3,7 +3,7 @@ import json
 import test_tabs { BrowserTab, open_tab }
 import ./helpers {
   enter, notices, open_sheet, payment, pick, record_payment, repayments, saved_sheet, three,
-  with_hall,
+  with_hall, with_van,
 }
 
 with test_tabs
@@ -61,6 +61,20 @@ test "an edit that's refused says why, and works the second time" {
   expect tab.value("Hats: Amount") == "$5.00"
   enter(tab, "Party name", "Pirates")
   expect saved_sheet(tab) == Sheet { ..theirs, title: "Pirates" }
+}
+
+test "a tab that's out of date can't change how a delivery is split" {
+  tab = open_sheet(with_van(:by_goods))
+  theirs = save_unheard(tab, add_hats)
+  pick(tab, "Van", "Split equally")
+  expect saved_sheet(tab) == theirs and notices(tab).contains("Another tab had changed the sheet")
+}
+
+test "a tab is out of date if all that it missed is how a delivery is split" {
+  tab = open_sheet(with_van(:by_goods))
+  theirs = save_unheard(tab, :set_spread(5, :equal))
+  tab.click("Bell pays Ames $11.50")
+  expect saved_sheet(tab) == theirs and repayments(tab)[0] == "Bell pays Ames $13.00"
 }
 
 type Dealt = recording | letting_off | letting_off_all | removing

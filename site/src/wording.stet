@@ -1,7 +1,7 @@
 // Says in words what each line is, and what's wrong with one that can't be counted.
 import ./lines { Line, Problem, RefundRule }
 import ./money { Currency }
-import ./sheet { Basis, Family, Id, Sheet, max_note_characters }
+import ./sheet { Basis, Family, Id, Sheet, Spread, max_note_characters }
 
 pub const price_advice = "An amount looks like 12.50, and is above zero and under a million."
 pub const same_family_advice = "A family can't pay itself. Choose two different families."
@@ -18,7 +18,10 @@ pub fn caption(line: Line, sheet: Sheet) -> Text {
       if sheet.families.all(family => split.cells.has(family.id)) { return "Split as typed" }
       "As typed, and the rest {usual}"
     }
-    :receipt(:delivery(brought)) => "Delivery of {receipt_names(brought, sheet)}"
+    :receipt(:delivery(brought)) => {
+      goods = "Delivery of {receipt_names(brought, sheet)}"
+      if line.spread is :equal { "{goods}, split equally" } else { goods }
+    }
     :refund(of) => "Refund on {receipt_names([of], sheet)}"
   }
 }
@@ -55,6 +58,11 @@ pub fn advice(problem: Problem, currency: Currency) -> Text {
 
 fn gap(cents: Int, currency: Currency) -> Text {
   if cents == 0 { "a fraction of a cent" } else { currency.format(cents) }
+}
+
+pub table spread_name(spread: Spread) -> Str {
+  :by_goods => "Split by goods"
+  :equal    => "Split equally"
 }
 
 // The small print over a family's part of a refund.
