@@ -17,8 +17,7 @@ pub view LineRow(line: Line) {
         <LineIcon line={line}/>
         <div>
           <NameField line={line}/>
-          caption = wording.caption(line, party.current)
-          <small title={caption}>{caption}</small>
+          <Caption line={line}/>
         </div>
       </div>
     </td>
@@ -50,6 +49,19 @@ pub view LineRow(line: Line) {
 
 fn payer_label(line: Line) -> Str {
   if line.is_refund() { "Refunded to" } else { "Paid by" }
+}
+
+// Small print that's too long is cut short, but still has to show that a delivery is split equally.
+view Caption(line: Line) {
+  caption = wording.caption(line, party.current)
+
+  <small title={caption}>
+    if line.spread is :equal and caption.strip_suffix(" {wording.equal_ending}") is some(goods) {
+      <span>{goods}</span> " " <span>{wording.equal_ending}</span>
+    } else {
+      {caption}
+    }
+  </small>
 }
 
 view NameField(line: Line) {

@@ -54,3 +54,17 @@ test "the offer to bring a receipt back goes at the next change" {
   enter(tab, "Magician: Amount", "100")
   expect not tab.is_visible("Bring it back")
 }
+
+test "however long its goods' names are, a delivery shows that it's split equally" {
+  set_time_limit(120s)
+  tab = open_tab("/")
+  enter(tab, "Balloons: Name", "Balloons and streamers ".repeat(10))
+  pick(tab, "Party shop delivery", "Split equally")
+  for width in [340, 1280] {
+    tab.resize(width, 800)
+    ending = tab.bounding_box(css(".line-name small > span", text: "split equally"))
+    whole = tab.bounding_box(css(".line-name small:has(> span)"))
+    expect ending.width > 50 and ending.x + ending.width <= whole.x + whole.width
+    expect whole.height < 3 * ending.height and not tab.overflows_horizontally(css("html"))
+  }
+}

@@ -8,6 +8,7 @@ pub const same_family_advice = "A family can't pay itself. Choose two different 
 pub const note_advice = "A note has room for {max_note_characters} characters."
 
 pub const usual_refund_name = "Refund"
+pub const equal_ending = "split equally"
 
 // The small print under a line's name.
 pub fn caption(line: Line, sheet: Sheet) -> Text {
@@ -20,7 +21,7 @@ pub fn caption(line: Line, sheet: Sheet) -> Text {
     }
     :receipt(:delivery(brought)) => {
       goods = "Delivery of {receipt_names(brought, sheet)}"
-      if line.spread is :equal { "{goods}, split equally" } else { goods }
+      if line.spread is :equal { "{goods}, {equal_ending}" } else { goods }
     }
     :refund(of) => "Refund on {receipt_names([of], sheet)}"
   }

@@ -113,7 +113,10 @@ button.cell {
 .left-out .line-name > svg { color: var(--destructive) }
 
 .line-name .inline-field { margin-inline-start: -0.35rem; padding-block: 0; font-weight: 700 }
-.line-name small { overflow: hidden; text-overflow: ellipsis; white-space: nowrap }
+.line-name small, .line-name small > span { overflow: hidden; text-overflow: ellipsis; white-space: nowrap }
+/* Small print that's in two pieces takes a line for each, if they don't fit on one. */
+.line-name small:has(> span) { white-space: normal }
+.line-name small > span { display: inline-block; max-width: 100%; vertical-align: top }
 .sheet-grid td.line-amount { padding-inline: 0 calc(0.25rem - 1px) }
 .sheet-grid td.line-payer { padding-inline: calc(0.25rem - 1px) 0 }
 .line-payer select { padding-inline-end: 1.6rem }
