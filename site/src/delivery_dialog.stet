@@ -4,9 +4,10 @@ import ./draft_fields { DraftFields }
 import ./form_dialog { FormDialog }
 import ./line_draft { LineDraft }
 import ./party
-import ./sheet { Id }
+import ./sheet { Id, Spread }
+import ./wording
 
-const intro = "The charge is spread in proportion to each family's share of what was delivered."
+const intro = "The charge is split by each family's share of the goods, or else equally. A family that's exempt from all of the goods pays none of it."
 const nothing_ticked = "Tick at least one thing that it brought."
 
 pub view DeliveryDialog(first: Id?) {
@@ -16,6 +17,7 @@ pub view DeliveryDialog(first: Id?) {
     payer: first.map(id => party.current.receipt(id)?.paid_by) else none,
   }
 
+  var spread = Spread.by_goods
   var advice: Text? = none
 
   fn add() {
@@ -30,9 +32,7 @@ pub view DeliveryDialog(first: Id?) {
       return
     }
 
-    if party.apply(:add_delivery(@draft.name, amount, payer, @brought, :by_goods)) {
-      dialogs.close()
-    }
+    if party.apply(:add_delivery(@draft.name, amount, payer, @brought, @spread)) { dialogs.close() }
   }
 
   <FormDialog
@@ -50,6 +50,20 @@ pub view DeliveryDialog(first: Id?) {
       example="Party shop delivery"
       payer_label="Paid by"
     />
+    <fieldset>
+      <legend>"How it's split"</legend>
+      for choice in Spread.all {
+        <label>
+          <input
+            type="radio"
+            name="spread"
+            checked={choice == @spread}
+            on.change={@spread = choice}
+          />
+          {wording.spread_name(choice)}
+        </label>
+      }
+    </fieldset>
   </FormDialog>
 }
 

@@ -1,5 +1,8 @@
-import test_tabs { css, open_tab }
-import ./helpers { pick, problems, shares, standings }
+import test_tabs { BrowserTab, css, open_blank_tab, open_tab, role }
+import ./helpers {
+  add_receipt, open_sheet, pick, problems, shares, sheet_of, standings, statement_of, three,
+  with_van,
+}
 
 with test_tabs
 
@@ -43,4 +46,57 @@ test "a purchase can be taken out of a delivery" {
   tab.click("Save")
   expect tab.texts(css(".line-name small")).last() == "Delivery of Balloons"
   expect shares(tab).last() == "$1.99 $1.99 $1.98 $1.99"
+}
+
+fn fill_delivery(tab: BrowserTab, goods: Str, name: Str, amount: Str) {
+  pick(tab, goods, "Add a delivery charge…")
+  tab.type("Description", name)
+  tab.type(css("#new-delivery-amount"), amount)
+}
+
+test "a delivery that's added split equally takes its turn with the spare cents" {
+  tab = open_sheet(sheet_of(three, [:add_purchase("Cake", 10_00, 1, :equal)]))
+  fill_delivery(tab, "Cake", "Van", "10")
+  tab.click(role(:radio, "Split equally"))
+  tab.click("Add the charge")
+  add_receipt(tab, "Hall", "10", "Ames")
+  expect shares(tab) == ["$3.34 $3.33 $3.33", "$3.33 $3.34 $3.33", "$3.33 $3.33 $3.34"]
+  expect statement_of(tab, "Bell").has("Van 1 of 3 shares in $10.00, plus a spare cent −$3.34")
+  pick(tab, "Van", "Split by goods")
+  expect shares(tab)[1..] == ["$3.34 $3.33 $3.33", "$3.33 $3.34 $3.33"]
+}
+
+test "a new delivery is split by goods, however another of the same goods is" {
+  tab = open_sheet(with_van(:equal))
+  fill_delivery(tab, "Cake", "Bike", "6")
+  expect tab.is_checked(role(:radio, "Split by goods"))
+  tab.click("Add the charge")
+  expect shares(tab)[1..] == ["$3.00 $3.00 $3.00", "$4.00 $1.00 $1.00"]
+}
+
+test "the form's choice can be made by keyboard, isn't remembered, and is undone with its row" {
+  tab = open_sheet(with_van(:by_goods))
+  fill_delivery(tab, "Cake", "Bike", "6")
+  for key in ["tab", "tab", "down", "enter"] { tab.press(key) }
+  expect shares(tab)[1..] == ["$6.00 $1.50 $1.50", "$2.00 $2.00 $2.00"]
+  tab.click("Undo")
+  expect shares(tab).size == 2
+  tab.click("Add delivery")
+  expect tab.is_checked(role(:radio, "Split by goods"))
+}
+
+test "the choice can be made by touch on a phone, in the form and in the menu" {
+  set_time_limit(120s)
+  tab = open_blank_tab()
+  tab.add_touch_screen()
+  tab.resize(340, 640)
+  tab.visit("/")
+  fill_delivery(tab, "Magician", "Van", "15")
+  expect not tab.overflows_horizontally(css(".form-dialog"))
+  tab.tap(role(:radio, "Split equally"))
+  tab.tap("Add the charge")
+  expect shares(tab).last() == "$3.75 $3.75 $3.75 $3.75"
+  tab.tap("Van: More")
+  tab.tap(css("[role=menuitemradio]", text: "Split by goods"))
+  expect shares(tab).last() == "$3.50 $6.00 $3.50 $2.00"
 }
