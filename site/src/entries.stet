@@ -1,7 +1,7 @@
 // Works down the sheet's receipts, and divides each one and its refunds among the families.
 import ./cells
 import ./lines { Line, Outcome, Problem, is_payment }
-import ./promises { are_divided, divisions, is_divided }
+import ./promises { are_divided, divisions, is_divided, is_exempt_from_all, is_spread }
 import ./refunds {
   follow_charge, are_refunds_for, are_within_shares, cancel_out_if_full, enter_refunds,
 }
@@ -23,7 +23,8 @@ pub spec fn refunds_of(entries: [Entry]) -> List<Line> { entries.flat_map(entry 
 pub spec fn is_charge_for(line: Line, receipt: Receipt, families: [Family]) -> Bool {
   line.id == receipt.id
     and line.name == receipt.name
-    and line.source == :receipt(receipt.kind)
+    and identical(line.source, :receipt(receipt.kind))
+    and line.spread == receipt.spread
     and is_payment(line, receipt.amount, receipt.paid_by, families)
     and if receipt.kind is :purchase(split) and line.outcome is :counted(_, division) {
       follows_cells(division.exact, split, families)
@@ -84,6 +85,12 @@ pub fn enter_all(receipts: [Receipt], families: [Family]) -> List<Entry> {
     invariant paying.rounded == divisions(charges_of(entries))
     invariant refunding.rounded == divisions(refunds_of(entries))
 
+    prove every family in families {
+      if brought_nothing_for(receipt, family, receipts) and receipt.kind is :delivery(brought) {
+        has_only_exemptions(family, brought, entries)
+      }
+    }
+
     charge = enter_charge(receipt, families, entries, edit paying)
     returned = enter_refunds(receipt, charge, families, edit refunding)
     entries.push(Entry { charge, refunds: returned })
@@ -95,6 +102,7 @@ pub fn enter_all(receipts: [Receipt], families: [Family]) -> List<Entry> {
 fn enter_charge(receipt: Receipt, families: [Family], earlier: [Entry], edit rota: Rota) -> Line {
   proved require rota.last_turns.size == families.size
   proved require every entry in earlier { entry.charge.adds_up(families.size) }
+  proved require every entry in earlier { spares_the_exempt(entry.charge, families) }
   claim rota.last_turns.size == families.size
   claim is_charge_for(result, receipt, families) and result.adds_up(families.size)
   claim is_divided(result, charges_of(earlier), families)
@@ -104,8 +112,8 @@ fn enter_charge(receipt: Receipt, families: [Family], earlier: [Entry], edit rot
   }
 
   claim if receipt.kind is :delivery(brought) {
-    every column in 0..families.size {
-      if has_no_share(column, brought, earlier) { result.share(column) == 0 }
+    every column, family in families {
+      if has_only_exemptions(family, brought, earlier) { result.share(column) == 0 }
     }
   }
 
@@ -124,6 +132,18 @@ fn enter_charge(receipt: Receipt, families: [Family], earlier: [Entry], edit rot
   }
 }
 
+spec fn spares_the_exempt(line: Line, families: [Family]) -> Bool {
+  every column, family in families {
+    if line.exempts(family.id) { line.share(column) == 0 }
+  }
+}
+
+spec fn has_only_exemptions(family: Family, brought: [Id], earlier: [Entry]) -> Bool {
+  every entry in earlier {
+    if brought.has(entry.charge.id) { entry.charge.exempts(family.id) }
+  }
+}
+
 spec fn has_no_share(column: Int, brought: [Id], earlier: [Entry]) -> Bool {
   every entry in earlier {
     if brought.has(entry.charge.id) { entry.charge.share(column) == 0 }
@@ -134,6 +154,7 @@ fn divide_charge(receipt: Receipt, families: [Family], earlier: [Entry], edit ro
     fails Problem {
   proved require rota.last_turns.size == families.size
   proved require every entry in earlier { entry.charge.adds_up(families.size) }
+  proved require every entry in earlier { spares_the_exempt(entry.charge, families) }
 
   payer = column_of(families, receipt.paid_by) else fail Problem.no_payer
   exact = match receipt.kind {
@@ -141,23 +162,68 @@ fn divide_charge(receipt: Receipt, families: [Family], earlier: [Entry], edit ro
       row = families.map(family => split.cell_for(family))
       cells.resolve(receipt.amount, row) catch mismatch { fail Problem.mismatch(mismatch) }
     }
-    :delivery(brought) => {
-      items = goods(brought, earlier, families.size)
-      spread = match receipt.spread {
-        :by_goods => spreading.spread_delivery(receipt.amount, items, families.size)
-        :equal =>
-          spreading.spread_equally(receipt.amount, exempt_from_all(brought, earlier, families))
-      }
-
-      spread else fail Problem.nothing_delivered
-    }
+    :delivery(brought) => divide_delivery(receipt, brought, families, earlier)
   }
 
   :counted(payer, rota.round(exact))
 }
 
+fn divide_delivery(receipt: Receipt, brought: [Id], families: [Family], earlier: [Entry]) -> Exact
+    fails Problem {
+  proved require every entry in earlier { entry.charge.adds_up(families.size) }
+  proved require every entry in earlier { spares_the_exempt(entry.charge, families) }
+
+  spec listed = charges_of(earlier).filter(item => brought.has(item.id))
+  claim fails == (listed.is_empty() or any item in listed { item.outcome is :left_out(_) })
+  claim if fails problem {
+    if listed.is_empty() { problem is :nothing_delivered } else { problem is :waiting }
+  }
+
+  claim if succeeds {
+    result.amount == receipt.amount
+      and is_spread(result, receipt.amount, receipt.spread, listed, families)
+  }
+
+  claim if succeeds {
+    result.parts.size == families.size and every column, family in families {
+      if has_only_exemptions(family, brought, earlier) { result.parts[column] == 0 }
+    }
+  }
+
+  items = goods(brought, earlier, families.size)
+  prove every column, family in families {
+    if has_only_exemptions(family, brought, earlier) {
+      has_no_share(column, brought, earlier) and is_exempt_from_all(family, listed)
+    }
+  }
+
+  exact = match receipt.spread {
+    :by_goods => spreading.spread_delivery(receipt.amount, items, families.size)
+    :equal => spreading.spread_equally(receipt.amount, exempt_from_all(brought, earlier, families))
+  }
+
+  proof if not listed.is_empty() { somebody_pays(listed[0], families) }
+  prove items.is_empty() or items[0].exact.amount > 0
+  exact else fail Problem.nothing_delivered
+}
+
+// Not every family can be exempt from a line that's counted.
+proof fn somebody_pays(line: Line, families: [Family]) {
+  require line.adds_up(families.size) and spares_the_exempt(line, families)
+  require line.outcome is :counted(_, _)
+  claim any family in families { not line.exempts(family.id) }
+
+  :counted(_, division) = line.outcome else return
+  prove any cents in division.shares { cents > 0 }
+  column = division.shares.find_where(cents => cents > 0) else return
+  prove not line.exempts(families[column].id)
+}
+
 // For each family, whether it's exempt from everything in a delivery, as all are from an empty one.
 fn exempt_from_all(brought: [Id], earlier: [Entry], families: [Family]) -> List<Bool> {
+  spec listed = charges_of(earlier).filter(item => brought.has(item.id))
+  claim result == families.map(family => is_exempt_from_all(family, listed))
+
   var are_exempt = List.filled(families.size, true)
   for entry in earlier {
     if not brought.has(entry.charge.id) { continue }

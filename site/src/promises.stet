@@ -3,7 +3,7 @@
 import ./cells { Cell, is_mismatch, is_resolved }
 import ./lines { Line }
 import ./rounding { Division, Exact, take_turns }
-import ./sheet { Family, is_family }
+import ./sheet { Family, Spread, is_family }
 
 // The lines of the purchases and deliveries.
 pub spec fn charges(lines: [Line]) -> List<Line> { lines.filter(line => not line.is_refund()) }
@@ -29,8 +29,7 @@ pub spec fn is_divided(line: Line, above: [Line], families: [Family]) -> Bool {
   if not is_family(line.payer_id, families) { return line.outcome is :left_out(:no_payer) }
   match kind {
     :purchase(split) => follows_row(line, families.map(family => split.cell_for(family)))
-    :delivery(brought) =>
-      follows_goods(line, above.filter(item => brought.has(item.id)), families.size)
+    :delivery(brought) => follows_goods(line, above.filter(item => brought.has(item.id)), families)
   }
 }
 
@@ -43,19 +42,42 @@ pub spec fn follows_row(line: Line, row: [Cell]) -> Bool {
   }
 }
 
-// A delivery is counted once all of its goods are, in proportion to each family's share of them.
-pub spec fn follows_goods(line: Line, goods: [Line], family_count: Int) -> Bool {
+// A delivery is counted once all of its goods are.
+pub spec fn follows_goods(line: Line, goods: [Line], families: [Family]) -> Bool {
   if goods.is_empty() { return line.outcome is :left_out(:nothing_delivered) }
   if any item in goods { item.outcome is :left_out(_) } {
     return line.outcome is :left_out(:waiting)
   }
 
   :counted(_, division) = line.outcome else return false
-  division.exact.unit == goods.sum(item => item.amount)
-    and division.exact.parts.size == family_count
-    and every column, part in division.exact.parts {
-      part == line.amount * goods.sum(item => item.share(column))
-    }
+  is_spread(division.exact, line.amount, line.spread, goods, families)
+}
+
+// By goods, a charge is in proportion to each family's share of them. Split equally, each family
+// has one share of it, unless it's exempt from all of the goods.
+pub spec fn is_spread(
+  exact: Exact,
+  charge: Int,
+  spread: Spread,
+  goods: [Line],
+  families: [Family],
+) -> Bool {
+  exact.parts.size == families.size and match spread {
+    :by_goods => exact.unit == goods.sum(item => item.amount)
+      and every column, part in exact.parts {
+        part == charge * goods.sum(item => item.share(column))
+      }
+    :equal => exact.unit == families.count(family => not is_exempt_from_all(family, goods))
+      and every column, part in exact.parts {
+        part == if is_exempt_from_all(families[column], goods) { 0 } else { charge }
+      }
+  }
+}
+
+pub spec fn is_exempt_from_all(family: Family, goods: [Line]) -> Bool {
+  every item in goods {
+    item.source is :receipt(:purchase(split)) and split.cell_for(family) == :exempt
+  }
 }
 
 // Whether the goods that are above a delivery are just the purchases that it lists.

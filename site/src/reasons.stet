@@ -9,7 +9,8 @@ pub fn reason(line: Line, column: Size, sheet: Sheet) -> Text {
   :counted(_, division) = line.outcome else return "Not counted yet"
   why = match line.source {
     :receipt(:purchase(split)) => purchase_reason(line, split, column, sheet)
-    :receipt(:delivery(_)) if line.spread is :equal => equal_part(division.exact, column, sheet.currency)
+    :receipt(:delivery(_)) if line.spread is :equal =>
+      equal_part(division.exact, column, sheet.currency)
     :receipt(:delivery(_)) =>
       "Has {stake(division.exact, column, sheet.currency)} of goods delivered"
     :refund(_) if line.refund_rule == some(:original_split) => "{fraction(line.share(column), line.amount)} of {sheet.currency.format(line.amount)}, as the receipt was split"
@@ -33,8 +34,8 @@ fn equal_part(exact: Exact, column: Size, currency: Currency) -> Text {
   "1 of {exact.unit.with_noun("share", "shares")} in {currency.format(exact.amount)}"
 }
 
-// A delivery that goes by its goods, or a refund that goes by what's left, is divided in proportion.
-// So each part is its amount times a family's stake.
+// A delivery that goes by its goods, or a refund that goes by what's left, is divided in
+// proportion. So each part is its amount times a family's stake.
 fn stake(exact: Exact, column: Size, currency: Currency) -> Text {
   own = exact.parts[column] / exact.amount
   "{if own == 0 { "none" } else { currency.format(own) }} of the {currency.format(exact.unit)}"

@@ -33,6 +33,16 @@ pub fn spread_delivery(charge: Price, goods: [Division], family_count: Size) -> 
 // Spreads a delivery charge in equal parts, over the families that aren't exempt from it. Returns
 // none if they all are.
 pub fn spread_equally(charge: Price, are_exempt: [Bool]) -> Exact? {
+  claim (result is none) == every is_exempt in are_exempt { is_exempt }
+  claim if result is some(exact) {
+    exact.amount == charge
+      and exact.parts.size == are_exempt.size
+      and exact.unit == are_exempt.count(is_exempt => not is_exempt)
+      and every i, part in exact.parts {
+        part == if are_exempt[i] { 0 } else { charge }
+      }
+  }
+
   weights = are_exempt.map(is_exempt => Int(not is_exempt))
   if weights.sum() == 0 { return none }
   Exact.in_proportion(charge, weights)
