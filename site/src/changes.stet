@@ -11,6 +11,7 @@ import ./sheet {
   are_apart, follow_their_goods, has_purchase, is_name, is_note, max_families, max_id, max_lines,
   max_on_record, max_repaid, share_no_ids,
 }
+import ./spreads { keeps_spreads }
 import ./wording
 
 part proofs/changes
@@ -244,6 +245,7 @@ fn set_children(edit sheet: Sheet, id: Id, children: Heads) fails Refusal {
 fn remove_family(edit sheet: Sheet, id: Id) fails Refusal {
   claim if succeeds and (old sheet).is_sound() { sheet.is_sound() }
   claim if succeeds { keeps_exemptions(old sheet, sheet, :remove_family(id)) }
+  claim if succeeds { keeps_spreads(old sheet, sheet, :remove_family(id)) }
 
   if has_paid(id, sheet) { fail Refusal.family_has_paid }
   if has_dealings(id, sheet) { fail Refusal.family_on_record }
@@ -355,6 +357,7 @@ fn set_detail(edit name: Text, edit amount: Price, edit payer: Id, detail: Detai
 fn remove_line(edit sheet: Sheet, id: Id) {
   claim if (old sheet).is_sound() { sheet.is_sound() }
   claim keeps_exemptions(old sheet, sheet, :remove_line(id))
+  claim keeps_spreads(old sheet, sheet, :remove_line(id))
 
   sheet.receipts.retain(receipt => receipt.id != id)
   spec before = sheet
