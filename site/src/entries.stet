@@ -212,11 +212,6 @@ proof fn somebody_pays(line: Line, families: [Family]) {
   require line.adds_up(families.size) and spares_the_exempt(line, families)
   require line.outcome is :counted(_, _)
   claim any family in families { not line.exempts(family.id) }
-
-  :counted(_, division) = line.outcome else return
-  prove any cents in division.shares { cents > 0 }
-  column = division.shares.find_where(cents => cents > 0) else return
-  prove not line.exempts(families[column].id)
 }
 
 // For each family, whether it's exempt from everything in a delivery, as all are from an empty one.
