@@ -118,7 +118,13 @@ test "a full sheet of the largest receipts can be delivered and settled, and tak
 
   sheet = apply(
     sheet,
-    :add_delivery("Ship", money.max_cents, 2, sheet.receipts.map(receipt => receipt.id), :by_goods),
+    :add_delivery(
+      "Ship",
+      money.max_cents,
+      2,
+      sheet.receipts.map(receipt => receipt.id),
+      each(Spread.by_goods, :equal),
+    ),
   )
   expect Ledger(sheet).total() == max_lines * money.max_cents
     and Ledger(sheet).plan.size == max_families - 1
@@ -135,7 +141,13 @@ test "the largest purchase, and the delivery of a full sheet, can be refunded by
 
   sheet = apply(
     sheet,
-    :add_delivery("Ship", money.max_cents, 2, sheet.receipts.map(receipt => receipt.id), :by_goods),
+    :add_delivery(
+      "Ship",
+      money.max_cents,
+      2,
+      sheet.receipts.map(receipt => receipt.id),
+      each(Spread.by_goods, :equal),
+    ),
   )
   for (amount, of) in [(999_999_20, 535), (39, 535), (999_999_60, 536), (39, 536)] {
     sheet = apply(sheet, :add_refund("Refund", Price(amount), 1, of))
