@@ -50,8 +50,8 @@ A delivery's menu, and the form that adds one, offer two ways to split it.
 - **Split equally** has the families pay equal parts, whatever their shares of the goods and however
   many children they have. Its small print and its note in the CSV file end in ", split equally", and
   a statement explains a part as "1 of 3 shares in $9.00".
-- **A family that's exempt from all of the goods pays nothing,** either way. Only an `x` in each of its
-  cells does that, so one with `$0`, `0%` or no children still pays an equal part.
+- **A family that's exempt from all of the goods pays nothing,** either way. That takes an `x` in its
+  cell on each of them. One with `$0`, `0%` or no children still pays its part of an equal split.
 - **Either way, it isn't counted** while it lists no goods, or any of them isn't counted. Its spare
   cents and its refunds follow the same rules as any other row's.
 - **The choice belongs to that one delivery,** and stays when its amount, payer or goods change.
@@ -141,10 +141,11 @@ that panics, as an overflow would. The largest sheet is tested for that.
 | The shares of every counted receipt, delivery and refund add up to the cent. None is negative, and each is less than a cent from the exact share. | `Ledger`, `Division` |
 | Every row is counted, unless the reason that it gives is true of it. | `Ledger`, `promises` |
 | A fixed sum is paid exactly, a percentage is of the whole receipt, and heads divide the rest equally. | `Ledger`, `is_resolved` |
-| A delivery is in proportion to the shares of its goods, which on a sound sheet are all that it lists. | `Ledger`, `promises` |
+| A delivery that's split by goods is in proportion to the shares of its goods, which on a sound sheet are all that it lists. One that's split equally is in equal parts, among the families that aren't exempt from all of them. | `Ledger`, `is_spread` |
+| A delivery stays split as was chosen for it, until that's chosen again, it's removed or the sheet is replaced. | `spreads` |
 | A refund that divides into whole cents along its receipt's exact shares comes back just so, with no spare cent, whenever every family has that much left in the receipt. Any other is in proportion to what each has left. | `Ledger`, `is_sent_back` |
 | Down the whole sheet, a spare cent goes to a family that has gone at least as long without one as any that's passed over. So nobody gets a second while one that's passed over has had none since the first. Refunds have a rota of their own. | `Ledger`, `take_turns` |
-| An exempt family pays nothing toward that item, or toward a delivery that brought only things it's exempt from. | `enter_all` |
+| An exempt family pays nothing toward that item, or toward a delivery that brought only things it's exempt from, however that's split. | `enter_all` |
 | Once a family is marked exempt, it stays so until that cell is edited or emptied, its row or the family is removed, or the sheet is replaced. | `exemptions` |
 | No family's refunds come to more than its share of the receipt, so an exempt one gets none. A receipt that's refunded in full costs every family nothing. | `enter_all` |
 | A balance is what the family paid, less the refunds that it was handed and its shares, plus what it has repaid and been let off, less what it has received and let others off. Its statement adds up to that, and the balances add up to zero. | `Ledger`, `statement` |
@@ -169,7 +170,9 @@ and not how those are drawn or wired up. These are **only tested**.
   check that after every event.
 - That the function which saves gives that check the sheet on screen, and saves its answer.
 - That an edit of the families or the grid is accepted, and does just what it's asked, exemptions
-  aside. edits.tests checks that on generated sheets.
+  and a delivery's split aside. edits.tests checks that on generated sheets.
+- That an old sheet's deliveries are read as split by goods, and that a sheet with none split equally
+  gives the figures that it did before there was a choice, down to who gets each spare cent.
 - That a let-off which fits is accepted, which repayments are under $1.00, and how a note is counted.
 - That any other payment, or a removal, works the repayments out afresh, and when the form warns.
 - That a let-off is never shown as money paid, and that a double click does only one thing.
@@ -193,8 +196,8 @@ It's all in site/src, with each file's tests and styles beside it.
   `spreading`, `entries`, `postings`, `ledger`, `settling`, `changes` and `summary`. A payment or a
   let-off is a `Dealing` on the sheet, and a `Posting` once the ledger knows what it counts for.
 - **What's promised** of the lines is in `promises`, of the checklist in `ticking`, of payments and
-  let-offs in `paying`, and of the edits in `exemptions`. None of those runs. The longer proofs are in
-  site/src/proofs.
+  let-offs in `paying`, and of the edits in `exemptions` and `spreads`. None of those runs. The longer
+  proofs are in site/src/proofs.
 - **The state** is in `party`, where every edit is one `Change` and one step of Undo.
 - **The views** begin at `app`.
 
