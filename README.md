@@ -133,60 +133,80 @@ and no two families have the same one. Its payers and cells name families that a
 repayment, payment and let-off on record is between two of them, no note is over 60 characters, and a
 delivery lists only purchases above it.
 
-These are **proved**, for every sheet unless they say a sound one. A proof says nothing of a call
-that panics, as an overflow would. The largest sheet is tested for that.
+The rules in these tables are **proved** for every sound sheet. The proofs cover how the figures are
+worked out, and not how they're typed in, saved or drawn. They also assume that the program doesn't
+panic, as it would if a number overflowed, so the largest sheet is tested for that.
 
-| Rule | Where |
+| Shares | Where |
 |-|-|
 | The shares of every counted receipt, delivery and refund add up to the cent. None is negative, and each is less than a cent from the exact share. | `Ledger`, `Division` |
-| Every row is counted, unless the reason that it gives is true of it. | `Ledger`, `promises` |
-| A fixed sum is paid exactly, a percentage is of the whole receipt, and heads divide the rest equally. | `Ledger`, `is_resolved` |
-| A delivery that's split by goods is in proportion to the shares of its goods, which on a sound sheet are all that it lists. One that's split equally is in equal parts, among the families that aren't exempt from all of them. | `Ledger`, `is_spread` |
-| A delivery stays split as was chosen for it, until that's chosen again, it's removed or the sheet is replaced. | `spreads` |
-| A refund that divides into whole cents along its receipt's exact shares comes back just so, with no spare cent, whenever every family has that much left in the receipt. Any other is in proportion to what each has left. | `Ledger`, `is_sent_back` |
-| Down the whole sheet, a spare cent goes to a family that has gone at least as long without one as any that's passed over. So nobody gets a second while one that's passed over has had none since the first. Refunds have a rota of their own. | `Ledger`, `take_turns` |
-| An exempt family pays nothing toward that item, or toward a delivery that brought only things it's exempt from, however that's split. | `enter_all` |
-| Once a family is marked exempt, it stays so until that cell is edited or emptied, its row or the family is removed, or the sheet is replaced. | `exemptions` |
-| No family's refunds come to more than its share of the receipt, so an exempt one gets none. A receipt that's refunded in full costs every family nothing. | `enter_all` |
-| A balance is what the family paid, less the refunds that it was handed and its shares, plus what it has repaid and been let off, less what it has received and let others off. Its statement adds up to that, and the balances add up to zero. | `Ledger`, `statement` |
-| A family's standing is "is all square" just when its balance is zero and every row is counted. Settle up's "All square" line needs that of every family. | `standing`, `lead` |
-| Repayments only go from a family that owes to one that's owed, and there are fewer of them than families with a balance. | `settles` |
-| The ticked boxes are the repayments on record, and the others are those still to make. On a sound sheet, making those leaves every balance at exactly zero, whatever else is on record. | `checklist`, `ticking` |
-| On a sound sheet, any open box can be ticked, until the record has 1,000 things or the ticked ones come to about 500 billion. That records it, moves its two families' balances by its sum, and leaves the other repayments as they were. | `ticking` |
-| Unticking takes just that one repayment off the record. No other edit changes the ticked repayments, short of replacing the sheet. | `apply` |
-| Any payment between two families on the sheet is recorded, if its note fits and the record has room. A payment or a let-off stays until it's removed or the sheet is replaced, and a removal takes just that one. | `apply` |
-| A family's let-offs never count for more in all than its share of the party. On a sound sheet they count oldest first, as far as that share goes, and a payment counts in full. | `Ledger`, `are_posted` |
-| On a sound sheet, recording or removing a payment or a let-off changes no row or share, and so not the party's total. | `paying` |
-| On a sound sheet, a payment moves its two families' balances by its sum. If it's part or all of an open repayment, that one shrinks or goes, and the others stay as they were. | `paying` |
-| On a sound sheet, let-offs that are accepted move the balances as if they'd been paid in full. Those repayments go, and the others stay as they were. | `paying` |
-| A sheet that's read from storage or a link is sound, and every edit keeps it so. | `read`, `apply` |
-| A sound sheet's ledger has at most 40 families, 500 rows, 1,000 things on record and 40 to make. Nothing limits a name's length. | `is_small_enough_to_draw` |
-| An edit is refused unless the saved sheet is the one that it was meant for. Only one function writes to storage, for Undo too, and nothing edits a sheet without that check. | `apply_if_seen`, `app` |
+| A row is left out only when it has to be, and for the reason that it gives. | `Ledger`, `promises` |
+| A fixed sum is paid exactly, a percentage is of the whole receipt, and the head counts divide the rest. | `Ledger`, `is_resolved` |
+| A delivery that's split by goods is in proportion to each family's share of them, in whole cents. One that's split equally is in equal parts, among the families that aren't exempt from all of its goods. | `Ledger`, `is_spread` |
+| A refund follows its receipt's exact shares, if that gives every family whole cents and no more than it has left in the receipt. Any other refund is in proportion to what each has left. | `Ledger`, `is_sent_back` |
+| No family's refunds come to more than its share of the receipt. A receipt that's refunded in full costs every family nothing. | `enter_all` |
+| Spare cents go to the families that have gone longest without one, of those whose exact share has a fraction of a cent. Refunds have a rota of their own. | `Ledger`, `take_turns` |
+| An exempt family pays nothing toward that item, or toward a delivery that brought only things it's exempt from. | `enter_all` |
 
-The proofs stop at the views: they cover the ledger, the checklist and the edit that a box asks for,
-and not how those are drawn or wired up. These are **only tested**.
+| Balances and repayments | Where |
+|-|-|
+| A balance is what the family paid to shops, less the refunds that it was handed and its shares, on the rows that are counted. What it has repaid or been let off is added, and what it has received or let others off is taken away. | `Ledger` |
+| The balances add up to zero, and each family's statement adds up to its balance. | `Ledger`, `statement` |
+| Making the open repayments leaves every balance at exactly zero. | `ticking` |
+| Open repayments only go from a family that owes to one that's owed, and there are fewer of them than families with a balance. | `settles` |
+| The checklist has a ticked box for each repayment that's been made, and an open one for each that's still to make. | `checklist` |
+| Ticking a box records that repayment, moves its two families' balances by its sum, and leaves the other repayments. Any open box can be ticked, until the record is full or the ticked ones come to about 500 billion. | `ticking` |
+| A family "is all square" just when its balance is zero and every row is counted. Settle up only says "All square" when every family is. | `standing`, `lead` |
 
-- That `is_sound` asks for all that's said above, and that the open sheet is always sound. Page tests
-  check that after every event.
-- That the function which saves gives that check the sheet on screen, and saves its answer.
-- That an edit of the families or the grid is accepted, and does just what it's asked, exemptions
-  and a delivery's split aside. edits.tests checks that on generated sheets.
-- That an old sheet's deliveries are read as split by goods, and that a sheet with none split equally
-  gives the figures that it did before there was a choice, down to who gets each spare cent.
-- That a let-off which fits is accepted, which repayments are under $1.00, and how a note is counted.
-- That any other payment, or a removal, works the repayments out afresh, and when the form warns.
-- That a let-off is never shown as money paid, and that a double click does only one thing.
-- Which of two families that have waited equally long gets a spare cent. Every share and balance is
-  compared with a plain ledger in model.tests, on generated edits.
-- That nothing else on the page, or in the group chat's text, says "all square" while a row isn't
-  counted.
-- That a box keeps its place when it's ticked, that unticking it at once brings back the same list,
-  and that a press changes no other box if the list moves under it.
-- That a new list of repayments is the shortest there is. It's compared with a brute-force search
-  on seven families. With more than twelve unsettled, the page doesn't search, and the list may be longer.
-- Reading what's typed, Undo, saving, links, the CSV file, the party's total, all wording, and all
-  that's drawn. Page tests read the figures back and compare them with ones worked out by hand, and
-  measure what stays in view on a wide grid.
+| Payments and let-offs | Where |
+|-|-|
+| Any payment between two families is recorded, if its note fits and the record has room. It moves their balances by its sum. | `apply`, `paying` |
+| Paying part or all of an open repayment shrinks or clears it, and leaves the others. | `paying` |
+| A let-off that's accepted moves the balances as if it had been paid. That repayment goes, and the others stay. | `paying` |
+| A family's let-offs count oldest first, and never for more in all than its share of the party. | `Ledger`, `are_posted` |
+| Recording or removing a payment or a let-off changes no row and no share. | `paying` |
+
+| What an edit keeps | Where |
+|-|-|
+| An exemption stays until its cell is edited or emptied, or its row or family is removed. | `exemptions` |
+| A delivery stays split as was chosen, until that's chosen again or it's removed. | `spreads` |
+| A ticked repayment, a payment or a let-off stays on record until it's taken off, and taking one off leaves the rest of the record. | `apply` |
+| A sheet that's read is sound, and every edit keeps it so. | `read`, `apply` |
+| The page never has more than 40 families, 500 rows, 1,000 things on record or 40 open repayments to list. | `is_small_enough_to_draw` |
+| The check for an out-of-date tab refuses an edit unless the saved sheet is the one that it was meant for. | `apply_if_seen` |
+
+Undo, a link and a new sheet replace the whole sheet, so they can take away an exemption, a delivery's
+split or anything on record.
+
+These are **only tested**.
+
+- **Saving.** That every edit and Undo goes through the check for an out-of-date tab, with the sheet
+  on screen, and that the result is saved. It's proved that just one function saves (`app`).
+- **Opening.** That a good saved sheet or link opens as it was, and that the page never shows an unsound
+  one. Also that `is_sound` asks for all that's said above.
+- **Old sheets.** That their deliveries are split by goods, and that a sheet with none split equally
+  gives the figures that it did before there was a choice.
+- **Edits.** That an edit of the families or the grid is accepted, and does just what it's asked,
+  beyond what the last table says.
+- **Unticking.** That unticking a box takes its own repayment off the record, and that doing so straight
+  after the tick brings back the same list.
+- **The boxes.** That a box keeps its place when it's ticked, and that a press changes no other box if
+  the list moves under it.
+- **Payments.** That a note is kept, and how its length is counted. That any other payment, or a
+  removal, works the repayments out afresh, and when the form warns of that.
+- **Let-offs.** That one which fits is accepted, that it's never shown as money paid, and which
+  repayments are under $1.00.
+- **Double clicks.** That one records or removes a payment or a let-off just once.
+- **Ties.** Which of two families that have waited equally long gets a spare cent. model.tests compares
+  every share and balance with a plain ledger, on generated edits.
+- **The shortest list.** That a new list of repayments is as short as it can be, by a brute-force search
+  on seven families. With more than twelve unsettled, the page doesn't search, and it may be longer.
+- **Totals and statements.** The party's total, each family's totals above the Balance row, and each
+  separate line of a statement.
+- **The page itself.** Reading what's typed, Undo, the CSV file, the group chat's text, all wording, and
+  all that's drawn. That includes nothing else saying "all square" while a row isn't counted. Page tests
+  compare the figures with ones worked out by hand, and measure what stays in view on a wide grid.
+  Figures can still be cut off on a phone or on paper, as REVIEWS.md shows.
 
 ## The code
 
