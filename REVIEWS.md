@@ -64,3 +64,77 @@ and Cruz unless it says otherwise.
 - **A reload drops what's being typed in a cell,** and doesn't ask first.
 - **A sheet that's replaced is gone after a reload,** unless its link was copied. The page does ask
   first, and says so.
+
+## 2027-01-09, a second look, at e31732e
+
+The code is as it was for the review above, so its bugs are still open. This one found three more, all in
+taking input, and again none in the sums.
+
+### What was tried
+
+All of it was on the built site in Chromium.
+
+- Ctrl+Z from the forms, the dialogs and the checklist. Tab both ways through 80 rows, an input method,
+  a held key, and switching tabs in mid-typing.
+- Clicks, double clicks and taps on both lines of a cell, and near the foot of the window.
+- Sums as they're written in other countries, and family names that look alike.
+- 12 sheets of up to 40 families and some 470 rows, with receipts near $999,999.99. Every share and balance
+  in the CSV file agreed with exact fractions, and ticking every repayment left all square.
+- 250 deliveries of 250 purchases each, which opened in about 1 s and took 0.4 s for an edit.
+- Back and Forward around a link, blocked storage, a killed browser, and two saves at the same moment.
+- A tablet, a phone on its side, dark mode, and large sums in four currencies on a laptop.
+
+Other browsers, real phones and screen readers weren't tried.
+
+### Bugs
+
+**1. After a receipt is added, Ctrl+Z leaves it there, and wipes out an earlier edit.**
+
+- Input: in the example, type `25%` in Park's part of Dinosaur cake, and press Enter. Add the receipt
+  Pizza, 30, paid by Park. Leave the focus where the page puts it, press Ctrl+Z three times, and click
+  on a blank part of the page.
+- Right: the first press takes Pizza away, as the Undo button would. README.md says that Ctrl+Z undoes.
+  The 25% is older, so it shouldn't go while Pizza stays.
+- Seen: the first two presses only move the focus within the empty form. The third empties Park's cell,
+  and the click saves that with no notice, so Park's share goes from $16.00 to $21.33. Pizza is still
+  there. An amount that was corrected from $240.00 to $240.50 goes back in the same way, and is still
+  $240.00 after a reload. The Undo button brings the lost edit back, if someone notices it in time.
+
+**2. A double click on a cell sends what's typed to another receipt, or nowhere.**
+
+- Input: open the example in a window of 1366 × 550 px. Double-click "3 kids" in Park's part of Party
+  bags, type `x`, and press Enter.
+- Right: Park is exempt from Party bags, as it is after a single click. A double click is how people
+  edit a cell in a spreadsheet.
+- Seen: the page scrolls between the two clicks. Park is exempt from **Balloons**, and still pays for
+  Party bags. It takes a cell near the foot of the window, such as the sixth of twelve rows at
+  1366 × 650 px.
+- Also seen, with no scrolling: at 1366 × 800 px, double-click the figure $35.00 in Park's part of
+  Magician, type `x`, and press Enter. No field has the focus, and Park still pays $35.00, with no
+  notice. A double tap on a phone loses the focus too.
+
+**3. `Fr.50` is read as 50 centimes.**
+
+- Input: choose Francs. Ames pays 150 for Hall, shared with Bell and Cruz. Record that Bell paid Ames
+  `Fr.50`.
+- Right: that's fifty francs, since the dot belongs to the abbreviation, and Bell is all square. Refusing
+  it would do too, as the page refuses `Fr. 50`.
+- Seen: "Bell paid Ames Fr 0.50", and Bell still pays Ames Fr 49.50. A receipt of `kr.50` or `Fr.5` is
+  entered as 0.50, and `Fr.20` in a cell as 0.20.
+
+### For the owner to decide
+
+These are in the example, and are besides those above.
+
+- **Looking at another tab in mid-typing ends the entry.** Type `$1` in Park's part of Magician, check
+  the receipt in another tab, come back, and finish with `5` and Enter. The `5` replaces the `$1`, so
+  Park has "5 kids" and pays $58.33, not $15.00.
+- **The down arrow in "Paid by" changes who paid.** It's the browser's way with a list, but in the other
+  fields that key moves down a row. One press credits Magician's $150.00 to Park, and is saved.
+- **The buttons under the grid drop what's been typed.** Type `12` in Park's part of Magician and press
+  Fixed, and the cell holds $35.00. On a row that isn't counted, Fixed and Percent start from zero, so
+  Lindqvist's 40% becomes $0.00, and stays so when the row is mended.
+- **Another currency's symbol is ignored.** `£30` on a sheet in dollars is entered as $30.00.
+- **Both of README.md's gaps in saving are real, and give no notice.** A receipt was lost when the browser
+  was killed about a second later, though not after eight. Of two tabs' saves at the same moment, one
+  was lost, but that took a script.
