@@ -1,0 +1,1 @@
+// The keys for undo and redo.
