@@ -13,13 +13,14 @@ import ./refund_dialog { RefundDialog }
 import ./settle_panel { SettlePanel }
 import ./sheet_panel { SheetPanel }
 import ./starting_over { ReplaceDialog }
+import ./undo_keys
 
 // Whatever is saved, even by Undo, is a change to the sheet that this tab was showing.
 claim never uses Storage.set except [party.save]
 claim never uses changes.apply except [changes.apply_if_seen]
 
 view Page() {
-  <div on.keydown={if not event.in_text_field { party.hear_undo_keys(event) }}>
+  <div on.keydown={undo_keys.hear(event)}>
     <Bunting/>
     <main>
       <Masthead/>

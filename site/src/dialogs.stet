@@ -12,6 +12,9 @@ pub type Dialog =
 
 pub var shown: Dialog? = none
 
+// The families' dialog edits the sheet as it goes. The others are forms, which wait to be sent.
+pub live is_form_open = @shown is some(dialog) and dialog is not :families
+
 pub fn open(dialog: Dialog) { @shown = dialog }
 
 pub fn close() { @shown = none }

@@ -1,4 +1,5 @@
 import ./family_options { FamilyOptions }
+import ./form_field { FormField }
 import ./line_draft { LineDraft }
 import ./party
 
@@ -12,16 +13,15 @@ pub view DraftFields(
 ) {
   <label class="draft-name">
     {name_label}
-    <input id="new-{form}-name" autocomplete="off" placeholder={example} value={edit @draft.name}/>
+    <FormField id="new-{form}-name" placeholder={example} text={edit @draft.name}/>
   </label>
   <label>
     "Amount"
-    <input
+    <FormField
       id="new-{form}-amount"
-      autocomplete="off"
       inputmode="decimal"
       placeholder={party.currency.format(0)}
-      value={edit @draft.amount}
+      text={edit @draft.amount}
     />
   </label>
   <label>

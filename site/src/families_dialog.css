@@ -14,6 +14,6 @@ li .family-name { font-weight: 600 }
 li .family-children { text-align: center }
 
 form { display: grid; grid-template-columns: minmax(0, 1fr) 4.5rem auto; align-items: end; gap: 0.5rem }
-form input { width: 100%; min-width: 0 }
+form :global(input) { width: 100%; min-width: 0 }
 form > * { align-self: end; margin: 0 }
 footer { display: flex; justify-content: end; margin-top: 1.25rem }

@@ -4,9 +4,11 @@ import widgets/dialog
 import ./badge { Badge }
 import ./cells { Heads, max_heads }
 import ./dialogs
+import ./form_field { FormField }
 import ./inline_field { InlineField }
 import ./party
 import ./sheet { Family }
+import ./undo_keys
 
 const children_advice = "The number of children goes from 0 to {max_heads}."
 
@@ -37,7 +39,12 @@ pub view FamiliesDialog() {
     if @name.is_blank() or add() { dialogs.close() }
   }
 
-  <dialog.AlertDialog class="form-dialog" aria-label="Families" on.close={dialogs.close()}>
+  <dialog.AlertDialog
+    class="form-dialog"
+    aria-label="Families"
+    on.close={dialogs.close()}
+    on.keydown={undo_keys.hear(event)}
+  >
     <hgroup>
       <h2>"Families"</h2>
       <p>"Each gets a column. Its children count in receipts that are split by children."</p>
@@ -52,16 +59,10 @@ pub view FamiliesDialog() {
     >
       <label>
         "New family"
-        <input
-          id="new-family-name"
-          autofocus
-          autocomplete="off"
-          placeholder="Name"
-          value={edit @name}
-        />
+        <FormField id="new-family-name" autofocus placeholder="Name" text={edit @name}/>
       </label>
       <label>
-        "Children" <input inputmode="numeric" autocomplete="off" value={edit @children}/>
+        "Children" <FormField inputmode="numeric" text={edit @children}/>
       </label>
       <button><Icon name={icons.plus}/>"Add family"</button>
     </form>

@@ -1,5 +1,6 @@
 import widgets/dialog
 import ./dialogs
+import ./undo_keys
 
 // A form in a dialog. A stray click outside doesn't close it, since that would lose what was typed.
 pub view FormDialog(
@@ -10,7 +11,12 @@ pub view FormDialog(
   on.submit,
   children: view(),
 ) {
-  <dialog.AlertDialog class="form-dialog" aria-label={title} on.close={dialogs.close()}>
+  <dialog.AlertDialog
+    class="form-dialog"
+    aria-label={title}
+    on.close={dialogs.close()}
+    on.keydown={undo_keys.hear(event)}
+  >
     <form on.input={@advice = none} on.submit={on.submit()}>
       <hgroup><h2>{title}</h2><p>{intro}</p></hgroup>
       children()

@@ -2,7 +2,7 @@
 // Enter or leaving it keeps what was typed, and Escape drops it.
 import browser
 import widgets/toasts
-import ./party
+import ./undo_keys
 
 // What has been typed and not yet kept. Only one field can be in that state.
 pub data Draft { field_id: Text, text: Text }
@@ -53,6 +53,13 @@ pub view InlineField(
     true
   }
 
+  fn hear_undo_keys(key: KeyEvent) {
+    // Typing that has come back to the field's own text would otherwise be lost with a notice.
+    if @typed == text { drop_draft() }
+    next = undo_keys.hear_in_field(key, copy @typed else text, text) else return
+    @draft = if next == text { none } else { Draft { field_id: "{id}", text: next } }
+  }
+
   fn hear(key: KeyEvent) {
     match key.key {
       "Enter" => if commit() {
@@ -61,11 +68,7 @@ pub view InlineField(
       "ArrowDown" => if commit() { on.move(1) }
       "ArrowUp" => if commit() { on.move(-1) }
       "Escape" if @typed is not none => drop_draft()
-      else => {
-        // The browser's own Undo is for a draft, and the sheet's is for what has been kept.
-        if @typed is none { party.hear_undo_keys(key) }
-        return
-      }
+      else => return hear_undo_keys(key)
     }
 
     key.prevent_default()

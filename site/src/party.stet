@@ -1,7 +1,6 @@
 // The sheet that's open, and what follows from it. It's saved in the browser at each change.
 import storage
 import extra/undo { History }
-import widgets/shortcuts
 import widgets/toasts
 import ./changes { Change }
 import ./ledger { Ledger }
@@ -80,14 +79,4 @@ fn step_back() {
 pub fn redo() {
   var restored = copy @current
   if @history.redo(edit restored) { save(:replace(restored)) }
-}
-
-pub fn hear_undo_keys(key: KeyEvent) {
-  match shortcuts.keys_of(key) else return {
-    "mod+z" => undo()
-    "mod+shift+z" | "mod+y" => redo()
-    else => return
-  }
-
-  key.prevent_default()
 }

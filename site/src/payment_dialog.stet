@@ -2,6 +2,7 @@
 import ./dialogs
 import ./family_options { FamilyOptions }
 import ./form_dialog { FormDialog }
+import ./form_field { FormField }
 import ./inline_field
 import ./party
 import ./payment_draft { PaymentDraft }
@@ -38,17 +39,16 @@ pub view PaymentDialog(first: PaymentDraft) {
     <FamilyField id="payment-to" label="Who was paid" chosen={edit @draft.to}/>
     <label>
       "How much"
-      <input
+      <FormField
         id="payment-amount"
-        autocomplete="off"
         inputmode="decimal"
         placeholder={party.currency.format(0)}
-        value={edit @draft.amount}
+        text={edit @draft.amount}
       />
     </label>
     <label>
       "Note (optional)"
-      <input id="payment-note" autocomplete="off" value={edit @draft.note}/>
+      <FormField id="payment-note" text={edit @draft.note}/>
     </label>
     if @needs_warning {
       <p class="alert warning" role="alert">"This will change other repayments."</p>

@@ -159,6 +159,13 @@ test "the keys leave another field's typing, even if that's newer" {
   expect tab.value(css(new_receipt)) == "" and tab.value("Amount") == "30"
 }
 
+test "typing goes on from where it was, after it's taken back or brought back" {
+  tab = open_tab("/")
+  tab.type("Magician: Amount", "9")
+  for key in ["ctrl+z", "1", "7", "ctrl+z", "ctrl+y", "0", "enter"] { tab.press(key) }
+  expect tab.value("Magician: Amount") == "$170.00"
+}
+
 test "while a form is open, the keys change nothing behind it" {
   set_time_limit(120s)
   tab = open_tab("/")
