@@ -1,0 +1,1 @@
+// A click on one of the grid's cells.
