@@ -32,10 +32,10 @@ Then type in any purchase's cell, or use the buttons that appear under the grid.
 | `$12` or `12.50` | just that sum |
 | `x` | nothing, since it's exempt |
 
-Enter and the up and down arrows move in a column, and Tab moves along a row. A row's
-menu adds a delivery charge or a refund, and clicking a refund's cell explains that part. Tick each
-repayment as it's made. **Share** copies a link that holds the sheet as it is then, and the repayments
-can be copied for a group chat.
+Click or double-click anywhere on a cell, and typing replaces what it holds. Enter and the up and down
+arrows move in a column, and Tab moves along a row. A row's menu adds a delivery charge or a refund, and
+clicking a refund's cell explains that part. Tick each repayment as it's made. **Share** copies a link
+that holds the sheet as it is then, and the repayments can be copied for a group chat.
 
 Ctrl+Z, and Ctrl+Shift+Z or Ctrl+Y, do what the Undo and Redo buttons do, unless the focused field holds
 unfinished typing. Then Ctrl+Z takes back all of that typing and nothing else, and the key for redo

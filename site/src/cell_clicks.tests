@@ -122,3 +122,24 @@ test "a click stays with its cell, though the entry that it ends adds a line abo
   exempt(tab)
   expect shares(tab)[1..3] == ["? ? ? ?", "$32.00 $0.00 $0.00 $32.00"]
 }
+
+test "a click on the figure of the cell that's being typed in keeps that, and begins again" {
+  tab = open_tab("/")
+  tab.type("Park's part of Magician", "$10")
+  tab.click(figure_of("Park's part of Magician"))
+  expect shares(tab)[1] == "$60.00 $60.00 $10.00 $20.00"
+  exempt(tab)
+  expect shares(tab)[1] == "$70.00 $60.00 $0.00 $20.00"
+}
+
+test "a later click in a cell's field places the caret, and a double click selects it all" {
+  tab = open_tab("/")
+  field = "Lindqvist's part of Magician"
+  tab.click(field)
+  click_at(tab, field, 0.1, 0.5, false)
+  tab.press("1")
+  expect tab.value(field) == "140%"
+  click_at(tab, field, 0.9, 0.5, true)
+  tab.press("x")
+  expect tab.value(field) == "x"
+}

@@ -2,6 +2,7 @@
 import fields
 import extra/data_table { Column, Width }
 import ./badge { Badge }
+import ./cell_clicks
 import ./cursor
 import ./ledger { Ledger }
 import ./line_row { LineRow }
@@ -73,6 +74,8 @@ pub view Grid() {
   live width = family_width(party.books)
   live columns = columns_for(party.families, @width)
   live table = data_table.table(@keys, row => "{row.id}", @columns, is_paged: false)
+
+  task hear_clicks { cell_clicks.listen() }
 
   <data_table.Table
     id={cursor.grid_id}
