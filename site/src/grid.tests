@@ -1,11 +1,11 @@
 import test_tabs { BrowserTab, css, open_tab, wait }
 import ./changes { Change }
 import ./helpers {
-  add_family, add_receipt, open_sheet, saved_sheet, seven, shares, sheet_of, totals,
+  add_family, add_receipt, cuts_a_sum, open_sheet, saved_sheet, seven, shares, sheet_of, totals,
   with_uncounted_cake,
 }
 import ./links
-import ./money { Price }
+import ./money { Currency, Price }
 import ./sample
 import ./sheet { Sheet }
 
@@ -186,4 +186,25 @@ test "no figure is cut off, and seven families fit while the sums are under 1,00
   tab.resize(1280, 800)
   expect not tab.overflows_horizontally(css(".resolved, .cell, td.numeric, .family-heading b"))
   if amount < 1_000_00 { expect not tab.overflows_horizontally(css(".sheet-grid")) }
+}
+
+const long_names: List<Text> = ["Richardson", "Lindqvist", "Papadopoulos"]
+
+test "a narrow phone shows every digit of a share, beside a long name" {
+  set_time_limit(120s)
+  (currency, hall, refund, figures): (Currency, Price, Price?, List<Text>) = each(
+    (:dollar, 1_000_00, 400_00, ["$333.34 $333.33 $333.33", "−$133.34 −$133.33 −$133.33"]),
+    (
+      :crown,
+      10_000_00,
+      4_000_00,
+      ["kr 3,333.34 kr 3,333.33 kr 3,333.33", "−kr 1,333.34 −kr 1,333.33 −kr 1,333.33"],
+    ),
+    (:crown, 999_999_99, none, ["kr 333,333.33 kr 333,333.33 kr 333,333.33"]),
+  )
+  var edits: List<Change> = [:set_currency(currency), :add_purchase("Hall", hall, 1, :equal)]
+  if refund is some(amount) { edits.push(:add_refund("Refund", amount, 1, 4)) }
+  tab = open_sheet(sheet_of(long_names, edits))
+  tab.resize(360, 800)
+  expect shares(tab) == figures and not cuts_a_sum(tab)
 }

@@ -62,6 +62,15 @@ pub fn shares(tab: BrowserTab) -> List<Text> {
   rows
 }
 
+// Whether any sum is wider than its box, or a box that holds one is wider than the page.
+pub fn cuts_a_sum(tab: BrowserTab) -> Bool {
+  tab.overflows_horizontally(
+    css(
+      "html, tr.line, td.numeric, .line-amount input, .cell, .cell input, .resolved, .problem p, .bar, .settle, .settle label, .dealings li, .balances, .words, .statement, .statement li, dialog, dialog :is(fieldset, select)"
+    )
+  )
+}
+
 pub fn totals(tab: BrowserTab) -> List<Text> { tab.texts(css(".totals")) }
 
 pub fn standings(tab: BrowserTab) -> List<Text> { tab.texts(css(".standing .words")) }
