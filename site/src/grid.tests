@@ -1,13 +1,13 @@
 import test_tabs { BrowserTab, css, open_tab, wait }
 import ./changes { Change }
 import ./helpers {
-  add_family, add_receipt, cuts_a_sum, open_sheet, saved_sheet, seven, shares, sheet_of, totals,
-  with_uncounted_cake,
+  add_family, add_receipt, cuts_a_sum, open_sheet, payment, saved_sheet, seven, shares, sheet_of,
+  totals, with_hall, with_sums_of, with_uncounted_cake,
 }
 import ./links
 import ./money { Currency, Price }
 import ./sample
-import ./sheet { Sheet }
+import ./sheet { Sheet, max_lines }
 
 with test_tabs
 
@@ -207,4 +207,41 @@ test "a narrow phone shows every digit of a share, beside a long name" {
   tab = open_sheet(sheet_of(long_names, edits))
   tab.resize(360, 800)
   expect shares(tab) == figures and not cuts_a_sum(tab)
+}
+
+// A phone's cards end at 704 px, and the panels are side by side from 896 px.
+fn expect_whole_sums(tab: BrowserTab) {
+  for width in [360, 412, 704, 705, 896, 1280] {
+    tab.resize(width, 800)
+    expect not cuts_a_sum(tab)
+  }
+}
+
+test "every sum is whole at any width from 360 px, in any currency, up to the largest" {
+  set_time_limit(120s)
+  currency = Currency.all[each(0..Currency.all.size)]
+  tab = open_sheet(with_sums_of(long_names + seven, each(999_99, 999_999_99), currency))
+  tab.focus("Papadopoulos's part of Cake")
+  expect_whole_sums(tab)
+}
+
+test "a fixed sum is whole on a row that isn't counted, though no share is as large" {
+  set_time_limit(120s)
+  edits: List<Change> = [:set_currency(:franc), :set_cell(11, 3, some(:fixed(999_999_99)))]
+  expect_whole_sums(open_sheet(with_hall(long_names + seven, 5_00, edits: edits)))
+}
+
+test "the totals of a full sheet of the largest receipts are whole" {
+  set_time_limit(120s)
+  edits = [Change.set_currency(:franc), payment(1, 2, 999_999_99)]
+    + List.filled(max_lines, Change.add_purchase("Hall", 999_999_99, 1, :equal))
+  expect_whole_sums(open_sheet(sheet_of(long_names, edits)))
+}
+
+test "a form on a phone shows a receipt's whole amount, after a long name" {
+  tab = open_sheet(with_sums_of(long_names, 999_999_99, :franc))
+  tab.resize(360, 800)
+  tab.click("The large hall at the Featherstonehaugh leisure centre: More")
+  tab.click(each("Add a refund…", "Add a delivery charge…"))
+  expect not cuts_a_sum(tab)
 }

@@ -2,7 +2,7 @@
 import test_tabs { BrowserTab, css, open_tab, role }
 import ./changes { Change }
 import ./links
-import ./money { Price }
+import ./money { Currency, Price }
 import ./sample
 import ./sheet { Id, Payment, Repayment, Sheet, Spread }
 
@@ -36,6 +36,23 @@ pub fn with_uncounted_cake(names: [Text], hall: Price) -> Sheet {
     :add_purchase("Hall", hall, 1, :equal),
     :add_purchase("Cake", 45_00, 2, :equal),
     :set_cell(names.size + 2, 2, some(:fixed(50_00))),
+  ]
+  sheet_of(names, edits)
+}
+
+// Puts this sum, or nearly, in each place that shows one: an amount, a share with a spare cent, a
+// refund, a delivery, a cell's fixed sum and a payment. The totals come to several times as much.
+pub fn with_sums_of(names: [Text], sum: Price, currency: Currency) -> Sheet {
+  hall = names.size + 1
+  edits: List<Change> = [
+    :set_currency(currency),
+    :add_purchase("The large hall at the Featherstonehaugh leisure centre", sum, 1, :equal),
+    :set_cell(hall, 1, some(:percent(99_99))),
+    :add_refund("Refund", sum - 1, 2, hall),
+    :add_purchase("Cake", sum, 2, :equal),
+    :set_cell(hall + 2, 3, some(:fixed(sum))),
+    :add_delivery("Van", sum, 2, [hall + 2], :by_goods),
+    payment(2, 3, sum),
   ]
   sheet_of(names, edits)
 }
