@@ -46,6 +46,9 @@ Seven families with short names and sums under 1,000 fit a window 1280 px wide. 
 sideways, and keeps each row's name, amount, menu and "Not counted" sentence in view. The current cell
 stays in view too, with the rest of its family's column, until the bar under the grid is closed.
 
+On any screen from 360 px wide, a sum is shown whole. On a phone each row is a card, where a family's
+name may be shortened with "…", and long sums take a line each.
+
 ## Deliveries
 
 A delivery's menu, and the form that adds one, offer two ways to split it.

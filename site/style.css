@@ -82,6 +82,8 @@ h2 { font: 700 1.35rem var(--font-heading) }
 .toasts { --toasts-inset: auto 1rem 7rem auto }
 
 .form-dialog { width: 30rem }
+/* A receipt's amount comes after its name, and mustn't be cut off. */
+.form-dialog select { height: auto; white-space: normal }
 .form-dialog .goods { max-height: 14rem; overflow-y: auto }
 
 /* A field that reads as plain text until it's pointed at. */

@@ -17,7 +17,7 @@ pub RowKey is fields.Fields
 const leading_columns = 3
 
 // These widths let seven families fit a window of 1280 px, even beside two scroll bars.
-const amount_width = 112
+const least_amount_width = 112
 const payer_width = 104
 const least_family_width = 100
 const menu_width = 48
@@ -26,12 +26,21 @@ fn name_width(family_count: Size) -> Width {
   if family_count < 7 { 256 } else { 220 }
 }
 
+// The least width holds an amount under 100,000. The party's total is in this column too.
+fn amount_width(books: Ledger) -> Width {
+  var largest = max(99_999_99, books.total())
+  for line in books.lines { largest = max(largest, line.amount) }
+  Width(least_amount_width + 8 * (whole_characters(largest) - 6))
+}
+
+fn whole_characters(cents: Int) -> Size { (cents / 100).with_commas().size }
+
 // The least width holds a share under 1,000. A total has no spare cent to mark, so it has room for
 // one more digit.
 fn family_width(books: Ledger) -> Width {
   var largest = 999_99
+  for line in books.lines { largest = max(largest, line.largest_part()) }
   for column, balance in books.balances {
-    for line in books.lines { largest = max(largest, line.share(column)) }
     for total in [
       books.cost_to(column),
       books.paid_by(column),
@@ -43,14 +52,13 @@ fn family_width(books: Ledger) -> Width {
     }
   }
 
-  extra_characters = (largest / 100).with_commas().size - 3
-  Width(least_family_width + 8 * extra_characters)
+  Width(least_family_width + 8 * (whole_characters(largest) - 3))
 }
 
-fn columns_for(families: [Family], width: Width) -> List<Column> {
+fn columns_for(families: [Family], amounts: Width, shares: Width) -> List<Column> {
   var columns: List<Column> = [
     data_table.column("name", "Receipt", sortable: false, width: name_width(families.size)),
-    data_table.column("amount", "Amount", width: amount_width, numeric: true, has_data: false),
+    data_table.column("amount", "Amount", width: amounts, numeric: true, has_data: false),
     data_table.column("payer", "Paid by", width: payer_width, has_data: false),
   ]
   for family in families {
@@ -58,7 +66,7 @@ fn columns_for(families: [Family], width: Width) -> List<Column> {
       data_table.column(
         "family{family.id}",
         family.name,
-        width: width,
+        width: shares,
         numeric: true,
         has_data: false,
       )
@@ -71,8 +79,9 @@ fn columns_for(families: [Family], width: Width) -> List<Column> {
 
 pub view Grid() {
   live keys = party.books.lines.map(line => RowKey { id: line.id, name: line.name })
-  live width = family_width(party.books)
-  live columns = columns_for(party.families, @width)
+  live amounts = amount_width(party.books)
+  live shares = family_width(party.books)
+  live columns = columns_for(party.families, @amounts, @shares)
   live table = data_table.table(@keys, row => "{row.id}", @columns, is_paged: false)
 
   task hear_clicks { cell_clicks.listen() }
@@ -85,7 +94,7 @@ pub view Grid() {
     cards={false}
     class="pin-first sheet-grid"
     style.--name-width="{name_width(party.families.size)}px"
-    style.--amount-width="{amount_width}px"
+    style.--amount-width="{@amounts}px"
     style.--menu-width="{menu_width}px"
   >
     view header(index, column) {

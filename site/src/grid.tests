@@ -1,4 +1,4 @@
-import test_tabs { BrowserTab, css, open_tab, wait }
+import test_tabs { BrowserTab, css, open_blank_tab, open_tab, wait }
 import ./changes { Change }
 import ./helpers {
   add_family, add_receipt, cuts_a_sum, open_sheet, payment, saved_sheet, seven, shares, sheet_of,
@@ -236,6 +236,16 @@ test "the totals of a full sheet of the largest receipts are whole" {
   edits = [Change.set_currency(:franc), payment(1, 2, 999_999_99)]
     + List.filled(max_lines, Change.add_purchase("Hall", 999_999_99, 1, :equal))
   expect_whole_sums(open_sheet(sheet_of(long_names, edits)))
+}
+
+test "the totals are whole on a touch screen too, whose text is larger" {
+  set_time_limit(120s)
+  hall: Price = each(9_000_00, 999_999_99)
+  sheet = with_hall(long_names + seven, hall, edits: [:set_currency(:franc)])
+  tab = open_blank_tab()
+  tab.add_touch_screen()
+  tab.visit("/#{links.prefix}{links.pack(sheet)}")
+  expect_whole_sums(tab)
 }
 
 test "a form on a phone shows a receipt's whole amount, after a long name" {

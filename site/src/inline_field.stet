@@ -79,6 +79,7 @@ pub view InlineField(
     class="inline-field"
     aria-label={label}
     autocomplete="off"
+    style.--characters="{text.char_count()}"
     value={@typed else text}
     aria-invalid={@typed is some(entered) and objection(entered) is not none}
     on.focus={begin(id)}

@@ -11,7 +11,12 @@ import ./share_cell { ShareCell }
 import ./wording
 
 pub view LineRow(line: Line) {
-  <tr class="line" class.refund={line.is_refund()} class.left-out={line.problem() is not none}>
+  <tr
+    class="line"
+    class.refund={line.is_refund()}
+    class.left-out={line.problem() is not none}
+    style.--longest-sum="{longest_sum(line)}"
+  >
     <td>
       <div class="line-name">
         <LineIcon line={line}/>
@@ -45,6 +50,12 @@ pub view LineRow(line: Line) {
       </td>
     </tr>
   }
+}
+
+// How many characters the longest sum in a family's cell has.
+fn longest_sum(line: Line) -> Size {
+  cents = line.largest_part()
+  party.currency.format(if line.is_refund() { -cents } else { cents }).char_count()
 }
 
 fn payer_label(line: Line) -> Str {

@@ -62,6 +62,13 @@ pub fn Line.share(self, column: Int) -> Int {
   }
 }
 
+// The largest sum in any family's cell. On a line that's left out, that can only be a fixed one.
+pub fn Line.largest_part(self) -> Int {
+  if @outcome is :counted(_, division) { return division.shares.max() else 0 }
+  :receipt(:purchase(split)) = @source else return 0
+  split.cells.values().map(cell => if cell is :fixed(cents) { Int(cents) } else { 0 }).max() else 0
+}
+
 pub fn Line.has_spare_cent(self, column: Int) -> Bool {
   @outcome is :counted(_, division)
     and 0 <= column < division.shares.size

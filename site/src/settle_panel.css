@@ -11,8 +11,9 @@ li { display: grid; grid-template-columns: minmax(0, 1fr) 2rem; align-items: cen
 
 label {
   display: flex;
+  flex-wrap: wrap;
   align-items: center;
-  gap: 0.7rem;
+  gap: 0.2rem 0.7rem;
   width: 100%;
   padding: 0.7rem 0.8rem;
   border: 1px solid var(--border);
@@ -24,10 +25,10 @@ label:hover { background: var(--muted) }
 label.paid { border-color: transparent; background: var(--success-soft) }
 label input { flex: none; margin: 0 }
 
-.who { display: flex; flex: 1; flex-wrap: wrap; align-items: center; gap: 0.2rem 0.45rem; min-width: 0 }
+.who { display: flex; flex: 1 5rem; flex-wrap: wrap; align-items: center; gap: 0.2rem 0.45rem; min-width: 0 }
 .named { display: inline-flex; align-items: center; gap: 0.35rem; font-weight: 600; overflow-wrap: anywhere }
 .named :global(.family-badge > span) { width: 1.6rem; height: 1.6rem; font-size: 0.65rem }
-.sum { font-size: 1.1rem; font-variant-numeric: tabular-nums }
+.sum { margin-inline-start: auto; font-size: 1.1rem; font-variant-numeric: tabular-nums; white-space: nowrap }
 .paid .sum { color: var(--success); text-decoration: line-through }
 
 .confetti { position: absolute; inset: 0; overflow: hidden; pointer-events: none }

@@ -59,7 +59,8 @@
 .sheet-grid .resolved.nothing { color: var(--muted-foreground); font-weight: 400 }
 
 .sheet-grid .totals td { background: var(--muted); padding-block: 0.45rem; height: auto }
-.sheet-grid .totals td.numeric { padding-inline-start: 0 }
+/* A touch screen's text is larger, and a total has no room to grow. */
+.sheet-grid .totals td.numeric { padding-inline-start: 0; font-size: 15px }
 .sheet-grid .totals:last-child td { font-weight: 700 }
 
 .sheet-grid td.share { padding: 3px }
