@@ -14,6 +14,10 @@ expect read_price("1,234") == 123_400
 expect read_price(".5") == 50
 expect read_price("12.") == 1200
 
+expect read_price(each("kr.50", "Fr. 50", "50 kr.")) == 50_00
+expect read_price("Fr.12.50") == 12_50
+expect read_price(each("$.50", ".50", "Fr .50")) == 50
+
 test "anything doubtful is refused" {
   typed = each(
     "",

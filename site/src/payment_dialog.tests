@@ -1,7 +1,7 @@
 import test_tabs { BrowserTab, css, open_tab }
 import ./helpers {
   add_receipt, also_on_record, fill_payment, notices, open_sheet, pick, record_payment, repayments,
-  saved_sheet, sheet_of, statement_of, three, totals, with_hall,
+  saved_sheet, sheet_of, standings, statement_of, three, totals, with_hall,
 }
 
 with test_tabs
@@ -156,4 +156,12 @@ test "only an open repayment has a menu" {
   tab.click("Bell pays Ames $30.00")
   expect tab.is_visible("Cruz pays Ames $30.00: More")
     and not tab.is_visible("Bell pays Ames $30.00: More")
+}
+
+test "a payment of Fr.50 is fifty francs" {
+  tab = open_sheet(with_hall(three, 150_00, edits: [:set_currency(:franc)]))
+  record_payment(tab, "Bell", "Ames", "Fr.50")
+  expect also_on_record(tab) == ["Bell paid Ames Fr 50.00"]
+  expect standings(tab)[1] == "Bell is all square"
+    and repayments(tab) == ["Cruz pays Ames Fr 50.00"]
 }

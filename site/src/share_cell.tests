@@ -1,5 +1,7 @@
 import test_tabs { css, open_tab }
-import ./helpers { enter, notices, problems, shares, standings, totals }
+import ./helpers {
+  enter, notices, open_sheet, problems, shares, standings, three, totals, with_hall,
+}
 
 with test_tabs
 
@@ -113,4 +115,10 @@ test "a refund's parts are printed, though their cells are buttons" {
   tab = open_tab("/")
   tab.set_printing(true)
   expect shares(tab)[5] == "−$1.50 −$1.50 −$1.50 −$1.50"
+}
+
+test "Fr.20 in a cell is twenty francs" {
+  tab = open_sheet(with_hall(three, 150_00, edits: [:set_currency(:franc)]))
+  enter(tab, "Bell's part of Hall", "Fr.20")
+  expect shares(tab) == ["Fr 65.00 Fr 20.00 Fr 65.00"]
 }
