@@ -32,6 +32,9 @@ Then type in any purchase's cell, or use the buttons that appear under the grid.
 | `$12` or `12.50` | just that sum |
 | `x` | nothing, since it's exempt |
 
+Wherever a sum is typed, a dot straight after `Fr` or `kr` belongs to the symbol. So `Fr.50` is fifty
+francs, while `$.50`, `.50` and `Fr .50` are half a unit.
+
 Click or double-click anywhere on a cell, and typing replaces what it holds. Enter and the up and down
 arrows move in a column, and Tab moves along a row. A row's menu adds a delivery charge or a refund, and
 clicking a refund's cell explains that part. Tick each repayment as it's made. **Share** copies a link

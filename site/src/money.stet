@@ -41,13 +41,20 @@ pub fn format_percent(percent: Percent) -> Text {
   "{percent / 100}.{(percent % 100).zero_pad(2)}%"
 }
 
+// How the symbol can be typed, longest first. An abbreviation may end in a dot.
+fn Currency.spellings(self) -> List<Text> {
+  symbol = @symbol.trim()
+  if self is :franc | :crown { ["{symbol}.", symbol] } else { [symbol] }
+}
+
 // Returns what's left once a currency's symbol is taken off either end, or none if there isn't one.
 // Any symbol will do, since not every keyboard has them all.
 pub fn strip_symbol(text: Str) -> Str? {
   for currency in Currency.all {
-    symbol = currency.symbol.trim()
-    if text.strip_prefix(symbol) is some(number) { return number.trim() }
-    if text.strip_suffix(symbol) is some(number) { return number.trim() }
+    for symbol in currency.spellings() {
+      if text.strip_prefix(symbol) is some(number) { return number.trim() }
+      if text.strip_suffix(symbol) is some(number) { return number.trim() }
+    }
   }
 
   none
