@@ -255,3 +255,41 @@ test "a form on a phone shows a receipt's whole amount, after a long name" {
   tab.click(each("Add a refund…", "Add a delivery charge…"))
   expect not cuts_a_sum(tab)
 }
+
+// An upright sheet of Letter or A4 paper is this wide inside the browser's usual margins.
+const letter_width = 739
+const a4_width = 717
+
+fn print(tab: BrowserTab, width: Int) -> List<Text> {
+  tab.resize(width, 1000)
+  tab.set_printing(true)
+  tab.texts(css("tr.line"))
+}
+
+// Whether anything in the grid is wider than its box, or the grid is wider than the paper.
+fn cuts_the_grid(tab: BrowserTab) -> Bool {
+  tab.overflows_horizontally(
+    css(
+      "html, .sheet-grid, .sheet-grid :is(table, tr, td, td div, td label, td input, td select, td small)"
+    )
+  )
+}
+
+test "a printout of the example has each row's name, amount and payer in full" {
+  tab = open_tab("/")
+  rows = print(tab, letter_width)
+  expect not cuts_the_grid(tab)
+  expect rows[0].starts_with("Trampoline hall Split by children $240.00 Paid by Okafor")
+  expect rows[1].starts_with("Magician As typed, and the rest equally $150.00 Paid by Lindqvist")
+}
+
+test "a printout has every family's share beside its name" {
+  set_time_limit(120s)
+  (count, first, others) = each((9, "$111.12", "$111.11"), (40, "$25.00", "$25.00"))
+  names = ["Papadopoulos"] + crowd(count)[1..]
+  tab = open_sheet(with_hall(names, 1_000_00))
+  rows = print(tab, letter_width)
+  expect not cuts_the_grid(tab)
+  parts = names[1..].map(name => "{name} {others}").join(" ")
+  expect rows == ["Hall Split equally $1,000.00 Paid by Papadopoulos Papadopoulos {first} {parts}"]
+}
