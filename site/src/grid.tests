@@ -4,6 +4,7 @@ import ./helpers {
   add_family, add_receipt, cuts_a_sum, open_sheet, payment, saved_sheet, seven, shares, sheet_of,
   totals, with_hall, with_sums_of, with_uncounted_cake,
 }
+import ./ledger { Ledger }
 import ./links
 import ./money { Currency, Price }
 import ./sample
@@ -292,4 +293,47 @@ test "a printout has every family's share beside its name" {
   expect not cuts_the_grid(tab)
   parts = names[1..].map(name => "{name} {others}").join(" ")
   expect rows == ["Hall Split equally $1,000.00 Paid by Papadopoulos Papadopoulos {first} {parts}"]
+}
+
+fn francs(cents: Int) -> Text { Currency.franc.format(cents) }
+
+fn by_family(names: [Text], figure: fn(Size) -> Text) -> Text {
+  List.filled_by(names.size, column => "{names[column]} {figure(column)}").join(" ")
+}
+
+test "whatever the families and the sums, paper has all of each row and total, and whose it is" {
+  set_time_limit(120s)
+  longest: List<Text> = [
+    "The Featherstonehaugh-Cholmondeleys of Little Snoring",
+    "W".repeat(60),
+    "Lee",
+  ]
+  names = each(longest, longest + seven, longest + crowd(37))
+  sheet = with_sums_of(names, each(9_99, 999_999_99), :franc)
+  books = Ledger(sheet)
+  tab = open_sheet(sheet)
+  rows = print(tab, each(letter_width, a4_width))
+  expect not cuts_the_grid(tab) and not cuts_a_sum(tab)
+
+  expect rows.size == books.lines.size
+  for row, line in books.lines {
+    payer = sheet.family(line.payer_id)?.name else panic("a payer is on the sheet")
+    printed = rows[row].replace(" by what's left", "").replace(" as first split", "")
+    expect printed.starts_with(line.name) and printed.contains(" {francs(line.amount)} ")
+    expect printed.ends_with("{payer} {by_family(names, column => francs(line.cost_to(column)))}")
+  }
+
+  in_all = francs(books.total())
+  expect totals(tab) == [
+    "Share of the party {in_all} {by_family(names, column => francs(books.cost_to(column)))}",
+    "Paid to shops, less refunds {in_all} {by_family(names, column => francs(books.paid_by(column)))}",
+    "Repaid to other families {by_family(names, column => francs(books.repaid_by(column)))}",
+    "Balance {by_family(names, column => Currency.franc.format_signed(books.balances[column]))}",
+  ]
+}
+
+test "a printout has the rows that were scrolled out of view" {
+  set_time_limit(120s)
+  rows = print(open_sheet(with_prizes(100)), a4_width)
+  expect rows.size == 107 and rows[106].starts_with("Prize 100 ")
 }
