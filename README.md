@@ -52,6 +52,9 @@ stays in view too, with the rest of its family's column, until the bar under the
 On any screen from 360 px wide, a sum is shown whole. On a phone each row is a card, where a family's
 name may be shortened with "…", and long sums take a line each.
 
+A printout fits upright Letter or A4 with any number of families. Each row has its whole name, amount
+and payer, and then its shares, four to a line, each in a box with its family's name. So do the totals.
+
 ## Deliveries
 
 A delivery's menu, and the form that adds one, offer two ways to split it.

@@ -1,6 +1,7 @@
 @import "stet/look";
 @import "./styles/grid.css";
 @import "./styles/cards.css";
+@import "./styles/paper.css";
 
 @palette { color: #c2366b; gray: warm }
 

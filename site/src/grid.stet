@@ -165,8 +165,15 @@ view TotalRow(label: Str, in_all: Int?, cell: view(Int), ...tr) {
       if in_all is some(cents) { {party.currency.format(cents)} }
     </td>
     <td></td>
-    for column in 0..party.families.size {
-      <td class="numeric" class.pinned={cursor.column == column}>cell(column)</td>
+    for column, family in party.families {
+      <td
+        class="numeric"
+        class.pinned={cursor.column == column}
+        data-color={badge.color_of(column)}
+      >
+        <span class="on-paper">{family.name}</span>
+        cell(column)
+      </td>
     }
     <td></td>
   </tr>

@@ -257,9 +257,9 @@ test "a form on a phone shows a receipt's whole amount, after a long name" {
   expect not cuts_a_sum(tab)
 }
 
-// An upright sheet of Letter or A4 paper is this wide inside the browser's usual margins.
-const letter_width = 739
-const a4_width = 717
+// An upright sheet of Letter or A4 paper is this wide inside the printout's margins.
+const letter_width = 695
+const a4_width = 672
 
 fn print(tab: BrowserTab, width: Int) -> List<Text> {
   tab.resize(width, 1000)

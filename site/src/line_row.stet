@@ -22,11 +22,15 @@ pub view LineRow(line: Line) {
         <LineIcon line={line}/>
         <div>
           <NameField line={line}/>
+          <b class="on-paper">{line.name}</b>
           <Caption line={line}/>
         </div>
       </div>
     </td>
-    <td class="numeric line-amount" data-label="Amount"><AmountField line={line}/></td>
+    <td class="numeric line-amount" data-label="Amount">
+      <AmountField line={line}/>
+      <span class="on-paper">{party.currency.format(line.amount)}</span>
+    </td>
     <td class="line-payer" data-label={payer_label(line)}>
       <select
         class="inline-field"
@@ -37,6 +41,9 @@ pub view LineRow(line: Line) {
       >
         <FamilyOptions/>
       </select>
+      if party.current.family(line.payer_id) is some(payer) {
+        <span class="on-paper">"{payer_label(line)} {payer.name}"</span>
+      }
     </td>
     for column, family in party.families {
       <ShareCell line={line} family={family} column={column}/>

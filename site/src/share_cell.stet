@@ -17,6 +17,7 @@ pub view ShareCell(line: Line, family: Family, column: Int) {
     data-label={family.name}
     data-color={badge.color_of(column)}
   >
+    <span class="on-paper">{family.name}</span>
     spot = Spot { line: line.id, family: family.id }
     if line.source is :receipt(:purchase(split)) {
       <label
