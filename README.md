@@ -12,13 +12,6 @@ experimental, and it has only been tried in Chromium.
     stet test           # runs the tests, a few of which need Chromium
     stet release        # writes the site to site/dist
 
-## A question for the owner
-
-**Should a family that's exempt from all that a delivery brought pay a part when it's split equally?**
-The ticket has the families pay equal parts "whatever their shares of the goods", and doesn't mention
-exemptions. It's a standing rule that such a family pays nothing toward the delivery, so that's kept.
-If Bell is exempt from Cake, its $9.00 Van costs Ames and Cruz $4.50 each, and Bell nothing.
-
 ## Using it
 
 A first visit shows an example. Press **Start your own**, add the families, and add the receipts.
@@ -65,7 +58,8 @@ A delivery's menu, and the form that adds one, offer two ways to split it.
   many children they have. Its small print and its note in the CSV file end in ", split equally", and
   a statement explains a part as "1 of 3 shares in $9.00".
 - **A family that's exempt from all of the goods pays nothing,** either way. That takes an `x` in its
-  cell on each of them. One with `$0`, `0%` or no children still pays its part of an equal split.
+  cell on each of them. If Bell is exempt from Cake, its $9.00 Van costs Ames and Cruz $4.50 each. A
+  family with `$0`, `0%` or no children still pays its part of an equal split.
 - **Either way, it isn't counted** while it lists no goods, or any of them isn't counted. Its spare
   cents and its refunds follow the same rules as any other row's.
 - **The choice belongs to that one delivery,** and stays when its amount, payer or goods change.
