@@ -204,7 +204,11 @@ These are **only tested**.
   removal, works the repayments out afresh, and when the form warns of that.
 - **Let-offs.** That one which fits is accepted, that it's never shown as money paid, and which
   repayments are under $1.00.
-- **Double clicks.** That one records or removes a payment or a let-off just once.
+- **Double clicks.** That one records or removes a payment or a let-off just once, and that typing goes
+  into the cell that was clicked. A double tap was only tried by hand, on an emulated phone.
+- **The keys for undo and redo,** from each kind of field, control and form.
+- **Whole sums.** That none is cut off from 360 px wide, or at the widths of Letter and A4. The columns
+  of a grid that's wider than a phone are sized for a font about as wide as Arial.
 - **Ties.** Which of two families that have waited equally long gets a spare cent. model.tests compares
   every share and balance with a plain ledger, on generated edits.
 - **The shortest list.** That a new list of repayments is as short as it can be, by a brute-force search
@@ -214,7 +218,6 @@ These are **only tested**.
 - **The page itself.** Reading what's typed, Undo, the CSV file, the group chat's text, all wording, and
   all that's drawn. That includes nothing else saying "all square" while a row isn't counted. Page tests
   compare the figures with ones worked out by hand, and measure what stays in view on a wide grid.
-  Figures can still be cut off on a phone or on paper, as REVIEWS.md shows.
 
 ## The code
 
@@ -227,7 +230,8 @@ It's all in site/src, with each file's tests and styles beside it.
   let-offs in `paying`, and of the edits in `exemptions` and `spreads`. None of those runs. The longer
   proofs are in site/src/proofs.
 - **The state** is in `party`, where every edit is one `Change` and one step of Undo.
-- **The views** begin at `app`.
+- **The views** begin at `app`. A field for text is an `InlineField` or a `FormField`, which take
+  Ctrl+Z to `undo_keys`. site/styles has the grid's layouts for a wide screen, a phone and paper.
 
 The page uses Stet's look, extra/data_table, extra/undo, avatar, icons, and the dialog, menus, tabs,
 toasts, tooltips and shortcuts widgets. It leaves out these parts:
