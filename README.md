@@ -205,7 +205,7 @@ These are **only tested**.
 - **Let-offs.** That one which fits is accepted, that it's never shown as money paid, and which
   repayments are under $1.00.
 - **Double clicks.** That one records or removes a payment or a let-off just once, and that typing goes
-  into the cell that was clicked. A double tap was only tried by hand, on an emulated phone.
+  into the cell that was clicked. No test makes a true double tap, which was tried on an emulated phone.
 - **The keys for undo and redo,** from each kind of field, control and form.
 - **Whole sums.** That none is cut off from 360 px wide, or at the widths of Letter and A4. The columns
   of a grid that's wider than a phone are sized for a font about as wide as Arial.
