@@ -1,9 +1,9 @@
 import json
-import test_tabs { css, open_blank_tab, open_tab }
+import test_tabs { css, open_tab }
 import ./changes { Change }
 import ./helpers {
-  add_family, enter, open_sheet, pick, problems, record_payment, repayments, saved_sheet, shares,
-  sheet_of, three,
+  add_family, enter, open_sheet, open_stored, pick, problems, record_payment, repayments,
+  saved_sheet, shares, sheet_of, three,
 }
 import ./sample
 import ./sheet { Repayment, Sheet }
@@ -36,9 +36,7 @@ test "the page fits a phone, a tablet and a laptop, with long names and a proble
 
 test "hovering tells nothing that isn't written on the page" {
   twin = Repayment { from: 3, to: 1, amount: 20_00 }
-  tab = open_blank_tab()
-  tab.store(:local, "party-sheet", json.encode(Sheet { ..sample.party, repaid: [twin, twin] }))
-  tab.visit("/")
+  tab = open_stored(json.encode(Sheet { ..sample.party, repaid: [twin, twin] }))
   enter(tab, "Park's part of Magician", "90%")
   var repeating_their_text = 0
   for text in Set.of(tab.texts(css("[title]"))) {
@@ -76,18 +74,14 @@ test "whatever keeps a row from being counted, nothing says all square while peo
 }
 
 test "a saved sheet that can't be read is reported" {
-  tab = open_blank_tab()
-  tab.store(:local, "party-sheet", `{"families":[{"id":1}]}`)
-  tab.visit("/")
+  tab = open_stored(`{"families":[{"id":1}]}`)
   expect tab.is_visible(
     "The sheet that this browser saved couldn't be read, so this is the example."
   )
 }
 
 test "an edit sets an unreadable sheet aside, and doesn't erase it" {
-  tab = open_blank_tab()
-  tab.store(:local, "party-sheet", `{"families":[{"id":1}]}`)
-  tab.visit("/")
+  tab = open_stored(`{"families":[{"id":1}]}`)
   enter(tab, "Party name", "Pirates")
   expect saved_sheet(tab).title == "Pirates"
   expect tab.stored(:local, "party-sheet.unread") == `{"families":[{"id":1}]}`
@@ -97,9 +91,7 @@ test "a saved sheet whose delivery lists a purchase below it is reported, and no
   var stored = sample.party
   stored.title = "Written by hand"
   stored.receipts.swap(4, 5)
-  tab = open_blank_tab()
-  tab.store(:local, "party-sheet", json.encode(stored))
-  tab.visit("/")
+  tab = open_stored(json.encode(stored))
   expect tab.value("Party name") == sample.party.title
     and tab.is_visible(
       "The sheet that this browser saved couldn't be read, so this is the example."

@@ -1,6 +1,6 @@
-import test_tabs { BrowserTab, css, open_blank_tab, open_tab }
+import test_tabs { BrowserTab, css, open_tab }
 import ./changes { Change }
-import ./helpers { saved_sheet, shares }
+import ./helpers { open_touch_screen, saved_sheet, shares }
 import ./sample
 
 with test_tabs
@@ -19,14 +19,6 @@ fn exempt(tab: BrowserTab) {
   for key in ["x", "enter"] { tab.press(key) }
 }
 
-fn open_phone() -> BrowserTab {
-  tab = open_blank_tab()
-  tab.add_touch_screen()
-  tab.resize(390, 800)
-  tab.visit("/")
-  tab
-}
-
 test "typing after a double click on a cell's figure goes into that cell" {
   tab = open_tab("/")
   tab.resize(1366, 800)
@@ -38,7 +30,7 @@ test "typing after a double click on a cell's figure goes into that cell" {
 }
 
 test "typing after a double tap on a cell's figure goes into that cell" {
-  tab = open_phone()
+  tab = open_touch_screen(390, 800)
   figure = figure_of("Park's part of Magician")
   box = tab.bounding_box(figure)
   for _ in 0..2 {

@@ -109,23 +109,20 @@ test "each kind of edit changes what it names, and nothing else" {
   expect after(changes) == wanted
 }
 
-test "a full sheet of the largest receipts can be delivered and settled, and takes no more" {
+// The most families, with the most children, share some purchases and a delivery of them all.
+fn delivered_to_a_crowd(purchases: Size, price: Price, spread: Spread) -> Sheet {
   var sheet = Sheet {}
   for number in 0..max_families { sheet = apply(sheet, :add_family("Family {number}", 99)) }
-  for _ in 1..max_lines {
-    sheet = apply(sheet, :add_purchase("Pony", money.max_cents, 1, :children))
+  for _ in 0..purchases {
+    sheet = apply(sheet, :add_purchase("Pony", price, 1, :children))
   }
 
-  sheet = apply(
-    sheet,
-    :add_delivery(
-      "Ship",
-      money.max_cents,
-      2,
-      sheet.receipts.map(receipt => receipt.id),
-      each(Spread.by_goods, :equal),
-    ),
-  )
+  brought = sheet.receipts.map(receipt => receipt.id)
+  apply(sheet, :add_delivery("Ship", money.max_cents, 2, brought, spread))
+}
+
+test "a full sheet of the largest receipts can be delivered and settled, and takes no more" {
+  sheet = delivered_to_a_crowd(max_lines - 1, money.max_cents, each(Spread.by_goods, :equal))
   expect Ledger(sheet).total() == max_lines * money.max_cents
     and Ledger(sheet).plan.size == max_families - 1
   expect apply(sheet, :add_family("One more", 1)) fails Refusal.too_many_families
@@ -133,22 +130,7 @@ test "a full sheet of the largest receipts can be delivered and settled, and tak
 }
 
 test "the largest purchase, and the delivery of a full sheet, can be refunded by either rule" {
-  var sheet = Sheet {}
-  for number in 0..max_families { sheet = apply(sheet, :add_family("Family {number}", 99)) }
-  for _ in 5..max_lines {
-    sheet = apply(sheet, :add_purchase("Pony", 999_999_60, 1, :children))
-  }
-
-  sheet = apply(
-    sheet,
-    :add_delivery(
-      "Ship",
-      money.max_cents,
-      2,
-      sheet.receipts.map(receipt => receipt.id),
-      each(Spread.by_goods, :equal),
-    ),
-  )
+  var sheet = delivered_to_a_crowd(max_lines - 5, 999_999_60, each(Spread.by_goods, :equal))
   for (amount, of) in [(999_999_20, 535), (39, 535), (999_999_60, 536), (39, 536)] {
     sheet = apply(sheet, :add_refund("Refund", Price(amount), 1, of))
   }

@@ -1,7 +1,7 @@
-import test_tabs { BrowserTab, css, open_blank_tab, open_tab, role }
+import test_tabs { BrowserTab, css, open_tab, role }
 import ./helpers {
-  add_receipt, open_sheet, pick, problems, shares, sheet_of, standings, statement_of, three,
-  with_van,
+  add_receipt, open_sheet, open_touch_screen, pick, problems, shares, sheet_of, standings,
+  statement_of, three, with_van,
 }
 
 with test_tabs
@@ -87,10 +87,7 @@ test "the form's choice can be made by keyboard, isn't remembered, and is undone
 
 test "the choice can be made by touch on a phone, in the form and in the menu" {
   set_time_limit(120s)
-  tab = open_blank_tab()
-  tab.add_touch_screen()
-  tab.resize(340, 640)
-  tab.visit("/")
+  tab = open_touch_screen(340, 640)
   fill_delivery(tab, "Magician", "Van", "15")
   expect not tab.overflows_horizontally(css(".form-dialog"))
   tab.tap(role(:radio, "Split equally"))

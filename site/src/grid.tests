@@ -1,11 +1,10 @@
-import test_tabs { BrowserTab, css, open_blank_tab, open_tab, wait }
+import test_tabs { BrowserTab, css, open_tab, wait }
 import ./changes { Change }
 import ./helpers {
-  add_family, add_receipt, cuts_a_sum, open_sheet, payment, saved_sheet, seven, shares, sheet_of,
-  totals, with_hall, with_sums_of, with_uncounted_cake,
+  add_family, add_receipt, cuts_a_sum, link_to, open_sheet, open_touch_screen, payment, saved_sheet,
+  seven, shares, sheet_of, totals, with_hall, with_sums_of, with_uncounted_cake,
 }
 import ./ledger { Ledger }
-import ./links
 import ./money { Currency, Price }
 import ./sample
 import ./sheet { Sheet, max_lines }
@@ -56,7 +55,7 @@ fn with_prizes(count: Int) -> Sheet {
 
 test "a long sheet can be walked from top to bottom, and shows a receipt that's added" {
   set_time_limit(120s)
-  tab = open_tab("/#{links.prefix}{links.pack(with_prizes(60))}")
+  tab = open_sheet(with_prizes(60))
   tab.click("Park's part of Trampoline hall")
   for _ in 0..40 { tab.press("down") }
   expect tab.is_focused("Park's part of Prize 36")
@@ -70,7 +69,7 @@ test "a long sheet can be walked from top to bottom, and shows a receipt that's 
 test "what's being typed is kept when its row is scrolled far out of view" {
   set_time_limit(120s)
   long = with_prizes(300)
-  tab = open_tab("/#{links.prefix}{links.pack(long)}")
+  tab = open_sheet(long)
   tab.type("Park's part of Trampoline hall", "x")
   tab.scroll_by(css(".sheet-grid"), 0.0, 15_000.0)
   wait(1s)
@@ -86,7 +85,7 @@ test "the arrows reach the next purchase past more refunds than are drawn" {
     long = changes.apply(long, :add_refund("Ticket {number}", 100, 1, 5))
   }
 
-  tab = open_tab("/#{links.prefix}{links.pack(long)}")
+  tab = open_sheet(long)
   tab.press_in("Park's part of Trampoline hall", "down")
   expect tab.is_focused("Park's part of Magician")
 }
@@ -98,7 +97,7 @@ test "a move in any column reaches its row, wherever the sheet has been scrolled
     ("Magician: Amount", "up", "Trampoline hall: Amount"),
     ("Magician: Name", "enter", "Dinosaur cake: Name"),
   )
-  tab = open_tab("/#{links.prefix}{links.pack(with_prizes(300))}")
+  tab = open_sheet(with_prizes(300))
   tab.resize(each(1280, 390), 800)
   tab.click(start)
   tab.scroll_by(start, 0.0, 12_000.0)
@@ -243,10 +242,7 @@ test "the totals are whole on a touch screen too, whose text is larger" {
   set_time_limit(120s)
   hall: Price = each(9_000_00, 999_999_99)
   sheet = with_hall(long_names + seven, hall, edits: [:set_currency(:franc)])
-  tab = open_blank_tab()
-  tab.add_touch_screen()
-  tab.visit("/#{links.prefix}{links.pack(sheet)}")
-  expect_whole_sums(tab)
+  expect_whole_sums(open_touch_screen(1280, 800, address: link_to(sheet)))
 }
 
 test "a form on a phone shows a receipt's whole amount, after a long name" {

@@ -1,10 +1,13 @@
 // Steps and questions that several page tests share.
-import test_tabs { BrowserTab, css, open_tab, role }
+import json
+import test_tabs { BrowserTab, css, open_blank_tab, open_tab, role }
 import ./changes { Change }
 import ./links
 import ./money { Currency, Price }
 import ./sample
 import ./sheet { Id, Payment, Repayment, Sheet, Spread }
+
+const storage_key = "party-sheet"
 
 // These families, with a child each, after some edits. Ids count from 1, in the order of adding.
 pub fn sheet_of(names: [Text], edits: [Change]) -> Sheet {
@@ -67,7 +70,39 @@ pub fn with_van(spread: Spread) -> Sheet {
   sheet_of(three, edits)
 }
 
-pub fn open_sheet(shown: Sheet) -> BrowserTab { open_tab("/#{links.prefix}{links.pack(shown)}") }
+pub fn link_to(shared: Sheet) -> Text { "/#{links.prefix}{links.pack(shared)}" }
+
+pub fn open_sheet(shown: Sheet) -> BrowserTab { open_tab(link_to(shown)) }
+
+// Opens the page in a browser that has saved this text as its sheet.
+pub fn open_stored(text: Str) -> BrowserTab {
+  tab = open_blank_tab()
+  tab.store(:local, storage_key, text)
+  tab.visit("/")
+  tab
+}
+
+pub fn open_touch_screen(width: Int, height: Int, address: Str = "/") -> BrowserTab {
+  tab = open_blank_tab()
+  tab.add_touch_screen()
+  tab.resize(width, height)
+  tab.visit(address)
+  tab
+}
+
+// Presses Share, and returns the address that its link leads to.
+pub fn shared_link(tab: BrowserTab) -> Text {
+  tab.click("Share")
+  link = tab.copied() else panic("Share copies a link")
+  "/#{link.cut('#').1 else panic("the sheet comes after a #")}"
+}
+
+// Downloads the CSV file, and returns its lines. One with a negative figure has every field quoted.
+pub fn csv_lines(tab: BrowserTab) -> List<Text> {
+  pick_for_sheet(tab, "Download as CSV")
+  file = tab.downloads().last() else panic("the menu downloads a file")
+  file.text().lines().map(line => "{line}")
+}
 
 // Every share in the grid, a row at a time.
 pub fn shares(tab: BrowserTab) -> List<Text> {
@@ -142,6 +177,12 @@ pub fn pick(tab: BrowserTab, line: Str, item: Str) {
   tab.click(css("[role^=menuitem]", text: item))
 }
 
+pub fn add_refund(tab: BrowserTab, receipt: Str, amount: Str) {
+  pick(tab, receipt, "Add a refund…")
+  tab.type(css("#new-refund-amount"), amount)
+  tab.click("Add the refund")
+}
+
 pub fn add_family(tab: BrowserTab, name: Str, children: Str) {
   tab.type("New family", name)
   tab.type("Children", children)
@@ -155,6 +196,11 @@ pub fn pick_for_sheet(tab: BrowserTab, item: Str) {
 
 // The sheet that a reload would show.
 pub fn saved_sheet(tab: BrowserTab) -> Sheet {
-  text = tab.stored(:local, "party-sheet") else return sample.party
+  text = tab.stored(:local, storage_key) else return sample.party
   sheet.read(text) else panic("the page only saves sheets that it can read")
+}
+
+// Saves a sheet as another tab would.
+pub fn save_from_elsewhere(tab: BrowserTab, theirs: Sheet, is_heard: Bool = true) {
+  tab.store(:local, storage_key, json.encode(theirs), is_heard: is_heard)
 }

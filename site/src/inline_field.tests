@@ -1,7 +1,5 @@
-import json
 import test_tabs { open_tab }
-import ./helpers { notices, pick, saved_sheet }
-import ./links
+import ./helpers { link_to, notices, pick, save_from_elsewhere, saved_sheet }
 import ./sample
 import ./sheet { Sheet }
 
@@ -20,7 +18,7 @@ test "what's being typed isn't entered on a sheet that takes this one's place" {
   pirates.receipts[1].name = "Ship"
   tab = open_tab("/")
   tab.type("Magician: Amount", "170")
-  tab.visit("/#{links.prefix}{links.pack(pirates)}")
+  tab.visit(link_to(pirates))
   tab.click("Party name")
   expect saved_sheet(tab) == pirates and notices(tab).contains("“170” wasn't entered.")
 }
@@ -52,7 +50,7 @@ test "in any field, typing goes with the sheet that it was meant for" {
   if field.starts_with("Park:") { tab.click("Families") }
   tab.type(field, "77")
   expect tab.screen().contains(`"77"`)
-  for arrival in arrivals { tab.store(:local, "party-sheet", json.encode(arrival)) }
+  for arrival in arrivals { save_from_elsewhere(tab, arrival) }
   expect not tab.screen().contains(`"77"`)
   tab.press("enter")
   expect saved_sheet(tab) == arrivals.last()

@@ -1,7 +1,7 @@
 import test_tabs { BrowserTab, css, open_tab }
 import ./helpers {
-  add_family, add_receipt, also_on_record, enter, open_sheet, pick, pick_for_sheet, problems,
-  repayments, shares, statement_of, totals, with_van,
+  add_family, add_receipt, add_refund, also_on_record, csv_lines, enter, open_sheet, pick, problems,
+  repayments, shared_link, shares, statement_of, totals, with_van,
 }
 
 with test_tabs
@@ -13,21 +13,13 @@ fn marked(tab: BrowserTab, line: Str) -> List<Text> {
   choices
 }
 
-fn add_refund(tab: BrowserTab, line: Str, amount: Str) {
-  pick(tab, line, "Add a refund…")
-  tab.type(css("#new-refund-amount"), amount)
-  tab.click("Add the refund")
-}
-
 test "a delivery is split equally from its menu, which is one Undo" {
   tab = open_sheet(with_van(:by_goods))
   expect shares(tab)[1] == "$6.00 $1.50 $1.50" and marked(tab, "Van") == ["Split by goods"]
   pick(tab, "Van", "Split equally")
   expect shares(tab)[1] == "$3.00 $3.00 $3.00" and marked(tab, "Van") == ["Split equally"]
   expect tab.texts(css(".line-name small"))[1] == "Delivery of Cake, split equally"
-  pick_for_sheet(tab, "Download as CSV")
-  expect tab.downloads()[0].text().lines()[2]
-    == `Van,"Delivery of Cake, split equally",9.00,Ames,3.00,3.00,3.00`
+  expect csv_lines(tab)[2] == `Van,"Delivery of Cake, split equally",9.00,Ames,3.00,3.00,3.00`
   expect repayments(tab) == ["Bell pays Ames $13.00", "Cruz pays Ames $13.00"]
   expect statement_of(tab, "Bell").has("Van 1 of 3 shares in $9.00 −$3.00")
 
@@ -48,9 +40,7 @@ test "the choice is saved, travels in a link, and can be taken back" {
   chosen = (shares(tab), totals(tab))
   tab.reload()
   expect (shares(tab), totals(tab)) == chosen
-  tab.click("Share")
-  link = tab.copied() else panic("Share copies a link")
-  other = open_tab("/#{link.cut('#').1 else ""}", browser: "friend")
+  other = open_tab(shared_link(tab), browser: "friend")
   expect (shares(other), totals(other)) == chosen
   pick(tab, "Party shop delivery", "Split by goods")
   expect (shares(tab), totals(tab)) == first

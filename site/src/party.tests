@@ -1,16 +1,15 @@
 // A tab that was frozen, or in the back/forward cache, hasn't heard what another has saved.
-import json
 import test_tabs { BrowserTab, open_tab }
 import ./helpers {
-  enter, notices, open_sheet, payment, pick, record_payment, repayments, saved_sheet, three,
-  with_hall, with_van,
+  enter, notices, open_sheet, payment, pick, record_payment, repayments, save_from_elsewhere,
+  saved_sheet, three, with_hall, with_van,
 }
 
 with test_tabs
 
 fn save_unheard(tab: BrowserTab, change: Change) -> Sheet {
   theirs = changes.apply(saved_sheet(tab), change)
-  tab.store(:local, "party-sheet", json.encode(theirs), is_heard: false)
+  save_from_elsewhere(tab, theirs, is_heard: false)
   theirs
 }
 

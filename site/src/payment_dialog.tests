@@ -1,7 +1,7 @@
 import test_tabs { BrowserTab, css, open_tab }
 import ./helpers {
   add_receipt, also_on_record, fill_payment, notices, open_sheet, pick, record_payment, repayments,
-  saved_sheet, sheet_of, standings, statement_of, three, totals, with_hall,
+  saved_sheet, shared_link, sheet_of, standings, statement_of, three, totals, with_hall,
 }
 
 with test_tabs
@@ -33,8 +33,7 @@ test "a deposit that's paid before any receipt counts, is kept and shared, and c
 
   line = "Bell paid Ames $20.00 (Deposit)"
   tab.reload()
-  tab.click("Share")
-  shared = open_tab("/#{(tab.copied() else "").cut('#').1 else ""}", browser: "other")
+  shared = open_tab(shared_link(tab), browser: "other")
   expect also_on_record(tab) == [line] and also_on_record(shared) == [line]
 
   tab.click("Families")

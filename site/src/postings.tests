@@ -1,19 +1,13 @@
 // How let-offs count, as the page shows it.
-import test_tabs { BrowserTab, css }
+import test_tabs
 import ./helpers {
-  add_receipt, also_on_record, enter, notices, open_sheet, payment, pick, pick_for_sheet,
+  add_receipt, add_refund, also_on_record, csv_lines, enter, notices, open_sheet, payment, pick,
   record_payment, repayments, shares, standings, statement_of, three, totals, with_hall,
 }
 import ./money
 import ./sheet { Repayment, Sheet }
 
 with test_tabs
-
-fn refund_hall(tab: BrowserTab, amount: Str) {
-  pick(tab, "Hall", "Add a refund…")
-  tab.type(css("#new-refund-amount"), amount)
-  tab.click("Add the refund")
-}
 
 test "the cents that are let off settle the balance, and are never shown as money paid" {
   set_time_limit(120s)
@@ -34,10 +28,9 @@ test "the cents that are let off settle the balance, and are never shown as mone
     "Let off −$0.30 $0.30 $0.00",
     "Balance $0.00 $0.00 $0.00",
   ]
-  pick_for_sheet(tab, "Download as CSV")
-  expect tab.downloads()[0].text().replace("\"", "").lines().map(row => "{row}")[4..] == [
-    "Repaid to other families,,0.00,,-100.30,50.00,50.30",
-    "Let off,,0.00,,-0.30,0.30,0.00",
+  expect csv_lines(tab)[4..] == [
+    `"Repaid to other families","","0.00","","-100.30","50.00","50.30"`,
+    `"Let off","","0.00","","-0.30","0.30","0.00"`,
     "Balance,,0.00,,0.00,0.00,0.00",
   ]
   expect statement_of(tab, "Bell")[2..]
@@ -50,7 +43,7 @@ test "a let-off counts for less while the family's share is lower, and then coun
   set_time_limit(120s)
   tab = open_sheet(with_hall(three, 90_00))
   pick(tab, "Bell pays Ames $30.00", "Let off")
-  refund_hall(tab, "45")
+  add_refund(tab, "Hall", "45")
   expect also_on_record(tab) == ["Ames let Bell off $30.00 (counts as $15.00)"]
   expect standings(tab)[1] == "Bell is all square" and repayments(tab) == ["Cruz pays Ames $15.00"]
   expect totals(tab)[2..] == ["Let off −$15.00 $15.00 $0.00", "Balance +$15.00 $0.00 −$15.00"]
@@ -67,7 +60,7 @@ test "a family's let-offs use up its share oldest first, and a row that isn't co
   set_time_limit(120s)
   tab = open_sheet(with_hall(three, 60_00, edits: [:add_purchase("Cake", 60_00, 2, :equal)]))
   for owed in ["Bell", "Ames"] { pick(tab, "Cruz pays {owed} $20.00", "Let off") }
-  refund_hall(tab, "30")
+  add_refund(tab, "Hall", "30")
   expect also_on_record(tab)
     == ["Bell let Cruz off $20.00", "Ames let Cruz off $20.00 (counts as $10.00)"]
   expect repayments(tab) == ["Ames pays Bell $10.00"]

@@ -1,5 +1,5 @@
 import test_tabs { css, open_tab }
-import ./helpers { pick, shares, standings }
+import ./helpers { add_refund, shares, standings }
 
 with test_tabs
 
@@ -7,9 +7,7 @@ const amount = "new-refund-amount"
 
 test "a refund goes back along a mixed split, and counts against whoever was handed it" {
   tab = open_tab("/")
-  pick(tab, "Magician", "Add a refund…")
-  tab.type(css("#{amount}"), "30")
-  tab.click("Add the refund")
+  add_refund(tab, "Magician", "30")
   expect shares(tab)[2] == "−$7.00 −$12.00 −$7.00 −$4.00"
   expect standings(tab) == [
     "Okafor gets back $105.91",

@@ -1,6 +1,6 @@
 import test_tabs { css, open_tab }
 import ./changes { Change }
-import ./helpers { open_sheet, pick, repayments, seven, shares, sheet_of, three }
+import ./helpers { add_refund, open_sheet, repayments, seven, shares, sheet_of, three }
 import ./money { Price }
 import ./sample
 import ./sheet { Repayment, Sheet }
@@ -55,9 +55,7 @@ test "an even refund on a delivery stays even when another is added above it" {
   edits = [purchase("Cake", 30_00), :add_delivery("Van", 10_00, 1, [4], :by_goods), refund(3_00, 5)]
   tab = open_sheet(sheet_of(three, edits))
   expect shares(tab)[1..] == ["$3.34 $3.33 $3.33", "−$1.00 −$1.00 −$1.00"]
-  pick(tab, "Cake", "Add a refund…")
-  tab.type(css("#new-refund-amount"), "1")
-  tab.click("Add the refund")
+  add_refund(tab, "Cake", "1")
   expect shares(tab)[1..] == ["−$0.34 −$0.33 −$0.33", "$3.34 $3.33 $3.33", "−$1.00 −$1.00 −$1.00"]
 }
 

@@ -1,11 +1,9 @@
-import json
 import test_tabs { BrowserTab, css, open_tab }
-import ./links
 import ./sample
 import ./sheet { Repayment, Sheet }
 import ./helpers {
   add_family, add_receipt, also_on_record, enter, notices, open_sheet, pick, repayments,
-  saved_sheet, seven, standings, three, totals, with_hall, with_uncounted_cake,
+  save_from_elsewhere, saved_sheet, seven, standings, three, totals, with_hall, with_uncounted_cake,
 }
 
 with test_tabs
@@ -224,7 +222,7 @@ test "a box keeps the focus when it's ticked and unticked from the keyboard" {
 test "a full record of repayments is drawn, and one can still be taken back" {
   set_time_limit(120s)
   repaid = List.filled_by(1_000, i => Repayment { from: 1, to: 2, amount: i + 1 })
-  tab = open_tab("/#{links.prefix}{links.pack(Sheet { ..sample.party, repaid })}")
+  tab = open_sheet(Sheet { ..sample.party, repaid })
   expect tab.count(css(".settle .paid")) == 1_000
   tab.click(box(1))
   expect saved_sheet(tab).repaid == repaid[1..]
@@ -270,7 +268,7 @@ test "four small repayments are let off if the record has room for all four, and
   cents = on_record - 5
   crowded.repaid.extend(List.filled(cents, Repayment { from: 6, to: 7, amount: 1 }))
   crowded.repaid.push(Repayment { from: 7, to: 6, amount: cents })
-  tab.store(:local, "party-sheet", json.encode(crowded))
+  save_from_elsewhere(tab, crowded)
   tab.click(let_off_all)
   if on_record == 996 {
     expect saved_sheet(tab).record_count() == 1_000

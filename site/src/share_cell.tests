@@ -1,4 +1,4 @@
-import test_tabs { css, open_tab }
+import test_tabs { open_tab }
 import ./helpers {
   enter, notices, open_sheet, problems, shares, standings, three, totals, with_hall,
 }

@@ -1,8 +1,10 @@
 import json
-import test_tabs { css, open_blank_tab, open_tab }
+import test_tabs { css, open_tab }
 import ./changes { Change }
-import ./helpers { add_family, add_receipt, enter, pick_for_sheet, repayments, saved_sheet, shares }
-import ./links
+import ./helpers {
+  add_family, add_receipt, enter, link_to, open_stored, pick_for_sheet, repayments, saved_sheet,
+  seven, shares,
+}
 
 with test_tabs
 
@@ -61,11 +63,9 @@ test "however little has been typed, and whatever would replace it, the page ask
     (sample.party, Change.set_children(1, 5)),
   )
   work = changes.apply(start, change)
-  tab = open_blank_tab()
-  tab.store(:local, "party-sheet", json.encode(work))
-  tab.visit("/")
+  tab = open_stored(json.encode(work))
   match each("New sheet", "Example party", "a link") {
-    "a link" => tab.visit("/#{links.prefix}{links.pack(Sheet { title: "Robots" })}")
+    "a link" => tab.visit(link_to(Sheet { title: "Robots" }))
     item => pick_for_sheet(tab, item)
   }
 
