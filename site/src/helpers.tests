@@ -20,6 +20,8 @@ pub fn sheet_of(names: [Text], edits: [Change]) -> Sheet {
 pub const three: List<Text> = ["Ames", "Bell", "Cruz"]
 pub const seven: List<Text> = three + ["Diaz", "Evans", "Fox", "Gray"]
 
+pub fn crowd(count: Size) -> List<Text> { List.filled_by(count, column => "No. {column + 1}") }
+
 pub fn payment(from: Id, to: Id, amount: Price, note: Str = "") -> Change {
   :record_payment(Payment { from, to, amount, note })
 }
@@ -68,6 +70,16 @@ pub fn with_van(spread: Spread) -> Sheet {
     :add_delivery("Van", 9_00, 1, [4], spread),
   ]
   sheet_of(three, edits)
+}
+
+// The example, with this many more receipts.
+pub fn with_prizes(count: Int) -> Sheet {
+  var long = sample.party
+  for number in 1..=count {
+    long = changes.apply(long, :add_purchase("Prize {number}", 400, 1, :equal))
+  }
+
+  long
 }
 
 pub fn link_to(shared: Sheet) -> Text { "/#{links.prefix}{links.pack(shared)}" }

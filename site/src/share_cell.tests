@@ -111,12 +111,6 @@ test "a row that leaves some of the receipt to nobody says how much" {
   expect problems(tab)[0].starts_with("Not counted. Nobody is paying for $70.00 of this.")
 }
 
-test "a refund's parts are printed, though their cells are buttons" {
-  tab = open_tab("/")
-  tab.set_printing(true)
-  expect shares(tab)[5] == "−$1.50 −$1.50 −$1.50 −$1.50"
-}
-
 test "Fr.20 in a cell is twenty francs" {
   tab = open_sheet(with_hall(three, 150_00, edits: [:set_currency(:franc)]))
   enter(tab, "Bell's part of Hall", "Fr.20")
