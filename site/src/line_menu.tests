@@ -1,7 +1,7 @@
 import test_tabs { BrowserTab, css, open_tab }
 import ./helpers {
-  add_family, add_receipt, add_refund, also_on_record, csv_lines, enter, open_sheet, pick, problems,
-  repayments, shared_link, shares, statement_of, totals, with_van,
+  csv_lines, enter, notices, open_sheet, pick, repayments, shared_link, shares, statement_of,
+  totals, with_van,
 }
 
 with test_tabs
@@ -11,6 +11,31 @@ fn marked(tab: BrowserTab, line: Str) -> List<Text> {
   choices = tab.texts(css("[role=menuitemradio][aria-checked=true]"))
   tab.press("escape")
   choices
+}
+
+test "the menu changes the usual split, and empties the cells" {
+  tab = open_tab("/")
+  pick(tab, "Magician", "Split by children")
+  expect shares(tab)[1] == "$28.00 $60.00 $42.00 $20.00"
+  pick(tab, "Magician", "Empty the cells")
+  expect shares(tab)[1] == "$37.50 $18.75 $56.25 $37.50"
+}
+
+test "a removed receipt can be brought back with its refund and its place in the delivery" {
+  tab = open_tab("/")
+  before = shares(tab)
+  pick(tab, "Balloons", "Remove")
+  expect notices(tab).contains("Removed “Balloons” and 1 refund.")
+  expect tab.texts(css(".line-name small"))[4..] == ["Delivery of Party bags"]
+  tab.click("Bring it back")
+  expect shares(tab) == before
+}
+
+test "the offer to bring a receipt back goes at the next change" {
+  tab = open_tab("/")
+  pick(tab, "Balloons", "Remove")
+  enter(tab, "Magician: Amount", "100")
+  expect not tab.is_visible("Bring it back")
 }
 
 test "a delivery is split equally from its menu, which is one Undo" {
@@ -30,7 +55,7 @@ test "a delivery is split equally from its menu, which is one Undo" {
   expect tab.texts(css(".line-name small"))[1] == "Delivery of Cake"
 }
 
-test "the choice is saved, travels in a link, and can be taken back" {
+test "a delivery's split is saved, travels in a link, and can be taken back" {
   tab = open_tab("/")
   expect shares(tab).last() == "$2.39 $1.32 $2.38 $1.86"
   first = (shares(tab), totals(tab))
@@ -44,66 +69,6 @@ test "the choice is saved, travels in a link, and can be taken back" {
   expect (shares(other), totals(other)) == chosen
   pick(tab, "Party shop delivery", "Split by goods")
   expect (shares(tab), totals(tab)) == first
-}
-
-test "an equal split has its own refunds, and takes no notice of those on its goods" {
-  tab = open_sheet(with_van(:equal))
-  add_refund(tab, "Van", "3")
-  expect shares(tab)[2] == "−$1.00 −$1.00 −$1.00"
-  add_refund(tab, "Cake", "60")
-  expect shares(tab)[2] == "$3.00 $3.00 $3.00"
-  expect repayments(tab) == ["Bell pays Ames $2.00", "Cruz pays Ames $2.00"]
-}
-
-test "an equal split waits for its goods, and stays as the families and its amount change" {
-  tab = open_sheet(with_van(:equal))
-  enter(tab, "Ames's part of Cake", "$100")
-  expect shares(tab) == ["? ? ?", "? ? ?"] and problems(tab).size == 2
-  expect not tab.screen().lower_ascii().contains("all square")
-  enter(tab, "Ames's part of Cake", "$40")
-  expect shares(tab)[1] == "$3.00 $3.00 $3.00"
-  tab.click("Families")
-  add_family(tab, "Diaz", "3")
-  tab.click("Done")
-  expect shares(tab)[1] == "$2.25 $2.25 $2.25 $2.25"
-  enter(tab, "Van: Amount", "12")
-  expect shares(tab)[1] == "$3.00 $3.00 $3.00 $3.00"
-}
-
-test "the choice stays when the payer changes, and when new goods move the delivery down" {
-  tab = open_sheet(with_van(:equal))
-  tab.type("Van: Paid by", "Bell")
-  add_receipt(tab, "Hats", "3", "Ames")
-  pick(tab, "Van", "Choose what it brought…")
-  tab.click("Hats ($3.00)")
-  tab.click("Save")
-  expect tab.texts(css(".line-name small"))[2] == "Delivery of Cake and Hats, split equally"
-  expect shares(tab)[2] == "$3.00 $3.00 $3.00"
-}
-
-test "a tick and a let-off stay when the split changes, and new repayments make up the difference" {
-  tab = open_sheet(with_van(:by_goods))
-  tab.click("Bell pays Ames $11.50")
-  pick(tab, "Cruz pays Ames $11.50", "Let off")
-  pick(tab, "Van", "Split equally")
-  expect also_on_record(tab) == ["Ames let Cruz off $11.50"]
-  expect repayments(tab).filter(box => tab.is_checked(box)) == ["Bell pays Ames $11.50"]
-  expect repayments(tab).filter(box => not tab.is_checked(box))
-    == ["Bell pays Ames $1.50", "Cruz pays Ames $1.50"]
-}
-
-test "a family that's exempt from the cake pays nothing for its van, even split equally" {
-  tab = open_sheet(with_van(:equal))
-  enter(tab, "Bell's part of Cake", "x")
-  expect shares(tab)[1] == "$4.50 $0.00 $4.50"
-  expect statement_of(tab, "Bell").has("Van Exempt from the goods delivered $0.00")
-  expect statement_of(tab, "Cruz").has("Van 1 of 2 shares in $9.00 −$4.50")
-}
-
-test "a family whose equal part rounds to nothing isn't called exempt" {
-  tab = open_sheet(with_van(:equal))
-  enter(tab, "Van: Amount", "0.01")
-  expect statement_of(tab, "Bell").has("Van 1 of 3 shares in $0.01 $0.00")
 }
 
 test "the split can be chosen by keyboard alone, and the focus comes back to the menu" {

@@ -30,31 +30,6 @@ test "a receipt that's lowered below its refund leaves the refund out" {
   expect problems(tab) == ["Not counted. Only $5.00 of the receipt is left to refund."]
 }
 
-test "the menu changes the usual split, and empties the cells" {
-  tab = open_tab("/")
-  pick(tab, "Magician", "Split by children")
-  expect shares(tab)[1] == "$28.00 $60.00 $42.00 $20.00"
-  pick(tab, "Magician", "Empty the cells")
-  expect shares(tab)[1] == "$37.50 $18.75 $56.25 $37.50"
-}
-
-test "a removed receipt can be brought back with its refund and its place in the delivery" {
-  tab = open_tab("/")
-  before = shares(tab)
-  pick(tab, "Balloons", "Remove")
-  expect notices(tab).contains("Removed “Balloons” and 1 refund.")
-  expect tab.texts(css(".line-name small"))[4..] == ["Delivery of Party bags"]
-  tab.click("Bring it back")
-  expect shares(tab) == before
-}
-
-test "the offer to bring a receipt back goes at the next change" {
-  tab = open_tab("/")
-  pick(tab, "Balloons", "Remove")
-  enter(tab, "Magician: Amount", "100")
-  expect not tab.is_visible("Bring it back")
-}
-
 test "however long its goods' names are, a delivery shows that it's split equally" {
   set_time_limit(120s)
   tab = open_tab("/")

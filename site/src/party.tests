@@ -1,12 +1,32 @@
-// A tab that was frozen, or in the back/forward cache, hasn't heard what another has saved.
 import test_tabs { BrowserTab, open_tab }
 import ./helpers {
   enter, notices, open_sheet, payment, pick, record_payment, repayments, save_from_elsewhere,
-  saved_sheet, three, with_hall, with_van,
+  saved_sheet, shares, three, with_hall, with_van,
 }
 
 with test_tabs
 
+test "edits outlast a reload" {
+  tab = open_tab("/")
+  enter(tab, "Party name", " Pirates ")
+  enter(tab, "Park's part of Trampoline hall", "x")
+  tab.reload()
+  expect tab.value("Party name") == "Pirates" and shares(tab)[0] == "$96.00 $48.00 $0.00 $96.00"
+}
+
+test "two tabs that edit at once keep both edits, and neither can undo the other's" {
+  (first, second) = (open_tab("/"), open_tab("/"))
+  first.type("Park's part of Trampoline hall", "x")
+  second.type("Rivera's part of Trampoline hall", "x")
+  first.press("enter")
+  second.press("enter")
+  expect [first, second].all(tab => shares(tab)[0] == "$160.00 $80.00 $0.00 $0.00")
+  expect first.is_disabled("Undo")
+  second.click("Undo")
+  expect shares(first)[0] == "$96.00 $48.00 $0.00 $96.00"
+}
+
+// A tab that was frozen, or in the back/forward cache, hasn't heard what another has saved.
 fn save_unheard(tab: BrowserTab, change: Change) -> Sheet {
   theirs = changes.apply(saved_sheet(tab), change)
   save_from_elsewhere(tab, theirs, is_heard: false)

@@ -84,26 +84,6 @@ test "an edit can be undone and redone, by the buttons or from inside a cell" {
   expect tab.value("Park's part of Trampoline hall") == "exempt"
 }
 
-test "edits outlast a reload" {
-  tab = open_tab("/")
-  enter(tab, "Party name", " Pirates ")
-  enter(tab, "Park's part of Trampoline hall", "x")
-  tab.reload()
-  expect tab.value("Party name") == "Pirates" and shares(tab)[0] == "$96.00 $48.00 $0.00 $96.00"
-}
-
-test "two tabs that edit at once keep both edits, and neither can undo the other's" {
-  (first, second) = (open_tab("/"), open_tab("/"))
-  first.type("Park's part of Trampoline hall", "x")
-  second.type("Rivera's part of Trampoline hall", "x")
-  first.press("enter")
-  second.press("enter")
-  expect [first, second].all(tab => shares(tab)[0] == "$160.00 $80.00 $0.00 $0.00")
-  expect first.is_disabled("Undo")
-  second.click("Undo")
-  expect shares(first)[0] == "$96.00 $48.00 $0.00 $96.00"
-}
-
 test "a row that leaves some of the receipt to nobody says how much" {
   tab = open_tab("/")
   enter(tab, "Okafor's part of Magician", "x")

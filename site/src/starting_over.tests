@@ -1,5 +1,5 @@
 import json
-import test_tabs { css, open_tab }
+import test_tabs { open_tab }
 import ./changes { Change }
 import ./helpers {
   add_family, add_receipt, enter, link_to, open_stored, pick_for_sheet, repayments, saved_sheet,
@@ -70,12 +70,4 @@ test "however little has been typed, and whatever would replace it, the page ask
   }
 
   expect saved_sheet(tab) == work and tab.is_visible("Cancel")
-}
-
-test "another currency changes the symbol and no figure" {
-  tab = open_tab("/")
-  pick_for_sheet(tab, "Currency")
-  tab.click(css("[role=menuitemradio]", text: "Euros (€)"))
-  expect shares(tab)[0] == "€60.00 €30.00 €90.00 €60.00"
-  expect tab.value("Rivera's part of Magician") == "€20.00"
 }

@@ -1,0 +1,67 @@
+import test_tabs { css }
+import ./helpers {
+  add_family, add_receipt, add_refund, also_on_record, enter, open_sheet, pick, problems,
+  repayments, shares, statement_of, with_van,
+}
+
+with test_tabs
+
+test "an equal split has its own refunds, and takes no notice of those on its goods" {
+  tab = open_sheet(with_van(:equal))
+  add_refund(tab, "Van", "3")
+  expect shares(tab)[2] == "−$1.00 −$1.00 −$1.00"
+  add_refund(tab, "Cake", "60")
+  expect shares(tab)[2] == "$3.00 $3.00 $3.00"
+  expect repayments(tab) == ["Bell pays Ames $2.00", "Cruz pays Ames $2.00"]
+}
+
+test "an equal split waits for its goods, and stays as the families and its amount change" {
+  tab = open_sheet(with_van(:equal))
+  enter(tab, "Ames's part of Cake", "$100")
+  expect shares(tab) == ["? ? ?", "? ? ?"] and problems(tab).size == 2
+  expect not tab.screen().lower_ascii().contains("all square")
+  enter(tab, "Ames's part of Cake", "$40")
+  expect shares(tab)[1] == "$3.00 $3.00 $3.00"
+  tab.click("Families")
+  add_family(tab, "Diaz", "3")
+  tab.click("Done")
+  expect shares(tab)[1] == "$2.25 $2.25 $2.25 $2.25"
+  enter(tab, "Van: Amount", "12")
+  expect shares(tab)[1] == "$3.00 $3.00 $3.00 $3.00"
+}
+
+test "an equal split stays when the payer changes, and when new goods move the delivery down" {
+  tab = open_sheet(with_van(:equal))
+  tab.type("Van: Paid by", "Bell")
+  add_receipt(tab, "Hats", "3", "Ames")
+  pick(tab, "Van", "Choose what it brought…")
+  tab.click("Hats ($3.00)")
+  tab.click("Save")
+  expect tab.texts(css(".line-name small"))[2] == "Delivery of Cake and Hats, split equally"
+  expect shares(tab)[2] == "$3.00 $3.00 $3.00"
+}
+
+test "a tick and a let-off stay when the split changes, and new repayments make up the difference" {
+  tab = open_sheet(with_van(:by_goods))
+  tab.click("Bell pays Ames $11.50")
+  pick(tab, "Cruz pays Ames $11.50", "Let off")
+  pick(tab, "Van", "Split equally")
+  expect also_on_record(tab) == ["Ames let Cruz off $11.50"]
+  expect repayments(tab).filter(box => tab.is_checked(box)) == ["Bell pays Ames $11.50"]
+  expect repayments(tab).filter(box => not tab.is_checked(box))
+    == ["Bell pays Ames $1.50", "Cruz pays Ames $1.50"]
+}
+
+test "a family that's exempt from the cake pays nothing for its van, even split equally" {
+  tab = open_sheet(with_van(:equal))
+  enter(tab, "Bell's part of Cake", "x")
+  expect shares(tab)[1] == "$4.50 $0.00 $4.50"
+  expect statement_of(tab, "Bell").has("Van Exempt from the goods delivered $0.00")
+  expect statement_of(tab, "Cruz").has("Van 1 of 2 shares in $9.00 −$4.50")
+}
+
+test "a family whose equal part rounds to nothing isn't called exempt" {
+  tab = open_sheet(with_van(:equal))
+  enter(tab, "Van: Amount", "0.01")
+  expect statement_of(tab, "Bell").has("Van 1 of 3 shares in $0.01 $0.00")
+}
