@@ -1,10 +1,20 @@
 import test_tabs { css }
 import ./helpers {
   add_family, add_receipt, add_refund, also_on_record, enter, open_sheet, pick, problems,
-  repayments, shares, statement_of, with_van,
+  repayments, shares, sheet_of, statement_of, three, with_van,
 }
 
 with test_tabs
+
+test "a split by goods magnifies the spare cent of cheap goods, and an equal one doesn't" {
+  tab = open_sheet(sheet_of(three, [
+    :add_purchase("Candles", 1_00, 1, :equal),
+    :add_delivery("Van", 30_00, 1, [4], :by_goods),
+  ]))
+  expect shares(tab) == ["$0.34 $0.33 $0.33", "$10.20 $9.90 $9.90"]
+  pick(tab, "Van", "Split equally")
+  expect shares(tab)[1] == "$10.00 $10.00 $10.00"
+}
 
 test "an equal split has its own refunds, and takes no notice of those on its goods" {
   tab = open_sheet(with_van(:equal))

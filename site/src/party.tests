@@ -1,7 +1,8 @@
 import test_tabs { BrowserTab, open_tab }
 import ./helpers {
-  enter, notices, open_sheet, payment, pick, record_payment, repayments, save_from_elsewhere,
-  saved_sheet, shares, three, with_hall, with_van,
+  also_on_record, enter, notices, open_sheet, open_stored, payment, pick, record_payment,
+  repayments, save_from_elsewhere, saved_sheet, shares, standings, three, totals, with_hall,
+  with_van,
 }
 
 with test_tabs
@@ -24,6 +25,36 @@ test "two tabs that edit at once keep both edits, and neither can undo the other
   expect first.is_disabled("Undo")
   second.click("Undo")
   expect shares(first)[0] == "$96.00 $48.00 $0.00 $96.00"
+}
+
+const saved_text = `{"title":"","currency":"dollar",`
+  + `"families":[{"id":1,"name":"Ames","children":1},{"id":2,"name":"Bell","children":1},`
+  + `{"id":3,"name":"Cruz","children":1}],`
+  + `"receipts":[{"id":4,"name":"Cake","amount":6000,"paid_by":1,`
+  + `"kind":{"purchase":{"basis":"equal","cells":[[1,{"fixed":4000}]]}},"spread":"by_goods","refunds":[]},`
+  + `{"id":5,"name":"Van","amount":900,"paid_by":1,"kind":{"delivery":[4]},"spread":"equal",`
+  + `"refunds":[{"id":6,"name":"Refund","amount":300,"received_by":1}]}],`
+  + `"repaid":[{"from":3,"to":1,"amount":1200}],`
+  + `"dealings":[{"payment":{"from":2,"to":1,"amount":1150,"note":"Cash"}},`
+  + `{"let_off":{"from":2,"to":1,"amount":50}}],"agreed":[],"next_id":7}`
+
+test "a saved sheet opens with all that's on it, and an edit rewrites only its own part" {
+  tab = open_stored(saved_text)
+  expect shares(tab)[1..] == ["$3.00 $3.00 $3.00", "−$1.00 −$1.00 −$1.00"]
+  expect totals(tab)[0] == "Share of the party $66.00 $42.00 $12.00 $12.00"
+  expect repayments(tab) == ["Cruz pays Ames $12.00"] and tab.is_checked("Cruz pays Ames $12.00")
+  expect also_on_record(tab) == ["Bell paid Ames $11.50 (Cash)", "Ames let Bell off $0.50"]
+  expect standings(tab) == three.map(family => "{family} is all square")
+  enter(tab, "Party name", "Pirates")
+  expect tab.stored(:local, "party-sheet") == saved_text.replace(`"title":""`, `"title":"Pirates"`)
+}
+
+test "Undo goes back 200 steps, and no further" {
+  set_time_limit(5m)
+  tab = open_tab("/")
+  for number in 1..=201 { enter(tab, "Party name", "Party {number}") }
+  for _ in 0..200 { tab.click("Undo") }
+  expect tab.value("Party name") == "Party 1" and tab.is_disabled("Undo")
 }
 
 // A tab that was frozen, or in the back/forward cache, hasn't heard what another has saved.

@@ -73,6 +73,15 @@ test "a family's let-offs use up its share oldest first, and a row that isn't co
   expect repayments(tab) == ["Ames pays Bell $10.00"]
 }
 
+test "a let-off outlives the receipt that it was for" {
+  tab = open_sheet(with_hall(three, 90_00))
+  pick(tab, "Bell pays Ames $30.00", "Let off")
+  add_receipt(tab, "Cake", "90", "Cruz")
+  pick(tab, "Hall", "Remove")
+  expect also_on_record(tab) == ["Ames let Bell off $30.00"]
+  expect standings(tab)[1] == "Bell is all square" and repayments(tab) == ["Ames pays Cruz $60.00"]
+}
+
 test "a link that's full of the largest let-offs opens, and another is refused with the reason" {
   set_time_limit(120s)
   paid = with_hall(three[..2], 10_00, edits: [payment(1, 2, 1_00)])

@@ -1,9 +1,12 @@
 import test_tabs { BrowserTab, css, open_tab }
+import ./changes { Change }
+import ./money { Price }
 import ./sample
 import ./sheet { Repayment, Sheet }
 import ./helpers {
-  add_family, add_receipt, also_on_record, enter, notices, open_sheet, pick, repayments,
-  save_from_elsewhere, saved_sheet, seven, standings, three, totals, with_hall, with_uncounted_cake,
+  add_family, add_receipt, also_on_record, crowd, enter, notices, open_sheet, pick, repayments,
+  save_from_elsewhere, saved_sheet, seven, sheet_of, standings, three, totals, with_hall,
+  with_uncounted_cake,
 }
 
 with test_tabs
@@ -30,6 +33,23 @@ test "ticking every repayment, in any order, leaves every balance at zero" {
   expect standings(tab).all(words => words.ends_with("is all square"))
   expect tab.is_visible("All square. Every balance is exactly zero.")
     and tab.count(css(".confetti")) == 1
+}
+
+test "twelve families that cancel out in pairs make just six repayments" {
+  var gifts = List<Change>()
+  for payer in 1..=6 {
+    gifts.push(:add_purchase("Gift", Price(payer * 10_00), payer, :equal))
+    gifts.push(:set_cell(12 + payer, 13 - payer, some(:percent(100_00))))
+  }
+
+  expect repayments(open_sheet(sheet_of(crowd(12), gifts))) == [
+    "No. 7 pays No. 6 $60.00",
+    "No. 8 pays No. 5 $50.00",
+    "No. 9 pays No. 4 $40.00",
+    "No. 10 pays No. 3 $30.00",
+    "No. 11 pays No. 2 $20.00",
+    "No. 12 pays No. 1 $10.00",
+  ]
 }
 
 test "a repayment is on the statement, and a second click takes it back" {

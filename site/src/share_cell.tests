@@ -1,6 +1,6 @@
-import test_tabs { open_tab }
+import test_tabs { css, open_tab }
 import ./helpers {
-  enter, notices, open_sheet, problems, shares, standings, three, totals, with_hall,
+  enter, notices, open_sheet, problems, shares, standings, statement_of, three, totals, with_hall,
 }
 
 with test_tabs
@@ -23,6 +23,31 @@ test "one row can mix a sum, a percentage, a head count and an exemption" {
     "Park owes $184.54",
     "Rivera gets back $3.74",
   ]
+}
+
+test "an exemption can be typed in other words" {
+  tab = open_sheet(with_hall(three, 90_00))
+  enter(tab, "Bell's part of Hall", each("-", "no", "out", "Skip"))
+  expect tab.value("Bell's part of Hall") == "exempt" and shares(tab) == ["$45.00 $0.00 $45.00"]
+}
+
+test "a head count can be typed in other words" {
+  tab = open_sheet(with_hall(three, 90_00))
+  enter(tab, "Bell's part of Hall", each("2 children", "2 heads"))
+  expect tab.value("Bell's part of Hall") == "2 kids" and shares(tab) == ["$22.50 $45.00 $22.50"]
+}
+
+test "a head count of 0 pays nothing, and the statement says why" {
+  tab = open_sheet(with_hall(three, 90_00))
+  enter(tab, "Bell's part of Hall", "0")
+  expect statement_of(tab, "Bell").last() == "Hall No children to count $0.00"
+}
+
+test "a row with something in every cell is split as typed, whatever a sum's symbol" {
+  tab = open_sheet(with_hall(three, 90_00))
+  for column, typed in ["£10", "50%", "1"] { enter(tab, "{three[column]}'s part of Hall", typed) }
+  expect shares(tab) == ["$10.00 $45.00 $35.00"]
+  expect tab.texts(css(".line-name small")) == ["Split as typed"]
 }
 
 test "emptying a cell goes back to the row's usual split" {
@@ -72,6 +97,14 @@ test "Enter and the arrows move within a family's column" {
   tab.press("up")
   tab.press("up")
   tab.press("up")
+  expect tab.is_focused("Park's part of Trampoline hall")
+}
+
+test "Shift+Enter keeps what was typed, and moves up" {
+  tab = open_tab("/")
+  tab.type("Park's part of Magician", "$10")
+  tab.press("shift+enter")
+  expect shares(tab)[1] == "$60.00 $60.00 $10.00 $20.00"
   expect tab.is_focused("Park's part of Trampoline hall")
 }
 
