@@ -32,7 +32,7 @@ view Legend() {
 }
 
 view CurrentCell(spot: Spot, line: Line, family: Family, column: Size) {
-  live kind = if line.source is :receipt(:purchase(split)) {
+  live kind = if line.source is :purchase(split) {
     kind_of(split.cells.get(spot.family))
   } else {
     CellKind.usual

@@ -137,11 +137,11 @@ test "the largest purchase, and the delivery of a full sheet, can be refunded by
 
   refunds = Ledger(sheet).lines.filter(line => line.is_refund())
   expect sheet.line_count() == max_lines
-  expect refunds.map(line => (line.share(0), line.refund_rule)) == [
-    (24_999_98, some(:original_split)),
-    (1, some(:what_is_left)),
-    (24_999_99, some(:original_split)),
-    (1, some(:what_is_left)),
+  expect refunds.map(line => (line.share(0), line.source)) == [
+    (24_999_98, :refund(535, some(:original_split))),
+    (1, :refund(535, some(:what_is_left))),
+    (24_999_99, :refund(536, some(:original_split))),
+    (1, :refund(536, some(:what_is_left))),
   ]
 }
 

@@ -1,6 +1,6 @@
 // Works down the sheet's receipts, and divides each one and its refunds among the families.
 import ./cells
-import ./lines { Line, Outcome, Problem, is_payment }
+import ./lines { Line, Outcome, Problem, Source, is_payment }
 import ./promises { are_divided, divisions, is_divided, is_exempt_from_all, is_spread }
 import ./refunds {
   follow_charge, are_refunds_for, are_within_shares, cancel_out_if_full, enter_refunds,
@@ -23,12 +23,18 @@ pub spec fn refunds_of(entries: [Entry]) -> List<Line> { entries.flat_map(entry 
 pub spec fn is_charge_for(line: Line, receipt: Receipt, families: [Family]) -> Bool {
   line.id == receipt.id
     and line.name == receipt.name
-    and identical(line.source, :receipt(receipt.kind))
-    and line.spread == receipt.spread
+    and is_source_for(line.source, receipt)
     and is_payment(line, receipt.amount, receipt.paid_by, families)
     and if receipt.kind is :purchase(split) and line.outcome is :counted(_, division) {
       follows_cells(division.exact, split, families)
     }
+}
+
+pub spec fn is_source_for(source: Source, receipt: Receipt) -> Bool {
+  match receipt.kind {
+    :purchase(split) => identical(source, :purchase(split))
+    :delivery(brought) => identical(source, :delivery(brought, receipt.spread))
+  }
 }
 
 spec fn follows_cells(exact: Exact, split: Split, families: [Family]) -> Bool {
@@ -126,9 +132,11 @@ fn enter_charge(receipt: Receipt, families: [Family], earlier: [Entry], edit rot
     name: receipt.name,
     amount: receipt.amount,
     payer_id: receipt.paid_by,
-    source: :receipt(receipt.kind),
+    source: match receipt.kind {
+      :purchase(split) => :purchase(split)
+      :delivery(brought) => :delivery(brought, receipt.spread)
+    },
     outcome,
-    spread: receipt.spread,
   }
 }
 

@@ -1,5 +1,5 @@
 // All that follows from a sheet: its lines, each family's balance, and the repayments to make.
-import ./entries { Entry, charges_of, is_charge_for, refunds_of }
+import ./entries { Entry, charges_of, is_charge_for, is_source_for, refunds_of }
 import ./lines { Line }
 import ./postings { Posting, are_posted, counted_for, share_of }
 import ./promises {

@@ -10,11 +10,9 @@ import ./wording
 pub view LineMenu(line: Line) {
   <Menu class="ghost icon small" aria-label="{line.name}: More">
     view label() { <Icon name={icons.ellipsis}/> }
-    if line.source is :receipt(kind) {
-      match kind {
-        :purchase(split) => <PurchaseItems id={line.id} split={split}/>
-        :delivery(_) => <DeliveryItems id={line.id} current={line.spread}/>
-      }
+    if line.source is :purchase(split) { <PurchaseItems id={line.id} split={split}/> }
+    if line.source is :delivery(_, spread) { <DeliveryItems id={line.id} current={spread}/> }
+    if not line.is_refund() {
       <MenuItem on.click={dialogs.open(:refund(line.id))}>"Add a refund…"</MenuItem>
     }
     <MenuItem class="danger" on.click={remove(line)}>"Remove"</MenuItem>

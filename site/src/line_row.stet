@@ -23,7 +23,7 @@ pub view LineRow(line: Line) {
         <div>
           <NameField line={line}/>
           <b class="on-paper">{line.name}</b>
-          <Caption line={line}/>
+          <SmallPrint line={line}/>
         </div>
       </div>
     </td>
@@ -69,15 +69,15 @@ fn payer_label(line: Line) -> Str {
   if line.is_refund() { "Refunded to" } else { "Paid by" }
 }
 
-// Small print that's too long is cut short, but still has to show that a delivery is split equally.
-view Caption(line: Line) {
+// The styles cut each of its pieces short by itself, so a long start can't hide the ending.
+view SmallPrint(line: Line) {
   caption = wording.caption(line, party.current)
 
-  <small title={caption}>
-    if line.spread is :equal and caption.strip_suffix(" {wording.equal_ending}") is some(goods) {
-      <span>{goods}</span> " " <span>{wording.equal_ending}</span>
+  <small title={caption.whole()}>
+    if caption.ending is some(ending) {
+      <span>{caption.start}</span> " " <span>{ending}</span>
     } else {
-      {caption}
+      {caption.start}
     }
   </small>
 }
@@ -123,8 +123,8 @@ fn move_from(line: Line, rows: Int, field: Str) {
 
 view LineIcon(line: Line) {
   match line.source {
-    :receipt(:purchase(_)) => <Icon name={icons.receipt_text}/>
-    :receipt(:delivery(_)) => <Icon name={icons.truck}/>
-    :refund(_) => <Icon name={icons.corner_down_right}/>
+    :purchase(_) => <Icon name={icons.receipt_text}/>
+    :delivery(_, _) => <Icon name={icons.truck}/>
+    :refund(_, _) => <Icon name={icons.corner_down_right}/>
   }
 }

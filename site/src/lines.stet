@@ -2,7 +2,7 @@
 import ./cells { Mismatch }
 import ./money { Price }
 import ./rounding { Division }
-import ./sheet { Family, Id, Kind, Spread }
+import ./sheet { Family, Id, Split, Spread }
 
 // Why a line can't be counted yet.
 pub type Problem =
@@ -16,7 +16,12 @@ pub type Problem =
 // `payer` is the column of the family that paid the shop, or that the shop paid back.
 pub type Outcome = counted(payer: Size, division: Division) | left_out(Problem)
 
-pub type Source = receipt(Kind) | refund(of: Id)
+// What kind of row a line is, with what only that kind has.
+pub type Source =
+  | purchase(Split)
+  | delivery(brought: List<Id>, spread: Spread)
+  // A refund that's left out wasn't divided, so it has no rule.
+  | refund(of: Id, rule: RefundRule?)
 
 // What a refund was divided in proportion to: its receipt's exact shares, or what each family had
 // left in the receipt.
@@ -29,10 +34,6 @@ pub data Line {
   payer_id: Id,
   source: Source,
   outcome: Outcome,
-  // Only a delivery uses this.
-  spread: Spread = :by_goods,
-  // Only a refund that's counted has one.
-  refund_rule: RefundRule? = none,
 }
 
 // Whether the line is left out, or else has a share for each family, and those add up to the cent.
@@ -65,7 +66,7 @@ pub fn Line.share(self, column: Int) -> Int {
 // The largest sum in any family's cell. On a line that's left out, that can only be a fixed one.
 pub fn Line.largest_part(self) -> Int {
   if @outcome is :counted(_, division) { return division.shares.max() else 0 }
-  :receipt(:purchase(split)) = @source else return 0
+  :purchase(split) = @source else return 0
   split.cells.values().map(cell => if cell is :fixed(cents) { Int(cents) } else { 0 }).max() else 0
 }
 
@@ -76,10 +77,10 @@ pub fn Line.has_spare_cent(self, column: Int) -> Bool {
 }
 
 pub fn Line.exempts(self, family: Id) -> Bool {
-  @source is :receipt(:purchase(split)) and split.cells.get(family) == some(:exempt)
+  @source is :purchase(split) and split.cells.get(family) == some(:exempt)
 }
 
-pub fn Line.is_refund(self) -> Bool { @source is :refund(_) }
+pub fn Line.is_refund(self) -> Bool { @source is :refund(_, _) }
 
 // What the line adds to the party's cost, which is negative for a refund.
 pub fn Line.cost(self) -> Int {
@@ -91,7 +92,7 @@ pub fn Line.cost_to(self, column: Int) -> Int {
   claim match (@outcome, @source) {
     (:left_out(_), _) => result == 0
     (:counted(_, division), source) => if 0 <= column < division.shares.size {
-      result == division.shares[column] * if source is :refund(_) { -1 } else { 1 }
+      result == division.shares[column] * if source is :refund(_, _) { -1 } else { 1 }
     }
   }
 
@@ -102,8 +103,8 @@ pub fn Line.cost_to(self, column: Int) -> Int {
 pub fn Line.paid_by(self, column: Int) -> Int {
   // A refund counts against whoever was handed it.
   claim result == match (@outcome, @source) {
-    (:counted(payer, _), :receipt(_)) if payer == column => @amount
-    (:counted(payer, _), :refund(_)) if payer == column => -@amount
+    (:counted(payer, _), :purchase(_) | :delivery(_, _)) if payer == column => @amount
+    (:counted(payer, _), :refund(_, _)) if payer == column => -@amount
     else => 0
   }
 

@@ -25,11 +25,15 @@ pub spec fn are_divided(charged: [Line], families: [Family]) -> Bool {
 }
 
 pub spec fn is_divided(line: Line, above: [Line], families: [Family]) -> Bool {
-  :receipt(kind) = line.source else return false
-  if not is_family(line.payer_id, families) { return line.outcome is :left_out(:no_payer) }
-  match kind {
+  if not is_family(line.payer_id, families) {
+    return not line.is_refund() and line.outcome is :left_out(:no_payer)
+  }
+
+  match line.source {
     :purchase(split) => follows_row(line, families.map(family => split.cell_for(family)))
-    :delivery(brought) => follows_goods(line, above.filter(item => brought.has(item.id)), families)
+    :delivery(brought, spread) =>
+      follows_goods(line, spread, above.filter(item => brought.has(item.id)), families)
+    :refund(_, _) => false
   }
 }
 
@@ -43,14 +47,14 @@ pub spec fn follows_row(line: Line, row: [Cell]) -> Bool {
 }
 
 // A delivery is counted once all of its goods are.
-pub spec fn follows_goods(line: Line, goods: [Line], families: [Family]) -> Bool {
+pub spec fn follows_goods(line: Line, spread: Spread, goods: [Line], families: [Family]) -> Bool {
   if goods.is_empty() { return line.outcome is :left_out(:nothing_delivered) }
   if any item in goods { item.outcome is :left_out(_) } {
     return line.outcome is :left_out(:waiting)
   }
 
   :counted(_, division) = line.outcome else return false
-  is_spread(division.exact, line.amount, line.spread, goods, families)
+  is_spread(division.exact, line.amount, spread, goods, families)
 }
 
 // By goods, a charge is in proportion to each family's share of them. Split equally, each family
@@ -76,19 +80,19 @@ pub spec fn is_spread(
 
 pub spec fn is_exempt_from_all(family: Family, goods: [Line]) -> Bool {
   every item in goods {
-    item.source is :receipt(:purchase(split)) and split.cell_for(family) == :exempt
+    item.source is :purchase(split) and split.cell_for(family) == :exempt
   }
 }
 
 // Whether the goods that are above a delivery are just the purchases that it lists.
 pub spec fn find_all_goods(charged: [Line]) -> Bool {
   every row, line in charged {
-    if line.source is :receipt(:delivery(brought)) {
+    if line.source is :delivery(brought, _) {
       (every id in brought {
         any item in charged[..row] { item.id == id }
       })
         and every at, item in charged {
-          if brought.has(item.id) { at < row and item.source is :receipt(:purchase(_)) }
+          if brought.has(item.id) { at < row and item.source is :purchase(_) }
         }
     }
   }
@@ -111,7 +115,8 @@ pub spec fn are_sent_back(lines: [Line], families: [Family]) -> Bool {
 // A refund is counted if its receipt is and has that much left. It goes back along the receipt's
 // exact shares if it fits them, and otherwise in proportion to what each family has left.
 pub spec fn is_sent_back(line: Line, charge: Line, earlier: [Line], families: [Family]) -> Bool {
-  if line.source != :refund(charge.id) { return false }
+  :refund(of, rule) = line.source else return false
+  if of != charge.id { return false }
   :counted(_, charged) = charge.outcome else return line.outcome is :left_out(:waiting)
   if not is_family(line.payer_id, families) { return line.outcome is :left_out(:no_payer) }
   left = charge.amount + earlier.sum(refund => refund.cost())
@@ -123,11 +128,11 @@ pub spec fn is_sent_back(line: Line, charge: Line, earlier: [Line], families: [F
   stakes = range_list(0, families.size)
     .map(column => charge.share(column) - earlier.sum(refund => refund.share(column)))
   if fits_split(line.amount, charged.exact, stakes) {
-    return line.refund_rule == some(:original_split)
+    return rule == some(:original_split)
       and follows_split(division, line.amount, charged.exact)
   }
 
-  line.refund_rule == some(:what_is_left)
+  rule == some(:what_is_left)
     and division.exact.unit == left
     and division.exact.parts.size == families.size
     and every column, part in division.exact.parts { part == line.amount * stakes[column] }

@@ -8,13 +8,11 @@ import ./sheet { Sheet, Split }
 pub fn reason(line: Line, column: Size, sheet: Sheet) -> Text {
   :counted(_, division) = line.outcome else return "Not counted yet"
   why = match line.source {
-    :receipt(:purchase(split)) => purchase_reason(line, split, column, sheet)
-    :receipt(:delivery(_)) if line.spread is :equal =>
-      equal_part(division.exact, column, sheet.currency)
-    :receipt(:delivery(_)) =>
-      "Has {stake(division.exact, column, sheet.currency)} of goods delivered"
-    :refund(_) if line.refund_rule == some(:original_split) => "{fraction(line.share(column), line.amount)} of {sheet.currency.format(line.amount)}, as the receipt was split"
-    :refund(_) => "Had {stake(division.exact, column, sheet.currency)} left in the receipt"
+    :purchase(split) => purchase_reason(line, split, column, sheet)
+    :delivery(_, :equal) => equal_part(division.exact, column, sheet.currency)
+    :delivery(_, :by_goods) => "Has {stake(division.exact, column, sheet.currency)} of goods delivered"
+    :refund(_, some(:original_split)) => "{fraction(line.share(column), line.amount)} of {sheet.currency.format(line.amount)}, as the receipt was split"
+    :refund(_, _) => "Had {stake(division.exact, column, sheet.currency)} left in the receipt"
   }
 
   if division.has_spare_cent(column) { "{why}, plus a spare cent" } else { why }

@@ -9,7 +9,8 @@ pub spec fn are_refunds_for(refunds: [Line], receipt: Receipt, families: [Family
   refunds.size == receipt.refunds.size and every i, refund in receipt.refunds {
     refunds[i].id == refund.id
       and refunds[i].name == refund.name
-      and refunds[i].source == :refund(receipt.id)
+      and refunds[i].source is :refund(of, _)
+      and of == receipt.id
       and is_payment(refunds[i], refund.amount, refund.received_by, families)
   }
 }
@@ -93,8 +94,7 @@ fn refund_line(refund: Refund, of: Id, take outcome: Outcome, rule: RefundRule? 
     name: refund.name,
     amount: refund.amount,
     payer_id: refund.received_by,
-    source: :refund(of),
+    source: :refund(of, rule),
     outcome,
-    refund_rule: rule,
   }
 }

@@ -19,7 +19,7 @@ pub view ShareCell(line: Line, family: Family, column: Int) {
   >
     <span class="on-paper">{family.name}</span>
     spot = Spot { line: line.id, family: family.id }
-    if line.source is :receipt(:purchase(split)) {
+    if line.source is :purchase(split) {
       <label
         class="cell"
         class.current={cursor.current == spot}
@@ -29,7 +29,7 @@ pub view ShareCell(line: Line, family: Family, column: Int) {
         <CellField line={line} split={split} family={family}/>
         <Share line={line} column={column}/>
       </label>
-    } else if line.refund_rule is some(rule) {
+    } else if line.source is :refund(_, some(rule)) {
       // Nothing can be typed here, but the bar under the grid explains the part in full.
       <button
         id={spot.field_id()}

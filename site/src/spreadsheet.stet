@@ -16,7 +16,7 @@ pub fn to_csv(books: Ledger, sheet: Sheet) -> Text {
   )
   for line in books.lines {
     note = if line.problem() is none {
-      wording.caption(line, sheet)
+      wording.caption(line, sheet).whole()
     } else {
       "Not counted ({sheet.currency.format(line.amount)})"
     }

@@ -1,36 +1,45 @@
 // Says in words what each line is, and what's wrong with one that can't be counted.
 import ./lines { Line, Problem, RefundRule }
 import ./money { Currency }
-import ./sheet { Basis, Family, Id, Sheet, Spread, max_note_characters }
+import ./sheet { Basis, Family, Id, Sheet, Split, Spread, max_note_characters }
 
 pub const price_advice = "An amount looks like 12.50, and is above zero and under a million."
 pub const same_family_advice = "A family can't pay itself. Choose two different families."
 pub const note_advice = "A note has room for {max_note_characters} characters."
 
 pub const usual_refund_name = "Refund"
-pub const equal_ending = "split equally"
 
-// The small print under a line's name.
-pub fn caption(line: Line, sheet: Sheet) -> Text {
+// The small print under a line's name. Where there's no room for all of it, `start` may be cut
+// short, but the `ending` still has to show.
+pub data Caption { start: Text, ending: Text? = none }
+
+pub fn Caption.whole(self) -> Text {
+  if @ending is some(ending) { "{@start} {ending}" } else { @start }
+}
+
+pub fn caption(line: Line, sheet: Sheet) -> Caption {
   match line.source {
-    :receipt(:purchase(split)) => {
-      usual = if split.basis is :equal { "equally" } else { "by children" }
-      if split.cells.is_empty() { return "Split {usual}" }
-      if sheet.families.all(family => split.cells.has(family.id)) { return "Split as typed" }
-      "As typed, and the rest {usual}"
-    }
-    :receipt(:delivery(brought)) => {
-      goods = "Delivery of {receipt_names(brought, sheet)}"
-      if line.spread is :equal { "{goods}, {equal_ending}" } else { goods }
-    }
-    :refund(of) => "Refund on {receipt_names([of], sheet)}"
+    :purchase(split) => Caption { start: describe_split(split, sheet.families) }
+    :delivery(brought, :by_goods) => Caption { start: delivery_of(brought, sheet) }
+    :delivery(brought, :equal) =>
+      Caption { start: "{delivery_of(brought, sheet)},", ending: "split equally" }
+    :refund(of, _) => Caption { start: "Refund on {receipt_names([of], sheet)}" }
   }
 }
 
+fn describe_split(split: Split, families: [Family]) -> Text {
+  usual = if split.basis is :equal { "equally" } else { "by children" }
+  if split.cells.is_empty() { return "Split {usual}" }
+  if families.all(family => split.cells.has(family.id)) { return "Split as typed" }
+  "As typed, and the rest {usual}"
+}
+
+fn delivery_of(brought: [Id], sheet: Sheet) -> Text { "Delivery of {receipt_names(brought, sheet)}" }
+
 // What a statement calls a line. It has no caption there, so a refund's name says what it was on.
 pub fn full_name(line: Line, sheet: Sheet) -> Text {
-  :refund(of) = line.source else return line.name
-  if line.name == usual_refund_name { return caption(line, sheet) }
+  :refund(of, _) = line.source else return line.name
+  if line.name == usual_refund_name { return caption(line, sheet).whole() }
   "{line.name} (refund on {receipt_names([of], sheet)})"
 }
 

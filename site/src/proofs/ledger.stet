@@ -4,7 +4,7 @@ proof fn goods_are_above(sheet: Sheet, charged: [Line]) {
   spec receipts = sheet.receipts
 
   require charged.size == receipts.size and every row, line in charged {
-    line.id == receipts[row].id and line.source == :receipt(receipts[row].kind)
+    line.id == receipts[row].id and is_source_for(line.source, receipts[row])
   }
 
   claim if share_no_ids(receipts) and follow_their_goods(receipts) { find_all_goods(charged) }
