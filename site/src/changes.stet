@@ -9,7 +9,7 @@ import ./postings { total_let_off }
 import ./sheet {
   Basis, Dealing, Family, Id, Kind, Payment, Receipt, Refund, Repayment, Sheet, Split, Spread,
   are_apart, follow_their_goods, has_purchase, is_name, is_note, max_families, max_id, max_lines,
-  max_on_record, max_repaid, share_no_ids,
+  max_on_record, max_ticked, share_no_ids,
 }
 import ./spreads { keeps_spreads }
 import ./wording
@@ -35,8 +35,8 @@ pub type Change =
   | set_brought(delivery: Id, brought: List<Id>)
   | set_spread(delivery: Id, spread: Spread)
   // `plan` is all of the repayments that were suggested, including this one.
-  | mark_paid(Repayment, plan: List<Repayment>)
-  | unmark_paid(Repayment)
+  | tick(Repayment, plan: List<Repayment>)
+  | untick(Repayment)
   | record_payment(Payment)
   | let_off(List<Repayment>)
   | remove_dealing(at: Size)
@@ -101,8 +101,8 @@ pub fn apply_if_seen(take saved: Sheet, seen: Sheet, change: Change) -> Sheet fa
 pub fn apply(take sheet: Sheet, change: Change) -> Sheet fails Refusal {
   claim if succeeds and (old sheet).is_sound() { result.is_sound() }
 
-  // A repayment stays on record until it's unmarked, whatever else is edited.
-  claim if succeeds and change is not (:mark_paid(_, _) | :unmark_paid(_) | :replace(_)) {
+  // A repayment stays on record until it's unticked, whatever else is edited.
+  claim if succeeds and change is not (:tick(_, _) | :untick(_) | :replace(_)) {
     result.repaid == (old sheet).repaid
   }
 
@@ -131,13 +131,13 @@ pub fn apply(take sheet: Sheet, change: Change) -> Sheet fails Refusal {
       }
   }
 
-  // Marking records just that repayment, and leaves the rest of the plan, even one that's like it.
-  claim if change is :mark_paid(repayment, plan) {
+  // Ticking records just that repayment, and leaves the rest of the plan, even one that's like it.
+  claim if change is :tick(repayment, plan) {
     succeeds
         == (plan.has(repayment)
           and repayment.is_between((old sheet).families)
           and (old sheet).record_count() < max_on_record
-          and (old sheet).total_repaid() + repayment.amount <= max_repaid)
+          and (old sheet).total_ticked() + repayment.amount <= max_ticked)
       and if succeeds {
         identical(result, Sheet { ..old sheet, repaid: result.repaid, agreed: result.agreed })
           and result.repaid == (old sheet).repaid + [repayment]
@@ -145,8 +145,8 @@ pub fn apply(take sheet: Sheet, change: Change) -> Sheet fails Refusal {
       }
   }
 
-  // Unmarking takes just one off the record, even if another is like it.
-  claim if change is :unmark_paid(repayment) {
+  // Unticking takes just one off the record, even if another is like it.
+  claim if change is :untick(repayment) {
     succeeds == (old sheet).repaid.has(repayment)
       and if succeeds {
         identical(result, Sheet { ..old sheet, repaid: result.repaid, agreed: result.agreed })
@@ -177,8 +177,8 @@ pub fn apply(take sheet: Sheet, change: Change) -> Sheet fails Refusal {
     :clear_cells(purchase) => clear_cells(edit sheet, purchase)
     :set_brought(delivery, brought) => set_brought(edit sheet, delivery, brought)
     :set_spread(delivery, spread) => set_spread(edit sheet, delivery, spread)
-    :mark_paid(repayment, plan) => mark_paid(edit sheet, repayment, plan)
-    :unmark_paid(repayment) => unmark_paid(edit sheet, repayment)
+    :tick(repayment, plan) => tick(edit sheet, repayment, plan)
+    :untick(repayment) => untick(edit sheet, repayment)
     :record_payment(payment) => record_payment(edit sheet, payment)
     :let_off(chosen) => let_off(edit sheet, chosen)
     :remove_dealing(at) => remove_dealing(edit sheet, at)
@@ -428,19 +428,19 @@ fn set_spread(edit sheet: Sheet, delivery: Id, spread: Spread) fails Refusal {
   sheet.receipts[row].spread = spread
 }
 
-fn mark_paid(edit sheet: Sheet, repayment: Repayment, plan: [Repayment]) fails Refusal {
+fn tick(edit sheet: Sheet, repayment: Repayment, plan: [Repayment]) fails Refusal {
   claim if succeeds and (old sheet).is_sound() { sheet.is_sound() }
 
   at = plan.find(repayment) else fail Refusal.gone
   if not repayment.is_between(sheet.families) { fail Refusal.gone }
   if sheet.record_count() >= max_on_record { fail Refusal.used_up }
-  if sheet.total_repaid() + repayment.amount > max_repaid { fail Refusal.used_up }
+  if sheet.total_ticked() + repayment.amount > max_ticked { fail Refusal.used_up }
   sheet.repaid.push(repayment)
   sheet.agreed = plan
   sheet.agreed.remove(at)
 }
 
-fn unmark_paid(edit sheet: Sheet, repayment: Repayment) fails Refusal {
+fn untick(edit sheet: Sheet, repayment: Repayment) fails Refusal {
   claim if succeeds and (old sheet).is_sound() { sheet.is_sound() }
 
   sheet.repaid.remove(sheet.repaid.find(repayment) else fail Refusal.gone)

@@ -24,7 +24,7 @@ test "a family can't be removed while it has paid, been refunded or repaid" {
   debt = Repayment { from: 4, to: 1, amount: 100 }
   expect after([
     :remove_line(7),
-    :mark_paid(debt, [debt]),
+    :tick(debt, [debt]),
     :remove_family(4),
   ]) fails Refusal.family_has_paid
   expect after([:remove_line(7), :remove_family(4)]).families.size == 3
@@ -43,22 +43,21 @@ test "a delivery moves below a later purchase that it brought" {
     == [5, 6, 7, 8, 9, 11, 12]
 }
 
-test "unmarking a repayment puts it back in the plan that people had begun on" {
+test "unticking a repayment puts it back in the plan that people had begun on" {
   begun: List<Repayment> = [
     Repayment { from: 3, to: 1, amount: 42_65 },
     Repayment { from: 4, to: 1, amount: 56_26 },
     Repayment { from: 3, to: 2, amount: 46_89 },
   ]
-  expect Ledger(after([:mark_paid(begun[2], begun), :unmark_paid(begun[2])])).repayments_due()
-    == begun
+  expect Ledger(after([:tick(begun[2], begun), :untick(begun[2])])).repayments_due() == begun
 }
 
-test "of two repayments that are alike, just one is marked or unmarked" {
+test "of two repayments that are alike, just one is ticked or unticked" {
   twin = Repayment { from: 3, to: 1, amount: 20_00 }
-  once = after([:mark_paid(twin, [twin, twin])])
+  once = after([:tick(twin, [twin, twin])])
   expect once.repaid == [twin] and once.agreed == [twin]
-  twice = apply(once, :mark_paid(twin, [twin]))
-  expect twice.repaid == [twin, twin] and apply(twice, :unmark_paid(twin)) == once
+  twice = apply(once, :tick(twin, [twin]))
+  expect twice.repaid == [twin, twin] and apply(twice, :untick(twin)) == once
 }
 
 test "a delivery at the top that's given nothing stays there" {
@@ -69,21 +68,21 @@ test "a delivery at the top that's given nothing stays there" {
 
 test "a tick from a tab that hasn't heard of a family's removal is refused" {
   debt = Repayment { from: 4, to: 1, amount: 100 }
-  expect after([:remove_line(7), :remove_family(4), :mark_paid(debt, [debt])]) fails Refusal.gone
+  expect after([:remove_line(7), :remove_family(4), :tick(debt, [debt])]) fails Refusal.gone
 }
 
 test "a sheet from a link can't be edited into one that wouldn't read back" {
   nearly_full = Sheet {
     ..sample.party,
     next_id: max_id - 1,
-    repaid: [Repayment { from: 1, to: 2, amount: max_repaid - 1 }],
+    repaid: [Repayment { from: 1, to: 2, amount: max_ticked - 1 }],
   }
 
   cent = Repayment { from: 2, to: 1, amount: 1 }
-  filling: List<Change> = [:replace(nearly_full), :add_family("Quinn", 1), :mark_paid(cent, [cent])]
+  filling: List<Change> = [:replace(nearly_full), :add_family("Quinn", 1), :tick(cent, [cent])]
   expect sheet.read(json.encode(after(filling))) is not none
   expect after(filling + [:add_family("Reyes", 1)]) fails Refusal.used_up
-  expect after(filling + [:mark_paid(cent, [cent])]) fails Refusal.used_up
+  expect after(filling + [:tick(cent, [cent])]) fails Refusal.used_up
   expect after([:replace(Sheet { ..sample.party, next_id: 3 })]) fails Refusal.unsound
 }
 
@@ -151,24 +150,24 @@ test "40 families can settle up 25 times, and a record of 1,000 repayments takes
   for _ in 0..25 {
     busy = apply(busy, :add_purchase("Hall", 400_00, 1, :equal))
     plan = Ledger(busy).repayments_due()
-    for repayment in plan { busy = apply(busy, :mark_paid(repayment, plan)) }
+    for repayment in plan { busy = apply(busy, :tick(repayment, plan)) }
   }
 
   expect busy.repaid.size == 975 and Ledger(busy).plan.is_empty()
   cent = Repayment { from: 2, to: 1, amount: 1 }
-  for _ in 975..1_000 { busy = apply(busy, :mark_paid(cent, [cent])) }
+  for _ in 975..1_000 { busy = apply(busy, :tick(cent, [cent])) }
   expect sheet.read(json.encode(busy)) == busy
-  expect apply(busy, :mark_paid(cent, [cent])) fails Refusal.used_up
+  expect apply(busy, :tick(cent, [cent])) fails Refusal.used_up
 }
 
-test "marking the repayments in any order never alters the rest, and ends at zero" (
+test "ticking the repayments in any order never alters the rest, and ends at zero" (
   steps: List<Step>,
   pick: Pick,
 ) {
   var sheet = edited(steps), plan = Ledger(sheet).repayments_due()
   while not plan.is_empty() {
     at = pick % plan.size
-    sheet = apply(sheet, :mark_paid(plan[at], plan))
+    sheet = apply(sheet, :tick(plan[at], plan))
     plan.remove(at)
     expect Ledger(sheet).repayments_due() == plan
   }
@@ -176,7 +175,7 @@ test "marking the repayments in any order never alters the rest, and ends at zer
   expect Ledger(sheet).balances.all(balance => balance == 0)
 }
 
-test "unmarking a repayment straight away brings back the same list" (
+test "unticking a repayment straight away brings back the same list" (
   steps: List<Step>,
   pick: Pick,
 ) {
@@ -184,7 +183,7 @@ test "unmarking a repayment straight away brings back the same list" (
   plan = Ledger(sheet).repayments_due()
   if plan.is_empty() { return }
   paid = plan[pick % plan.size]
-  again = Ledger(apply(apply(sheet, :mark_paid(paid, plan)), :unmark_paid(paid))).repayments_due()
+  again = Ledger(apply(apply(sheet, :tick(paid, plan)), :untick(paid))).repayments_due()
   expect again.size == plan.size and plan.all(repayment => again.has(repayment))
 }
 
@@ -230,10 +229,10 @@ test "a family can't be removed while a payment names it" {
 test "payments and ticks share the record's limit" {
   cent = Repayment { from: 2, to: 1, amount: 1 }
   nearly_full = Change.replace(Sheet { ..sample.party, repaid: List.filled(999, cent) })
-  last = each(payment(2, 1, 1), :mark_paid(cent, [cent]))
+  last = each(payment(2, 1, 1), :tick(cent, [cent]))
   expect after([nearly_full, last]).record_count() == 1_000
   expect after([nearly_full, last, payment(2, 1, 1)]) fails Refusal.used_up
-  expect after([nearly_full, last, :mark_paid(cent, [cent])]) fails Refusal.used_up
+  expect after([nearly_full, last, :tick(cent, [cent])]) fails Refusal.used_up
 }
 
 test "paying part or all of a repayment shrinks just that one" (
@@ -301,7 +300,7 @@ test "a let-off leaves the other repayments, and is refused just if it's over th
 
   now = Ledger(apply(sheet, :let_off([open])))
   expect now.repayments_due() == plan and now.posted.last()?.cents == Int(open.amount)
-  expect now.repaid_by(column) == books.repaid_by(column)
+  expect now.handed_over_by(column) == books.handed_over_by(column)
 }
 
 test "a link that's full of the largest let-offs counts them for no more than the share" {

@@ -1,6 +1,6 @@
 // Works down the sheet's receipts, and divides each one and its refunds among the families.
 import ./cells
-import ./lines { Line, Outcome, Problem, Source, is_payment }
+import ./lines { Line, Outcome, Problem, Source, has_amount_and_payer }
 import ./promises { are_divided, divisions, is_divided, is_exempt_from_all, is_spread }
 import ./refunds {
   follow_charge, are_refunds_for, are_within_shares, cancel_out_if_full, enter_refunds,
@@ -24,7 +24,7 @@ pub spec fn is_charge_for(line: Line, receipt: Receipt, families: [Family]) -> B
   line.id == receipt.id
     and line.name == receipt.name
     and is_source_for(line.source, receipt)
-    and is_payment(line, receipt.amount, receipt.paid_by, families)
+    and has_amount_and_payer(line, receipt.amount, receipt.paid_by, families)
     and if receipt.kind is :purchase(split) and line.outcome is :counted(_, division) {
       follows_cells(division.exact, split, families)
     }

@@ -22,8 +22,8 @@ pub type Step =
   | spread(Pick, Spread)
   | drop_line(Pick)
   | drop_family(Pick)
-  | pay(Pick)
-  | unpay(Pick)
+  | tick(Pick)
+  | untick(Pick)
   | pay_any(Pick, Pick, SmallPrice)
   | pay_toward(Pick, SmallPrice)
   | let_off(Pick)
@@ -48,8 +48,8 @@ fn change_for(step: Step, sheet: Sheet) -> Change? {
     :spread(row, spread) => :set_spread(receipt[row], spread)
     :drop_line(row) => :remove_line(receipt[row])
     :drop_family(column) => :remove_family(family[column])
-    :pay(pick) => :mark_paid(try plan.get(pick), plan)
-    :unpay(pick) => :unmark_paid(try sheet.repaid.get(pick))
+    :tick(pick) => :tick(try plan.get(pick), plan)
+    :untick(pick) => :untick(try sheet.repaid.get(pick))
     :pay_any(from, to, amount) =>
       :record_payment(Payment { from: family[from], to: family[to], amount, note: "Cash" })
     :pay_toward(pick, amount) => {

@@ -44,7 +44,7 @@ fn family_width(books: Ledger) -> Width {
     for total in [
       books.cost_to(column),
       books.paid_by(column),
-      books.repaid_by(column),
+      books.handed_over_by(column),
       books.let_off_for(column),
       balance,
     ] {
@@ -138,9 +138,9 @@ view Totals() {
   <TotalRow label="Paid to shops, less refunds" in_all={books.total()}>
     view cell(column) { {party.currency.format(books.paid_by(column))} }
   </TotalRow>
-  if not books.repaid.is_empty() or not books.payments().is_empty() {
+  if not books.ticked.is_empty() or not books.payments().is_empty() {
     <TotalRow label="Repaid to other families" in_all={none}>
-      view cell(column) { {party.currency.format(books.repaid_by(column))} }
+      view cell(column) { {party.currency.format(books.handed_over_by(column))} }
     </TotalRow>
   }
   if not books.let_offs().is_empty() {

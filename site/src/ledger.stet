@@ -17,7 +17,8 @@ part proofs/ledger
 pub type Ledger {
   pub readonly families: List<Family>,
   pub readonly lines: List<Line>,
-  pub readonly repaid: List<Transfer>,
+  // The repayments that have been ticked, and then the payments and let-offs.
+  pub readonly ticked: List<Transfer>,
   pub readonly posted: List<Posting>,
   // A family whose balance is positive is owed money.
   pub readonly balances: List<Int>,
@@ -26,7 +27,7 @@ pub type Ledger {
   claim every line in @lines { line.adds_up(@families.size) }
   claim are_divided(charges(@lines), @families) and are_sent_back(@lines, @families)
   claim spare_cents_rotate(@lines)
-  claim @balances.size == @families.size and are_explained(@balances, @lines, @repaid, @posted)
+  claim @balances.size == @families.size and are_explained(@balances, @lines, @ticked, @posted)
   // Nobody profits from being let off.
   claim every column in 0..@families.size {
     0 <= counted_for(@posted, column) <= share_of(@lines, column)
@@ -39,14 +40,14 @@ pub type Ledger {
 pub spec fn are_explained(
   balances: [Int],
   rows: [Line],
-  repaid: [Transfer],
+  ticked: [Transfer],
   posted: [Posting],
 ) -> Bool {
   every column, balance in balances {
     balance
       == rows.sum(line => line.paid_by(column))
         - rows.sum(line => line.cost_to(column))
-        + repaid.sum(transfer => transfer.effect(column))
+        + ticked.sum(transfer => transfer.effect(column))
         + posted.sum(posting => posting.effect(column))
   }
 }
@@ -77,7 +78,7 @@ pub fn Ledger.new(sheet: Sheet) -> Ledger {
     and every row, line in charged { is_charge_for(line, sheet.receipts[row], sheet.families) }
 
   claim if sheet.is_sound() { find_all_goods(charged) }
-  claim if sheet.is_sound() { are_the_same(result.repaid, sheet.repaid, sheet.families) }
+  claim if sheet.is_sound() { are_the_same(result.ticked, sheet.repaid, sheet.families) }
   claim if sheet.is_sound() {
     are_posted(result.posted, sheet.dealings, sheet.families, result.lines)
   }
@@ -94,12 +95,12 @@ pub fn Ledger.new(sheet: Sheet) -> Ledger {
   entered = entries.enter_all(sheet.receipts, sheet.families)
   rows = lines_of(entered, sheet.families)
   proof goods_are_above(sheet, charges(rows))
-  repaid = as_transfers(sheet.repaid, sheet.families)
+  ticked = as_transfers(sheet.repaid, sheet.families)
   proof no_share_is_negative(entered, sheet.families.size)
   posted = postings.post_all(sheet.dealings, sheet.families, rows)
-  balances = add_up(rows, repaid, posted, sheet.families.size)
+  balances = add_up(rows, ticked, posted, sheet.families.size)
   plan = settling.plan_for(balances, as_transfers(sheet.agreed, sheet.families))
-  Ledger { families: sheet.families, lines: rows, repaid, posted, balances, plan }
+  Ledger { families: sheet.families, lines: rows, ticked, posted, balances, plan }
 }
 
 // The page draws each of these lists, so no link may make one long enough to freeze it.
@@ -107,7 +108,7 @@ pub proof fn is_small_enough_to_draw(sheet: Sheet, books: Ledger) {
   require sheet.is_sound() and identical(books, Ledger(sheet))
   claim books.families.size <= 40 and books.plan.size <= 40
   claim books.lines.size <= 500
-  claim books.repaid.size + books.posted.size <= 1_000
+  claim books.ticked.size + books.posted.size <= 1_000
 
   has_a_line_for_each(entries.enter_all(sheet.receipts, sheet.families), sheet.receipts)
 }
@@ -140,9 +141,9 @@ pub fn Ledger.paid_by(self, column: Int) -> Int { @lines.sum(line => line.paid_b
 
 pub fn Ledger.cost_to(self, column: Int) -> Int { @lines.sum(line => line.cost_to(column)) }
 
-// What a family has handed to other families, less what it has had from them.
-pub fn Ledger.repaid_by(self, column: Int) -> Int {
-  @repaid.sum(transfer => transfer.effect(column))
+// What a family has handed to other families by ticks and payments, less what it has had from them.
+pub fn Ledger.handed_over_by(self, column: Int) -> Int {
+  @ticked.sum(transfer => transfer.effect(column))
     + @payments().sum(posting => posting.effect(column))
 }
 
@@ -195,9 +196,9 @@ fn as_transfers(repayments: [Repayment], families: [Family]) -> List<Transfer> {
   transfers
 }
 
-fn add_up(rows: [Line], repaid: [Transfer], posted: [Posting], family_count: Size) -> List<Int> {
+fn add_up(rows: [Line], ticked: [Transfer], posted: [Posting], family_count: Size) -> List<Int> {
   proved require every line in rows { line.adds_up(family_count) }
-  proved require every transfer in repaid {
+  proved require every transfer in ticked {
     transfer.from < family_count and transfer.to < family_count
   }
 
@@ -207,7 +208,7 @@ fn add_up(rows: [Line], repaid: [Transfer], posted: [Posting], family_count: Siz
 
   claim result.size == family_count
     and result.sum() == 0
-    and are_explained(result, rows, repaid, posted)
+    and are_explained(result, rows, ticked, posted)
 
   var balances = List.filled(family_count, 0)
   for at, line in rows {
@@ -216,14 +217,14 @@ fn add_up(rows: [Line], repaid: [Transfer], posted: [Posting], family_count: Siz
     post_line(edit balances, line)
   }
 
-  for at, transfer in repaid {
-    invariant are_explained(balances, rows, repaid[..at], [])
+  for at, transfer in ticked {
+    invariant are_explained(balances, rows, ticked[..at], [])
 
     post_transfer(edit balances, transfer)
   }
 
   for at, posting in posted {
-    invariant are_explained(balances, rows, repaid, posted[..at])
+    invariant are_explained(balances, rows, ticked, posted[..at])
 
     post_dealing(edit balances, posting)
   }

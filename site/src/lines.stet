@@ -46,7 +46,12 @@ pub spec fn Line.adds_up(self, family_count: Int) -> Bool {
 }
 
 // Whether the line has this amount and, if it's counted, credits this family with it.
-pub spec fn is_payment(line: Line, amount: Int, payer_id: Id, families: [Family]) -> Bool {
+pub spec fn has_amount_and_payer(
+  line: Line,
+  amount: Int,
+  payer_id: Id,
+  families: [Family],
+) -> Bool {
   line.amount == amount
     and line.payer_id == payer_id
     and if line.outcome is :counted(payer, _) {

@@ -78,7 +78,7 @@ test "whatever the families and the sums, paper has all of each row and total, a
   expect totals(tab) == [
     "Share of the party {in_all} {by_family(names, column => francs(books.cost_to(column)))}",
     "Paid to shops, less refunds {in_all} {by_family(names, column => francs(books.paid_by(column)))}",
-    "Repaid to other families {by_family(names, column => francs(books.repaid_by(column)))}",
+    "Repaid to other families {by_family(names, column => francs(books.handed_over_by(column)))}",
     "Balance {by_family(names, column => Currency.franc.format_signed(books.balances[column]))}",
   ]
 }

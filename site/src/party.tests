@@ -70,7 +70,7 @@ test "a box that two tabs both tick is recorded once" {
   tab = open_tab("/")
   shown = repayments(tab)
   plan = Ledger(sample.party).repayments_due()
-  _ = save_unheard(tab, :mark_paid(plan[0], plan))
+  _ = save_unheard(tab, :tick(plan[0], plan))
   tab.click(shown[0])
   expect saved_sheet(tab).repaid == [plan[0]]
   expect repayments(tab) == shown and tab.is_checked(shown[0])

@@ -1,5 +1,5 @@
 // Turns a receipt's refunds into lines, each of which goes back along the receipt's own split.
-import ./lines { Line, Outcome, RefundRule, is_payment }
+import ./lines { Line, Outcome, RefundRule, has_amount_and_payer }
 import ./promises { divisions, is_sent_back }
 import ./rounding { Exact, Rota }
 import ./sheet { Family, Id, Receipt, Refund, column_of }
@@ -11,7 +11,7 @@ pub spec fn are_refunds_for(refunds: [Line], receipt: Receipt, families: [Family
       and refunds[i].name == refund.name
       and refunds[i].source is :refund(of, _)
       and of == receipt.id
-      and is_payment(refunds[i], refund.amount, refund.received_by, families)
+      and has_amount_and_payer(refunds[i], refund.amount, refund.received_by, families)
   }
 }
 

@@ -15,7 +15,7 @@ pub const max_note_characters = 60
 
 // Only a sheet that was written by hand could come near these. They keep its sums within an Int.
 pub const max_id = Int.max_value() / 2 - 1
-pub const max_repaid = money.max_owed / 2
+pub const max_ticked = money.max_owed / 2
 
 // Families, receipts and refunds all draw their ids from the sheet's one counter.
 pub type Id = Int
@@ -102,6 +102,7 @@ pub data Sheet {
   currency: Currency = :dollar,
   families: List<Family> = [],
   receipts: List<Receipt> = [],
+  // The repayments that have been ticked, and nothing else. Saved sheets and links have this name.
   repaid: List<Repayment> = [],
   // These are oldest first.
   dealings: List<Dealing> = [],
@@ -126,7 +127,7 @@ pub fn Sheet.purchases(self) -> List<Receipt> {
 
 pub fn Sheet.line_count(self) -> i128 { @receipts.sum(receipt => i128(1 + receipt.refunds.size)) }
 
-pub fn Sheet.total_repaid(self) -> i128 { @repaid.sum(repayment => i128(repayment.amount)) }
+pub fn Sheet.total_ticked(self) -> i128 { @repaid.sum(repayment => i128(repayment.amount)) }
 
 pub fn Sheet.record_count(self) -> Int { @repaid.size + @dealings.size }
 
@@ -158,7 +159,7 @@ pub fn Sheet.is_sound(self) -> Bool {
     and share_no_ids(@receipts)
     and follow_their_goods(@receipts)
     and @repaid.all(repayment => repayment.is_between(@families))
-    and @total_repaid() <= max_repaid
+    and @total_ticked() <= max_ticked
     and @dealings.all(dealing => dealing.is_sound(@families))
 }
 

@@ -35,7 +35,10 @@ pub fn to_csv(books: Ledger, sheet: Sheet) -> Text {
     total_row("Paid to shops, less refunds", List.filled_by(count, column => books.paid_by(column)))
   )
   writer.write_row(
-    total_row("Repaid to other families", List.filled_by(count, column => books.repaid_by(column)))
+    total_row(
+      "Repaid to other families",
+      List.filled_by(count, column => books.handed_over_by(column)),
+    )
   )
   if not books.let_offs().is_empty() {
     writer.write_row(

@@ -20,7 +20,7 @@ pub fn statement(column: Size, books: Ledger, sheet: Sheet) -> List<Section> {
   }
 
   sections = [
-    Section { title: "Paid to shops", items: payments(column, books, sheet) },
+    Section { title: "Paid to shops", items: paid_to_shops(column, books, sheet) },
     Section { title: "Share of the party", items: shares(column, books, sheet) },
     Section { title: "Repayments", items: repayments(column, books) },
     Section { title: "Let-offs", items: let_offs(column, books, sheet.currency) },
@@ -41,7 +41,7 @@ proof fn each_is_of_one_kind(posted: [Posting], column: Int) {
   if not posted.is_empty() { each_is_of_one_kind(posted[..posted.size - 1], column) }
 }
 
-fn payments(column: Size, books: Ledger, sheet: Sheet) -> List<Item> {
+fn paid_to_shops(column: Size, books: Ledger, sheet: Sheet) -> List<Item> {
   claim result.sum(item => item.cents) == books.lines.sum(line => line.paid_by(column))
 
   books.lines.filter(line => line.paid_by(column) != 0).map(line => Item {
@@ -63,12 +63,12 @@ fn shares(column: Size, books: Ledger, sheet: Sheet) -> List<Item> {
 
 fn repayments(column: Size, books: Ledger) -> List<Item> {
   claim result.sum(item => item.cents)
-    == books.repaid.sum(transfer => transfer.effect(column))
+    == books.ticked.sum(transfer => transfer.effect(column))
       + books.posted
         .filter(posting => not posting.is_let_off())
         .sum(posting => posting.effect(column))
 
-  ticked = books.repaid.filter(transfer => transfer.effect(column) != 0).map(transfer => Item {
+  ticked = books.ticked.filter(transfer => transfer.effect(column) != 0).map(transfer => Item {
     name: repayment_name(transfer.from, transfer.to, column, books),
     note: "",
     cents: transfer.effect(column),

@@ -17,7 +17,7 @@ pub spec fn with_mark(steps: [Step], is_paid: Bool) -> List<Repayment> {
 
 // The change that ticks or unticks the step.
 pub fn Step.mark(self, is_paid: Bool, books: Ledger) -> Change {
-  if is_paid { :mark_paid(@repayment, books.repayments_due()) } else { :unmark_paid(@repayment) }
+  if is_paid { :tick(@repayment, books.repayments_due()) } else { :untick(@repayment) }
 }
 
 // A step keeps its place when it's ticked, so a second click can't land on another one.

@@ -22,7 +22,7 @@ test "once it's all repaid, the message says all square just when every row is c
 ) {
   var sheet = edited(edits)
   plan = Ledger(sheet).repayments_due()
-  for repayment in plan { sheet = changes.apply(sheet, :mark_paid(repayment, plan)) }
+  for repayment in plan { sheet = changes.apply(sheet, :tick(repayment, plan)) }
   books = Ledger(sheet)
   is_all_counted = books.lines.all(line => line.outcome is :counted(_, _))
   for family in sheet.families {

@@ -2,7 +2,7 @@
 import ./changes
 import ./ledger { Ledger, are_the_same }
 import ./settling { Transfer, rest_still_settles }
-import ./sheet { Family, Repayment, Sheet, max_on_record, max_repaid }
+import ./sheet { Family, Repayment, Sheet, max_on_record, max_ticked }
 import ./summary { Step, checklist, with_mark }
 
 // The boxes that aren't ticked come to just what each family owes, or is owed.
@@ -33,7 +33,7 @@ pub proof fn open_box_can_be_ticked(sheet: Sheet, books: Ledger, step: Step) {
   require sheet.is_sound() and identical(books, Ledger(sheet))
   require checklist(books, sheet).has(step) and not step.is_paid
   require sheet.record_count() < max_on_record
-  require sheet.total_repaid() + step.repayment.amount <= max_repaid
+  require sheet.total_ticked() + step.repayment.amount <= max_ticked
   claim changes.apply(sheet, step.mark(true, books)).repaid == sheet.repaid + [step.repayment]
 
   prove with_mark(checklist(books, sheet), false).has(step.repayment)
@@ -64,8 +64,8 @@ pub proof fn ticking_alters_nothing_else(
   prove every column, family in sheet.families {
     after.balances[column] == before.balances[column] + step.repayment.effect(family.id)
   } by {
-    have_one_effect(before.repaid, sheet.repaid, sheet.families, column)
-    have_one_effect(after.repaid, ticked.repaid, sheet.families, column)
+    have_one_effect(before.ticked, sheet.repaid, sheet.families, column)
+    have_one_effect(after.ticked, ticked.repaid, sheet.families, column)
   }
 
   rest_still_settles(before.plan, at, before.balances, after.balances)

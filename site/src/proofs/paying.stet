@@ -30,7 +30,7 @@ proof fn count_in_full(
   }
 
   prove identical(after.lines, before.lines)
-  prove identical(after.repaid, before.repaid)
+  prove identical(after.ticked, before.ticked)
   prove identical(after.posted[..count], before.posted)
   prove every at, repayment in added { after.posted[count + at].cents == repayment.amount } by {
     older_come_to_less(changed.dealings, count + at)
