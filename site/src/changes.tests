@@ -1,5 +1,5 @@
 import json
-import ./generated { Pick, SmallPrice, Step, edited }
+import ./generated { Edit, Pick, SmallPrice, edited }
 import ./helpers { letting_off, payment, three, with_hall }
 import ./sample
 import ./statements
@@ -161,10 +161,10 @@ test "40 families can settle up 25 times, and a record of 1,000 repayments takes
 }
 
 test "ticking the repayments in any order never alters the rest, and ends at zero" (
-  steps: List<Step>,
+  edits: List<Edit>,
   pick: Pick,
 ) {
-  var sheet = edited(steps), plan = Ledger(sheet).repayments_due()
+  var sheet = edited(edits), plan = Ledger(sheet).repayments_due()
   while not plan.is_empty() {
     at = pick % plan.size
     sheet = apply(sheet, :tick(plan[at], plan))
@@ -176,10 +176,10 @@ test "ticking the repayments in any order never alters the rest, and ends at zer
 }
 
 test "unticking a repayment straight away brings back the same list" (
-  steps: List<Step>,
+  edits: List<Edit>,
   pick: Pick,
 ) {
-  sheet = edited(steps)
+  sheet = edited(edits)
   plan = Ledger(sheet).repayments_due()
   if plan.is_empty() { return }
   paid = plan[pick % plan.size]
@@ -187,17 +187,17 @@ test "unticking a repayment straight away brings back the same list" (
   expect again.size == plan.size and plan.all(repayment => again.has(repayment))
 }
 
-test "every statement adds up to its family's balance" (steps: List<Step>) {
-  sheet = edited(steps)
+test "every statement adds up to its family's balance" (edits: List<Edit>) {
+  sheet = edited(edits)
   books = Ledger(sheet)
   for column, balance in books.balances {
     expect statements.statement(column, books, sheet).sum(section => section.total()) == balance
   }
 }
 
-test "a delivery only lists purchases that are above it" (steps: List<Step>) {
+test "a delivery only lists purchases that are above it" (edits: List<Edit>) {
   var above = List<Id>()
-  for receipt in edited(steps).receipts {
+  for receipt in edited(edits).receipts {
     match receipt.kind {
       :purchase(_) => above.push(receipt.id)
       :delivery(brought) => expect brought.all(id => above.has(id))
@@ -205,8 +205,8 @@ test "a delivery only lists purchases that are above it" (steps: List<Step>) {
   }
 }
 
-test "an edited sheet reads back as it was saved" (steps: List<Step>) {
-  saved = edited(steps)
+test "an edited sheet reads back as it was saved" (edits: List<Edit>) {
+  saved = edited(edits)
   expect sheet.read(json.encode(saved)) == saved
 }
 
@@ -236,11 +236,11 @@ test "payments and ticks share the record's limit" {
 }
 
 test "paying part or all of a repayment shrinks just that one" (
-  steps: List<Step>,
+  edits: List<Edit>,
   pick: Pick,
   most: SmallPrice,
 ) {
-  sheet = edited(steps)
+  sheet = edited(edits)
   var plan = Ledger(sheet).repayments_due()
   if plan.is_empty() { return }
   at = pick % plan.size
@@ -283,10 +283,10 @@ test "let-offs that each fit a family's share are refused if together they don't
 }
 
 test "a let-off leaves the other repayments, and is refused just if it's over the share" (
-  steps: List<Step>,
+  edits: List<Edit>,
   pick: Pick,
 ) {
-  sheet = edited(steps)
+  sheet = edited(edits)
   books = Ledger(sheet)
   var plan = books.repayments_due()
   if plan.is_empty() { return }

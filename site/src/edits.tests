@@ -3,7 +3,7 @@
 import ./cell_text
 import ./cells { Cell, Heads }
 import ./changes { Change }
-import ./generated { Pick, Step, edited }
+import ./generated { Edit, Pick, edited }
 import ./money { Price }
 import ./sheet { Basis, Id, Sheet, Spread }
 
@@ -77,13 +77,13 @@ fn purchase_in(sheet: Sheet, pick: Pick) -> Id? {
 }
 
 test "an edit of a purchase's cells alters just those" (
-  steps: List<Step>,
+  edits: List<Edit>,
   row: Pick,
   column: Pick,
   cell: Cell,
   basis: Basis,
 ) {
-  sheet = edited(steps)
+  sheet = edited(edits)
   (some(of), some(family)) = (purchase_in(sheet, row), family_in(sheet, column)) else return
   typed = Fact { of, what: "cell", other: family, value: cell_text.write(cell, :dollar) }
   expect_setting(sheet, :set_cell(of, family, cell), typed)
@@ -98,12 +98,12 @@ test "an edit of a purchase's cells alters just those" (
 }
 
 test "an edit of a row alters just that row, and what hangs on it" (
-  steps: List<Step>,
+  edits: List<Edit>,
   row: Pick,
   column: Pick,
   amount: Price,
 ) {
-  sheet = edited(steps)
+  sheet = edited(edits)
   ids = sheet.receipts.flat_map(receipt => receipt.refunds.map(refund => refund.id) + [receipt.id])
   (some(of), some(payer)) = (one_of(ids, row), family_in(sheet, column)) else return
   expect_setting(sheet, :edit_line(of, :name(" Clown ")), Fact { of, what: "name", value: "Clown" })
@@ -124,14 +124,14 @@ test "an edit of a row alters just that row, and what hangs on it" (
 }
 
 test "a new row has what was typed, and a delivery brings what was ticked" (
-  steps: List<Step>,
+  edits: List<Edit>,
   row: Pick,
   column: Pick,
   amount: Price,
   basis: Basis,
   spread: Spread,
 ) {
-  sheet = edited(steps)
+  sheet = edited(edits)
   (some(other), some(payer)) = (purchase_in(sheet, row), family_in(sheet, column)) else return
   of = sheet.next_id
   additions: List<(Change, List<Fact>)> = [
@@ -161,10 +161,10 @@ test "a new row has what was typed, and a delivery brings what was ticked" (
 }
 
 test "choosing how a delivery is split alters just that, and no other row has the choice" (
-  steps: List<Step>,
+  edits: List<Edit>,
   spread: Spread,
 ) {
-  sheet = edited(steps)
+  sheet = edited(edits)
   for receipt in sheet.receipts {
     change = Change.set_spread(receipt.id, spread)
     if receipt.kind is :delivery(_) {
@@ -176,11 +176,11 @@ test "choosing how a delivery is split alters just that, and no other row has th
 }
 
 test "an edit of a family leaves the other families' cells" (
-  steps: List<Step>,
+  edits: List<Edit>,
   column: Pick,
   children: Heads,
 ) {
-  sheet = edited(steps)
+  sheet = edited(edits)
   of = family_in(sheet, column) else return
   unused = "{sheet.families.map(family => family.name).join(", ")} and friends"
   named = Fact { of, what: "name", value: unused }

@@ -5,11 +5,12 @@ import ./ledger { Ledger }
 import ./sample
 import ./sheet { Basis, Payment, Sheet, Spread }
 
-// Few ids and modest prices make the steps meet, and make most rows add up.
+// Few ids and modest prices make the edits meet, and make most rows add up.
 pub type Pick = Int where 0 <= it <= 7
 pub type SmallPrice = Int where 1 <= it <= 20_000
 
-pub type Step =
+// A change that picks its families and rows by position, so that it suits any sheet.
+pub type Edit =
   | family(Heads)
   | rename(Pick, Text)
   | children(Pick, Pick)
@@ -29,12 +30,12 @@ pub type Step =
   | let_off(Pick)
   | drop_dealing(Pick)
 
-fn change_for(step: Step, sheet: Sheet) -> Change? {
+fn change_for(drawn: Edit, sheet: Sheet) -> Change? {
   if sheet.families.is_empty() or sheet.receipts.is_empty() { return none }
   family = List.filled_by(8, pick => sheet.families[pick % sheet.families.size].id)
   receipt = List.filled_by(8, pick => sheet.receipts[pick % sheet.receipts.size].id)
   plan = Ledger(sheet).repayments_due()
-  match step {
+  match drawn {
     :family(children) => :add_family("Family {sheet.next_id}", children)
     :rename(column, name) => :rename_family(family[column], name)
     :children(column, count) => :set_children(family[column], count)
@@ -61,10 +62,10 @@ fn change_for(step: Step, sheet: Sheet) -> Change? {
   }
 }
 
-pub fn edited(steps: [Step]) -> Sheet {
+pub fn edited(edits: [Edit]) -> Sheet {
   var sheet = sample.party
-  for step in steps {
-    change = change_for(step, sheet) else continue
+  for drawn in edits {
+    change = change_for(drawn, sheet) else continue
     sheet = changes.apply(sheet, change) catch _ { continue }
   }
 

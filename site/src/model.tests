@@ -2,7 +2,7 @@
 // it.
 import ./cells { Cell }
 import ./changes
-import ./generated { Pick, Step, edited }
+import ./generated { Edit, Pick, edited }
 import ./helpers { sheet_of, three }
 import ./ledger { Ledger }
 import ./sheet { Basis, Family, Id, Receipt, Sheet, Split, Spread }
@@ -141,8 +141,8 @@ fn expect_to_agree(sheet: Sheet) {
   expect model.balances.all((_, balance) => balance == 0)
 }
 
-test "every share, balance and repayment agrees with the plain ledger" (steps: List<Step>) {
-  expect_to_agree(edited(steps))
+test "every share, balance and repayment agrees with the plain ledger" (edits: List<Edit>) {
+  expect_to_agree(edited(edits))
 }
 
 // With sums this small, refunds often divide evenly, and often use up a family's share.
@@ -188,8 +188,8 @@ test "deliveries of goods that some families have no share in agree with the pla
   expect_to_agree(sheet)
 }
 
-test "the refund dialog offers just what the ledger would count" (steps: List<Step>) {
-  sheet = edited(steps)
+test "the refund dialog offers just what the ledger would count" (edits: List<Edit>) {
+  sheet = edited(edits)
   model = model_of(sheet)
   for receipt in sheet.receipts {
     charged = model.costs.get(receipt.id) else continue

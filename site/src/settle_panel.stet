@@ -8,13 +8,13 @@ import ./dialogs
 import ./party
 import ./payment_draft { PaymentDraft }
 import ./sheet { Id, Repayment, column_of }
-import ./summary { Step }
+import ./summary { Checkbox }
 
 const confetti_count = 24
 
 pub view SettlePanel() {
-  live steps = summary.checklist(party.books, party.current)
-  live small = summary.small_repayments(@steps)
+  live boxes = summary.checklist(party.books, party.current)
+  live small = summary.small_repayments(@boxes)
   live caveat = summary.caveat(party.books)
 
   <section class="panel settle" aria-labelledby="settle-title" tabindex="-1">
@@ -24,15 +24,15 @@ pub view SettlePanel() {
     </header>
     if @caveat is some(warning) { <p class="alert warning">{warning}</p> }
     <p class="lead" role="status">{summary.lead(party.books)}</p>
-    if not @steps.is_empty() {
+    if not @boxes.is_empty() {
       <ul tabindex="-1">
-        for i, step in @steps key summary.box_key(@steps, i) {
-          <StepRow step={step} is_locked={summary.is_locked(@steps, i)}/>
+        for i, box in @boxes key summary.box_key(@boxes, i) {
+          <CheckboxRow box={box} is_locked={summary.is_locked(@boxes, i)}/>
         }
       </ul>
     }
     // These are under the list, so that no box moves when they appear.
-    if any i in 0..@steps.size { summary.is_locked(@steps, i) } {
+    if any i in 0..@boxes.size { summary.is_locked(@boxes, i) } {
       <small class="muted">
         "Where two ticked repayments are alike, untick the lower one first."
       </small>
@@ -58,25 +58,25 @@ pub view SettlePanel() {
   </section>
 }
 
-view StepRow(step: Step, is_locked: Bool) {
+view CheckboxRow(box: Checkbox, is_locked: Bool) {
   <li>
-    <label class.paid={step.is_paid}>
+    <label class.paid={box.is_ticked}>
       <input
         type="checkbox"
-        aria-label={summary.describe(step.repayment, party.current)}
-        checked={step.is_paid}
+        aria-label={summary.describe(box.repayment, party.current)}
+        checked={box.is_ticked}
         disabled={is_locked}
-        on.change={party.apply(step.mark(checked, party.books))}
+        on.change={party.apply(box.change_to(checked, party.books))}
       />
       <span class="who">
-        <Named id={step.repayment.from}/>
+        <Named id={box.repayment.from}/>
         <span class="muted">" pays "</span>
-        <Named id={step.repayment.to}/>
+        <Named id={box.repayment.to}/>
       </span>
       " "
-      <b class="sum">{party.currency.format(step.repayment.amount)}</b>
+      <b class="sum">{party.currency.format(box.repayment.amount)}</b>
     </label>
-    if not step.is_paid { <RepaymentMenu open={step.repayment}/> }
+    if not box.is_ticked { <RepaymentMenu open={box.repayment}/> }
   </li>
 }
 

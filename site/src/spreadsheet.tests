@@ -1,5 +1,5 @@
 import test_tabs { open_tab }
-import ./generated { Step, edited }
+import ./generated { Edit, edited }
 import ./helpers { csv_lines, open_sheet, three, with_uncounted_cake }
 import ./money { Currency }
 
@@ -28,10 +28,10 @@ test "the spreadsheet gives the amount of a row that isn't counted, but doesn't 
 }
 
 test "every row's amount is in the file, as a figure if it's counted and else in its note" (
-  steps: List<Step>,
+  edits: List<Edit>,
   currency: Currency,
 ) {
-  sheet = Sheet { ..edited(steps), currency }
+  sheet = Sheet { ..edited(edits), currency }
   books = Ledger(sheet)
   rows = csv.rows(to_csv(books, sheet), ',')
   for at, line in books.lines {
@@ -46,9 +46,9 @@ test "every row's amount is in the file, as a figure if it's counted and else in
 }
 
 test "each family's totals add up to its balance, with a row for let-offs just if there are any" (
-  steps: List<Step>,
+  edits: List<Edit>,
 ) {
-  sheet = edited(steps)
+  sheet = edited(edits)
   books = Ledger(sheet)
   totals = csv.rows(to_csv(books, sheet), ',')[books.lines.size + 1..]
   expect (totals[totals.size - 2][0] == "Let off")

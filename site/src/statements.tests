@@ -1,5 +1,5 @@
 import ./changes { Change }
-import ./generated { Step, edited }
+import ./generated { Edit, edited }
 import ./helpers { sheet_of, three }
 import ./sample
 
@@ -44,9 +44,9 @@ test "a refund's part is explained by the rule that gave it" {
 }
 
 test "wherever a statement lists a refund, counted or not, it names the receipt" (
-  steps: List<Step>,
+  edits: List<Edit>,
 ) {
-  var sheet = edited(steps)
+  var sheet = edited(edits)
 
   // These names show which items are a receipt's refunds, and none is part of another.
   for edit receipt in sheet.receipts {

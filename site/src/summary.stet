@@ -9,66 +9,67 @@ import ./statements { standing }
 // A repayment under this isn't worth collecting.
 pub const small_sum = 1_00
 
-pub data Step { repayment: Repayment, is_paid: Bool }
+// One line of the checklist.
+pub data Checkbox { repayment: Repayment, is_ticked: Bool }
 
-pub spec fn with_mark(steps: [Step], is_paid: Bool) -> List<Repayment> {
-  steps.filter(step => step.is_paid == is_paid).map(step => step.repayment)
+pub spec fn repayments_in(boxes: [Checkbox], is_ticked: Bool) -> List<Repayment> {
+  boxes.filter(box => box.is_ticked == is_ticked).map(box => box.repayment)
 }
 
-// The change that ticks or unticks the step.
-pub fn Step.mark(self, is_paid: Bool, books: Ledger) -> Change {
-  if is_paid { :tick(@repayment, books.repayments_due()) } else { :untick(@repayment) }
+// The change that ticks or unticks the box.
+pub fn Checkbox.change_to(self, is_ticked: Bool, books: Ledger) -> Change {
+  if is_ticked { :tick(@repayment, books.repayments_due()) } else { :untick(@repayment) }
 }
 
-// A step keeps its place when it's ticked, so a second click can't land on another one.
-pub fn checklist(books: Ledger, sheet: Sheet) -> List<Step> {
+// A box keeps its place when it's ticked, so a second click can't land on another one.
+pub fn checklist(books: Ledger, sheet: Sheet) -> List<Checkbox> {
   // What's ticked is what's on record, and what isn't is the plan, each as often as it's there.
-  claim is_permutation(with_mark(result, true), sheet.repaid)
-  claim if books.repayments_due() returns due { is_permutation(with_mark(result, false), due) }
+  claim is_permutation(repayments_in(result, true), sheet.repaid)
+  claim if books.repayments_due() returns due { is_permutation(repayments_in(result, false), due) }
 
-  paid = sheet.repaid.map(repayment => Step { repayment, is_paid: true })
-  due = books.repayments_due().map(repayment => Step { repayment, is_paid: false })
-  prove with_mark(paid + due, true) == sheet.repaid
-  prove with_mark(paid + due, false) == books.repayments_due()
-  in_order(paid + due)
+  ticked = sheet.repaid.map(repayment => Checkbox { repayment, is_ticked: true })
+  due = books.repayments_due().map(repayment => Checkbox { repayment, is_ticked: false })
+  prove repayments_in(ticked + due, true) == sheet.repaid
+  prove repayments_in(ticked + due, false) == books.repayments_due()
+  in_order(ticked + due)
 }
 
-// Of two ticked steps that are alike, unticking either would clear the lower box. A second click
+// Of two ticked boxes that are alike, unticking either would clear the lower one. A second click
 // would then take back both, so only the lower one can be unticked.
-pub fn is_locked(steps: [Step], at: Size) -> Bool {
-  steps[at].is_paid and steps.get(at + 1) == steps[at]
+pub fn is_locked(boxes: [Checkbox], at: Size) -> Bool {
+  boxes[at].is_ticked and boxes.get(at + 1) == boxes[at]
 }
 
-// What a step's box is known by: its repayment, and how many like it are above. By position alone,
+// What a box is known by: its repayment, and how many like it are above. By position alone,
 // a box could become another repayment between a press and its release.
-pub fn box_key(steps: [Step], at: Size) -> (Repayment, Size) {
-  repayment = steps[at].repayment
-  (repayment, steps[..at].count(step => step.repayment == repayment))
+pub fn box_key(boxes: [Checkbox], at: Size) -> (Repayment, Size) {
+  repayment = boxes[at].repayment
+  (repayment, boxes[..at].count(box => box.repayment == repayment))
 }
 
 // The open repayments that are small, in the list's order.
-pub fn small_repayments(steps: [Step]) -> List<Repayment> {
-  steps
-    .filter(step => not step.is_paid and step.repayment.amount < small_sum)
-    .map(step => step.repayment)
+pub fn small_repayments(boxes: [Checkbox]) -> List<Repayment> {
+  boxes
+    .filter(box => not box.is_ticked and box.repayment.amount < small_sum)
+    .map(box => box.repayment)
 }
 
-fn in_order(steps: [Step]) -> List<Step> {
-  claim every is_paid: Bool {
-    is_permutation(with_mark(result, is_paid), with_mark(steps, is_paid))
+fn in_order(boxes: [Checkbox]) -> List<Checkbox> {
+  claim every is_ticked: Bool {
+    is_permutation(repayments_in(result, is_ticked), repayments_in(boxes, is_ticked))
   }
 
-  sorted = steps.sorted_by(step => (step.repayment.from, step.repayment.to, step.repayment.amount))
+  sorted = boxes.sorted_by(box => (box.repayment.from, box.repayment.to, box.repayment.amount))
 
-  // This holds of the ticked steps and of the open ones.
-  proof sorting_keeps_marks(sorted, steps, true)
-  proof sorting_keeps_marks(sorted, steps, false)
+  // This holds of the ticked boxes and of the open ones.
+  proof sorting_keeps_ticks(sorted, boxes, true)
+  proof sorting_keeps_ticks(sorted, boxes, false)
   sorted
 }
 
-proof fn sorting_keeps_marks(sorted: [Step], steps: [Step], is_paid: Bool) {
-  require is_permutation(sorted, steps)
-  claim is_permutation(with_mark(sorted, is_paid), with_mark(steps, is_paid))
+proof fn sorting_keeps_ticks(sorted: [Checkbox], boxes: [Checkbox], is_ticked: Bool) {
+  require is_permutation(sorted, boxes)
+  claim is_permutation(repayments_in(sorted, is_ticked), repayments_in(boxes, is_ticked))
 }
 
 pub fn describe(repayment: Repayment, sheet: Sheet) -> Text {
@@ -133,8 +134,8 @@ pub fn message(books: Ledger, sheet: Sheet) -> Text {
   }
 
   rows.push("")
-  for step in checklist(books, sheet).sorted_by(step => step.is_paid) {
-    rows.push("• {describe(step.repayment, sheet)}{if step.is_paid { " (done)" } else { "" }}")
+  for box in checklist(books, sheet).sorted_by(box => box.is_ticked) {
+    rows.push("• {describe(box.repayment, sheet)}{if box.is_ticked { " (done)" } else { "" }}")
   }
 
   for posting in books.posted { rows.push("• {describe_posting(posting, books, currency)}") }

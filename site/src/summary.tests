@@ -1,24 +1,21 @@
 import ./changes
-import ./generated { Pick, edited }
+import ./generated { Edit, Pick, edited }
 
-test "a tick fills that box, and every other step keeps its place" (
-  edits: List<generated.Step>,
-  pick: Pick,
-) {
+test "a tick fills that box, and every other box keeps its place" (edits: List<Edit>, pick: Pick) {
   sheet = edited(edits)
-  var steps = checklist(Ledger(sheet), sheet)
-  for offset in 0..steps.size {
-    at = (pick + offset) % steps.size
-    if steps[at].is_paid { continue }
-    ticked = changes.apply(sheet, steps[at].mark(true, Ledger(sheet)))
-    steps[at].is_paid = true
-    expect checklist(Ledger(ticked), ticked) == steps
+  var boxes = checklist(Ledger(sheet), sheet)
+  for offset in 0..boxes.size {
+    at = (pick + offset) % boxes.size
+    if boxes[at].is_ticked { continue }
+    ticked = changes.apply(sheet, boxes[at].change_to(true, Ledger(sheet)))
+    boxes[at].is_ticked = true
+    expect checklist(Ledger(ticked), ticked) == boxes
     return
   }
 }
 
 test "once it's all repaid, the message says all square just when every row is counted" (
-  edits: List<generated.Step>,
+  edits: List<Edit>,
 ) {
   var sheet = edited(edits)
   plan = Ledger(sheet).repayments_due()

@@ -3,25 +3,25 @@ import ./changes
 import ./ledger { Ledger, are_the_same }
 import ./settling { Transfer, rest_still_settles }
 import ./sheet { Family, Repayment, Sheet, max_on_record, max_ticked }
-import ./summary { Step, checklist, with_mark }
+import ./summary { Checkbox, checklist, repayments_in }
 
 // The boxes that aren't ticked come to just what each family owes, or is owed.
-pub proof fn open_boxes_settle_everything(sheet: Sheet, books: Ledger, steps: [Step]) {
+pub proof fn open_boxes_settle_everything(sheet: Sheet, books: Ledger, boxes: [Checkbox]) {
   require sheet.is_sound()
     and identical(books, Ledger(sheet))
-    and identical(steps, checklist(books, sheet))
+    and identical(boxes, checklist(books, sheet))
   claim every column, family in sheet.families {
-    books.balances[column] + with_mark(steps, false).sum(repayment => repayment.effect(family.id))
+    books.balances[column] + repayments_in(boxes, false).sum(repayment => repayment.effect(family.id))
       == 0
   }
 
   prove every column, family in sheet.families {
-    books.balances[column] + with_mark(steps, false).sum(repayment => repayment.effect(family.id))
+    books.balances[column] + repayments_in(boxes, false).sum(repayment => repayment.effect(family.id))
       == 0
   } by {
     have_one_effect(books.plan, books.repayments_due(), sheet.families, column)
     permutation_sum(
-      with_mark(steps, false),
+      repayments_in(boxes, false),
       books.repayments_due(),
       repayment => repayment.effect(family.id),
     )
@@ -29,40 +29,40 @@ pub proof fn open_boxes_settle_everything(sheet: Sheet, books: Ledger, steps: [S
 }
 
 // Any open box can be ticked, unless the record is full.
-pub proof fn open_box_can_be_ticked(sheet: Sheet, books: Ledger, step: Step) {
+pub proof fn open_box_can_be_ticked(sheet: Sheet, books: Ledger, box: Checkbox) {
   require sheet.is_sound() and identical(books, Ledger(sheet))
-  require checklist(books, sheet).has(step) and not step.is_paid
+  require checklist(books, sheet).has(box) and not box.is_ticked
   require sheet.record_count() < max_on_record
-  require sheet.total_ticked() + step.repayment.amount <= max_ticked
-  claim changes.apply(sheet, step.mark(true, books)).repaid == sheet.repaid + [step.repayment]
+  require sheet.total_ticked() + box.repayment.amount <= max_ticked
+  claim changes.apply(sheet, box.change_to(true, books)).repaid == sheet.repaid + [box.repayment]
 
-  prove with_mark(checklist(books, sheet), false).has(step.repayment)
-  prove books.repayments_due().has(step.repayment)
+  prove repayments_in(checklist(books, sheet), false).has(box.repayment)
+  prove books.repayments_due().has(box.repayment)
 }
 
 // Ticking a box moves its two families' balances by its sum, and leaves all the other repayments.
 pub proof fn ticking_alters_nothing_else(
   sheet: Sheet,
-  step: Step,
+  box: Checkbox,
   before: Ledger,
   ticked: Sheet,
   after: Ledger,
 ) {
   require sheet.is_sound() and identical(before, Ledger(sheet))
-  require changes.apply(sheet, step.mark(true, before)) returns changed
+  require changes.apply(sheet, box.change_to(true, before)) returns changed
     and identical(changed, ticked)
   require identical(after, Ledger(ticked))
   claim every column, family in sheet.families {
-    after.balances[column] == before.balances[column] + step.repayment.effect(family.id)
+    after.balances[column] == before.balances[column] + box.repayment.effect(family.id)
   }
 
-  claim changes.is_one_fewer(after.repayments_due(), before.repayments_due(), step.repayment)
+  claim changes.is_one_fewer(after.repayments_due(), before.repayments_due(), box.repayment)
 
-  at = before.repayments_due().find(step.repayment) else return
+  at = before.repayments_due().find(box.repayment) else return
   prove ticked.is_sound()
   prove identical(after.lines, before.lines)
   prove every column, family in sheet.families {
-    after.balances[column] == before.balances[column] + step.repayment.effect(family.id)
+    after.balances[column] == before.balances[column] + box.repayment.effect(family.id)
   } by {
     have_one_effect(before.ticked, sheet.repaid, sheet.families, column)
     have_one_effect(after.ticked, ticked.repaid, sheet.families, column)
