@@ -1,17 +1,16 @@
 // Every way in which a sheet can be edited.
 import unicode
 import ./cells { Cell, Heads }
-import ./exemptions { keeps_exemptions }
+import ./promises/editing { keeps_exemptions, keeps_spreads }
 import ./ledger { Ledger }
 import ./money { Currency, Price }
-import ./paying { is_let_off, is_paid_toward }
+import ./promises/paying { is_let_off, is_paid_toward }
 import ./postings { total_let_off }
 import ./sheet {
   Basis, Dealing, Family, Id, Kind, Payment, Receipt, Refund, Repayment, Sheet, Split, Spread,
   are_apart, follow_their_goods, has_purchase, is_name, is_note, max_families, max_id, max_lines,
   max_on_record, max_ticked, share_no_ids,
 }
-import ./spreads { keeps_spreads }
 import ./wording
 
 part proofs/changes

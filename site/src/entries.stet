@@ -1,7 +1,7 @@
 // Works down the sheet's receipts, and divides each one and its refunds among the families.
 import ./cells
 import ./lines { Line, Outcome, Problem, Source, has_amount_and_payer }
-import ./promises { are_divided, divisions, is_divided, is_exempt_from_all, is_spread }
+import ./promises/dividing { are_divided, divisions, is_divided, is_exempt_from_all, is_spread }
 import ./refunds {
   follow_charge, are_refunds_for, are_within_shares, cancel_out_if_full, enter_refunds,
 }

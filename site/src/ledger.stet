@@ -1,8 +1,9 @@
 // All that follows from a sheet: its lines, each family's balance, and the repayments to make.
 import ./entries { Entry, charges_of, is_charge_for, is_source_for, refunds_of }
 import ./lines { Line }
+import ./money
 import ./postings { Posting, are_posted, counted_for, share_of }
-import ./promises {
+import ./promises/dividing {
   are_divided, are_sent_back, charges, find_all_goods, refunds_among, spare_cents_rotate,
 }
 import ./refunds { are_within_shares, follow_charge }
@@ -10,7 +11,6 @@ import ./settling { Transfer, settles }
 import ./sheet {
   Family, Receipt, Repayment, Sheet, column_of, follow_their_goods, is_family, share_no_ids,
 }
-import ./spreading
 
 part proofs/ledger
 
@@ -241,7 +241,7 @@ fn post_line(edit balances: List<Int>, line: Line) {
 
   :counted(payer, division) = line.outcome else return
   changes = if line.is_refund() { division.shares } else { division.shares.map(cents => -cents) }
-  balances = spreading.added(balances, changes)
+  balances = money.added(balances, changes)
   balances[payer] += line.cost()
 }
 

@@ -13,6 +13,17 @@ pub const max_owed = max_cents * 1_000_000
 
 pub type Owed = Int where 1 <= it <= max_owed
 
+// Adds two rows of sums, family by family.
+pub fn added(left: [Int], right: [Int]) -> List<Int> {
+  proved require left.size == right.size
+  claim result.size == left.size and result.sum() == left.sum() + right.sum()
+  claim every i, total in result { total == left[i] + right[i] }
+
+  var totals = List<Int>()
+  for i, number in left { totals.push(number + right[i]) }
+  totals
+}
+
 // Each of these has a hundred cents, or the like, to the unit.
 pub table Currency | symbol: Str | label: Str {
   dollar           | "$"         | "Dollars"

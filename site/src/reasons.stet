@@ -10,7 +10,8 @@ pub fn reason(line: Line, column: Size, sheet: Sheet) -> Text {
   why = match line.source {
     :purchase(split) => purchase_reason(line, split, column, sheet)
     :delivery(_, :equal) => equal_part(division.exact, column, sheet.currency)
-    :delivery(_, :by_goods) => "Has {stake(division.exact, column, sheet.currency)} of goods delivered"
+    :delivery(_, :by_goods) =>
+      "Has {stake(division.exact, column, sheet.currency)} of goods delivered"
     :refund(_, some(:original_split)) => "{fraction(line.share(column), line.amount)} of {sheet.currency.format(line.amount)}, as the receipt was split"
     :refund(_, _) => "Had {stake(division.exact, column, sheet.currency)} left in the receipt"
   }

@@ -1,9 +1,9 @@
 // Turns a receipt's refunds into lines, each of which goes back along the receipt's own split.
 import ./lines { Line, Outcome, RefundRule, has_amount_and_payer }
-import ./promises { divisions, is_sent_back }
-import ./rounding { Exact, Rota }
+import ./money { Price, added }
+import ./promises/dividing { divisions, fits_split, follows_split, is_sent_back }
+import ./rounding { Division, Exact, Rota }
 import ./sheet { Family, Id, Receipt, Refund, column_of }
-import ./spreading
 
 pub spec fn are_refunds_for(refunds: [Line], receipt: Receipt, families: [Family]) -> Bool {
   refunds.size == receipt.refunds.size and every i, refund in receipt.refunds {
@@ -83,7 +83,7 @@ fn divide_refund(
   proved require split.parts.size == stakes.size and split.amount > 0
 
   receiver = column_of(families, refund.received_by) else return (:left_out(:no_payer), none)
-  (division, rule) = spreading.send_back(refund.amount, split, edit stakes, edit rota)
+  (division, rule) = send_back(refund.amount, split, edit stakes, edit rota)
     else return (:left_out(:refund_too_large(stakes.sum())), none)
   (:counted(receiver, division), rule)
 }
@@ -97,4 +97,80 @@ fn refund_line(refund: Refund, of: Id, take outcome: Outcome, rule: RefundRule? 
     source: :refund(of, rule),
     outcome,
   }
+}
+
+// Sends a refund back, and takes it off `stakes`, which is what each family still has in the
+// receipt. It follows `split`, the receipt's exact shares, if it can. Otherwise it goes by the
+// stakes, which stops rounding from giving a family more than it paid over several refunds. Returns
+// none if the refund is more than is left.
+fn send_back(
+  refund: Price,
+  split: Exact,
+  edit stakes: List<Int>,
+  edit rota: Rota,
+) -> (Division, RefundRule)? {
+  proved require stakes.size == rota.last_turns.size and every stake in stakes { stake >= 0 }
+  proved require split.parts.size == stakes.size and split.amount > 0
+  claim (result is none) == (refund > (old stakes).sum())
+  claim if result is none { stakes == old stakes }
+  claim rota.rounded
+    == (old rota).rounded + if result is some((division, _)) { [division] } else { [] }
+  claim stakes.size == (old stakes).size and rota.last_turns.size == stakes.size
+  claim if result is some((division, _)) {
+    division.exact.amount == refund
+      and division.shares.size == stakes.size
+      and stakes.sum() == (old stakes).sum() - refund
+      and every i, stake in stakes { stake == (old stakes)[i] - division.shares[i] }
+  }
+
+  claim if result is some((division, rule)) {
+    if fits_split(refund, split, old stakes) {
+      rule == :original_split and follows_split(division, refund, split)
+    } else {
+      rule == :what_is_left
+        and division.exact.unit == (old stakes).sum()
+        and division.exact.parts == (old stakes).map(stake => refund * stake)
+    }
+  }
+
+  // Nobody gets back more than they have left in the receipt.
+  claim every stake in stakes { stake >= 0 }
+
+  if refund > stakes.sum() { return none }
+  (exact, rule) = match along_split(refund, split, stakes) {
+    some(whole_cents) => (whole_cents, RefundRule.original_split)
+    none => (Exact.in_proportion(refund, stakes), RefundRule.what_is_left)
+  }
+
+  division = rota.round(exact)
+  stakes = added(stakes, division.shares.map(cents => -cents))
+  (division, rule)
+}
+
+// Divides a refund by a receipt's exact shares. Returns none if a part has a fraction of a cent, or
+// is more than its family has left.
+fn along_split(refund: Price, split: Exact, stakes: [Int]) -> Exact? {
+  proved require split.parts.size == stakes.size and split.amount > 0
+  claim (result is not none) == fits_split(refund, split, stakes)
+  claim if result is some(exact) {
+    exact.amount == refund
+      and exact.unit == 1
+      and exact.parts.size == stakes.size
+      and every i, cents in exact.parts {
+        cents <= stakes[i] and cents * (split.amount * split.unit) == refund * split.parts[i]
+      }
+  }
+
+  // A large refund times a large receipt's part is too much for an Int.
+  whole = i128(split.amount) * split.unit
+  var parts = List<Int>()
+  for column, part in split.parts {
+    invariant parts.sum() * whole == refund * split.parts[..column].sum()
+
+    scaled = i128(refund) * part
+    if scaled % whole != 0 or scaled / whole > stakes[column] { return none }
+    parts.push(Int(scaled / whole))
+  }
+
+  Exact(refund, parts, 1)
 }

@@ -77,3 +77,22 @@ test "a sheet that was settled by the old rule keeps its record, and owes the ce
   ]
   expect tab.count(css(".settle .paid")) == 2
 }
+
+test "a refund goes back along the split, and can't be more than is left" {
+  var stakes: List<Int> = [3000, 1000, 0], rota = Rota(3)
+  split = Exact(stakes.sum(), stakes, 1)
+  expect send_back(1000, split, edit stakes, edit rota)?.0.shares == [750, 250, 0]
+  expect send_back(3001, split, edit stakes, edit rota) is none
+  expect send_back(3000, split, edit stakes, edit rota)?.0.shares == [2250, 750, 0]
+}
+
+test "a receipt that's refunded a cent at a time gives everyone just what they paid" {
+  var stakes: List<Int> = [1, 5, 2], rota = Rota(3), returned: List<Int> = [0, 0, 0]
+  split = Exact(stakes.sum(), stakes, 1)
+  for _ in 0..8 {
+    (division, _) = send_back(1, split, edit stakes, edit rota) else panic("there's a cent left")
+    returned = added(returned, division.shares)
+  }
+
+  expect returned == [1, 5, 2]
+}

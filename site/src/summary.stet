@@ -40,8 +40,8 @@ pub fn is_locked(boxes: [Checkbox], at: Size) -> Bool {
   boxes[at].is_ticked and boxes.get(at + 1) == boxes[at]
 }
 
-// What a box is known by: its repayment, and how many like it are above. By position alone,
-// a box could become another repayment between a press and its release.
+// What a box is known by: its repayment, and how many like it are above. By position alone, a box
+// could become another repayment between a press and its release.
 pub fn box_key(boxes: [Checkbox], at: Size) -> (Repayment, Size) {
   repayment = boxes[at].repayment
   (repayment, boxes[..at].count(box => box.repayment == repayment))

@@ -21,8 +21,10 @@ pub fn caption(line: Line, sheet: Sheet) -> Caption {
   match line.source {
     :purchase(split) => Caption { start: describe_split(split, sheet.families) }
     :delivery(brought, :by_goods) => Caption { start: delivery_of(brought, sheet) }
-    :delivery(brought, :equal) =>
-      Caption { start: "{delivery_of(brought, sheet)},", ending: "split equally" }
+    :delivery(brought, :equal) => Caption {
+      start: "{delivery_of(brought, sheet)},",
+      ending: "split equally",
+    }
     :refund(of, _) => Caption { start: "Refund on {receipt_names([of], sheet)}" }
   }
 }
@@ -34,7 +36,9 @@ fn describe_split(split: Split, families: [Family]) -> Text {
   "As typed, and the rest {usual}"
 }
 
-fn delivery_of(brought: [Id], sheet: Sheet) -> Text { "Delivery of {receipt_names(brought, sheet)}" }
+fn delivery_of(brought: [Id], sheet: Sheet) -> Text {
+  "Delivery of {receipt_names(brought, sheet)}"
+}
 
 // What a statement calls a line. It has no caption there, so a refund's name says what it was on.
 pub fn full_name(line: Line, sheet: Sheet) -> Text {

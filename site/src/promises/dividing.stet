@@ -1,9 +1,9 @@
 // What the page promises of every line: when it's counted, and how it's then divided. None of this
 // runs. It's written apart from the code that divides the lines, so that one slip can't alter both.
-import ./cells { Cell, is_mismatch, is_resolved }
-import ./lines { Line }
-import ./rounding { Division, Exact, take_turns }
-import ./sheet { Family, Spread, is_family }
+import ../cells { Cell, is_mismatch, is_resolved }
+import ../lines { Line }
+import ../rounding { Division, Exact, take_turns }
+import ../sheet { Family, Spread, is_family }
 
 // The lines of the purchases and deliveries.
 pub spec fn charges(lines: [Line]) -> List<Line> { lines.filter(line => not line.is_refund()) }
@@ -128,8 +128,7 @@ pub spec fn is_sent_back(line: Line, charge: Line, earlier: [Line], families: [F
   stakes = range_list(0, families.size)
     .map(column => charge.share(column) - earlier.sum(refund => refund.share(column)))
   if fits_split(line.amount, charged.exact, stakes) {
-    return rule == some(:original_split)
-      and follows_split(division, line.amount, charged.exact)
+    return rule == some(:original_split) and follows_split(division, line.amount, charged.exact)
   }
 
   rule == some(:what_is_left)

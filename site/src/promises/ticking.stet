@@ -1,9 +1,9 @@
 // What the checklist promises a parent, from the sheet to the boxes and back. None of this runs.
-import ./changes
-import ./ledger { Ledger, are_the_same }
-import ./settling { Transfer, rest_still_settles }
-import ./sheet { Family, Repayment, Sheet, max_on_record, max_ticked }
-import ./summary { Checkbox, checklist, repayments_in }
+import ../changes
+import ../ledger { Ledger, are_the_same }
+import ../settling { Transfer, rest_still_settles }
+import ../sheet { Family, Repayment, Sheet, max_on_record, max_ticked }
+import ../summary { Checkbox, checklist, repayments_in }
 
 // The boxes that aren't ticked come to just what each family owes, or is owed.
 pub proof fn open_boxes_settle_everything(sheet: Sheet, books: Ledger, boxes: [Checkbox]) {
@@ -11,12 +11,14 @@ pub proof fn open_boxes_settle_everything(sheet: Sheet, books: Ledger, boxes: [C
     and identical(books, Ledger(sheet))
     and identical(boxes, checklist(books, sheet))
   claim every column, family in sheet.families {
-    books.balances[column] + repayments_in(boxes, false).sum(repayment => repayment.effect(family.id))
+    books.balances[column]
+        + repayments_in(boxes, false).sum(repayment => repayment.effect(family.id))
       == 0
   }
 
   prove every column, family in sheet.families {
-    books.balances[column] + repayments_in(boxes, false).sum(repayment => repayment.effect(family.id))
+    books.balances[column]
+        + repayments_in(boxes, false).sum(repayment => repayment.effect(family.id))
       == 0
   } by {
     have_one_effect(books.plan, books.repayments_due(), sheet.families, column)

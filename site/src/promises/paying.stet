@@ -1,12 +1,12 @@
 // What a payment and a let-off promise a parent. None of this runs.
-import ./changes { Change }
-import ./ledger { Ledger, are_the_same }
-import ./postings { Posting, share_of, total_let_off }
-import ./settling {
+import ../changes { Change }
+import ../ledger { Ledger, are_the_same }
+import ../postings { Posting, share_of, total_let_off }
+import ../settling {
   Transfer, fewer_are_orderly, is_orderly, orderly_plan_settles, rest_still_settles,
   shrunk_still_settles,
 }
-import ./sheet { Dealing, Family, Payment, Repayment, Sheet, column_of }
+import ../sheet { Dealing, Family, Payment, Repayment, Sheet, column_of }
 
 part proofs/paying
 
