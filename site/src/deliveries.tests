@@ -1,10 +1,25 @@
 import test_tabs { css }
+import ./entries
 import ./helpers {
   add_family, add_receipt, add_refund, also_on_record, enter, open_sheet, pick, problems,
   repayments, shares, sheet_of, statement_of, three, with_van,
 }
+import ./rounding { Rota }
 
 with test_tabs
+
+test "a delivery charge follows the shares of everything that it brought, and needs something" {
+  sheet = sheet_of(three, [
+    :add_purchase("Cake", 20_00, 1, :equal),
+    :set_cell(4, 3, some(:exempt)),
+    :add_purchase("Hats", 40_00, 1, :equal),
+    :set_cell(5, 2, some(:percent(100_00))),
+  ])
+  earlier = entries.enter_all(sheet.receipts, sheet.families)
+  var rota = Rota(3)
+  expect rota.round(divide(600, [4, 5], :by_goods, earlier, sheet.families)).shares == [100, 500, 0]
+  expect divide(600, [], :by_goods, earlier, sheet.families) fails Problem.nothing_delivered
+}
 
 test "a split by goods magnifies the spare cent of cheap goods, and an equal one doesn't" {
   tab = open_sheet(sheet_of(three, [

@@ -1,24 +1,17 @@
 // Works down the sheet's receipts, and divides each one and its refunds among the families.
 import ./cells
-import ./lines { Line, Outcome, Problem, Source, has_amount_and_payer }
-import ./promises/dividing { are_divided, divisions, is_divided, is_exempt_from_all, is_spread }
+import ./deliveries { spares_the_exempt }
+import ./lines {
+  Entry, Line, Outcome, Problem, Source, charges_of, has_amount_and_payer, refunds_of,
+}
+import ./promises/dividing {
+  are_divided, divisions, goods_of, has_an_x, is_divided, is_exempt_from_all, must_pay_nothing,
+}
 import ./refunds {
   follow_charge, are_refunds_for, are_within_shares, cancel_out_if_full, enter_refunds,
 }
-import ./rounding { Division, Exact, Rota, take_turns }
-import ./sheet { Family, Id, Receipt, Split, column_of }
-import ./spreading
-
-// A receipt's own line, and those of its refunds.
-pub data Entry { charge: Line, refunds: List<Line> }
-
-pub spec fn Entry.adds_up(self, family_count: Int) -> Bool {
-  @charge.adds_up(family_count) and every refund in @refunds { refund.adds_up(family_count) }
-}
-
-pub spec fn charges_of(entries: [Entry]) -> List<Line> { entries.map(entry => entry.charge) }
-
-pub spec fn refunds_of(entries: [Entry]) -> List<Line> { entries.flat_map(entry => entry.refunds) }
+import ./rounding { Exact, Rota, take_turns }
+import ./sheet { Family, Receipt, Split, column_of }
 
 pub spec fn is_charge_for(line: Line, receipt: Receipt, families: [Family]) -> Bool {
   line.id == receipt.id
@@ -40,17 +33,6 @@ pub spec fn is_source_for(source: Source, receipt: Receipt) -> Bool {
 spec fn follows_cells(exact: Exact, split: Split, families: [Family]) -> Bool {
   exact.parts.size == families.size and every column, family in families {
     split.cell_for(family).allows(exact.amount, exact.parts[column], exact.unit)
-  }
-}
-
-spec fn is_exempt(receipt: Receipt, family: Family) -> Bool {
-  receipt.kind is :purchase(split) and split.cells.get(family.id) == some(:exempt)
-}
-
-// Whether this is a delivery that brought only things that the family is exempt from.
-spec fn brought_nothing_for(receipt: Receipt, family: Family, receipts: [Receipt]) -> Bool {
-  receipt.kind is :delivery(brought) and every other in receipts {
-    if brought.has(other.id) { is_exempt(other, family) }
   }
 }
 
@@ -76,9 +58,7 @@ pub fn enter_all(receipts: [Receipt], families: [Family]) -> List<Entry> {
   // An exempt family pays nothing toward the item, or toward its delivery.
   claim every row, entry in result {
     every column, family in families {
-      if is_exempt(receipts[row], family) or brought_nothing_for(receipts[row], family, receipts) {
-        entry.charge.share(column) == 0
-      }
+      if must_pay_nothing(family, receipts[row], receipts) { entry.charge.share(column) == 0 }
     }
   }
 
@@ -92,8 +72,8 @@ pub fn enter_all(receipts: [Receipt], families: [Family]) -> List<Entry> {
     invariant refunding.rounded == divisions(refunds_of(entries))
 
     prove every family in families {
-      if brought_nothing_for(receipt, family, receipts) and receipt.kind is :delivery(brought) {
-        has_only_exemptions(family, brought, entries)
+      if must_pay_nothing(family, receipt, receipts) and receipt.kind is :delivery(brought) {
+        is_exempt_from_all(family, goods_of(brought, charges_of(entries)))
       }
     }
 
@@ -114,12 +94,14 @@ fn enter_charge(receipt: Receipt, families: [Family], earlier: [Entry], edit rot
   claim is_divided(result, charges_of(earlier), families)
   claim rota.rounded == (old rota).rounded + divisions([result])
   claim every column, family in families {
-    if is_exempt(receipt, family) { result.share(column) == 0 }
+    if has_an_x(family, receipt) { result.share(column) == 0 }
   }
 
   claim if receipt.kind is :delivery(brought) {
     every column, family in families {
-      if has_only_exemptions(family, brought, earlier) { result.share(column) == 0 }
+      if is_exempt_from_all(family, goods_of(brought, charges_of(earlier))) {
+        result.share(column) == 0
+      }
     }
   }
 
@@ -140,24 +122,6 @@ fn enter_charge(receipt: Receipt, families: [Family], earlier: [Entry], edit rot
   }
 }
 
-spec fn spares_the_exempt(line: Line, families: [Family]) -> Bool {
-  every column, family in families {
-    if line.exempts(family.id) { line.share(column) == 0 }
-  }
-}
-
-spec fn has_only_exemptions(family: Family, brought: [Id], earlier: [Entry]) -> Bool {
-  every entry in earlier {
-    if brought.has(entry.charge.id) { entry.charge.exempts(family.id) }
-  }
-}
-
-spec fn has_no_share(column: Int, brought: [Id], earlier: [Entry]) -> Bool {
-  every entry in earlier {
-    if brought.has(entry.charge.id) { entry.charge.share(column) == 0 }
-  }
-}
-
 fn divide_charge(receipt: Receipt, families: [Family], earlier: [Entry], edit rota: Rota) -> Outcome
     fails Problem {
   proved require rota.last_turns.size == families.size
@@ -170,114 +134,9 @@ fn divide_charge(receipt: Receipt, families: [Family], earlier: [Entry], edit ro
       row = families.map(family => split.cell_for(family))
       cells.resolve(receipt.amount, row) catch mismatch { fail Problem.mismatch(mismatch) }
     }
-    :delivery(brought) => divide_delivery(receipt, brought, families, earlier)
+    :delivery(brought) =>
+      deliveries.divide(receipt.amount, brought, receipt.spread, earlier, families)
   }
 
   :counted(payer, rota.round(exact))
-}
-
-fn divide_delivery(receipt: Receipt, brought: [Id], families: [Family], earlier: [Entry]) -> Exact
-    fails Problem {
-  proved require every entry in earlier { entry.charge.adds_up(families.size) }
-  proved require every entry in earlier { spares_the_exempt(entry.charge, families) }
-
-  spec listed = charges_of(earlier).filter(item => brought.has(item.id))
-  claim fails == (listed.is_empty() or any item in listed { item.outcome is :left_out(_) })
-  claim if fails problem {
-    if listed.is_empty() { problem is :nothing_delivered } else { problem is :waiting }
-  }
-
-  claim if succeeds {
-    result.amount == receipt.amount
-      and is_spread(result, receipt.amount, receipt.spread, listed, families)
-  }
-
-  claim if succeeds {
-    result.parts.size == families.size and every column, family in families {
-      if has_only_exemptions(family, brought, earlier) { result.parts[column] == 0 }
-    }
-  }
-
-  items = goods(brought, earlier, families.size)
-  prove every column, family in families {
-    if has_only_exemptions(family, brought, earlier) {
-      has_no_share(column, brought, earlier) and is_exempt_from_all(family, listed)
-    }
-  }
-
-  exact = match receipt.spread {
-    :by_goods => spreading.spread_delivery(receipt.amount, items, families.size)
-    :equal => spreading.spread_equally(receipt.amount, exempt_from_all(brought, earlier, families))
-  }
-
-  proof if not listed.is_empty() { somebody_pays(listed[0], families) }
-  prove items.is_empty() or items[0].exact.amount > 0
-  exact else fail Problem.nothing_delivered
-}
-
-// Not every family can be exempt from a line that's counted.
-proof fn somebody_pays(line: Line, families: [Family]) {
-  require line.adds_up(families.size) and spares_the_exempt(line, families)
-  require line.outcome is :counted(_, _)
-  claim any family in families { not line.exempts(family.id) }
-}
-
-// For each family, whether it's exempt from everything in a delivery, as all are from an empty one.
-fn exempt_from_all(brought: [Id], earlier: [Entry], families: [Family]) -> List<Bool> {
-  spec listed = charges_of(earlier).filter(item => brought.has(item.id))
-  claim result == families.map(family => is_exempt_from_all(family, listed))
-
-  var are_exempt = List.filled(families.size, true)
-  for entry in earlier {
-    if not brought.has(entry.charge.id) { continue }
-    for column, family in families {
-      if not entry.charge.exempts(family.id) { are_exempt[column] = false }
-    }
-  }
-
-  are_exempt
-}
-
-// How each of the purchases in a delivery was divided.
-fn goods(brought: [Id], earlier: [Entry], family_count: Size) -> List<Division> fails Problem {
-  proved require every entry in earlier { entry.charge.adds_up(family_count) }
-  claim if succeeds {
-    every item in result { item.shares.size == family_count }
-  }
-
-  claim if succeeds {
-    every column in 0..family_count {
-      if has_no_share(column, brought, earlier) {
-        every item in result { item.shares[column] == 0 }
-      }
-    }
-  }
-
-  spec listed = charges_of(earlier).filter(item => brought.has(item.id))
-  claim if fails problem { problem is :waiting }
-  claim fails == any item in listed { item.outcome is :left_out(_) }
-  claim if succeeds { are_divisions_of(result, listed, family_count) }
-
-  var found = List<Division>()
-  for at, entry in earlier {
-    invariant are_divisions_of(
-      found,
-      charges_of(earlier[..at]).filter(item => brought.has(item.id)),
-      family_count,
-    )
-
-    if not brought.has(entry.charge.id) { continue }
-    :counted(_, division) = entry.charge.outcome else fail Problem.waiting
-    found.push(division)
-  }
-
-  found
-}
-
-spec fn are_divisions_of(found: [Division], items: [Line], family_count: Int) -> Bool {
-  found.size == items.size
-    and found.sum(item => item.exact.amount) == items.sum(item => item.amount)
-    and every column in 0..family_count {
-      found.sum(item => item.shares[column]) == items.sum(item => item.share(column))
-    }
 }

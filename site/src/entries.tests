@@ -1,6 +1,6 @@
 import ./cells { Cell }
 import ./money { Price }
-import ./sheet { Basis, Refund }
+import ./sheet { Basis, Id, Refund }
 
 const families: List<Family> = [
   Family { id: 1, name: "Ames", children: 2 },

@@ -1,6 +1,6 @@
 // All that follows from a sheet: its lines, each family's balance, and the repayments to make.
-import ./entries { Entry, charges_of, is_charge_for, is_source_for, refunds_of }
-import ./lines { Line }
+import ./entries { is_charge_for, is_source_for }
+import ./lines { Entry, Line, charges_of, refunds_of }
 import ./money
 import ./postings { Posting, are_posted, counted_for, share_of }
 import ./promises/dividing {

@@ -119,3 +119,14 @@ pub fn Line.paid_by(self, column: Int) -> Int {
 pub fn Line.problem(self) -> Problem? {
   if @outcome is :left_out(problem) { problem } else { none }
 }
+
+// A receipt's own line, and those of its refunds.
+pub data Entry { charge: Line, refunds: List<Line> }
+
+pub spec fn Entry.adds_up(self, family_count: Int) -> Bool {
+  @charge.adds_up(family_count) and every refund in @refunds { refund.adds_up(family_count) }
+}
+
+pub spec fn charges_of(entries: [Entry]) -> List<Line> { entries.map(entry => entry.charge) }
+
+pub spec fn refunds_of(entries: [Entry]) -> List<Line> { entries.flat_map(entry => entry.refunds) }

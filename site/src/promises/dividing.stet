@@ -3,7 +3,7 @@
 import ../cells { Cell, is_mismatch, is_resolved }
 import ../lines { Line }
 import ../rounding { Division, Exact, take_turns }
-import ../sheet { Family, Spread, is_family }
+import ../sheet { Family, Id, Receipt, Spread, is_family }
 
 // The lines of the purchases and deliveries.
 pub spec fn charges(lines: [Line]) -> List<Line> { lines.filter(line => not line.is_refund()) }
@@ -31,8 +31,7 @@ pub spec fn is_divided(line: Line, above: [Line], families: [Family]) -> Bool {
 
   match line.source {
     :purchase(split) => follows_row(line, families.map(family => split.cell_for(family)))
-    :delivery(brought, spread) =>
-      follows_goods(line, spread, above.filter(item => brought.has(item.id)), families)
+    :delivery(brought, spread) => follows_goods(line, spread, goods_of(brought, above), families)
     :refund(_, _) => false
   }
 }
@@ -44,6 +43,11 @@ pub spec fn follows_row(line: Line, row: [Cell]) -> Bool {
     :left_out(:mismatch(mismatch)) => is_mismatch(mismatch, line.amount, row)
     else => false
   }
+}
+
+// The lines that a delivery brought, of those above it.
+pub spec fn goods_of(brought: [Id], above: [Line]) -> List<Line> {
+  above.filter(item => brought.has(item.id))
 }
 
 // A delivery is counted once all of its goods are.
@@ -78,10 +82,26 @@ pub spec fn is_spread(
   }
 }
 
+// It takes an `x` on each of them. A share of nothing, as from `$0`, isn't an exemption.
 pub spec fn is_exempt_from_all(family: Family, goods: [Line]) -> Bool {
   every item in goods {
     item.source is :purchase(split) and split.cell_for(family) == :exempt
   }
+}
+
+// What an exemption promises, in terms of what was typed: the family pays nothing toward that
+// purchase, or toward a delivery that brought only such purchases.
+pub spec fn must_pay_nothing(family: Family, receipt: Receipt, receipts: [Receipt]) -> Bool {
+  match receipt.kind {
+    :purchase(_) => has_an_x(family, receipt)
+    :delivery(brought) => every other in receipts {
+      if brought.has(other.id) { has_an_x(family, other) }
+    }
+  }
+}
+
+pub spec fn has_an_x(family: Family, receipt: Receipt) -> Bool {
+  receipt.kind is :purchase(split) and split.cells.get(family.id) == some(:exempt)
 }
 
 // Whether the goods that are above a delivery are just the purchases that it lists.
