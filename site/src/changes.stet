@@ -6,12 +6,12 @@ import ./ledger { Ledger }
 import ./money { Currency, Price }
 import ./promises/paying { is_let_off, is_paid_toward }
 import ./postings { total_let_off }
+import ./refusals { Refusal }
 import ./sheet {
   Basis, Dealing, Family, Id, Kind, Payment, Receipt, Refund, Repayment, Sheet, Split, Spread,
   are_apart, follow_their_goods, has_purchase, is_name, is_note, max_families, max_id, max_lines,
   max_on_record, max_ticked, share_no_ids,
 }
-import ./wording
 
 part proofs/changes
 
@@ -42,42 +42,6 @@ pub type Change =
 
 // What a receipt and a refund both have.
 pub type Detail = name(Text) | amount(Price) | payer(Id)
-
-// `gone` is for a change to something that has since been removed, as by another tab.
-pub type Refusal =
-  | no_name
-  | name_taken
-  | too_many_families
-  | too_many_lines
-  | family_has_paid
-  | family_on_record
-  | same_family
-  | long_note
-  | over_share(family: Text, share: Int)
-  | used_up
-  | unsound
-  | gone
-  | out_of_date
-
-pub fn Refusal.advice(self, currency: Currency) -> Text {
-  match self {
-    :no_name => "That needs a name."
-    :name_taken => "Another family already has that name."
-    :too_many_families => "A sheet has room for {max_families} families."
-    :too_many_lines => "A sheet has room for {max_lines} rows."
-    :family_has_paid => "This family has paid or received money. Give its rows to another family, and unmark its repayments, before you remove it."
-    :family_on_record =>
-      "This family is named under “Also on record”. Remove those lines before you remove it."
-    :same_family => wording.same_family_advice
-    :long_note => wording.note_advice
-    :over_share(family, share) => "{family} can't be let off more in all than its share of the party, which is {currency.format(share)}. Nothing was let off."
-    :used_up => "This sheet can't record any more. Start a new one."
-    :unsound => "That sheet is damaged."
-    :gone => "That's no longer on the sheet."
-    :out_of_date =>
-      "Another tab had changed the sheet, so that wasn't done. This is the sheet as it is now."
-  }
-}
 
 pub spec fn is_one_fewer(after: [Repayment], before: [Repayment], gone: Repayment) -> Bool {
   before.find(gone) is some(at) and after == before.without(at)

@@ -5,6 +5,7 @@ import ./cells { Cell, Heads }
 import ./changes { Change }
 import ./generated { Edit, Pick, edited }
 import ./money { Price }
+import ./refusals { Refusal }
 import ./sheet { Basis, Id, Sheet, Spread }
 
 // `other` is the family that a cell is for, the purchase that was delivered, or the receipt that
@@ -170,7 +171,7 @@ test "choosing how a delivery is split alters just that, and no other row has th
     if receipt.kind is :delivery(_) {
       expect_setting(sheet, change, Fact { of: receipt.id, what: "spread", value: spread.name })
     } else {
-      expect changes.apply(sheet, change) fails changes.Refusal.gone
+      expect changes.apply(sheet, change) fails Refusal.gone
     }
   }
 }
@@ -194,9 +195,9 @@ test "an edit of a family leaves the other families' cells" (
 
   if facts_of(sheet).any(fact => fact.what == "payer" and fact.value == "{of}")
       or sheet.repaid.any(repayment => [repayment.from, repayment.to].has(of)) {
-    expect changes.apply(sheet, :remove_family(of)) fails changes.Refusal.family_has_paid
+    expect changes.apply(sheet, :remove_family(of)) fails Refusal.family_has_paid
   } else if sheet.dealings.any(it => [it.repayment().from, it.repayment().to].has(of)) {
-    expect changes.apply(sheet, :remove_family(of)) fails changes.Refusal.family_on_record
+    expect changes.apply(sheet, :remove_family(of)) fails Refusal.family_on_record
   } else {
     expect_change(sheet, :remove_family(of), [], fact => fact.of == of or fact.other == of)
   }

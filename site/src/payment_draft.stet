@@ -4,6 +4,7 @@ import ./changes
 import ./ledger { Ledger }
 import ./line_draft { Unfinished }
 import ./money { Currency }
+import ./refusals { Refusal }
 import ./sheet { Id, Payment, Repayment, Sheet, is_note }
 import ./wording
 
@@ -20,13 +21,13 @@ pub fn PaymentDraft.finish(self, sheet: Sheet) -> Payment fails Unfinished {
   from = on_sheet(@from, sheet) else fail Unfinished { field: "from", advice: "Choose who paid." }
   to = on_sheet(@to, sheet) else fail Unfinished { field: "to", advice: "Choose who was paid." }
   if from == to {
-    fail Unfinished { field: "to", advice: wording.same_family_advice }
+    fail Unfinished { field: "to", advice: Refusal.same_family.advice(sheet.currency) }
   }
 
   amount = money.read_price(@amount)
     else fail Unfinished { field: "amount", advice: wording.price_advice }
   if not is_note(unicode.trim(@note)) {
-    fail Unfinished { field: "note", advice: wording.note_advice }
+    fail Unfinished { field: "note", advice: Refusal.long_note.advice(sheet.currency) }
   }
 
   Payment { from, to, amount, note: @note }

@@ -1,11 +1,9 @@
 // Says in words what each line is, and what's wrong with one that can't be counted.
 import ./lines { Line, Problem, RefundRule }
 import ./money { Currency }
-import ./sheet { Basis, Family, Id, Sheet, Split, Spread, max_note_characters }
+import ./sheet { Basis, Family, Id, Sheet, Split, Spread }
 
 pub const price_advice = "An amount looks like 12.50, and is above zero and under a million."
-pub const same_family_advice = "A family can't pay itself. Choose two different families."
-pub const note_advice = "A note has room for {max_note_characters} characters."
 
 pub const usual_refund_name = "Refund"
 
