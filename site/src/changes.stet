@@ -1,5 +1,5 @@
 // Every way in which a sheet can be edited. The edits themselves are in this module's parts, where
-// they're private, so that none can be made except through `apply`.
+// they're private, so that a changed sheet can only come from `apply`.
 import unicode
 import ./cells { Cell, Heads }
 import ./promises/editing { keeps_exemptions, keeps_spreads }

@@ -250,6 +250,22 @@ test "paying part or all of a repayment shrinks just that one" (
   expect Ledger(paid).repayments_due() == plan
 }
 
+test "trying a payment out gives the repayments that recording it does" (
+  edits: List<Edit>,
+  from: Pick,
+  to: Pick,
+  amount: SmallPrice,
+) {
+  sheet = edited(edits)
+  tried = Payment { from, to, amount }
+  paid = apply(sheet, :record_payment(tried)) catch _ {
+    expect due_after(sheet, tried) fails _
+    return
+  }
+
+  expect due_after(sheet, tried) == Ledger(paid).repayments_due()
+}
+
 test "a list that was kept gives way to a shorter one at any other payment, or at a removal" {
   part = payment(3, 1, 42_65)
   expect Ledger(after([part])).plan.size == 3

@@ -42,11 +42,10 @@ pub fn PaymentDraft.needs_warning(self, books: Ledger, sheet: Sheet) -> Bool {
   changes_others(payment, books, sheet)
 }
 
-// Whether an open repayment between any other pair of families would change or go. This tries the
-// payment on a copy of the sheet, and one that would be refused changes nothing.
+// Whether an open repayment between any other pair of families would change or go. A payment that
+// would be refused changes nothing.
 pub fn changes_others(payment: Payment, books: Ledger, sheet: Sheet) -> Bool {
-  paid = changes.apply_if_seen(sheet, sheet, :record_payment(payment)) catch _ { return false }
-  after = Ledger(paid).repayments_due()
+  after = changes.due_after(sheet, payment) catch _ { return false }
   books.repayments_due().any(
     open => not (open.involves(payment.from) and open.involves(payment.to)) and not after.has(open)
   )

@@ -43,6 +43,13 @@ fn record_payment(edit sheet: Sheet, typed: Payment) fails Refusal {
   sheet.dealings.push(dealing)
 }
 
+// The repayments that would be open after a payment. The page may only call `apply` through
+// `apply_if_seen`, as `app` claims. This needs no such check, since it gives no sheet to save.
+pub fn due_after(take sheet: Sheet, payment: Payment) -> List<Repayment> fails Refusal {
+  record_payment(edit sheet, payment)
+  Ledger(sheet).repayments_due()
+}
+
 // A sum that's paid toward one repayment leaves the others. Any other sum leaves nothing agreed, so
 // the ledger works the plan out afresh.
 fn still_agreed(take plan: List<Repayment>, paid: Repayment) -> List<Repayment> {
