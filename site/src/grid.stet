@@ -8,6 +8,7 @@ import ./ledger { Ledger }
 import ./line_row { LineRow }
 import ./party
 import ./sheet { Family }
+import ./totals { Total }
 
 // The table only needs to know which rows there are, since `LineRow` draws them.
 data RowKey { id: Int, name: Text }
@@ -22,38 +23,40 @@ const payer_width = 104
 const least_family_width = 100
 const menu_width = 48
 
+// These are the largest sums that the two least widths hold. Each further digit or comma takes
+// `character_width` more.
+const amount_that_fits = 99_999_99
+const share_that_fits = 999_99
+const character_width = 8
+
 fn name_width(family_count: Size) -> Width {
   if family_count < 7 { 256 } else { 220 }
 }
 
-// The least width holds an amount under 100,000. The party's total is in this column too.
+// The party's total is in this column too.
 fn amount_width(books: Ledger) -> Width {
-  var largest = max(99_999_99, books.total())
+  var largest = books.total()
   for line in books.lines { largest = max(largest, line.amount) }
-  Width(least_amount_width + 8 * (whole_characters(largest) - 6))
+  Width(least_amount_width + extra_width(largest, amount_that_fits))
+}
+
+// A total has no spare cent to mark, so it has room for one more digit than a share.
+fn family_width(books: Ledger) -> Width {
+  var largest = 0
+  for line in books.lines { largest = max(largest, line.largest_part()) }
+  for total in Total.all {
+    for cents in total.by_family(books) { largest = max(largest, cents.abs() / 10) }
+  }
+
+  Width(least_family_width + extra_width(largest, share_that_fits))
+}
+
+// How much wider a column has to be for `largest`, than for the sum that `fits` it already.
+fn extra_width(largest: Int, fits: Int) -> Int {
+  character_width * (whole_characters(max(largest, fits)) - whole_characters(fits))
 }
 
 fn whole_characters(cents: Int) -> Size { (cents / 100).with_commas().size }
-
-// The least width holds a share under 1,000. A total has no spare cent to mark, so it has room for
-// one more digit.
-fn family_width(books: Ledger) -> Width {
-  var largest = 999_99
-  for line in books.lines { largest = max(largest, line.largest_part()) }
-  for column, balance in books.balances {
-    for total in [
-      books.cost_to(column),
-      books.paid_by(column),
-      books.handed_over_by(column),
-      books.let_off_for(column),
-      balance,
-    ] {
-      largest = max(largest, total.abs() / 10)
-    }
-  }
-
-  Width(least_family_width + 8 * (whole_characters(largest) - 3))
-}
 
 fn columns_for(families: [Family], amounts: Width, shares: Width) -> List<Column> {
   var columns: List<Column> = [
@@ -106,7 +109,9 @@ pub view Grid() {
     }
     view body() {
       for line in party.books.lines row_height 54 { <LineRow line={line}/> }
-      <Totals/>
+      for total in Total.all {
+        if total.is_in_grid(party.books) { <TotalRow total={total}/> }
+      }
     }
   </data_table.Table>
 }
@@ -129,50 +134,31 @@ view FamilyHeading(family: Family, column: Int) {
   </th>
 }
 
-view Totals() {
-  books = party.books
+view TotalRow(total: Total) {
+  figures = total.by_family(party.books)
 
-  <TotalRow label="Share of the party" in_all={books.total()}>
-    view cell(column) { {party.currency.format(books.cost_to(column))} }
-  </TotalRow>
-  <TotalRow label="Paid to shops, less refunds" in_all={books.total()}>
-    view cell(column) { {party.currency.format(books.paid_by(column))} }
-  </TotalRow>
-  if not books.ticked.is_empty() or not books.payments().is_empty() {
-    <TotalRow label="Repaid to other families" in_all={none}>
-      view cell(column) { {party.currency.format(books.handed_over_by(column))} }
-    </TotalRow>
-  }
-  if not books.let_offs().is_empty() {
-    <TotalRow label="Let off" in_all={none}>
-      view cell(column) { {party.currency.format(books.let_off_for(column))} }
-    </TotalRow>
-  }
-  <TotalRow id="balance-row" label="Balance" in_all={none}>
-    view cell(column) {
-      balance = books.balances.get(column) else return
-      <span class.success={balance > 0} class.danger={balance < 0}>
-        {party.currency.format_signed(balance)}
-      </span>
-    }
-  </TotalRow>
-}
-
-view TotalRow(label: Str, in_all: Int?, cell: view(Int), ...tr) {
-  <tr class="totals" ...>
-    <td>{label}</td>
+  <tr class="totals" id={if total is :balance { "balance-row" } else { none }}>
+    <td>{total.label}</td>
+    // The other totals pass between the families, so they come to zero.
     <td class="numeric">
-      if in_all is some(cents) { {party.currency.format(cents)} }
+      if total is :share | :paid_to_shops { {party.currency.format(party.books.total())} }
     </td>
     <td></td>
     for column, family in party.families {
+      cents = figures[column]
       <td
         class="numeric"
         class.pinned={cursor.column == column}
         data-color={badge.color_of(column)}
       >
         <span class="on-paper">{family.name}</span>
-        cell(column)
+        if total is :balance {
+          <span class.success={cents > 0} class.danger={cents < 0}>
+            {party.currency.format_signed(cents)}
+          </span>
+        } else {
+          {party.currency.format(cents)}
+        }
       </td>
     }
     <td></td>

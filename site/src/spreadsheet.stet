@@ -2,6 +2,7 @@
 import csv
 import ./ledger { Ledger }
 import ./sheet { Sheet }
+import ./totals { Total }
 import ./wording
 
 type Amount = Decimal(2)
@@ -28,30 +29,12 @@ pub fn to_csv(books: Ledger, sheet: Sheet) -> Text {
     )
   }
 
-  writer.write_row(
-    total_row("Share of the party", List.filled_by(count, column => books.cost_to(column)))
-  )
-  writer.write_row(
-    total_row("Paid to shops, less refunds", List.filled_by(count, column => books.paid_by(column)))
-  )
-  writer.write_row(
-    total_row(
-      "Repaid to other families",
-      List.filled_by(count, column => books.handed_over_by(column)),
-    )
-  )
-  if not books.let_offs().is_empty() {
-    writer.write_row(
-      total_row("Let off", List.filled_by(count, column => books.let_off_for(column)))
-    )
+  for total in Total.all {
+    if not total.is_in_file(books) { continue }
+    figures = total.by_family(books)
+    writer.write_row([total.label, "", number(figures.sum()), ""] + figures.map(number))
   }
-
-  writer.write_row(total_row("Balance", books.balances))
 
   // Excel needs this mark to read the file as UTF-8.
   "\u{feff}{writer.take_text()}"
-}
-
-fn total_row(label: Str, totals: [Int]) -> List<Text> {
-  [label, "", number(totals.sum()), ""] + totals.map(number)
 }
