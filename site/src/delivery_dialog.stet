@@ -2,11 +2,13 @@
 import ./dialogs
 import ./draft_fields { DraftFields }
 import ./form_dialog { FormDialog }
+import ./forms { Form }
 import ./line_draft { LineDraft }
 import ./party
 import ./sheet { Id, Spread }
 import ./wording
 
+const form = Form.delivery
 const intro = "The charge is split by each family's share of the goods, or else equally. A family that's exempt from all of the goods pays none of it."
 const nothing_ticked = "Tick at least one thing that it brought."
 
@@ -27,9 +29,7 @@ pub view DeliveryDialog(first: Id?) {
     }
 
     (amount, payer) = @draft.finish(party.current) catch unfinished {
-      @advice = unfinished.advice
-      Window.focus("new-delivery-{unfinished.field}")
-      return
+      return form.point_out(unfinished, edit @advice)
     }
 
     if party.apply(:add_delivery(@draft.name, amount, payer, @brought, @spread)) { dialogs.close() }
@@ -44,7 +44,7 @@ pub view DeliveryDialog(first: Id?) {
   >
     <Goods brought={edit @brought}/>
     <DraftFields
-      form="delivery"
+      form={form}
       draft={edit @draft}
       name_label="Description"
       example="Party shop delivery"

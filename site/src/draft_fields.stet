@@ -1,11 +1,12 @@
 import ./family_options { FamilyOptions }
 import ./form_field { FormField }
+import ./forms { Form }
 import ./line_draft { LineDraft }
 import ./party
 
-// The name, amount and payer of a new line. The fields' ids begin with "new-" and then `form`.
+// The name, amount and payer of a new line.
 pub view DraftFields(
-  form: Str,
+  form: Form,
   edit draft: LineDraft,
   name_label: Str,
   example: Str,
@@ -13,12 +14,12 @@ pub view DraftFields(
 ) {
   <label class="draft-name">
     {name_label}
-    <FormField id="new-{form}-name" placeholder={example} text={edit @draft.name}/>
+    <FormField id={form.id_of(:name)} placeholder={example} text={edit @draft.name}/>
   </label>
   <label>
     "Amount"
     <FormField
-      id="new-{form}-amount"
+      id={form.id_of(:amount)}
       inputmode="decimal"
       placeholder={party.currency.format(0)}
       text={edit @draft.amount}
@@ -26,7 +27,7 @@ pub view DraftFields(
   </label>
   <label>
     {payer_label}
-    <select id="new-{form}-payer" value={edit @draft.payer}>
+    <select id={form.id_of(:payer)} value={edit @draft.payer}>
       <option value="">"Choose…"</option>
       <FamilyOptions/>
     </select>

@@ -3,10 +3,13 @@ import ./dialogs
 import ./family_options { FamilyOptions }
 import ./form_dialog { FormDialog }
 import ./form_field { FormField }
+import ./forms { Form }
 import ./inline_field
 import ./party
 import ./payment_draft { PaymentDraft }
 import ./sheet { Id }
+
+const form = Form.payment
 
 pub view PaymentDialog(first: PaymentDraft) {
   var draft = first
@@ -15,14 +18,12 @@ pub view PaymentDialog(first: PaymentDraft) {
 
   // A form that comes filled in is for another sum, so typing replaces the one that's there.
   task choose_amount {
-    if not first.amount.is_empty() { inline_field.select_number("payment-amount") }
+    if not first.amount.is_empty() { inline_field.select_number("{form.id_of(:amount)}") }
   }
 
   fn record() {
     payment = @draft.finish(party.current) catch unfinished {
-      @advice = unfinished.advice
-      Window.focus("payment-{unfinished.field}")
-      return
+      return form.point_out(unfinished, edit @advice)
     }
 
     if party.apply(:record_payment(payment)) { dialogs.close() }
@@ -35,12 +36,12 @@ pub view PaymentDialog(first: PaymentDraft) {
     advice={edit @advice}
     on.submit={record()}
   >
-    <FamilyField id="payment-from" label="Who paid" chosen={edit @draft.from}/>
-    <FamilyField id="payment-to" label="Who was paid" chosen={edit @draft.to}/>
+    <FamilyField id={form.id_of(:from)} label="Who paid" chosen={edit @draft.from}/>
+    <FamilyField id={form.id_of(:to)} label="Who was paid" chosen={edit @draft.to}/>
     <label>
       "How much"
       <FormField
-        id="payment-amount"
+        id={form.id_of(:amount)}
         inputmode="decimal"
         placeholder={party.currency.format(0)}
         text={edit @draft.amount}
@@ -48,7 +49,7 @@ pub view PaymentDialog(first: PaymentDraft) {
     </label>
     <label>
       "Note (optional)"
-      <FormField id="payment-note" text={edit @draft.note}/>
+      <FormField id={form.id_of(:note)} text={edit @draft.note}/>
     </label>
     if @needs_warning {
       <p class="alert warning" role="alert">"This will change other repayments."</p>

@@ -1,8 +1,8 @@
 // What the form for a payment asks for, as it's being filled in.
 import unicode
 import ./changes
+import ./forms { Unfinished }
 import ./ledger { Ledger }
-import ./line_draft { Unfinished }
 import ./money { Currency }
 import ./refusals { Refusal }
 import ./sheet { Id, Payment, Repayment, Sheet, is_note }
@@ -18,16 +18,16 @@ pub fn PaymentDraft.of(open: Repayment, currency: Currency) -> PaymentDraft {
 
 // Returns the payment, or fails with the first thing that's wrong.
 pub fn PaymentDraft.finish(self, sheet: Sheet) -> Payment fails Unfinished {
-  from = on_sheet(@from, sheet) else fail Unfinished { field: "from", advice: "Choose who paid." }
-  to = on_sheet(@to, sheet) else fail Unfinished { field: "to", advice: "Choose who was paid." }
+  from = on_sheet(@from, sheet) else fail Unfinished { field: :from, advice: "Choose who paid." }
+  to = on_sheet(@to, sheet) else fail Unfinished { field: :to, advice: "Choose who was paid." }
   if from == to {
-    fail Unfinished { field: "to", advice: Refusal.same_family.advice(sheet.currency) }
+    fail Unfinished { field: :to, advice: Refusal.same_family.advice(sheet.currency) }
   }
 
   amount = money.read_price(@amount)
-    else fail Unfinished { field: "amount", advice: wording.price_advice }
+    else fail Unfinished { field: :amount, advice: wording.price_advice }
   if not is_note(unicode.trim(@note)) {
-    fail Unfinished { field: "note", advice: Refusal.long_note.advice(sheet.currency) }
+    fail Unfinished { field: :note, advice: Refusal.long_note.advice(sheet.currency) }
   }
 
   Payment { from, to, amount, note: @note }

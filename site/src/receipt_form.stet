@@ -1,9 +1,12 @@
 // The form under the grid. It's ready for the next receipt as soon as one is added.
 import icons { Icon }
 import ./draft_fields { DraftFields }
+import ./forms { Form }
 import ./line_draft { LineDraft }
 import ./party
 import ./sheet { Basis }
+
+const form = Form.receipt
 
 pub view ReceiptForm() {
   var draft = LineDraft {}
@@ -12,9 +15,7 @@ pub view ReceiptForm() {
 
   fn add() {
     (amount, payer) = @draft.finish(party.current) catch unfinished {
-      @advice = unfinished.advice
-      Window.focus("new-receipt-{unfinished.field}")
-      return
+      return form.point_out(unfinished, edit @advice)
     }
 
     if not party.apply(:add_purchase(@draft.name, amount, payer, @basis)) { return }
@@ -22,12 +23,12 @@ pub view ReceiptForm() {
 
     // The new row is just above the totals.
     Window.scroll_into_view("balance-row")
-    Window.focus("new-receipt-name")
+    Window.focus(form.id_of(:name))
   }
 
   <form class="receipt-form" aria-label="New receipt" on.input={@advice = none} on.submit={add()}>
     <DraftFields
-      form="receipt"
+      form={form}
       draft={edit @draft}
       name_label="New receipt"
       example="Pizza, piñata, paper plates…"

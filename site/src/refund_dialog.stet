@@ -2,10 +2,13 @@
 import ./dialogs
 import ./draft_fields { DraftFields }
 import ./form_dialog { FormDialog }
+import ./forms { Form }
 import ./line_draft { LineDraft }
 import ./party
 import ./sheet { Id }
 import ./wording
+
+const form = Form.refund
 
 // A refund usually goes to whoever paid.
 fn payer_of(receipt: Id?) -> Id? { party.current.receipt(try receipt)?.paid_by }
@@ -23,9 +26,7 @@ pub view RefundDialog(first: Id?) {
     }
 
     (amount, receiver) = @draft.finish(party.current) catch unfinished {
-      @advice = unfinished.advice
-      Window.focus("new-refund-{unfinished.field}")
-      return
+      return form.point_out(unfinished, edit @advice)
     }
 
     if amount > most {
@@ -61,7 +62,7 @@ pub view RefundDialog(first: Id?) {
       }
     </label>
     <DraftFields
-      form="refund"
+      form={form}
       draft={edit @draft}
       name_label="Description"
       example="Deposit back"
