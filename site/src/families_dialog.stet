@@ -5,17 +5,17 @@ import ./badge { Badge }
 import ./cells { Heads, max_heads }
 import ./dialogs
 import ./form_field { FormField }
-import ./inline_field { InlineField }
+import ./inline_field { InlineField, Objection }
 import ./party
 import ./sheet { Family }
 import ./undo_keys
 
-const children_advice = "The number of children goes from 0 to {max_heads}."
+fn read_children(typed: Str) -> Heads fails Objection {
+  if typed.trim().parse_digits(10) is some(number) and Heads.of(number) is some(count) {
+    return count
+  }
 
-fn read_children(typed: Str) -> Heads? { Heads.of(try typed.trim().parse_digits(10)) }
-
-fn objection_to_children(typed: Str) -> Text? {
-  if read_children(typed) is none { children_advice } else { none }
+  fail Objection { advice: "The number of children goes from 0 to {max_heads}." }
 }
 
 pub view FamiliesDialog() {
@@ -24,8 +24,8 @@ pub view FamiliesDialog() {
   var advice: Text? = none
 
   fn add() -> Bool {
-    count = read_children(@children) else {
-      @advice = children_advice
+    count = read_children(@children) catch objection {
+      @advice = objection.advice
       return false
     }
 
@@ -72,11 +72,6 @@ pub view FamiliesDialog() {
 }
 
 view FamilyRow(family: Family, column: Int) {
-  fn set_children(typed: Str) {
-    count = read_children(typed) else panic("the field has checked its text")
-    party.apply(:set_children(family.id, count))
-  }
-
   <li>
     <Badge name={family.name} column={column}/>
     <InlineField
@@ -84,7 +79,7 @@ view FamilyRow(family: Family, column: Int) {
       class="family-name"
       label="{family.name}: Name"
       text={family.name}
-      objection={inline_field.accept_anything}
+      read={inline_field.any_text}
       on.commit={party.apply(:rename_family(family.id, value))}
     />
     <InlineField
@@ -93,8 +88,8 @@ view FamilyRow(family: Family, column: Int) {
       label="{family.name}: Children"
       inputmode="numeric"
       text="{family.children}"
-      objection={objection_to_children}
-      on.commit={set_children(value)}
+      read={read_children}
+      on.commit={party.apply(:set_children(family.id, value))}
     />
     <span class="muted">
       if family.children == 1 { "kid" } else { "kids" }

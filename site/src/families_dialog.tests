@@ -1,5 +1,6 @@
 import test_tabs { css, open_tab }
-import ./helpers { add_family, notices, pick, shares }
+import ./helpers { add_family, enter, notices, pick, saved_sheet, shares }
+import ./sample
 
 with test_tabs
 
@@ -33,6 +34,16 @@ test "a family can be renamed, and its children changed" {
   tab.click("Done")
   expect tab.texts(css(".family-heading b, .family-heading small"))[4..6] == ["Kim", "1 kid"]
   expect shares(tab)[0] == "$80.00 $40.00 $40.00 $80.00"
+}
+
+test "a family keeps its number of children if what's typed there isn't one" {
+  tab = open_tab("/")
+  tab.click("Families")
+  enter(tab, "Park: Children", each("100", "lots", ""))
+  expect tab.attribute("Park: Children", "aria-invalid") == "true"
+  expect notices(tab).contains("wasn't entered. The number of children goes from 0 to 99.")
+  tab.press("tab")
+  expect tab.value("Park: Children") == "3" and saved_sheet(tab) == sample.party
 }
 
 test "a family can only be removed once it has paid for nothing" {

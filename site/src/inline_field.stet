@@ -15,16 +15,19 @@ pub fn typed_in(field_id: Str) -> Text? {
 
 pub fn drop_draft() { @draft = none }
 
-pub fn accept_anything(_text: Str) -> Text? { none }
+// What's wrong with a text that was typed.
+pub data Objection { advice: Text }
 
-// `objection` says what's wrong with a text, if anything. `on.move` asks for the row above or
+pub fn any_text(typed: Str) -> Text { typed }
+
+// `read` turns what was typed into the value for `on.commit`. `on.move` asks for the row above or
 // below.
-pub view InlineField(
+pub view InlineField<T: Copy + Owned>(
   id: HtmlName,
   label: Str,
   text: Str,
-  objection: fn(Str) -> Text?,
-  on.commit: Text,
+  read: fn(Str) -> T fails Objection,
+  on.commit: T,
   on.move: Int,
   ...input,
 ) {
@@ -40,16 +43,21 @@ pub view InlineField(
     turn_down(entered, "The sheet changed while you were typing.")
   }
 
+  fn is_readable(entered: Str) -> Bool {
+    _ = read(entered) catch _ { return false }
+    true
+  }
+
   // Returns false if the draft can't be kept.
   fn commit() -> Bool {
     entered = copy @typed else return true
-    if objection(entered) is some(advice) {
-      turn_down(entered, advice)
+    meant = read(entered) catch objection {
+      turn_down(entered, objection.advice)
       return false
     }
 
     drop_draft()
-    on.commit(entered)
+    on.commit(meant)
     true
   }
 
@@ -81,7 +89,7 @@ pub view InlineField(
     autocomplete="off"
     style.--characters="{text.char_count()}"
     value={@typed else text}
-    aria-invalid={@typed is some(entered) and objection(entered) is not none}
+    aria-invalid={@typed is some(entered) and not is_readable(entered)}
     on.focus={begin(id)}
     on.input={@draft = Draft { field_id: "{id}", text: value }}
     on.keydown={hear(event)}

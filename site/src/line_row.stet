@@ -2,10 +2,10 @@
 import icons { Icon }
 import ./cursor
 import ./family_options { FamilyOptions }
-import ./inline_field { InlineField }
+import ./inline_field { InlineField, Objection }
 import ./line_menu { LineMenu }
 import ./lines { Line }
-import ./money
+import ./money { Price }
 import ./party
 import ./share_cell { ShareCell }
 import ./wording
@@ -87,31 +87,26 @@ view NameField(line: Line) {
     id="name-{line.id}"
     label="{line.name}: Name"
     text={line.name}
-    objection={inline_field.accept_anything}
+    read={inline_field.any_text}
     on.commit={party.apply(:edit_line(line.id, :name(value)))}
     on.move={move_from(line, value, "name")}
   />
 }
 
 view AmountField(line: Line) {
-  fn enter(typed: Str) {
-    price = money.read_price(typed) else panic("the field has checked its text")
-    party.apply(:edit_line(line.id, :amount(price)))
-  }
-
   <InlineField
     id="amount-{line.id}"
     label="{line.name}: Amount"
     inputmode="decimal"
     text={party.currency.format(line.amount)}
-    objection={objection_to_price}
-    on.commit={enter(value)}
+    read={read_amount}
+    on.commit={party.apply(:edit_line(line.id, :amount(value)))}
     on.move={move_from(line, value, "amount")}
   />
 }
 
-fn objection_to_price(typed: Str) -> Text? {
-  if money.read_price(typed) is none { wording.price_advice } else { none }
+fn read_amount(typed: Str) -> Price fails Objection {
+  money.read_price(typed) else fail Objection { advice: wording.price_advice }
 }
 
 fn move_from(line: Line, rows: Int, field: Str) {

@@ -26,7 +26,7 @@ pub view Masthead() {
         label="Party name"
         placeholder="Name your party"
         text={party.current.title}
-        objection={inline_field.accept_anything}
+        read={inline_field.any_text}
         on.commit={party.apply(:set_title(value))}
       />
     </div>

@@ -2,8 +2,9 @@
 import ./badge
 import ./cell_kinds { kind_of }
 import ./cell_text
+import ./cells { Cell }
 import ./cursor { Spot }
-import ./inline_field { InlineField }
+import ./inline_field { InlineField, Objection }
 import ./lines { Line }
 import ./money { Currency }
 import ./party
@@ -53,11 +54,6 @@ view CellField(line: Line, split: Split, family: Family) {
   live text = split.cells.get(family.id).map(cell => cell_text.write(cell, party.currency)) else ""
   live currency = party.currency
 
-  fn enter(typed: Str) {
-    cell = cell_text.read(typed) catch _ { panic("the field has checked its text") }
-    party.apply(:set_cell(line.id, family.id, cell))
-  }
-
   <InlineField
     id={@spot.field_id()}
     label="{family.name}'s part of {line.name}"
@@ -65,15 +61,14 @@ view CellField(line: Line, split: Split, family: Family) {
     spellcheck="false"
     autocapitalize="none"
     text={@text}
-    objection={objection_to(_, @currency)}
-    on.commit={enter(value)}
+    read={read_cell(_, @currency)}
+    on.commit={party.apply(:set_cell(line.id, family.id, value))}
     on.move={cursor.move_from(@spot, value)}
   />
 }
 
-fn objection_to(typed: Str, currency: Currency) -> Text? {
-  _ = cell_text.read(typed) catch mistake { return mistake.advice(currency) }
-  none
+fn read_cell(typed: Str, currency: Currency) -> Cell? fails Objection {
+  cell_text.read(typed) catch mistake { fail Objection { advice: mistake.advice(currency) } }
 }
 
 view Share(line: Line, column: Int) {
