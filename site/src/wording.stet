@@ -4,7 +4,6 @@ import ./money { Currency }
 import ./sheet { Basis, Family, Id, Sheet, Split, Spread }
 
 pub const price_advice = "An amount looks like 12.50, and is above zero and under a million."
-
 pub const usual_refund_name = "Refund"
 
 // The small print under a line's name. Where there's no room for all of it, `start` may be cut
