@@ -60,6 +60,8 @@ pub fn enter_refunds(
     }
 
     invariant stakes.sum() == charge.amount + refunds.sum(line => line.cost())
+
+    // Each refund so far has gone back as promised.
     invariant follow_charge(refunds, charge, families)
     invariant rota.rounded == (old rota).rounded + divisions(refunds)
 

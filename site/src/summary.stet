@@ -61,8 +61,10 @@ fn in_order(boxes: [Checkbox]) -> List<Checkbox> {
 
   sorted = boxes.sorted_by(box => (box.repayment.from, box.repayment.to, box.repayment.amount))
 
-  // This holds of the ticked boxes and of the open ones.
+  // This holds of the ticked boxes.
   proof sorting_keeps_ticks(sorted, boxes, true)
+
+  // It holds of the open ones too.
   proof sorting_keeps_ticks(sorted, boxes, false)
   sorted
 }
